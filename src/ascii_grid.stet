@@ -1,0 +1,159 @@
+// Reads and writes the ESRI ASCII grid format (.asc), which most GIS programs can export.
+import scan
+import ./grid { Grid }
+import ./units { Length }
+
+// Where a grid lies on the map: its lower left corner, and the side of one square cell.
+pub data Placement { west: F64, south: F64, cell_size: F64 }
+
+pub data Raster { placement: Placement, grid: Grid }
+
+// The format's value for a missing cell, unless the header gives another.
+const default_no_data = -9999
+
+// Numbers are read as floats. Up to this size, a float still has all six decimal places right.
+const largest_value = 1_000_000_000
+
+const spaces = ascii_set(" \t\r\n")
+
+type Key = ncols | nrows | xllcorner | xllcenter | yllcorner | yllcenter | cellsize | nodata_value
+
+type Header { numbers: Map<Key, F64> }
+
+// Values are rounded to six decimal places.
+pub fn parse(text: Str) -> Raster fails scan.ParseError {
+  var input = scan.new(text.trim_prefix("\u{feff}"))
+  header = read_header(edit input)
+  columns = header.count(:ncols, input)
+  rows = header.count(:nrows, input)
+  placement = header.placement(input)
+  no_data = header.numbers.get(:nodata_value) else F64(default_no_data)
+
+  // The list grows as it's read, so that a wrong header can't use up the memory.
+  var values = List<Length?>()
+  for _ in 0..rows {
+    for _ in 0..columns {
+      if input.skip_to_token() is none {
+        fail input.error("expected {rows} by {columns} values, but found only {values.size}")
+      }
+
+      values.push(read_value(edit input, no_data))
+    }
+  }
+
+  if input.skip_to_token() is not none {
+    fail input.error("expected {rows} by {columns} values, but found more")
+  }
+
+  Raster { placement, grid: Grid { rows, columns, values } }
+}
+
+fn read_header(edit input: scan.Scanner) -> Header {
+  var numbers = Map<Key, F64>()
+  while input.skip_to_token() is some(first) and first.is_letter() {
+    start = input.offset()
+    var after_word = copy input
+    word = after_word.eat_until_one_of(spaces)
+    if word.bytes.to_inf_or_nan() is not none { break }  // That's the first cell.
+
+    key = Key.from_name(word.lower_ascii()) else fail input.error("unknown header line")
+    if numbers.has(key) {
+      fail input.error_at(start, "the header gives {key.name} twice")
+    }
+
+    input = after_word
+    numbers[key] = read_number(edit input)
+  }
+
+  Header { numbers }
+}
+
+// In Header's methods, `input` is at the end of the header, which is where a problem is reported.
+fn Header.finite(self, key: Key, input: scan.Scanner) -> F64 {
+  number = @numbers.get(key) else fail input.error("the header has no {key.name}")
+  if not number.is_finite() { fail input.error("{key.name} must be a finite number") }
+  number
+}
+
+fn Header.count(self, key: Key, input: scan.Scanner) -> Size {
+  claim if succeeds { result > 0 }
+
+  number = @finite(key, input)
+  if number.to_int(1, 1 << 56) is some(count) and F64(count) == number { return count }
+  fail input.error("{key.name} must be a whole number above 0")
+}
+
+fn Header.placement(self, input: scan.Scanner) -> Placement {
+  cell_size = @finite(:cellsize, input)
+  if cell_size <= 0.0 { fail input.error("cellsize must be above 0") }
+  Placement {
+    west: @corner(:xllcorner, :xllcenter, cell_size, input),
+    south: @corner(:yllcorner, :yllcenter, cell_size, input),
+    cell_size,
+  }
+}
+
+// A header places the lower left cell by either its corner or its center.
+fn Header.corner(self, corner: Key, center: Key, cell_size: F64, input: scan.Scanner) -> F64 {
+  if not @numbers.has(center) { return @finite(corner, input) }
+  if @numbers.has(corner) {
+    fail input.error("the header has {corner.name} and {center.name}")
+  }
+
+  @finite(center, input) - cell_size / 2.0
+}
+
+fn read_number(edit input: scan.Scanner) -> F64 {
+  _ = input.skip_to_token()
+  start = input.offset()
+  word = input.eat_until_one_of(spaces)
+  word.to_float()
+    else word.bytes.to_inf_or_nan()
+    else fail input.error_at(start, "expected a number")
+}
+
+fn read_value(edit input: scan.Scanner, no_data: F64) -> Length? {
+  start = input.offset()
+  number = read_number(edit input)
+  if number == no_data or number.is_nan() { return none }
+  if number.abs() <= F64(largest_value) {
+    return Length.units((number * 1e6).round().to_int() else panic("its range was just tested"))
+  }
+
+  // Many grids mark gaps with the lowest 32-bit float, and print it to fewer digits in the cells
+  // than in the header.
+  if (number / no_data - 1.0).abs() < 1e-5 { return none }
+  fail input.error_at(start, "a value must be within {largest_value.with_commas()} of 0")
+}
+
+// Passes the file to `add`, a line at a time. A missing value is written as -9999, so this is for
+// grids such as depths, where no real value is.
+pub fn write<E>(placement: Placement, grid: Grid, add: fn([u8]) fails E) fails E {
+  add("ncols {grid.columns}\nnrows {grid.rows}\n")
+  add("xllcorner {placement.west}\nyllcorner {placement.south}\n")
+  add("cellsize {placement.cell_size}\nNODATA_value {default_no_data}\n")
+
+  var line = ""
+  for row in grid.values.chunks(grid.columns) {
+    line.clear()
+    for column, value in row {
+      if column > 0 { line.push(' ') }
+      line.add((value else Length(default_no_data)).text().without_trailing_zeros())
+    }
+
+    line.push('\n')
+    add(line)
+  }
+}
+
+// Whether two grids cover the same cells. Programs round a header's numbers differently, so their
+// edges only have to agree to a tenth of a cell.
+pub fn Raster.lines_up_with(self, other: Raster) -> Bool {
+  if @grid.rows != other.grid.rows or @grid.columns != other.grid.columns { return false }
+  west_gap = other.placement.west - @placement.west
+  south_gap = other.placement.south - @placement.south
+  stretch = other.placement.cell_size - @placement.cell_size
+  east_gap = west_gap + stretch * F64(@grid.columns)
+  north_gap = south_gap + stretch * F64(@grid.rows)
+  [west_gap, south_gap, east_gap, north_gap].all(gap => gap.abs() <= @placement.cell_size / 10.0)
+}

@@ -1,0 +1,78 @@
+const two_cells = "ncols 2 nrows 1 xllcorner 0 yllcorner 0 cellsize 1\n"
+
+fn values_of(text: Str) -> List<Length?> { parse(text).grid.values }
+
+fn problem_with(text: Str) -> Text {
+  _ = parse(text) catch e { return "{e.line}:{e.column} {e.message}" }
+  "none"
+}
+
+test "a grid is read with its place on the map" {
+  raster = parse(
+    "\u{feff}NCOLS 3\r\nnrows 2\r\nxllcenter 105\r\nyllcorner -20.5\r\ncellsize 10\r\n"
+      + "NODATA_value -1\r\n 1 2.5 -1\r\n-9999\t1e2\r\n0.000001\r\n"
+  )
+  expect raster.placement == Placement { west: 100.0, south: -20.5, cell_size: 10.0 }
+  expect raster.grid == Grid { rows: 2, columns: 3, values: [1, 2.5, none, -9999, 100, 0.000001] }
+}
+
+test "gaps are recognized as other programs write them" {
+  expect values_of("{two_cells}-9999.0 1") == [none, 1]
+  expect values_of("{two_cells}nodata_value nan\nnan 1") == [none, 1]
+  expect values_of("{two_cells}nodata_value -3.4028234663852886e+38\n-3.40282e+38 1") == [none, 1]
+  expect values_of("{two_cells}nodata_value 0\n0 0.0000001") == [none, 0]
+}
+
+test "values are rounded to six places" {
+  expect values_of("{two_cells}123.45600128173828125 -0.0000006") == [123.456001, -0.000001]
+  expect values_of("{two_cells}999999999.999999 -1e9") == [999_999_999.999999, -1_000_000_000]
+}
+
+test problem_with {
+  ""                             => "1:1 the header has no ncols"
+  "ncols 2\nncols 2"             => "2:1 the header gives ncols twice"
+  "ncols 2\ndx 2"                => "2:1 unknown header line"
+  "ncols two"                    => "1:7 expected a number"
+  "ncols 0"                      => "1:8 ncols must be a whole number above 0"
+  "ncols 1 nrows 1.5"            => "1:18 nrows must be a whole number above 0"
+  "ncols 1 nrows 1 cellsize 0"   => "1:27 cellsize must be above 0"
+  "ncols 1 nrows 1 cellsize inf" => "1:29 cellsize must be a finite number"
+  "{two_cells}xllcenter 0\n1 2"  => "3:1 the header has xllcorner and xllcenter"
+  "{two_cells}1"                 => "2:2 expected 1 by 2 values, but found only 1"
+  "{two_cells}1 2 3"             => "2:5 expected 1 by 2 values, but found more"
+  "{two_cells}1 2,5"             => "2:3 expected a number"
+  "{two_cells}1 inf"             => "2:3 a value must be within 1,000,000,000 of 0"
+  "{two_cells}1 -3.4e38"         => "2:3 a value must be within 1,000,000,000 of 0"
+}
+
+test "a header that promises a vast grid is refused once the values run out" {
+  expect problem_with("ncols 1e15 nrows 1e15 xllcorner 0 yllcorner 0 cellsize 1 7")
+    .ends_with("found only 1")
+}
+
+type Millionths = Int where 0 <= it <= 1_000_000_000_000_000
+
+test "what is written reads back the same" (first: Millionths, rest: [Millionths?; 5]) {
+  var values: List<Length?> = [Length.units(first)]
+  for value in rest { values.push(value.map(units => Length.units(units))) }
+  raster = Raster {
+    placement: Placement { west: -71.25, south: 4_500_000.125, cell_size: 1.0 / 3600.0 },
+    grid: Grid { rows: 2, columns: 3, values },
+  }
+
+  var written = List<u8>()
+  write(raster.placement, raster.grid, bytes => written.extend(bytes))
+  expect parse(written.utf8_lossy()) == raster
+}
+
+test "grids line up only if they cover the same cells" {
+  raster = parse("{two_cells}1 2")
+  expect raster.lines_up_with(parse("ncols 2 nrows 1 xllcenter .501 yllcenter .5 cellsize 1 3 4"))
+  for other in [
+    "ncols 1 nrows 2 xllcorner 0 yllcorner 0 cellsize 1 3 4",
+    "ncols 2 nrows 1 xllcorner 0 yllcorner 1 cellsize 1 3 4",
+    "ncols 2 nrows 1 xllcorner 0 yllcorner 0 cellsize 1.06 3 4",
+  ] {
+    expect not raster.lines_up_with(parse(other))
+  }
+}
