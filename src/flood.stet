@@ -1,0 +1,136 @@
+// Water on a terrain. This is the module to start from:
+//
+//     var flood = Flood.new(Terrain.new(ground))
+//     flood.rain(0.05)
+//     flood.pour(Cell { row: 3, column: 4 }, 12)
+import ./grid { Cell, Grid }
+import ./storage { Storage, Water, total_held }
+import ./terrain { Terrain, cells_with_height }
+import ./units { Depth, Length, Volume, volume_of }
+
+pub type FloodError =
+  | outside_grid(Cell)
+  | no_height(Cell)
+  | negative_depth(Cell)
+  | different_size
+  | too_much_water
+
+FloodError is Shown {
+  fn text(self) -> Text {
+    match self {
+      :outside_grid(cell) => "{cell} is outside the grid"
+      :no_height(cell) => "{cell} has no height"
+      :negative_depth(cell) => "the depth at {cell} is negative"
+      :different_size => "the rain's grid isn't the same size as the ground's"
+      :too_much_water => "that's more water than can be counted"
+    }
+  }
+}
+
+pub data Balance { added: Volume, stored: Volume, ran_off: Volume }
+
+pub type Flood { pub readonly terrain: Terrain, storage: Storage }
+
+// Starts with dry ground.
+pub fn Flood.new(take terrain: Terrain) -> Flood {
+  claim result.storage.added == 0
+
+  Flood { storage: Storage.new(terrain.depressions), terrain }
+}
+
+pub fn Flood.balance(self) -> Balance {
+  claim result.added == result.stored + result.ran_off
+  claim result.added == @storage.added and result.stored.units == total_held(@storage.layers)
+  claim result.stored >= 0 and result.ran_off >= 0
+
+  Balance { added: @storage.added, stored: @storage.stored(), ran_off: @storage.ran_off }
+}
+
+// Adds water to one cell.
+pub fn Flood.pour(edit self, cell: Cell, depth: Depth) fails FloodError {
+  claim fails == (@terrain.ground.get(cell) is none or not fits(old @storage, depth.units))
+  claim if succeeds {
+    @storage.added.units == old @storage.added.units + depth.units
+  }
+
+  claim if fails { identical(self, old self) }
+
+  index = @terrain.ground.index_of(cell) else fail :outside_grid(cell)
+  if @terrain.ground.values[index] is none { fail :no_height(cell) }
+  water = Volume.units(depth.units)
+  if not @storage.can_take(water) { fail :too_much_water }
+  @storage.pour(@terrain.depressions, @terrain.pit_of[index], water)
+}
+
+// Adds the same depth of water to every cell that has a height.
+pub fn Flood.rain(edit self, depth: Depth) fails FloodError {
+  spec total = depth.units * cells_with_height((old @terrain).ground)
+  claim fails == not fits(old @storage, total)
+  claim if succeeds { @storage.added.units == old @storage.added.units + total }
+  claim if fails { identical(self, old self) }
+
+  catchments = @terrain.catchments
+  water = volume_of(depth, catchments.of_pits.sum() + catchments.off_map) else fail :too_much_water
+  if not @storage.can_take(water) { fail :too_much_water }
+
+  for pit, size in catchments.of_pits {
+    invariant @storage.added.units
+      == old @storage.added.units + depth.units * catchments.of_pits[..pit].sum()
+
+    @storage.pour(@terrain.depressions, u32(pit), Volume.units(depth.units * size))
+  }
+
+  @storage.pour(@terrain.depressions, none, Volume.units(depth.units * catchments.off_map))
+}
+
+// Adds a depth of its own to every cell that has a height. A missing depth adds nothing.
+pub fn Flood.rain_by_cell(edit self, depths: Grid) fails FloodError {
+  claim if succeeds {
+    @storage.added.units
+      == old @storage.added.units
+        + total_rain(@terrain.ground.values, depths.values, depths.values.size)
+  }
+
+  claim if fails { identical(self, old self) }
+
+  ground = @terrain.ground
+  if depths.rows != ground.rows or depths.columns != ground.columns { fail :different_size }
+
+  // The whole grid is checked before any of it is added, so that a refusal changes nothing.
+  var total: Water = 0
+  for index in 0..depths.values.size {
+    water = rain_on(ground.values[index], depths.values[index])
+    if water < 0 { fail :negative_depth(ground.cell_at(index)) }
+    total = total.checked_add(water) else fail :too_much_water
+  }
+
+  if not @storage.can_take(total) { fail :too_much_water }
+
+  for index in 0..depths.values.size {
+    invariant @storage.added.units
+      == old @storage.added.units + total_rain(ground.values, depths.values, index)
+
+    water = rain_on(ground.values[index], depths.values[index])
+    @storage.pour(@terrain.depressions, @terrain.pit_of[index], water)
+  }
+}
+
+fn rain_on(height: Length?, depth: Length?) -> Volume {
+  if height is not none and depth is some(fallen) { Volume.units(fallen.units) } else { 0 }
+}
+
+// The sum of the depths on those of the first `count` cells that have a height, in millionths.
+spec fn total_rain(heights: [Length?], depths: [Length?], count: Int) -> Int {
+  if count <= 0 or count > heights.size or count > depths.size { return 0 }
+  last = if heights[count - 1] is not none and depths[count - 1] is some(depth) {
+    depth.units
+  } else {
+    0
+  }
+
+  total_rain(heights, depths, count - 1) + last
+}
+
+spec fn fits(storage: Storage, millionths: Int) -> Bool {
+  storage.added.units + millionths <= Int.max_value()
+}

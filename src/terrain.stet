@@ -1,0 +1,73 @@
+// The ground and its depressions. This is worked out once, and doesn't depend on any water.
+import ./drainage { PitId, find_drainage }
+import ./grid { Cell, Grid }
+import ./hierarchy { BedCell, Depression, find_hierarchy }
+import ./units { Length }
+
+// Heights have to be this close to 0, so that slopes can be compared exactly.
+const largest_height: Length = 1_000_000_000
+
+pub type TerrainError = height_out_of_range(Cell) | too_large
+
+TerrainError is Shown {
+  fn text(self) -> Text {
+    match self {
+      :height_out_of_range(cell) => "the height at {cell} is beyond a billion"
+      :too_large => "a depression holds more water than can be counted"
+    }
+  }
+}
+
+pub type Terrain {
+  pub readonly ground: Grid,
+  // A depression's id is its position here.
+  pub readonly depressions: List<Depression>,
+  // For each cell, the pit that it drains to, or none if it drains off the map or has no height.
+  pub readonly pit_of: List<PitId?>,
+  pub readonly catchments: Catchments,
+  pub readonly bed: List<BedCell>,
+}
+  claim @catchments.cell_count() == cells_with_height(@ground)
+
+// How many cells drain to each pit, and how many drain straight off the map.
+pub data Catchments { of_pits: List<Size>, off_map: Size }
+
+pub spec fn Catchments.cell_count(self) -> Int { @of_pits.sum() + @off_map }
+
+pub spec fn cells_with_height(ground: Grid) -> Int {
+  ground.values.count(height => height is not none)
+}
+
+pub fn Terrain.new(take ground: Grid) -> Terrain fails TerrainError {
+  claim if succeeds { result.ground == old ground }
+
+  for index, value in ground.values {
+    if value is some(height) and not -largest_height <= height <= largest_height {
+      fail :height_out_of_range(ground.cell_at(index))
+    }
+  }
+
+  drainage = find_drainage(ground)
+  found = find_hierarchy(ground, drainage) catch _ { fail :too_large }
+  Terrain {
+    catchments: measure_catchments(ground, drainage.pit_of, drainage.pits.size),
+    ground,
+    depressions: found.depressions,
+    pit_of: drainage.pit_of,
+    bed: found.bed,
+  }
+}
+
+fn measure_catchments(ground: Grid, pit_of: [PitId?], pit_count: Size) -> Catchments {
+  claim result.cell_count() == cells_with_height(ground)
+
+  var of_pits = List<Size>.filled(pit_count, 0), off_map: Size = 0
+  for index, height in ground.values {
+    invariant of_pits.sum() + off_map == ground.values[..index].count(each => each is not none)
+
+    if height is none { continue }
+    if pit_of[index] is some(pit) { of_pits[pit] += 1 } else { off_map += 1 }
+  }
+
+  Catchments { of_pits, off_map }
+}
