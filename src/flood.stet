@@ -3,8 +3,10 @@
 //     var flood = Flood.new(Terrain.new(ground))
 //     flood.rain(0.05)
 //     flood.pour(Cell { row: 3, column: 4 }, 12)
+//     pools = flood.survey().pools
 import ./grid { Cell, Grid }
 import ./storage { Storage, Water, total_held }
+import ./survey { Survey, take_survey }
 import ./terrain { Terrain, cells_with_height }
 import ./units { Depth, Length, Volume, volume_of }
 
@@ -45,6 +47,9 @@ pub fn Flood.balance(self) -> Balance {
 
   Balance { added: @storage.added, stored: @storage.stored(), ran_off: @storage.ran_off }
 }
+
+// Works out the pools and each cell's depth. This goes over the whole grid, and `balance` doesn't.
+pub fn Flood.survey(self) -> Survey { take_survey(@terrain, @storage.layers) }
 
 // Adds water to one cell.
 pub fn Flood.pour(edit self, cell: Cell, depth: Depth) fails FloodError {
