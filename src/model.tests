@@ -1,0 +1,181 @@
+// A slow model that moves water one drop at a time, written from the rules in README.md. It has no
+// hierarchy and shares no code with the library. Heights and depths are counted in drops.
+
+// Two neighboring cells, with the first one first in reading order. Lower ranks are preferred.
+data Crossing { height: Int, leads_away: Bool, first: Int, second: Int }
+
+Crossing is Ordered
+
+pub type Model {
+  columns: Size,
+  heights: List<Int?>,
+  // How high water could ever stand on each cell.
+  pub readonly brims: List<Int?> = [],
+  // A label for the lake that each cell drains to, or none if it drains off the map.
+  lake_of: List<Int?> = [],
+  pub readonly depths: List<Int>,
+  pub readonly ran_off: Int = 0,
+}
+
+pub fn Model.new(columns: Size, heights: [Int?]) -> Model {
+  var model = Model { columns, heights, depths: List.filled(heights.size, 0) }
+  model.brims = model.find_brims()
+  steps = model.steps_to_a_way_down()
+  model.lake_of = List.filled_by(heights.size, cell => model.resting_place(steps, cell))
+
+  // Resting places that touch are the same pit.
+  for cell in 0..heights.size {
+    for other in model.around(cell) {
+      if steps[cell] is none and steps[other] is none { model.join(cell, other) }
+    }
+  }
+
+  model
+}
+
+// The neighbors that have a height, in reading order.
+pub fn Model.around(self, cell: Int) -> List<Int> {
+  var found = List<Int>()
+  for row in cell / @columns - 1..=cell / @columns + 1 {
+    for column in cell % @columns - 1..=cell % @columns + 1 {
+      other = row * @columns + column
+      if other == cell or not 0 <= column < @columns { continue }
+      if @heights.get(other) is some(some(_)) { found.push(other) }
+    }
+  }
+
+  found
+}
+
+fn Model.height(self, cell: Int) -> Int { @heights[cell] else panic("no height") }
+fn Model.is_edge(self, cell: Int) -> Bool { @heights[cell] is none or @around(cell).size < 8 }
+pub fn Model.surface(self, cell: Int) -> Int { @height(cell) + @depths[cell] }
+
+// Drowns the map, and then lets water sink wherever a neighbor's is lower.
+fn Model.find_brims(self) -> List<Int?> {
+  var brims = List<Int?>.filled_by(@heights.size, cell => {
+    if @is_edge(cell) { @heights[cell] } else { Int.max_value() }
+  })
+
+  loop {
+    before = copy brims
+    for cell in 0..brims.size {
+      if @is_edge(cell) { continue }
+      lowest = @around(cell).filter_map(other => brims[other]).min() else panic("it has eight")
+      brims[cell] = max(@height(cell), lowest)
+    }
+
+    if brims == before { return brims }
+  }
+}
+
+// How far each cell is, over level ground, from an edge or a downward slope. It's none in a pit.
+fn Model.steps_to_a_way_down(self) -> List<Int?> {
+  var steps = List<Int?>.filled_by(@heights.size, cell => {
+    is_way_down = @is_edge(cell) or @around(cell).any(other => @height(other) < @height(cell))
+    if is_way_down { 0 } else { none }
+  })
+
+  for count in 1..steps.size {
+    if not steps.has(count - 1) { break }
+    for cell in 0..steps.size {
+      if steps[cell] is none and @level_step(steps, cell, count - 1) is not none {
+        steps[cell] = count
+      }
+    }
+  }
+
+  steps
+}
+
+fn Model.level_step(self, steps: [Int?], cell: Int, count: Int) -> Int? {
+  @around(cell).first_where(other => @height(other) == @height(cell) and steps[other] == count)
+}
+
+fn Model.resting_place(self, steps: [Int?], cell: Int) -> Int? {
+  if @is_edge(cell) { return none }
+  count = steps[cell] else return cell
+  next = if count > 0 {
+    @level_step(steps, cell, count - 1)
+  } else {
+    @around(cell).min_by(other => {
+      is_straight = other / @columns == cell / @columns or other % @columns == cell % @columns
+      F64(@height(other) - @height(cell)) / (if is_straight { 1.0 } else { F64(2).sqrt() })
+    })
+  }
+
+  @resting_place(steps, next else panic("it has a way down"))
+}
+
+fn Model.join(edit self, cell: Int, other: Int) {
+  (kept, dropped) = (@lake_of[cell], @lake_of[other])
+  for edit lake in @lake_of {
+    if lake == dropped { lake = kept }
+  }
+}
+
+fn Model.cells_of(self, lake: Int) -> List<Int> {
+  List<Int>.filled_by(@heights.size, cell => cell).filter(cell => @lake_of[cell] == lake)
+}
+
+// The lake's outlet, and the cell on its far side.
+fn Model.outlet(self, lake: Int) -> (Crossing, Int) {
+  var crossings = List<(Crossing, Int)>()
+  for cell in @cells_of(lake) {
+    for other in @around(cell) {
+      if @lake_of[other] == lake { continue }
+      height = max(@height(cell), @height(other))
+      leads_away = [cell, other].any(side => not @can_fill_to(side, height))
+      (first, second) = (min(cell, other), max(cell, other))
+      crossings.push((Crossing { height, leads_away, first, second }, other))
+    }
+  }
+
+  crossings.min() else panic("every lake has a shore")
+}
+
+// Whether the lake that this cell drains to could ever be that high.
+fn Model.can_fill_to(self, cell: Int, height: Int) -> Bool {
+  lake = @lake_of[cell] else return false
+  @brims[lake] is some(brim) and brim >= height
+}
+
+fn Model.is_full(self, lake: Int) -> Bool {
+  rim = @outlet(lake).0.height
+  @cells_of(lake).all(cell => @surface(cell) >= rim)
+}
+
+pub fn Model.add_drop(edit self, cell: Int) {
+  lake = @lake_of[cell] else {
+    @ran_off += 1
+    return
+  }
+
+  if @is_full(lake) { return @add_drop(@outlet(lake).1) }
+  lowest = @cells_of(lake).min_by(each => @surface(each)) else panic("a lake has a cell")
+  @depths[lowest] += 1
+  @merge_if_full(lake)
+}
+
+fn Model.merge_if_full(edit self, lake: Int) {
+  (outlet, beyond) = @outlet(lake)
+  other = @lake_of[beyond] else return
+  if @is_full(lake) and @is_full(other) and @outlet(other).0 == outlet {
+    @join(lake, other)
+    @merge_if_full(lake)
+  }
+}
+
+// The level, volume, wet cells and fullness of each lake that has water, sorted.
+pub fn Model.pools(self) -> List<(Int, Int, Int, Bool)> {
+  var pools = List<(Int, Int, Int, Bool)>()
+  for lake in Set.of(@lake_of.filter_map(each => each)) {
+    cells = @cells_of(lake)
+    level = cells.map(cell => @surface(cell)).min() else panic("a lake has a cell")
+    volume = cells.sum(cell => @depths[cell])
+    wet_count = cells.count(cell => @depths[cell] > 0)
+    if volume > 0 { pools.push((level, volume, wet_count, @is_full(lake))) }
+  }
+
+  pools.sorted()
+}
