@@ -1,0 +1,36 @@
+// The command's tables, as CSV. Each volume is given twice: exactly, as a depth on one cell, and in
+// cubic units, to 12 digits.
+import printf
+import ./hierarchy { Id }
+import ./terrain { Terrain }
+import ./units { Length, Volume }
+
+pub fn write_depressions<E>(terrain: Terrain, cell_size: F64, add: fn([u8]) fails E) fails E {
+  add("id,parent,first_child,second_child,lowest_row,lowest_column,lowest_height,")
+  add("outlet_row,outlet_column,rim,spills_into,cells,capacity,cubic_capacity\n")
+  for id, depression in terrain.depressions {
+    children = depression.children.map(((first, second)) => "{first},{second}") else ","
+    lowest = depression.lowest_cell
+    lowest_height = terrain.ground.get(lowest) else panic("a pit has a height")
+    add("{id},{id_field(depression.parent)},{children},")
+    add("{lowest.row},{lowest.column},{length_field(lowest_height)},")
+    add("{depression.outlet.row},{depression.outlet.column},{length_field(depression.rim)},")
+    add("{id_field(depression.spills_into)},{depression.cell_count},")
+    add("{volume_fields(depression.capacity, cell_size)}\n")
+  }
+}
+
+fn id_field(id: Id?) -> Text { id.map(number => "{number}") else "" }
+
+fn length_field(length: Length) -> Text { length.text().without_trailing_zeros() }
+
+fn volume_fields(volume: Volume, cell_size: F64) -> Text {
+  cubic = printf.format_double(F64(volume) * cell_size * cell_size, 'g', 12)
+  "{volume.text().without_trailing_zeros()},{cubic}"
+}
+
+test volume_fields {
+  1.5, 30.0 => "1.5,1350"
+  3, 0.1    => "3,0.03"
+  0, 2.0    => "0,0"
+}
