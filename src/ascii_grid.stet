@@ -146,14 +146,13 @@ pub fn write<E>(placement: Placement, grid: Grid, add: fn([u8]) fails E) fails E
   }
 }
 
-// Whether two grids cover the same cells. Programs round a header's numbers differently, so their
-// edges only have to agree to a tenth of a cell.
-pub fn Raster.lines_up_with(self, other: Raster) -> Bool {
-  if @grid.rows != other.grid.rows or @grid.columns != other.grid.columns { return false }
-  west_gap = other.placement.west - @placement.west
-  south_gap = other.placement.south - @placement.south
-  stretch = other.placement.cell_size - @placement.cell_size
-  east_gap = west_gap + stretch * F64(@grid.columns)
-  north_gap = south_gap + stretch * F64(@grid.rows)
-  [west_gap, south_gap, east_gap, north_gap].all(gap => gap.abs() <= @placement.cell_size / 10.0)
+// Whether a grid would cover the same cells with either placement. Programs round a header's
+// numbers differently, so its edges only have to agree to a tenth of a cell.
+pub fn Placement.lines_up_with(self, other: Placement, grid: Grid) -> Bool {
+  west_gap = other.west - @west
+  south_gap = other.south - @south
+  stretch = other.cell_size - @cell_size
+  east_gap = west_gap + stretch * F64(grid.columns)
+  north_gap = south_gap + stretch * F64(grid.rows)
+  [west_gap, south_gap, east_gap, north_gap].all(gap => gap.abs() <= @cell_size / 10.0)
 }

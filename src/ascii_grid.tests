@@ -65,14 +65,13 @@ test "what is written reads back the same" (first: Millionths, rest: [Millionths
   expect parse(written.utf8_lossy()) == raster
 }
 
-test "grids line up only if they cover the same cells" {
-  raster = parse("{two_cells}1 2")
-  expect raster.lines_up_with(parse("ncols 2 nrows 1 xllcenter .501 yllcenter .5 cellsize 1 3 4"))
-  for other in [
-    "ncols 1 nrows 2 xllcorner 0 yllcorner 0 cellsize 1 3 4",
-    "ncols 2 nrows 1 xllcorner 0 yllcorner 1 cellsize 1 3 4",
-    "ncols 2 nrows 1 xllcorner 0 yllcorner 0 cellsize 1.06 3 4",
-  ] {
-    expect not raster.lines_up_with(parse(other))
-  }
+fn lines_up(corner_and_size: Str) -> Bool {
+  other = parse("ncols 2 nrows 1 {corner_and_size} 3 4")
+  parse("{two_cells}1 2").placement.lines_up_with(other.placement, other.grid)
+}
+
+test lines_up {
+  "xllcenter .501 yllcenter .5 cellsize 1" => true
+  "xllcorner 0 yllcorner 1 cellsize 1"     => false
+  "xllcorner 0 yllcorner 0 cellsize 1.06"  => false
 }

@@ -2,15 +2,53 @@
 import cli
 import io
 import system
-import ./ascii_grid { Raster }
+import ./ascii_grid { Placement, Raster }
+import ./flood { Flood }
+import ./grid { Cell }
 import ./report
 import ./terrain { Terrain }
+import ./units { Depth, Length }
 
 // Finds where water ponds on a grid of heights, in the ESRI ASCII format.
 type Command =
   | depressions(ground: cli.File)  // list the depressions, as CSV
+  | fill(ground: cli.File, Fill)   // add water, and print how much is stored and how much ran off
+
+data Fill {
+  rain: List<Depth>,          // add this depth to every cell
+  rain_grid: List<cli.File>,  // add a grid of depths, cell by cell
+  pour: List<Pour>,           // add a depth to one cell, counting from 0,0 at the top left
+  depths: cli.File?,          // save each cell's depth, as a grid
+  pools: cli.File?,           // save the pools, as CSV
+}
 
 Command is cli.Cli
+
+Fill is cli.Cli {
+  rain as "--rain DEPTH",
+  rain_grid as "--rain-grid FILE",
+  pour as "--pour ROW,COLUMN,DEPTH",
+  depths as "--depths FILE",
+  pools as "--pools FILE"
+}
+
+data Pour { cell: Cell, depth: Depth }
+
+Pour is Shown {
+  fn text(self) -> Text { "{@cell.row},{@cell.column},{@depth}" }
+}
+
+Pour is FromText {
+  misfit = "must be ROW,COLUMN,DEPTH, with a depth of 0 or more to at most 6 places"
+
+  fn read(text: Str) -> Pour? {
+    [row, column, depth] = text.split(',').list() else return none
+    Pour {
+      cell: Cell { row: try row.to_int(), column: try column.to_int() },
+      depth: try Depth.of(try Length.read(depth)),
+    }
+  }
+}
 
 // Each case holds the message for the user.
 type Failure = bad_data(Text) | bad_argument(Text) | write_failed(Text)
@@ -33,15 +71,86 @@ fn main() -> u8 {
 fn run(command: Command) fails Failure {
   match command {
     :depressions(ground) => list_depressions(ground)
+    :fill(ground, options) => fill(ground, options)
   }
 }
 
 fn list_depressions(ground: cli.File) fails Failure {
-  Raster { placement, grid } = read_raster(ground)
-  terrain = Terrain.new(grid) catch e { fail :bad_data("{ground.text()}: {e}") }
+  (terrain, placement) = read_terrain(ground)
   io.with_stdout(add => report.write_depressions(terrain, placement.cell_size, add)) catch e {
     fail :write_failed("{e}")
   }
+}
+
+fn fill(ground: cli.File, options: Fill) fails Failure {
+  for input in [ground] + options.rain_grid {
+    check_apart(options.depths, input)
+    check_apart(options.pools, input)
+  }
+
+  (terrain, placement) = read_terrain(ground)
+  var flood = Flood.new(terrain)
+  add_water(edit flood, placement, options)
+  if options.depths is not none or options.pools is not none {
+    save_survey(flood, placement, options)
+  }
+
+  io.with_stdout(add => report.write_balance(flood.balance(), placement.cell_size, add)) catch e {
+    fail :write_failed("{e}")
+  }
+}
+
+fn add_water(edit flood: Flood, placement: Placement, options: Fill) fails Failure {
+  for depth in options.rain {
+    flood.rain(depth) catch e { fail :bad_data("--rain: {e}") }
+  }
+
+  for pour in options.pour {
+    flood.pour(pour.cell, pour.depth) catch e { fail :bad_data("--pour: {e}") }
+  }
+
+  for file in options.rain_grid {
+    rain = read_raster(file)
+    if not placement.lines_up_with(rain.placement, rain.grid) {
+      fail :bad_data("{file.text()}: its corner or its cell size differs from the ground's")
+    }
+
+    flood.rain_by_cell(rain.grid) catch e { fail :bad_data("{file.text()}: {e}") }
+  }
+}
+
+fn save_survey(flood: Flood, placement: Placement, options: Fill) fails Failure {
+  survey = flood.survey()
+  if options.depths is some(file) {
+    io.save_or_print(file.path(), add => ascii_grid.write(placement, survey.depths, add)) catch e {
+      fail :write_failed("{e}")
+    }
+
+    // Two names can only be found to be the same file once it exists.
+    check_apart(options.pools, file)
+  }
+
+  if options.pools is some(file) {
+    io.save_or_print(file.path(), add => {
+      report.write_pools(flood.terrain, survey.pools, placement.cell_size, add)
+    }) catch e {
+      fail :write_failed("{e}")
+    }
+  }
+}
+
+fn check_apart(output: cli.File?, other: cli.File) fails Failure {
+  file = output else return
+  is_same = io.is_same_file(file.path(), other.path()) catch e { fail :bad_argument("{e}") }
+  if is_same {
+    fail :bad_argument("saving {file.text()} would overwrite {other.text()}")
+  }
+}
+
+fn read_terrain(file: cli.File) -> (Terrain, Placement) fails Failure {
+  Raster { placement, grid } = read_raster(file)
+  terrain = Terrain.new(grid) catch e { fail :bad_data("{file.text()}: {e}") }
+  (terrain, placement)
 }
 
 fn read_raster(file: cli.File) -> Raster fails Failure {

@@ -1,5 +1,5 @@
 // These tests run the real main on a simulated machine.
-import server/scenarios { CommandResult, run_command, write_file }
+import server/scenarios { CommandResult, check_all_or_nothing, read_file, run_command, write_file }
 
 const valley: [u8] = embed "../examples/valley.asc"
 
@@ -32,5 +32,79 @@ test "a grid that's missing or damaged is reported" with scenarios {
     write_file("bad.asc", "ncols 8\nnrows three")
     expect run_command("depressions bad.asc") == refused(1, "bad.asc:2:7: expected a number")
     expect run_command("depressions x") == refused(2, `"x": no such file or folder`)
+  })
+}
+
+const header = "ncols 8\nnrows 3\nxllcorner 0\nyllcorner 0\ncellsize 10\n"
+const dry_row = "0 0 0 0 0 0 0 0\n"
+
+test "fill prints the balance, and saves the depths and the pools" with scenarios {
+  with_tool(() => {
+    expect run_command("fill valley.asc --rain 0.5 --pour 1,1,4 --depths d --pools p")
+      == CommandResult {
+        stdout: "water,volume,cubic_volume\nadded,16,1600\nstored,7,700\nran_off,9,900\n",
+      }
+
+    expect read_file("d") == "{header}NODATA_value -9999\n{dry_row}0 3 0 2.5 0.5 0 1 0\n{dry_row}"
+    expect read_file("p")
+      == "depression,lowest_row,lowest_column,level,is_full,cells,volume,cubic_volume\n"
+        + "0,1,1,5,true,1,3,300\n1,1,3,3.5,false,2,3,300\n2,1,6,3,false,1,1,100\n"
+  })
+}
+
+test "options may be repeated, and their water adds up" with scenarios {
+  with_tool(() => {
+    write_file("rain.asc", "{header}{dry_row}0 2 -9999 0 0 0 0 0\n{dry_row}")
+    expect run_command("fill valley.asc --rain .2 --rain .3 --rain-grid rain.asc --pour 1,1,2")
+      == run_command("fill valley.asc --rain 0.5 --pour 1,1,4")
+  })
+}
+
+test "water that can't be added is reported, and nothing is saved" with scenarios {
+  with_tool(() => {
+    write_file("dry.asc", "{header}{dry_row}{dry_row}0 0 0 0 0 0 0 -1")
+    write_file("small.asc", "ncols 1 nrows 1 xllcorner 0 yllcorner 0 cellsize 10 1")
+    write_file("moved.asc", valley.replace("xllcorner 0", "xllcorner 10"))
+    for (options, message) in [
+      ("--pour 3,0,1", "--pour: row 3, column 0 is outside the grid"),
+      ("--rain 1e12", "--rain: that's more water than can be counted"),
+      ("--rain-grid dry.asc", "dry.asc: the depth at row 2, column 7 is negative"),
+      ("--rain-grid small.asc", "small.asc: the rain's grid isn't the same size as the ground's"),
+      ("--rain-grid moved.asc", "moved.asc: its corner or its cell size differs from the ground's"),
+    ] {
+      expect run_command("fill valley.asc --depths d {options}") == refused(1, message)
+    }
+
+    for options in ["--rain -1", "--rain 0.0000001", "--pour 1,1", "--pour 1,1,-1"] {
+      expect run_command("fill valley.asc --depths d {options}").exit_code == 2
+    }
+
+    expect read_file("d") is none
+  })
+}
+
+test "an output never replaces an input, or the other output" with scenarios {
+  with_tool(() => {
+    expect run_command("fill valley.asc --depths ./valley.asc")
+      == refused(2, "saving ./valley.asc would overwrite valley.asc")
+    expect read_file("valley.asc") == valley.utf8()
+    expect run_command("fill valley.asc --depths d --pools d")
+      == refused(2, "saving d would overwrite d")
+    expect run_command("fill valley.asc --rain-grid d --pools d")
+      == refused(2, "saving d would overwrite d")
+  })
+}
+
+test "an output that can't be saved is reported" with scenarios {
+  with_tool(() => {
+    expect run_command("fill valley.asc --pools nowhere/p")
+      == refused(3, `"nowhere/p": no such file or folder`)
+  })
+}
+
+test "whatever fails, a saved grid is the old one or the new one" with scenarios {
+  with_tool(() => {
+    write_file("d", "old")
+    check_all_or_nothing("fill valley.asc --rain 1 --depths d")
   })
 }

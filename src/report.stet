@@ -1,7 +1,9 @@
 // The command's tables, as CSV. Each volume is given twice: exactly, as a depth on one cell, and in
 // cubic units, to 12 digits.
 import printf
+import ./flood { Balance }
 import ./hierarchy { Id }
+import ./survey { Pool }
 import ./terrain { Terrain }
 import ./units { Length, Volume }
 
@@ -18,6 +20,23 @@ pub fn write_depressions<E>(terrain: Terrain, cell_size: F64, add: fn([u8]) fail
     add("{id_field(depression.spills_into)},{depression.cell_count},")
     add("{volume_fields(depression.capacity, cell_size)}\n")
   }
+}
+
+pub fn write_pools<E>(terrain: Terrain, pools: [Pool], cell_size: F64, add: fn([u8]) fails E)
+    fails E {
+  add("depression,lowest_row,lowest_column,level,is_full,cells,volume,cubic_volume\n")
+  for pool in pools {
+    lowest = terrain.depressions[pool.depression].lowest_cell
+    add("{pool.depression},{lowest.row},{lowest.column},{length_field(pool.level)},")
+    add("{pool.is_full},{pool.cell_count},{volume_fields(pool.volume, cell_size)}\n")
+  }
+}
+
+pub fn write_balance<E>(balance: Balance, cell_size: F64, add: fn([u8]) fails E) fails E {
+  add("water,volume,cubic_volume\n")
+  add("added,{volume_fields(balance.added, cell_size)}\n")
+  add("stored,{volume_fields(balance.stored, cell_size)}\n")
+  add("ran_off,{volume_fields(balance.ran_off, cell_size)}\n")
 }
 
 fn id_field(id: Id?) -> Text { id.map(number => "{number}") else "" }
