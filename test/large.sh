@@ -1,0 +1,56 @@
+#!/bin/sh
+# Runs the built program, $PROGRAM, on grids of four million cells. Work that grew with the square
+# of the grid's size would take hours on these, and recursion would run out of stack.
+set -eu
+
+# Prints a square grid whose cell at x, y has the value of an awk expression.
+grid() {
+  awk "BEGIN {
+    n = 2001
+    printf \"ncols %d\nnrows %d\nxllcorner 0\nyllcorner 0\ncellsize 1\n\", n, n
+    for (y = 0; y < n; y++) {
+      for (x = 0; x < n; x++) printf \"%s \", ($1)
+      print \"\"
+    }
+  }"
+}
+
+expect_same() {
+  [ "$1" = "$2" ] || { echo "expected '$2', but got '$1'"; exit 1; }
+}
+
+# Prints the volumes that were added, were stored and ran off.
+fill() {
+  timeout 120 "$PROGRAM" fill "$@" > balance
+  tail -n +2 balance | cut -d, -f2 | paste -s -d ' ' -
+}
+
+# Adds up the numbers on standard input exactly, and prints the sum in millionths.
+millionths() {
+  awk '{ for (i = 1; i <= NF; i++) sum += int($i * 1e6 + 0.5) } END { printf "%.0f", sum }'
+}
+
+# A million pits in a plain all share one rim, so they nest a million deep.
+grid 'x % 2 && y % 2 ? 0 : 1' > pits.asc
+expect_same "$(fill pits.asc --pour 1001,1001,1000005 --pools pools)" "1000005 1000000 5"
+expect_same "$(tail -n +2 pools)" "1999998,1,1,1,true,1000000,1000000,1000000"
+timeout 120 "$PROGRAM" depressions pits.asc > depressions
+expect_same "$(tail -n 1 depressions | cut -d, -f1,2,13)" "1999998,,1000000"
+
+# A walled plain drains through one gap, however far away that is.
+grid 'x == 0 && y == 7 ? 0 : x % 2000 && y % 2000 ? 1 : 5' > plain.asc
+expect_same "$(fill plain.asc --rain 1)" "4004001 0 4004001"
+
+# On rough ground, rain in portions and cell by cell leaves the same pools as rain all at once.
+grid 'int(rand() * 100000) / 1000' > rough.asc
+grid 1.25 > rain.asc
+at_once=$(fill rough.asc --rain 3 --depths depths --pools pools)
+in_portions=$(fill rough.asc --rain 0.5 --rain-grid rain.asc --rain 1.25 --depths depths2 --pools pools2)
+expect_same "$in_portions" "$at_once"
+cmp depths depths2
+cmp pools pools2
+
+# The files that it saved add up to what was added, less what ran off.
+stored=$((12012003000000 - $(echo "$at_once" | cut -d ' ' -f3 | millionths)))
+expect_same "$(tail -n +7 depths | millionths)" "$stored"
+expect_same "$(tail -n +2 pools | cut -d, -f7 | millionths)" "$stored"
