@@ -1,9 +1,4 @@
-// Water on a terrain. This is the module to start from:
-//
-//     var flood = Flood.new(Terrain.new(ground))
-//     flood.rain(0.05)
-//     flood.pour(Cell { row: 3, column: 4 }, 12)
-//     pools = flood.survey().pools
+// Water on a terrain: adding it, and finding where it has gone.
 import ./grid { Cell, Grid }
 import ./storage { Storage, Water, total_held }
 import ./survey { Survey, take_survey }

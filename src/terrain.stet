@@ -25,7 +25,7 @@ pub type Terrain {
   // For each cell, the pit that it drains to, or none if it drains off the map or has no height.
   pub readonly pit_of: List<PitId?>,
   pub readonly catchments: Catchments,
-  pub readonly bed: List<BedCell>,
+  internal readonly bed: List<BedCell>,
 }
   claim @catchments.cell_count() == cells_with_height(@ground)
 

@@ -1,0 +1,46 @@
+// Finds the nested depressions in a grid of heights, and works out how water fills them.
+//
+//     var flood = basins.Flood.new(basins.Terrain.new(ground))
+//     flood.rain(0.05)
+//     flood.pour(basins.Cell { row: 3, column: 4 }, 12)
+//     pools = flood.survey().pools
+
+pub module
+
+import scan
+import ./src/ascii_grid
+import ./src/flood
+import ./src/grid
+import ./src/hierarchy
+import ./src/survey
+import ./src/terrain
+import ./src/units
+
+pub type Length = units.Length
+pub type Depth = units.Depth
+pub type Volume = units.Volume
+
+pub type Cell = grid.Cell
+pub type Grid = grid.Grid
+
+pub type Terrain = terrain.Terrain
+pub type TerrainError = terrain.TerrainError
+pub type Catchments = terrain.Catchments
+pub type Depression = hierarchy.Depression
+
+pub type Flood = flood.Flood
+pub type FloodError = flood.FloodError
+pub type Balance = flood.Balance
+pub type Survey = survey.Survey
+pub type Pool = survey.Pool
+
+pub type Raster = ascii_grid.Raster
+pub type Placement = ascii_grid.Placement
+
+// Reads a file in the ESRI ASCII grid format.
+pub fn parse_grid(text: Str) -> Raster fails scan.ParseError { ascii_grid.parse(text) }
+
+// Passes a grid of depths to `add` in that format, a line at a time.
+pub fn write_grid<E>(placement: Placement, depths: Grid, add: fn([u8]) fails E) fails E {
+  ascii_grid.write(placement, depths, add)
+}
