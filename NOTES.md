@@ -13,3 +13,19 @@
 4. One rule settles every flat and every tie, so the same ground always gives the same answer.
 5. Adding water in portions, in any order, gives the same pools as adding it all at once.
 6. Input that can't be used is refused with a reason, and a refusal changes nothing.
+
+## Other rules that a user would notice
+- Where three or more depressions meet at one height, they merge two at a time in the tie rule's
+  order. So a parent may have no room of its own, and two full neighbors are listed as separate pools
+  until the one that either merges with first is full too.
+- A level patch with no way down is one pit, and its lowest cell is its first in reading order.
+- A grid file needs `ncols`, `nrows`, `cellsize` and its corner or center. Cells have to be square.
+- A value is missing if it's `nan` or the header's `NODATA_value`, which is -9999 unless given.
+- Heights, and any values in a file, have to be within a billion of 0. A depression's capacity and the
+  total water added have to be under about 9.2 trillion. Anything larger is refused.
+- Water is never taken away: a negative depth is refused. On the command line, so is a depth with more
+  than six decimal places.
+- A grid of rain has to be the size of the ground's and, as a file, line up with it to a tenth of a
+  cell. A missing depth adds nothing, and a depth over a missing height is ignored.
+- Pouring on a cell that has no height is refused.
+- An output file may not be an input, or the other output. Each is saved whole or not at all.
