@@ -16,8 +16,8 @@
 
 ## Other rules that a user would notice
 - Where three or more depressions meet at one height, they merge two at a time in the tie rule's
-  order. So a parent may have no room of its own, and two full neighbors are listed as separate pools
-  until the one that either merges with first is full too.
+  order. So a parent may have no room of its own. And if A and B merge before C joins them, a full B
+  and a full C are listed as two pools until A is full too.
 - A level patch with no way down is one pit, and its lowest cell is its first in reading order.
 - A grid file needs `ncols`, `nrows`, `cellsize` and its corner or center. Cells have to be square.
 - A value is missing if it's `nan` or the header's `NODATA_value`, which is -9999 unless given.

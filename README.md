@@ -72,9 +72,10 @@ test "a bowl keeps the water that reaches it" {
 Proved, for every call that returns:
 - In a flood's balance, water added equals water stored plus water that ran off, and what's stored is
   the sum of what the depressions hold.
-- Rain, a pour and a grid of rain each add exactly the water that they were given, or are refused and
-  change nothing. Rain and a pour are refused only if the total would be too large to count, or the
-  cell has no height or is outside the grid.
+- Rain, a pour and a grid of rain each add exactly the water that falls on cells with a height, or
+  are refused and change nothing. Rain and a pour are refused only if the total would be too large to
+  count, or the cell has no height or is outside the grid. When a grid of rain is refused is only
+  tested.
 - No depression holds more than the room that was worked out for it, and adding water to one never
   takes any from another.
 

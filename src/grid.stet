@@ -15,6 +15,9 @@ pub data Grid { rows: Size, columns: Size, values: List<Length?> }
 
 // Returns none if the cell is outside the grid.
 pub fn Grid.index_of(self, cell: Cell) -> Size? {
+  claim (result is not none) == (0 <= cell.row < @rows and 0 <= cell.column < @columns)
+  claim if result is some(index) { index == cell.row * @columns + cell.column }
+
   if not (0 <= cell.row < @rows and 0 <= cell.column < @columns) { return none }
   cell.row * @columns + cell.column
 }
