@@ -1,5 +1,6 @@
 // The `basins` command, which runs the library on grid files.
 import cli
+import file_details
 import io
 import system
 import ./ascii_grid { Placement, Raster }
@@ -69,6 +70,10 @@ fn main() -> u8 {
 }
 
 fn run(command: Command) fails Failure {
+  // If a grid or some water can't be used, no file is written.
+  claim if fails :bad_data(_) { save_survey never called }
+  claim never uses files except [files.read, save_survey]
+
   match command {
     :depressions(ground) => list_depressions(ground)
     :fill(ground, options) => fill(ground, options)
@@ -87,6 +92,8 @@ fn fill(ground: cli.File, options: Fill) fails Failure {
     check_apart(options.depths, input)
     check_apart(options.pools, input)
   }
+
+  if options.depths is some(file) { check_apart(options.pools, file) }
 
   (terrain, placement) = read_terrain(ground)
   var flood = Flood.new(terrain)
@@ -126,8 +133,12 @@ fn save_survey(flood: Flood, placement: Placement, options: Fill) fails Failure 
       fail :write_failed("{e}")
     }
 
-    // Two names can only be found to be the same file once it exists.
-    check_apart(options.pools, file)
+    // Two spellings of a new name can only be found to be one file once it exists. `fill` has
+    // refused any that existed before, so removing this one leaves things as they were.
+    check_apart(options.pools, file) catch refusal {
+      io.remove(file_details.resolve_link(file.path())) catch e { fail :write_failed("{e}") }
+      fail refusal
+    }
   }
 
   if options.pools is some(file) {
@@ -142,7 +153,7 @@ fn save_survey(flood: Flood, placement: Placement, options: Fill) fails Failure 
 fn check_apart(output: cli.File?, other: cli.File) fails Failure {
   file = output else return
   is_same = io.is_same_file(file.path(), other.path()) catch e { fail :bad_argument("{e}") }
-  if is_same {
+  if is_same or file.text() == other.text() {
     fail :bad_argument("saving {file.text()} would overwrite {other.text()}")
   }
 }

@@ -95,6 +95,17 @@ test "an output never replaces an input, or the other output" with scenarios {
   })
 }
 
+test "two outputs that are one file are refused, and it's left as it was" with scenarios {
+  with_tool(() => {
+    before: Text? = each(none, "old")
+    if before is some(text) { write_file("x", text) }
+    pools = each("x", "./x")
+    expect run_command("fill valley.asc --rain 1 --depths x --pools {pools}")
+      == refused(2, "saving {pools} would overwrite x")
+    expect read_file("x") == before
+  })
+}
+
 test "an output that can't be saved is reported" with scenarios {
   with_tool(() => {
     expect run_command("fill valley.asc --pools nowhere/p")
