@@ -85,12 +85,14 @@ pub fn Flood.rain(edit self, depth: Depth) fails FloodError {
 
 // Adds a depth of its own to every cell that has a height. A missing depth adds nothing.
 pub fn Flood.rain_by_cell(edit self, depths: Grid) fails FloodError {
-  claim if succeeds {
-    @storage.added.units
-      == old @storage.added.units
-        + total_rain(@terrain.ground.values, depths.values, depths.values.size)
-  }
-
+  spec under = (old @terrain).ground
+  spec fallen = total_rain(under.values, depths.values, depths.values.size)
+  claim succeeds
+    == (depths.rows == under.rows
+      and depths.columns == under.columns
+      and is_never_negative(under.values, depths.values, depths.values.size)
+      and fits(old @storage, fallen))
+  claim if succeeds { @storage.added.units == old @storage.added.units + fallen }
   claim if fails { identical(self, old self) }
 
   ground = @terrain.ground
@@ -99,6 +101,10 @@ pub fn Flood.rain_by_cell(edit self, depths: Grid) fails FloodError {
   // The whole grid is checked before any of it is added, so that a refusal changes nothing.
   var total: Water = 0
   for index in 0..depths.values.size {
+    invariant total.units == total_rain(ground.values, depths.values, index)
+    invariant is_never_negative(ground.values, depths.values, index)
+
+    proof rain_only_grows(ground.values, depths.values, index + 1, depths.values.size)
     water = rain_on(ground.values[index], depths.values[index])
     if water < 0 { fail :negative_depth(ground.cell_at(index)) }
     total = total.checked_add(water) else fail :too_much_water
@@ -129,6 +135,22 @@ spec fn total_rain(heights: [Length?], depths: [Length?], count: Int) -> Int {
   }
 
   total_rain(heights, depths, count - 1) + last
+}
+
+// Whether none of those depths is negative.
+spec fn is_never_negative(heights: [Length?], depths: [Length?], count: Int) -> Bool {
+  every index in 0..min(count, min(heights.size, depths.size)) {
+    if heights[index] is not none and depths[index] is some(depth) { depth >= 0 }
+  }
+}
+
+proof fn rain_only_grows(heights: [Length?], depths: [Length?], fewer: Int, more: Int) {
+  require 0 <= fewer <= more <= heights.size, more <= depths.size
+  claim if is_never_negative(heights, depths, more) {
+    total_rain(heights, depths, fewer) <= total_rain(heights, depths, more)
+  }
+
+  if fewer < more { rain_only_grows(heights, depths, fewer, more - 1) }
 }
 
 spec fn fits(storage: Storage, millionths: Int) -> Bool {

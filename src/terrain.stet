@@ -40,6 +40,9 @@ pub spec fn cells_with_height(ground: Grid) -> Int {
 
 pub fn Terrain.new(take ground: Grid) -> Terrain fails TerrainError {
   claim if succeeds { result.ground == old ground }
+  claim (fails :height_out_of_range(_)) == any value in ground.values {
+    value is some(height) and not -1_000_000_000 <= height <= 1_000_000_000
+  }
 
   for index, value in ground.values {
     if value is some(height) and not -largest_height <= height <= largest_height {

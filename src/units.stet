@@ -13,6 +13,7 @@ pub type Volume = Decimal(6)
 // The volume of a layer of water that covers some cells, or none if that's too large for a Volume.
 pub fn volume_of(depth: Length, cell_count: Int) -> Volume? {
   claim if result is some(volume) { volume.units == depth.units * cell_count }
+  claim (result is not none) == (Int.min_value() <= depth.units * cell_count <= Int.max_value())
 
   Volume.units(try depth.units.checked_mul(cell_count))
 }
