@@ -16,6 +16,21 @@ test "a diagonal neighbor has to be √2 times as far below to win" {
   expect catchments(sketch(["99999", "92999", "99639", "99999"])) == "----- -001- -011- -----"
 }
 
+// Each pair's ratio is so close to √2 that a float can't tell which side it's on.
+test "slopes are compared exactly, however large the heights are" {
+  for (straight, diagonal, expected) in [
+    (299_713_796_309_065, 423_859_315_570_607, "----- -001- -011- -----"),
+    (723_573_111_879_672, 1_023_286_908_188_737, "----- -001- -001- -----"),
+  ] {
+    var ground = sketch(["99999", "90999", "99009", "99999"])
+    for edit value in ground.values { value = 1_000_000_000 }
+    ground.values[12] = 900_000_000
+    ground.values[13] = 900_000_000 - Length.units(straight)
+    ground.values[6] = 900_000_000 - Length.units(diagonal)
+    expect catchments(ground) == expected
+  }
+}
+
 test "a flat drains to its nearest way down" {
   expect catchments(trench("915555519")) == "--------- -0000111- ---------"
   expect catchments(trench("91555555")) == "-------- -0000--- --------"

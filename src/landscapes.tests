@@ -1,13 +1,27 @@
-// Tries the library on random landscapes. Their heights are a few millionths, so that flats, ties
-// and pools that are exactly full are common, and a drop in the model is one millionth.
+// Tries the library on random landscapes. Heights and depths are a few steps, so that flats, ties
+// and pools that are exactly full are common. A drop in the model is one millionth.
 import random
 import ./flood { Flood }
 import ./grid { Grid }
 import ./model { Model }
 import ./terrain { Terrain }
-import ./units { Length }
+import ./units { Depth, Length }
 
-fn random_ground(edit rng: random.Rng, largest_side: Int) -> Grid {
+// In millionths: the lowest step's height, a step's size, and how far a value may be above its
+// step.
+table Relief | base: Int              | step: Int           | noise: Int {
+  tiny       | -3                     | 1                   | 0
+  terraces   | -430_500_000           | 2_500_000           | 0
+  near_ties  | 8_848_000_000          | 1_000_000           | 2
+  hills      | 120_000_000            | 10_000_000          | 9_999_999
+  extreme    | -1_000_000_000_000_000 | 117_000_000_000_000 | 116_999_999_999_999
+}
+
+fn Relief.steps(self, edit rng: random.Rng, count: Int) -> Int {
+  count * @step + rng.below(@noise + 1)
+}
+
+fn random_ground(edit rng: random.Rng, relief: Relief, largest_side: Int) -> Grid {
   rows = Size(3 + rng.below(largest_side - 2))
   columns = Size(3 + rng.below(largest_side - 2))
   spread = 2 + rng.below(8)
@@ -17,7 +31,7 @@ fn random_ground(edit rng: random.Rng, largest_side: Int) -> Grid {
   for row in 0..rows {
     for column in 0..columns {
       is_border = row == 0 or row == rows - 1 or column == 0 or column == columns - 1
-      height = rng.below(spread) - 3 + (if is_border { wall } else { 0 })
+      height = relief.base + relief.steps(edit rng, rng.below(spread) + Int(is_border) * wall)
       values.push(if has_gaps and rng.below(20) == 0 { none } else { Length.units(height) })
     }
   }
@@ -30,12 +44,13 @@ fn model_of(ground: Grid) -> Model {
 }
 
 // A depth for each cell. Most are 0, so that full depressions often stand next to dry ones.
-fn random_rain(edit rng: random.Rng, ground: Grid) -> Grid {
+fn random_rain(edit rng: random.Rng, relief: Relief, ground: Grid) -> Grid {
   most = 2 + rng.below(12)
   var depths = copy ground
   for edit value in depths.values {
     if value is not none {
-      value = Length.units(if rng.below(6) == 0 { rng.below(most) } else { 0 })
+      value =
+        Length.units(if rng.below(6) == 0 { relief.steps(edit rng, rng.below(most)) } else { 0 })
     }
   }
 
@@ -46,13 +61,18 @@ fn drops(depths: Grid) -> List<Int> { depths.values.map(depth => depth?.units el
 
 test "depths and pools match a model that moves one drop at a time" (seed: u64) {
   var rng = random.new(seed)
-  ground = random_ground(edit rng, 9)
+  relief = each(Relief.all)
+  ground = random_ground(edit rng, relief, 9)
   var flood = Flood.new(Terrain.new(ground)), model = model_of(ground)
   for _ in 0..3 {
-    rain = random_rain(edit rng, ground)
+    rain = random_rain(edit rng, relief, ground)
     flood.rain_by_cell(rain)
     for cell, count in drops(rain) {
-      for _ in 0..count { model.add_drop(cell) }
+      if relief is :tiny {
+        for _ in 0..count { model.add_drop(cell) }
+      } else {
+        model.add_drops(cell, count)
+      }
     }
 
     survey = flood.survey()
@@ -67,8 +87,9 @@ test "depths and pools match a model that moves one drop at a time" (seed: u64) 
 
 test "the depths and the pools each add up to what didn't run off" (seed: u64) {
   var rng = random.new(seed)
-  ground = random_ground(edit rng, 24)
-  rain = random_rain(edit rng, ground)
+  relief = each(Relief.all)
+  ground = random_ground(edit rng, relief, 24)
+  rain = random_rain(edit rng, relief, ground)
   var flood = Flood.new(Terrain.new(ground))
   flood.rain_by_cell(rain)
 
@@ -80,9 +101,10 @@ test "the depths and the pools each add up to what didn't run off" (seed: u64) {
 
 test "no water stands above a lower neighbor, or at an edge" (seed: u64) {
   var rng = random.new(seed)
-  ground = random_ground(edit rng, 24)
+  relief = each(Relief.all)
+  ground = random_ground(edit rng, relief, 24)
   var flood = Flood.new(Terrain.new(ground))
-  flood.rain_by_cell(random_rain(edit rng, ground))
+  flood.rain_by_cell(random_rain(edit rng, relief, ground))
 
   model = model_of(ground)
   heights = drops(ground)
@@ -101,9 +123,10 @@ test "no water stands above a lower neighbor, or at an edge" (seed: u64) {
 
 test "a deluge fills every cell to the lowest level that it can drain at" (seed: u64) {
   var rng = random.new(seed)
-  ground = random_ground(edit rng, 24)
+  relief = each(Relief.all)
+  ground = random_ground(edit rng, relief, 24)
   var flood = Flood.new(Terrain.new(ground))
-  flood.rain(1)
+  flood.rain(2_000_000_000)
 
   survey = flood.survey()
   for cell, brim in model_of(ground).brims {
@@ -115,11 +138,24 @@ test "a deluge fills every cell to the lowest level that it can drain at" (seed:
     == outermost.map(each => (each.rim, each.capacity, each.cell_count, true))
 }
 
+// Divides some drops into portions of at most a step each.
+fn split(edit rng: random.Rng, relief: Relief, count: Int) -> List<Depth> {
+  var portions = List<Depth>(), left = count
+  while left > 0 {
+    portion = min(left, 1 + rng.below(relief.step))
+    portions.push(Length.units(portion))
+    left -= portion
+  }
+
+  portions
+}
+
 test "water added in portions, in any order, ends up as it does all at once" (seed: u64) {
   var rng = random.new(seed)
-  ground = random_ground(edit rng, 24)
-  rain = random_rain(edit rng, ground)
-  even_drops = rng.below(3)
+  relief = each(Relief.all)
+  ground = random_ground(edit rng, relief, 24)
+  rain = random_rain(edit rng, relief, ground)
+  even_drops = relief.steps(edit rng, rng.below(3))
   terrain = Terrain.new(ground)
 
   var total = copy rain
@@ -127,15 +163,19 @@ test "water added in portions, in any order, ends up as it does all at once" (se
   var at_once = Flood.new(terrain)
   at_once.rain_by_cell(total)
 
-  // Each portion is a drop on one cell, or on all of them if it's none.
-  var portions = List<Size?>.filled(Size(even_drops), none)
-  for cell, count in drops(rain) { portions.grow_by(Size(count), cell) }
+  // Each portion falls on one cell, or on all of them if that's none.
+  var portions = List<(Size?, Depth)>()
+  for depth in split(edit rng, relief, even_drops) { portions.push((none, depth)) }
+  for cell, count in drops(rain) {
+    for depth in split(edit rng, relief, count) { portions.push((cell, depth)) }
+  }
+
   rng.shuffle(edit portions)
   var in_portions = Flood.new(terrain)
-  for portion in portions {
-    match portion {
-      some(cell) => in_portions.pour(ground.cell_at(cell), 0.000001)
-      none => in_portions.rain(0.000001)
+  for (place, depth) in portions {
+    match place {
+      some(cell) => in_portions.pour(ground.cell_at(cell), depth)
+      none => in_portions.rain(depth)
     }
   }
 

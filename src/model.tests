@@ -157,6 +157,33 @@ pub fn Model.add_drop(edit self, cell: Int) {
   @merge_if_full(lake)
 }
 
+// Adds more drops than could be moved one by one, by raising a lake's lowest cells together.
+pub fn Model.add_drops(edit self, cell: Int, count: Int) {
+  var left = count
+  while left > 0 {
+    lake = @lake_of[cell] else {
+      @ran_off += left
+      return
+    }
+
+    (outlet, beyond) = @outlet(lake)
+    if @is_full(lake) { return @add_drops(beyond, left) }
+    surfaces = @cells_of(lake).map(each => @surface(each))
+    level = surfaces.min() else panic("a lake has a cell")
+    lowest = @cells_of(lake).filter(each => @surface(each) == level)
+    next_level = min(outlet.height, surfaces.filter(each => each > level).min() else outlet.height)
+    rise = min(next_level - level, left / lowest.size)
+    if rise == 0 {
+      @add_drop(cell)
+      left -= 1
+    } else {
+      for each in lowest { @depths[each] += rise }
+      left -= rise * lowest.size
+      @merge_if_full(lake)
+    }
+  }
+}
+
 fn Model.merge_if_full(edit self, lake: Int) {
   (outlet, beyond) = @outlet(lake)
   other = @lake_of[beyond] else return
