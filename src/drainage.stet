@@ -3,7 +3,13 @@
 // A cell has eight neighbors. Water runs to the one that's most steeply below it, and across a flat
 // toward the nearest way down. Every tie goes to the neighbor that's first in reading order. Water
 // leaves the map once it's on the grid's border or next to a missing height.
+part proofs/drainage
+
 import ./grid { Grid }
+import ./routes {
+  Routes, has_height, height_of, is_inland, is_on_border, is_stranded, runs_downhill, step,
+  stops_rightly, touches,
+}
 import ./units { Length }
 
 // A pit is a cell, or a patch of level cells, with no way down. They're numbered in reading order.
@@ -17,10 +23,10 @@ pub data Drainage {
 }
 
 // `level` is for a cell that has no lower neighbor, and hasn't been given a way across its flat.
-type Flow = off_map | level | toward(Direction)
+pub type Flow = off_map | level | toward(Direction)
 
 // A position in the result of `neighbors`.
-type Direction = u8 where it < 8
+pub type Direction = u8 where it < 8
 
 const is_diagonal = [true, false, true, false, false, true, false, true]
 
@@ -36,23 +42,59 @@ pub inline fn height_at(ground: Grid, index: Int) -> Length {
 }
 
 pub fn find_drainage(ground: Grid) -> Drainage {
-  var flows = List.filled(ground.values.size, Flow.off_map)
-  for row in 1..ground.rows - 1 {
-    for index in row * ground.columns + 1..(row + 1) * ground.columns - 1 {
-      flows[index] = steepest_flow(ground, index)
-    }
-  }
-
-  cross_flats(ground, edit flows)
+  var flows = follow_slopes(ground)
+  _rings = cross_flats(ground, edit flows)
   var drainage = find_pits(ground, flows)
   follow_flows(ground, flows, edit drainage.pit_of)
   drainage
 }
 
+fn follow_slopes(ground: Grid) -> List<Flow> {
+  claim result.size == ground.values.size
+  claim every cell, flow in result { follows_slope(ground, cell, flow) }
+
+  var flows = List.filled(ground.values.size, Flow.off_map)
+  for row in 1..ground.rows - 1 {
+    invariant flows.size == ground.values.size
+    invariant every cell, flow in flows {
+      if cell < row * ground.columns { follows_slope(ground, cell, flow) } else { flow is :off_map }
+    }
+
+    prove every cell in row * ground.columns..(row + 1) * ground.columns {
+      is_on_border(ground, cell)
+        == (cell == row * ground.columns or cell == (row + 1) * ground.columns - 1)
+    }
+
+    for index in row * ground.columns + 1..(row + 1) * ground.columns - 1 {
+      invariant flows.size == ground.values.size
+      invariant every cell, flow in flows {
+        if cell < index { follows_slope(ground, cell, flow) } else { flow is :off_map }
+      }
+
+      flows[index] = steepest_flow(ground, index)
+    }
+  }
+
+  flows
+}
+
 fn steepest_flow(ground: Grid, index: Int) -> Flow {
+  proved require not is_on_border(ground, index)
+  claim follows_slope(ground, index, result)
+
+  proof unfold is_inland(ground, index)
   height = ground.values[index] else return :off_map
   var flow = Flow.level, steepest: i128 = 0
   for direction, neighbor in neighbors(ground, index) {
+    invariant every earlier in 0..direction {
+      has_height(ground, neighbors(ground, index)[earlier])
+        and (flow is not :level
+          or height_of(ground, neighbors(ground, index)[earlier]) >= height.units)
+    }
+
+    invariant flow is not :off_map and (flow is not :level or steepest == 0)
+    invariant flow is :level or height_of(ground, step(ground, index, flow)) < height.units
+
     drop = height - (ground.values[neighbor] else return :off_map)
     if drop <= 0 { continue }
 
@@ -68,36 +110,139 @@ fn steepest_flow(ground: Grid, index: Int) -> Flow {
 
 // Gives each flat a flow toward its nearest way down, working inward one ring of cells at a time.
 // A cell only flows to an earlier ring, so no flow leads in a circle.
-fn cross_flats(ground: Grid, edit flows: [Flow]) {
-  var ring = List<(Int, Direction)>()
+fn cross_flats(ground: Grid, edit flows: [Flow]) -> ProofOnly<Routes> {
+  proved require flows.size == ground.values.size
+  proved require every cell, flow in flows { follows_slope(ground, cell, flow) }
+  claim result.flows == flows and runs_downhill(ground, flows, result.rings)
+  claim every cell in 0..flows.size { not is_stranded(ground, flows, cell) }
+  claim terminates
+
+  var ring = first_ring(ground, flows), is_reached = List.filled(flows.size, false)
+  spec var rings = flows.map(_ => 0)
+  spec var number = 1
+  while not ring.is_empty() {
+    invariant runs_downhill(ground, flows, rings) and is_reached.size == flows.size
+    invariant every earlier in rings { earlier < number }
+    invariant number > 0
+    invariant every cell in 0..flows.size { leads_on(ground, flows, cell) }
+    invariant is_frontier(ground, flows, ring)
+    invariant every cell, flow in flows {
+      not is_reached[cell] or flow is not :level or is_in(ring, cell)
+    }
+
+    decreases flows.count(flow => flow is :level)
+
+    spec before = flows
+    spec rings_before = rings
+    for at, (index, direction) in ring {
+      invariant flows.size == before.size and rings.size == flows.size
+      invariant every cell, flow in flows {
+        (flow == before[cell] and rings[cell] == rings_before[cell])
+          or (flow is :toward(way)
+            and can_cross(ground, before, cell, way)
+            and rings[cell] == number
+            and is_in(ring, cell))
+      }
+
+      invariant every done in 0..at { flows[ring[done].0] is not :level }
+      invariant flows.count(flow => flow is :level) + min(at, 1)
+        <= before.count(flow => flow is :level)
+
+      flows[index] = :toward(direction)
+      spec rings = rings.with_item_at(index, number)
+    }
+
+    ring = ring_beyond(ground, flows, ring, edit is_reached)
+    spec number += 1
+  }
+
+  proof_only(Routes { flows, rings })
+}
+
+// Level cells that can be given a flow, each with its direction.
+type Ring = List<(Int, Direction)>
+
+fn first_ring(ground: Grid, flows: [Flow]) -> Ring {
+  proved require stops_only_rightly(ground, flows)
+  claim is_frontier(ground, flows, result)
+
+  var ring = Ring()
   for index, flow in flows {
+    invariant every (cell, direction) in ring { can_cross(ground, flows, cell, direction) }
+    invariant every cell in 0..index { not is_stranded(ground, flows, cell) or is_in(ring, cell) }
+
     if flow is :level and way_across(ground, flows, index) is some(direction) {
       ring.push((index, direction))
     }
   }
 
-  var is_reached = List.filled(flows.size, false)
-  while not ring.is_empty() {
-    for (index, direction) in ring { flows[index] = :toward(direction) }
+  ring
+}
 
-    var next_ring = List<(Int, Direction)>()
-    for (index, _) in ring {
-      for neighbor in neighbors(ground, index) {
-        if flows[neighbor] is not :level or is_reached[neighbor] { continue }
+// The level cells around a ring that has just been given its flows.
+fn ring_beyond(ground: Grid, flows: [Flow], ring: Ring, edit is_reached: [Bool]) -> Ring {
+  proved require stops_only_rightly(ground, flows) and is_reached.size == flows.size
+  proved require every cell, flow in flows { not is_reached[cell] or flow is not :level }
+  proved require every cell in 0..flows.size {
+    not is_stranded(ground, flows, cell)
+      or any at in 0..ring.size { touches(ground, ring[at].0, cell) }
+  }
 
-        // Two neighbors with nothing below them have the same height.
-        direction = way_across(ground, flows, neighbor) else panic("it can flow to this ring")
-        is_reached[neighbor] = true
-        next_ring.push((neighbor, direction))
+  claim is_frontier(ground, flows, result)
+  claim every cell, flow in flows {
+    not is_reached[cell] or flow is not :level or is_in(result, cell)
+  }
+
+  var next_ring = Ring()
+  for at, (index, _) in ring {
+    invariant every (cell, direction) in next_ring { can_cross(ground, flows, cell, direction) }
+    invariant every cell, flow in flows {
+      not is_reached[cell] or flow is not :level or is_in(next_ring, cell)
+    }
+
+    invariant every done in 0..at {
+      every cell, flow in flows {
+        if flow is :level and touches(ground, ring[done].0, cell) { is_reached[cell] }
       }
     }
 
-    ring = next_ring
+    spec reached_before = is_reached
+    for side, neighbor in neighbors(ground, index) {
+      invariant every (cell, direction) in next_ring { can_cross(ground, flows, cell, direction) }
+      invariant every cell, flow in flows {
+        not is_reached[cell] or flow is not :level or is_in(next_ring, cell)
+      }
+
+      invariant every cell, was in reached_before { not was or is_reached[cell] }
+      invariant every earlier in 0..side {
+        cell = neighbors(ground, index)[earlier]
+        0 <= cell < flows.size and (flows[cell] is not :level or is_reached[cell])
+      }
+
+      if flows[neighbor] is not :level or is_reached[neighbor] { continue }
+
+      // Two neighbors with nothing below them have the same height.
+      direction = way_across(ground, flows, neighbor) else panic("it can flow to this ring")
+      is_reached[neighbor] = true
+      next_ring.push((neighbor, direction))
+    }
   }
+
+  next_ring
 }
 
 // The first neighbor that's at the same height and already has a way down.
 fn way_across(ground: Grid, flows: [Flow], index: Int) -> Direction? {
+  proved require stops_only_rightly(ground, flows)
+    and 0 <= index < flows.size
+    and flows[index] is :level
+  claim if result is some(direction) {
+    can_cross(ground, flows, index, direction)
+  } else {
+    not is_stranded(ground, flows, index)
+  }
+
+  proof unfold is_inland(ground, index)
   direction = try neighbors(ground, index).find_where(neighbor => {
     flows[neighbor] is not :level and ground.values[neighbor] == ground.values[index]
   })

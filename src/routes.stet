@@ -1,0 +1,109 @@
+// What it means for water to find its way downhill. These are terms for claims, and never run.
+import ./drainage { Flow }
+import ./grid { Grid }
+
+// A cell's height, in millionths.
+pub spec fn height_of(ground: Grid, cell: Int) -> Int {
+  if 0 <= cell < ground.values.size and ground.values[cell] is some(height) {
+    height.units
+  } else {
+    0
+  }
+}
+
+pub spec fn has_height(ground: Grid, cell: Int) -> Bool {
+  0 <= cell < ground.values.size and ground.values[cell] is not none
+}
+
+// Whether two cells are neighbors, given that one of them isn't on the border.
+pub spec fn touches(ground: Grid, cell: Int, other: Int) -> Bool {
+  gap = max(cell - other, other - cell)
+  gap == 1 or ground.columns - 1 <= gap <= ground.columns + 1
+}
+
+pub spec fn is_on_border(ground: Grid, cell: Int) -> Bool {
+  claim result
+    or (ground.columns > 2 and ground.columns < cell < ground.values.size - ground.columns - 1)
+
+  not (0 < cell / ground.columns < ground.rows - 1
+    and 0 < cell % ground.columns < ground.columns - 1)
+}
+
+// Water leaves the map from any cell that isn't inland.
+pub spec fn is_inland(ground: Grid, cell: Int) -> Bool {
+  opaque
+
+  claim if result {
+    ground.columns > 2 and ground.columns < cell < ground.values.size - ground.columns - 1
+  }
+
+  has_height(ground, cell)
+    and not is_on_border(ground, cell)
+    and every other in 0..ground.values.size {
+      if touches(ground, cell, other) { has_height(ground, other) }
+    }
+}
+
+pub spec fn has_no_lower_neighbor(ground: Grid, cell: Int) -> Bool {
+  every other in 0..ground.values.size {
+    if touches(ground, cell, other) { height_of(ground, other) >= height_of(ground, cell) }
+  }
+}
+
+// The neighbor that a cell's water runs to, or the cell itself if it runs no further.
+pub spec fn step(ground: Grid, cell: Int, flow: Flow) -> Int {
+  claim flow is not :toward(_) or ground.columns < 3 or touches(ground, cell, result)
+
+  :toward(direction) = flow else return cell
+  if direction < 3 { return cell - ground.columns - 1 + direction }
+  if direction > 4 { return cell + ground.columns - 6 + direction }
+  if direction == 3 { cell - 1 } else { cell + 1 }
+}
+
+// Each cell's flow, and on a flat, the number of its ring from the way down.
+pub spec data Routes { flows: List<Flow>, rings: List<Int> }
+
+// Water leaves from the edges and nowhere else, and only stays where no neighbor is lower.
+pub spec fn stops_rightly(ground: Grid, cell: Int, flow: Flow) -> Bool {
+  (flow is not :off_map) == is_inland(ground, cell)
+    and (flow is not :level or has_no_lower_neighbor(ground, cell))
+}
+
+// Whether `lower` is below `upper`, or as high and nearer to the way down.
+pub spec fn is_further(ground: Grid, rings: [Int], lower: Int, upper: Int) -> Bool {
+  0 <= lower < rings.size
+    and 0 <= upper < rings.size
+    and (height_of(ground, lower) < height_of(ground, upper)
+      or (height_of(ground, lower) == height_of(ground, upper) and rings[lower] < rings[upper]))
+}
+
+// Every step takes water further down, so no route goes uphill or comes back to a cell.
+pub spec fn runs_downhill(ground: Grid, flows: [Flow], rings: [Int]) -> Bool {
+  flows.size == ground.values.size
+    and rings.size == flows.size
+    and (every cell, flow in flows { stops_rightly(ground, cell, flow) and rings[cell] >= 0 })
+    and every cell, flow in flows {
+      if flow is :toward(_) { is_further(ground, rings, step(ground, cell, flow), cell) }
+    }
+}
+
+// Whether water stays on this cell, although it goes on from a neighbor of the same height.
+pub spec fn is_stranded(ground: Grid, flows: [Flow], cell: Int) -> Bool {
+  0 <= cell < flows.size and flows[cell] is :level and any other, flow in flows {
+    touches(ground, cell, other)
+      and flow is not :level
+      and height_of(ground, other) == height_of(ground, cell)
+  }
+}
+
+// The cell where the water that lands on `cell` stops. The prover only accepts this definition
+// because the recursion is sure to end.
+pub spec fn end_of(ground: Grid, flows: [Flow], rings: [Int], cell: Int) -> Int {
+  require runs_downhill(ground, flows, rings), 0 <= cell < flows.size
+  decreases (height_of(ground, cell) - Int.min_value(), rings[cell])
+  claim 0 <= result < flows.size and flows[result] is not :toward(_)
+  claim height_of(ground, result) <= height_of(ground, cell)
+
+  if flows[cell] is not :toward(_) { return cell }
+  end_of(ground, flows, rings, step(ground, cell, flows[cell]))
+}
