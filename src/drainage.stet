@@ -7,8 +7,8 @@ part proofs/drainage
 
 import ./grid { Grid }
 import ./routes {
-  Routes, has_height, height_of, is_inland, is_on_border, is_stranded, runs_downhill, step,
-  stops_rightly, touches,
+  Routes, end_of, ends_in_pits, is_further, names_pits, has_height, height_of, is_inland,
+  is_on_border, is_stranded, runs_downhill, step, stops_rightly, touches,
 }
 import ./units { Length }
 
@@ -20,6 +20,8 @@ pub data Drainage {
   pits: List<Size>,
   // For each cell, the pit that it drains to. It's none if it drains off the map or has no height.
   pit_of: List<PitId?>,
+  // The way that each cell's water goes.
+  routes: ProofOnly<Routes>,
 }
 
 // `level` is for a cell that has no lower neighbor, and hasn't been given a way across its flat.
@@ -42,10 +44,14 @@ pub inline fn height_at(ground: Grid, index: Int) -> Length {
 }
 
 pub fn find_drainage(ground: Grid) -> Drainage {
+  claim ends_in_pits(ground, result.routes, result.pits, result.pit_of)
+  claim terminates
+
   var flows = follow_slopes(ground)
-  _rings = cross_flats(ground, edit flows)
-  var drainage = find_pits(ground, flows)
-  follow_flows(ground, flows, edit drainage.pit_of)
+  routes = cross_flats(ground, edit flows)
+  var drainage = find_pits(ground, flows, routes)
+  follow_flows(ground, flows, routes, edit drainage.pit_of)
+  proof unfold ends_in_pits(ground, routes, drainage.pits, drainage.pit_of)
   drainage
 }
 
@@ -251,16 +257,58 @@ fn way_across(ground: Grid, flows: [Flow], index: Int) -> Direction? {
 }
 
 // Numbers the patches that are still level, and sets `pit_of` for their own cells.
-fn find_pits(ground: Grid, flows: [Flow]) -> Drainage {
+fn find_pits(ground: Grid, flows: [Flow], routes: ProofOnly<Routes>) -> Drainage {
+  proved require stops_only_rightly(ground, flows)
+  claim names_pits(ground, flows, result.pits, result.pit_of) and result.routes == routes
+  claim terminates
+
   var pits = List<Size>(), pit_of = List<PitId?>.filled(flows.size, none), patch = List<Int>()
   for first, flow in flows {
+    invariant is_named_so_far(ground, flows, pits, pit_of) and patch.is_empty()
+    invariant every cell in 0..first { flows[cell] is not :level or pit_of[cell] is not none }
+    invariant every cell in 0..flows.size { has_spread(ground, flows, pit_of, cell) }
+
     if flow is not :level or pit_of[first] is not none { continue }
+    spec before = pit_of
     pit = PitId(pits.size)
     pits.push(first)
     pit_of[first] = pit
     patch.push(first)
     while patch.pop() is some(index) {
-      for neighbor in neighbors(ground, index) {
+      invariant is_named_so_far(ground, flows, pits, pit_of) and pit_of[first] == pit
+      invariant every cell, was in before {
+        pit_of[cell] == was or (was is none and pit_of[cell] == pit)
+      }
+
+      invariant every cell in patch { 0 <= cell < flows.size and pit_of[cell] == pit }
+      invariant every cell in 0..flows.size {
+        has_spread(ground, flows, pit_of, cell) or patch.has(cell)
+      }
+
+      decreases (pit_of.count(each => each is none), patch.size)
+
+      spec (unnamed, waiting) = (pit_of.count(each => each is none), patch.size)
+      for side, neighbor in neighbors(ground, index) {
+        invariant is_named_so_far(ground, flows, pits, pit_of)
+          and pit_of[first] == pit
+          and pit_of[index] == pit
+        invariant every cell, was in before {
+          pit_of[cell] == was or (was is none and pit_of[cell] == pit)
+        }
+
+        invariant every cell in patch { 0 <= cell < flows.size and pit_of[cell] == pit }
+        invariant every cell in 0..flows.size {
+          has_spread(ground, flows, pit_of, cell) or patch.has(cell) or cell == index
+        }
+
+        invariant every earlier in 0..side {
+          cell = neighbors(ground, index)[earlier]
+          0 <= cell < flows.size and (flows[cell] is not :level or pit_of[cell] == pit)
+        }
+
+        invariant pit_of.count(each => each is none) + patch.size == unnamed + waiting
+          and patch.size >= waiting
+
         if flows[neighbor] is :level and pit_of[neighbor] is none {
           pit_of[neighbor] = pit
           patch.push(neighbor)
@@ -269,20 +317,62 @@ fn find_pits(ground: Grid, flows: [Flow]) -> Drainage {
     }
   }
 
-  Drainage { pits, pit_of }
+  Drainage { pits, pit_of, routes }
 }
 
 // Sets `pit_of` for the remaining cells. No cell is walked over twice.
-fn follow_flows(ground: Grid, flows: [Flow], edit pit_of: [PitId?]) {
+fn follow_flows(ground: Grid, flows: [Flow], _routes: ProofOnly<Routes>, edit pit_of: [PitId?]) {
+  spec rings = _routes.rings
+  proved require runs_downhill(ground, flows, rings) and pit_of.size == flows.size
+  claim every cell, pit in pit_of { pit == (old pit_of)[end_of(ground, flows, rings, cell)] }
+  claim every cell, flow in flows { flow is :toward(_) or pit_of[cell] == (old pit_of)[cell] }
+  claim terminates
+
+  spec answers = range_list(0, flows.size).map(cell => pit_of[end_of(ground, flows, rings, cell)])
+  prove every cell, flow in flows {
+    answers[cell]
+      == if flow is :toward(_) { answers[step(ground, cell, flow)] } else { pit_of[cell] }
+  }
+
   var is_walked = List.filled(flows.size, false), path = List<Int>()
   for start in 0..flows.size {
+    invariant is_walked.size == flows.size and path.is_empty()
+    invariant every cell, flow in flows {
+      pit_of[cell] == answers[cell]
+        or (flow is :toward(_) and not is_walked[cell] and cell >= start)
+    }
+
     var index: Int = start
     while flows[index] is :toward(direction) and not is_walked[index] {
+      invariant 0 <= index < flows.size and is_walked.size == flows.size
+      invariant index == start or path.has(start)
+      invariant every cell in path {
+        is_further(ground, rings, index, cell) and answers[cell] == answers[index]
+      }
+
+      invariant every cell, flow in flows {
+        pit_of[cell] == answers[cell]
+          or path.has(cell)
+          or (flow is :toward(_) and not is_walked[cell] and cell >= start)
+      }
+
+      decreases is_walked.count(each => not each)
+
       is_walked[index] = true
       path.push(index)
       index = neighbors(ground, index)[direction]
     }
 
-    while path.pop() is some(upstream) { pit_of[upstream] = pit_of[index] }
+    while path.pop() is some(upstream) {
+      invariant pit_of[index] == answers[index]
+      invariant every cell in path { 0 <= cell < flows.size and answers[cell] == answers[index] }
+      invariant every cell, flow in flows {
+        pit_of[cell] == answers[cell]
+          or path.has(cell)
+          or (flow is :toward(_) and not is_walked[cell] and cell > start)
+      }
+
+      pit_of[upstream] = pit_of[index]
+    }
   }
 }

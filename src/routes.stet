@@ -1,5 +1,5 @@
 // What it means for water to find its way downhill. These are terms for claims, and never run.
-import ./drainage { Flow }
+import ./drainage { Flow, PitId }
 import ./grid { Grid }
 
 // A cell's height, in millionths.
@@ -106,4 +106,39 @@ pub spec fn end_of(ground: Grid, flows: [Flow], rings: [Int], cell: Int) -> Int 
 
   if flows[cell] is not :toward(_) { return cell }
   end_of(ground, flows, rings, step(ground, cell, flows[cell]))
+}
+
+// Whether each level patch is one pit, and no edge is in any. `pits` has a cell of each.
+pub spec fn names_pits(ground: Grid, flows: [Flow], pits: [Size], pit_of: [PitId?]) -> Bool {
+  pit_of.size == flows.size
+    and (every pit, cell in pits {
+      cell < flows.size and flows[cell] is :level and pit_of[cell] == pit
+    })
+    and (every cell, flow in flows { flow is not :off_map or pit_of[cell] is none })
+    and (every cell, flow in flows {
+      flow is not :level
+        or (pit_of[cell] is some(pit)
+          and pit < pits.size
+          and height_of(ground, pits[pit]) == height_of(ground, cell))
+    })
+    and every cell, flow in flows {
+      every other, other_flow in flows {
+        if flow is :level and other_flow is :level and touches(ground, cell, other) {
+          pit_of[other] == pit_of[cell]
+        }
+      }
+    }
+}
+
+// Each cell's water runs downhill until it leaves the map or reaches a pit, which has no way down,
+// and `pit_of` says which.
+pub spec fn ends_in_pits(ground: Grid, routes: Routes, pits: [Size], pit_of: [PitId?]) -> Bool {
+  opaque
+
+  runs_downhill(ground, routes.flows, routes.rings)
+    and (every cell in 0..routes.flows.size { not is_stranded(ground, routes.flows, cell) })
+    and names_pits(ground, routes.flows, pits, pit_of)
+    and every cell, pit in pit_of {
+      pit == pit_of[end_of(ground, routes.flows, routes.rings, cell)]
+    }
 }

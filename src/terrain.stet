@@ -2,6 +2,7 @@
 import ./drainage { PitId, find_drainage }
 import ./grid { Cell, Grid }
 import ./hierarchy { BedCell, Depression, find_hierarchy }
+import ./routes { Routes, ends_in_pits }
 import ./units { Length }
 
 // Heights have to be this close to 0, so that slopes can be compared exactly.
@@ -26,7 +27,12 @@ pub type Terrain {
   pub readonly pit_of: List<PitId?>,
   pub readonly catchments: Catchments,
   internal readonly bed: List<BedCell>,
+  // For proofs: a cell of each pit, and the way that each cell's water goes.
+  pits: ProofOnly<List<Size>>,
+  routes: ProofOnly<Routes>,
 }
+  // Each cell's water runs downhill, and ends off the map or in the pit that `pit_of` names.
+  claim ends_in_pits(@ground, @routes, @pits, @pit_of)
   claim @catchments.cell_count() == cells_with_height(@ground)
 
 // How many cells drain to each pit, and how many drain straight off the map.
@@ -58,6 +64,8 @@ pub fn Terrain.new(take ground: Grid) -> Terrain fails TerrainError {
     depressions: found.depressions,
     pit_of: drainage.pit_of,
     bed: found.bed,
+    pits: proof_only(drainage.pits),
+    routes: drainage.routes,
   }
 }
 

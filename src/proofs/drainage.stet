@@ -36,3 +36,25 @@ spec fn is_frontier(ground: Grid, flows: [Flow], ring: [(Int, Direction)]) -> Bo
   (every (cell, direction) in ring { can_cross(ground, flows, cell, direction) })
     and every cell in 0..flows.size { not is_stranded(ground, flows, cell) or is_in(ring, cell) }
 }
+
+// Only level cells have been named, each for a pit of its own height.
+spec fn is_named_so_far(ground: Grid, flows: [Flow], pits: [Size], pit_of: [PitId?]) -> Bool {
+  pit_of.size == flows.size
+    and (every pit, cell in pits { cell < flows.size and pit_of[cell] == pit })
+    and every cell, named in pit_of {
+      if named is some(pit) {
+        flows[cell] is :level
+          and pit < pits.size
+          and height_of(ground, pits[pit]) == height_of(ground, cell)
+      }
+    }
+}
+
+// If a cell has been named, its level neighbors have the same name.
+spec fn has_spread(ground: Grid, flows: [Flow], pit_of: [PitId?], cell: Int) -> Bool {
+  pit_of.size == flows.size and 0 <= cell < flows.size and every other, flow in flows {
+    if pit_of[cell] is not none and flow is :level and touches(ground, cell, other) {
+      pit_of[other] == pit_of[cell]
+    }
+  }
+}
