@@ -142,3 +142,54 @@ pub spec fn ends_in_pits(ground: Grid, routes: Routes, pits: [Size], pit_of: [Pi
       pit == pit_of[end_of(ground, routes.flows, routes.rings, cell)]
     }
 }
+
+// What the later stages rely on: only inland cells drain to a pit, and water has to rise above a
+// pit's bottom to get out of its catchment.
+pub spec fn has_catchments(ground: Grid, pits: [Size], pit_of: [PitId?]) -> Bool {
+  pit_of.size == ground.values.size
+    and (every pit, cell in pits { cell < pit_of.size and pit_of[cell] == pit })
+    and (every cell, drains_to in pit_of {
+      if drains_to is some(pit) {
+        pit < pits.size and is_inland(ground, cell) and has_height(ground, cell) and cell > 0
+      }
+    })
+    and every cell, drains_to in pit_of {
+      every other in 0..pit_of.size {
+        if drains_to is some(pit) and touches(ground, cell, other) and pit_of[other] != pit {
+          height_between(ground, cell, other) > height_of(ground, pits[pit])
+        }
+      }
+    }
+}
+
+// How high water has to rise to get from one of two neighbors to the other.
+pub spec fn height_between(ground: Grid, cell: Int, other: Int) -> Int {
+  max(height_of(ground, cell), height_of(ground, other))
+}
+
+pub proof fn pits_have_catchments(ground: Grid, routes: Routes, pits: [Size], pit_of: [PitId?]) {
+  require ends_in_pits(ground, routes, pits, pit_of)
+  claim has_catchments(ground, pits, pit_of)
+
+  unfold ends_in_pits(ground, routes, pits, pit_of)
+  prove every cell in 0..pit_of.size {
+    end = end_of(ground, routes.flows, routes.rings, cell)
+    end == cell or routes.flows[end] is :off_map or height_of(ground, end) < height_of(ground, cell)
+  } by {
+    reaches_pits_by_slopes(ground, routes.flows, routes.rings, cell)
+  }
+}
+
+// A flat that leads to a pit has a slope on the way, or it would be part of that pit.
+proof fn reaches_pits_by_slopes(ground: Grid, flows: [Flow], rings: [Int], cell: Int) {
+  require runs_downhill(ground, flows, rings), 0 <= cell < flows.size
+  require every each in 0..flows.size { not is_stranded(ground, flows, each) }
+  decreases (height_of(ground, cell) - Int.min_value(), rings[cell])
+
+  spec end = end_of(ground, flows, rings, cell)
+  claim end == cell or flows[end] is :off_map or height_of(ground, end) < height_of(ground, cell)
+
+  if flows[cell] is :toward(_) {
+    reaches_pits_by_slopes(ground, flows, rings, step(ground, cell, flows[cell]))
+  }
+}
