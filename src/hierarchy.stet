@@ -1,9 +1,17 @@
 // Arranges the pits into nested depressions, by raising the water in all of them together and
 // noting what meets at each pass.
+part proofs/hierarchy
+
 import ./drainage { Drainage, PitId, height_at }
 import ./grid { Cell, Grid }
-import ./passes { Pass, find_passes }
-import ./redirects { Redirects }
+import ./nesting {
+  has_pits, is_hierarchy, is_inside, is_nested, is_within, parents_of, within_a_child,
+  spills_rightly,
+}
+import ./outlets { has_lowest_outlet, leads_out }
+import ./passes { Pass, are_the_passes, find_passes, is_real }
+import ./redirects { Redirects, lead }
+import ./routes { has_catchments, height_between, touches }
 import ./units { Length, Volume, volume_of }
 
 // A depression's position in the list of them. The pits come first, with their own numbers, and a
@@ -41,24 +49,59 @@ type Builder {
   depressions: List<Depression>,
   // Leads from a pit to the rising depression that it's part of, or off the map if it's done.
   rising: Redirects,
+  passes: ProofOnly<List<Pass>>,
+  pit_count: ProofOnly<Size>,
 }
 
 pub fn find_hierarchy(ground: Grid, drainage: Drainage) -> Hierarchy fails TooLarge {
+  proved require has_catchments(ground, drainage.pits, drainage.pit_of)
+  claim if succeeds {
+    is_hierarchy(result.depressions) and has_pits(result.depressions, drainage.pits.size)
+  }
+
+  claim if succeeds {
+    every id in 0..result.depressions.size {
+      has_lowest_outlet(ground, drainage.pit_of, result.depressions, id)
+    }
+  }
+
   passes = find_passes(ground, drainage)
   cells = cells_by_height(ground, drainage)
-  var builder = Builder.new(ground, drainage.pits), bed = List<BedCell>(), next = 0
-  for tied in passes.chunks_by(pass => pass.height) {
+  ties = passes.chunks_by(pass => pass.height)
+  proof ties_are_in_order(passes)
+  var builder = Builder.new(ground, drainage.pits, passes), bed = List<BedCell>(), next = 0
+  for done, tied in ties {
+    invariant builder.passes == passes and builder.pit_count == drainage.pits.size
+    invariant builder.is_ready_for(ties, done)
+
     while cells.get(next) is some(cell) and cell.height < tied[0].height {
-      if builder.submerge(cell) { bed.push(cell) }
+      invariant builder.passes == passes and builder.pit_count == drainage.pits.size
+      invariant builder.is_ready_for(ties, done)
+
+      if builder.submerge(cell, tied[0].height) { bed.push(cell) }
       next += 1
     }
 
-    // Merging goes first. Otherwise one of two depressions that share a rim could be given an
-    // outlet of the same height that leads away, and they would never become one pool.
-    for pass in tied { builder.merge_across(pass) }
-    for pass in tied { builder.drain_across(pass) }
+    builder.cross(tied)
+    proof ready_for_the_next(
+      builder.depressions,
+      builder.rising.leads(),
+      passes,
+      builder.pit_count,
+      ties,
+      done,
+    )
   }
 
+  proof all_find_outlets(
+    ground,
+    drainage.pits,
+    drainage.pit_of,
+    builder.depressions,
+    builder.rising.leads(),
+    passes,
+    level_of(ties, ties.size),
+  )
   Hierarchy { depressions: builder.depressions, bed }
 }
 
@@ -74,7 +117,17 @@ fn cells_by_height(ground: Grid, drainage: Drainage) -> List<BedCell> {
   cells
 }
 
-fn Builder.new(ground: Grid, pits: [Size]) -> Builder {
+fn Builder.new(ground: Grid, pits: [Size], _passes: [Pass]) -> Builder {
+  claim result.passes == _passes
+    and result.pit_count == pits.size
+    and result.depressions.size == pits.size
+  claim every depression in result.depressions {
+    depression.parent is none and depression.children is none
+  }
+
+  claim result.rising.leads().size == 2 * pits.size
+    and every id, end in result.rising.leads() { end == id }
+
   depressions = pits.map(index => Depression {
     children: none,
     parent: none,
@@ -87,43 +140,133 @@ fn Builder.new(ground: Grid, pits: [Size]) -> Builder {
   })
 
   // Each merge makes one depression out of two, so there are fewer merges than pits.
-  Builder { ground, depressions, rising: Redirects.new(2 * pits.size) }
+  Builder {
+    ground,
+    depressions,
+    rising: Redirects.new(2 * pits.size),
+    passes: proof_only(_passes),
+    pit_count: proof_only(pits.size),
+  }
 }
 
 // Adds a cell to the depression around it. Returns false if that has already found its rim.
-fn Builder.submerge(edit self, cell: BedCell) -> Bool {
+fn Builder.submerge(edit self, cell: BedCell, _level: Length) -> Bool {
+  proved require @has_risen_to(_level) and drained_below(@depressions, @rising.leads(), _level)
+  claim if succeeds {
+    @has_risen_to(_level) and drained_below(@depressions, @rising.leads(), _level)
+  }
+
+  claim @rising.leads() == (old @rising).leads()
+
   id = @rising.follow(cell.pit) else return false
   @depressions[id].rise_to(cell.height)
   @depressions[id].cell_count += 1
+  prove parents_of(@depressions) == parents_of(old @depressions)
+  prove every each in 0..@depressions.size {
+    @rising.leads()[each] == each or spills_rightly(@depressions, each)
+  }
+
   true
+}
+
+// Raises the water over some passes that are all the same height.
+fn Builder.cross(edit self, tied: [Pass]) {
+  proved require tied.size > 0
+  spec level = tied[0].height
+  proved require every pass in tied { pass.height == level and @passes.has(pass) }
+  proved require @has_risen_to(level) and drained_below(@depressions, @rising.leads(), level)
+  claim if succeeds {
+    @has_risen_to(level) and every pass in tied { is_closed(@rising.leads(), pass) }
+  }
+
+  // Merging goes first. Otherwise one of two depressions that share a rim could be given an
+  // outlet of the same height that leads away, and they would never become one pool.
+  for done, pass in tied {
+    invariant @has_risen_to(level) and drained_below(@depressions, @rising.leads(), level)
+    invariant every earlier in 0..done { is_quiet(@rising.leads(), tied[earlier]) }
+
+    @merge_across(pass)
+  }
+
+  for done, pass in tied {
+    invariant @has_risen_to(level)
+    invariant every each in tied { is_merged_across(@depressions, @rising.leads(), each) }
+    invariant every earlier in 0..done { is_closed(@rising.leads(), tied[earlier]) }
+
+    @drain_across(pass)
+  }
 }
 
 // If the pass is between two rising depressions, it's the outlet of both, and they get a parent.
 fn Builder.merge_across(edit self, pass: Pass) {
+  proved require @has_risen_to(pass.height) and @passes.has(pass)
+  proved require drained_below(@depressions, @rising.leads(), pass.height)
+  claim if succeeds { @has_risen_to(pass.height) }
+  claim if succeeds { drained_below(@depressions, @rising.leads(), pass.height) }
+  claim if succeeds {
+    every each in @passes {
+      if each == pass or is_quiet((old @rising).leads(), each) { is_quiet(@rising.leads(), each) }
+    }
+  }
+
   first = @rising.follow(pass.sides.0) else return
   second = @rising.follow(pass.sides.1) else return
   if first == second { return }
 
+  spec (before, leads) = (parents_of(@depressions), @rising.leads())
+  proof first_pass_is_lowest(before, leads, @passes, pass, first, pass.sides.1)
+  proof first_pass_is_lowest(before, leads, @passes, pass, second, pass.sides.0)
   @set_outlet(first, pass, pass.sides.1)
   @set_outlet(second, pass, pass.sides.0)
   parent = Id(@depressions.size)
   @depressions.push(@parent_of(min(first, second), max(first, second)))
-  for child in [first, second] {
-    @depressions[child].parent = parent
-    @rising.redirect(child, parent)
+  @depressions[first].parent = parent
+  @depressions[second].parent = parent
+  @rising.redirect(first, parent)
+  @rising.redirect(second, parent)
+
+  spec after = parents_of(@depressions)
+  prove is_merger(before, after, first, second)
+  prove every id, end in leads {
+    @rising.leads()[id] == if end == first or end == second { some(parent) } else { end }
+  }
+
+  prove is_nested(@depressions)
+  prove is_tracked(after, @rising.leads())
+  prove every id in 0..before.size {
+    @rising.leads()[id] == id or spills_rightly(@depressions, id)
   }
 }
 
 // If just one side of the pass is still rising, that side spills over it and rises no further.
 fn Builder.drain_across(edit self, pass: Pass) {
+  proved require @has_risen_to(pass.height) and @passes.has(pass)
+  proved require is_merged_across(@depressions, @rising.leads(), pass)
+  claim if succeeds {
+    @has_risen_to(pass.height) and is_closed(@rising.leads(), pass)
+  }
+
+  claim if succeeds {
+    every each in @passes {
+      (not is_closed((old @rising).leads(), each) or is_closed(@rising.leads(), each))
+        and (not is_merged_across(old @depressions, (old @rising).leads(), each)
+          or is_merged_across(@depressions, @rising.leads(), each))
+    }
+  }
+
   (id, target) = match (@rising.follow(pass.sides.0), @rising.follow(pass.sides.1)) {
     (some(first), none) => (first, pass.sides.1)
     (none, some(second)) => (second, pass.sides.0)
     else => return
   }
 
+  proof first_pass_is_lowest(parents_of(@depressions), @rising.leads(), @passes, pass, id, target)
   @set_outlet(id, pass, target)
   @rising.redirect(id, none)
+  prove parents_of(@depressions) == parents_of(old @depressions)
+  prove every each in 0..@depressions.size {
+    @rising.leads()[each] == each or spills_rightly(@depressions, each)
+  }
 }
 
 fn Builder.set_outlet(edit self, id: Id, pass: Pass, target: PitId?) {

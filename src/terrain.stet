@@ -2,7 +2,9 @@
 import ./drainage { PitId, find_drainage }
 import ./grid { Cell, Grid }
 import ./hierarchy { BedCell, Depression, find_hierarchy }
-import ./routes { Routes, ends_in_pits }
+import ./nesting { has_pits, is_hierarchy }
+import ./outlets { has_lowest_outlet }
+import ./routes { Routes, ends_in_pits, pits_have_catchments }
 import ./units { Length }
 
 // Heights have to be this close to 0, so that slopes can be compared exactly.
@@ -33,6 +35,10 @@ pub type Terrain {
 }
   // Each cell's water runs downhill, and ends off the map or in the pit that `pit_of` names.
   claim ends_in_pits(@ground, @routes, @pits, @pit_of)
+
+  // The depressions nest, and each spills over its lowest outlet.
+  claim is_hierarchy(@depressions) and has_pits(@depressions, @pits.size)
+  claim every id in 0..@depressions.size { has_lowest_outlet(@ground, @pit_of, @depressions, id) }
   claim @catchments.cell_count() == cells_with_height(@ground)
 
 // How many cells drain to each pit, and how many drain straight off the map.
@@ -57,6 +63,7 @@ pub fn Terrain.new(take ground: Grid) -> Terrain fails TerrainError {
   }
 
   drainage = find_drainage(ground)
+  proof pits_have_catchments(ground, drainage.routes, drainage.pits, drainage.pit_of)
   found = find_hierarchy(ground, drainage) catch _ { fail :too_large }
   Terrain {
     catchments: measure_catchments(ground, drainage.pit_of, drainage.pits.size),
