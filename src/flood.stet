@@ -27,6 +27,7 @@ FloodError is Shown {
 pub data Balance { added: Volume, stored: Volume, ran_off: Volume }
 
 pub type Flood { pub readonly terrain: Terrain, storage: Storage }
+  claim @storage.depressions == @terrain.depressions
 
 // Starts with dry ground.
 pub fn Flood.new(take terrain: Terrain) -> Flood {

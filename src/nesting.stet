@@ -59,6 +59,11 @@ pub spec fn has_pits(depressions: [Depression], count: Int) -> Bool {
     and every id, depression in depressions { (depression.children is none) == (id < count) }
 }
 
+pub spec fn is_pit_or_off_map(depressions: [Depression], place: Int?) -> Bool {
+  id = place else return true
+  0 <= id < depressions.size and depressions[id].children is none
+}
+
 // The depression that this one merges with.
 pub spec fn sibling_of(depressions: [Depression], id: Int) -> Int? {
   (first, second) = try (try depressions.get(try (try depressions.get(id)).parent)).children

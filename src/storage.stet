@@ -1,7 +1,12 @@
 // Keeps count of the water in each depression, and passes on what doesn't fit. This is the only
 // module that changes an amount of water.
 import ./hierarchy { Depression, Id }
-import ./redirects { Redirects }
+import ./nesting { is_hierarchy, is_inside, is_pit_or_off_map, is_within, parents_of }
+import ./redirects { Redirects, lead }
+import ./spilling {
+  Filling, poured, filling_moves_on, has_full_children, is_open, is_stacked, landing,
+  lands_above_full_children, lands_within_all, next_from, overflow_lands_elsewhere,
+}
 import ./units { Volume }
 
 pub type Water = Volume where it >= 0
@@ -19,6 +24,8 @@ pub type Storage {
   pub readonly ran_off: Water = 0,
   // Leads from each full layer to the one that takes its overflow now.
   overflow: Redirects,
+  // The list that this was made from.
+  pub readonly depressions: ProofOnly<List<Depression>>,
 }
   // No water is lost or invented.
   claim @added.units == total_held(@layers) + @ran_off.units
@@ -28,13 +35,43 @@ pub type Storage {
     layer.held <= layer.room and (not layer.is_full or layer.held == layer.room)
   }
 
+  // A parent holds no water while either of its children has room.
+  claim is_stacked(@depressions, filling_of(@layers).is_full)
+  claim every id, layer in @layers {
+    layer.held == 0 or has_full_children(@depressions, filling_of(@layers).is_full, id)
+  }
+
+  // The shortcuts lead where the overflow would have gone, one step at a time.
+  claim are_shortcuts(@depressions, filling_of(@layers).is_full, @overflow.leads())
+
+pub spec fn filling_of(layers: [Layer]) -> Filling {
+  opaque
+
+  claim result.space.size == layers.size and result.is_full.size == layers.size
+  claim every id, layer in layers {
+    result.space[id] == layer.room.units - layer.held.units and result.is_full[id] == layer.is_full
+  }
+
+  Filling {
+    space: layers.map(layer => layer.room.units - layer.held.units),
+    is_full: layers.map(layer => layer.is_full),
+  }
+}
+
+spec fn are_shortcuts(depressions: [Depression], is_full: [Bool], leads: [u32?]) -> Bool {
+  is_stacked(depressions, is_full)
+    and leads.size == is_full.size
+    and every id, end in leads { end == landing(depressions, is_full, id) }
+}
+
 pub spec fn total_held(layers: [Layer]) -> Int { layers.sum(layer => layer.held.units) }
 
 pub fn Storage.new(depressions: [Depression]) -> Storage {
-  claim result.added == 0 and result.ran_off == 0
+  proved require is_hierarchy(depressions)
+  claim result.added == 0 and result.ran_off == 0 and result.depressions == depressions
 
   layers = depressions.map(depression => Layer { room: own_room(depressions, depression) })
-  Storage { layers, overflow: Redirects.new(layers.size) }
+  Storage { layers, overflow: Redirects.new(layers.size), depressions: proof_only(depressions) }
 }
 
 fn own_room(depressions: [Depression], depression: Depression) -> Water {
@@ -54,12 +91,22 @@ pub fn Storage.can_take(self, water: Water) -> Bool {
   @added.checked_add(water) is not none
 }
 
-// Adds water to a pit, or to what has run off if `pit` is none. `depressions` has to be the list
-// that this was made from.
+// Adds water to a pit, or to what has run off if `pit` is none.
 pub fn Storage.pour(edit self, depressions: [Depression], pit: Id?, water: Water) {
   require @can_take(water)
+  proved require depressions == @depressions and is_pit_or_off_map(depressions, pit)
   claim @added == old @added + water
+  claim filling_of(@layers) == poured(depressions, filling_of(old @layers), pit, water.units)
   claim terminates
+  claim never panics
+
+  // Water never leaves a depression that isn't full, at any level of the hierarchy.
+  claim every outer in 0..@layers.size {
+    if is_inside(parents_of(depressions), pit, outer) and not @layers[outer].is_full {
+      @ran_off == old @ran_off
+        and is_same_outside(parents_of(depressions), old @layers, @layers, outer)
+    }
+  }
 
   // More water never makes a depression lose any, and what has run off never comes back.
   claim @ran_off >= old @ran_off and @layers.size == (old @layers).size
@@ -74,29 +121,72 @@ pub fn Storage.pour(edit self, depressions: [Depression], pit: Id?, water: Water
   // with its children, and not only when more water happens to reach it.
   while @overflow.follow(from) is some(id) {
     invariant @added.units == total_held(@layers) + @ran_off.units + left.units
+    invariant @layers.size == depressions.size and @ran_off == old @ran_off
+    invariant are_shortcuts(depressions, filling_of(@layers).is_full, @overflow.leads())
+    invariant is_open(depressions, filling_of(@layers).is_full, from)
+    invariant every each, layer in @layers {
+      layer.held <= layer.room
+        and (not layer.is_full or layer.held == layer.room)
+        and (layer.held == 0 or has_full_children(depressions, filling_of(@layers).is_full, each))
+    }
+
+    invariant poured(depressions, filling_of(@layers), from, left.units)
+      == poured(depressions, filling_of(old @layers), pit, water.units)
+    invariant every outer in 0..@layers.size {
+      if is_inside(parents_of(depressions), pit, outer) and not @layers[outer].is_full {
+        is_inside(parents_of(depressions), from, outer)
+          and is_same_outside(parents_of(depressions), old @layers, @layers, outer)
+      }
+    }
+
     decreases @layers.count(layer => not layer.is_full)
 
+    spec before = filling_of(@layers)
+    proof lands_above_full_children(depressions, before.is_full, from)
+    proof lands_within_all(depressions, before.is_full, from)
+    proof unfold poured(depressions, before, from, left.units)
     layer = @layers[id]
-    if layer.is_full { panic("overflow is never led to a full layer") }
     space = layer.room - layer.held
     if left < space {
       @layers[id].held += left
+      prove filling_of(@layers) == before.with_more(id, left.units)
       return
     }
 
     left -= space
     @layers[id] = Layer { room: layer.room, held: layer.room, is_full: true }
+    prove filling_of(@layers) == before.with_full(id)
+    proof overflow_lands_elsewhere(depressions, before.is_full, id)
+    prove landing(depressions, before.is_full, id) == id
     @overflow.redirect(id, overflow_target(depressions, @layers, id))
+    prove every each, end in @overflow.leads() {
+      end == landing(depressions, filling_of(@layers).is_full, each)
+    } by {
+      filling_moves_on(depressions, before.is_full, id, each)
+    }
+
     from = id
   }
 
+  proof unfold poured(depressions, filling_of(@layers), from, left.units)
+  proof lands_within_all(depressions, filling_of(@layers).is_full, from)
   @ran_off += left
+}
+
+spec fn is_same_outside(parents: [Id?], before: [Layer], after: [Layer], outer: Int) -> Bool {
+  before.size == after.size
+    and every id, layer in before { is_within(parents, id, outer) or after[id] == layer }
 }
 
 // A full depression spills over its outlet, unless the one that shares its rim is full too. Then
 // both rise together. The first of the two to fill needn't be redirected again at that point, since
 // its overflow runs through the second.
 fn overflow_target(depressions: [Depression], layers: [Layer], id: Id) -> Id? {
+  proved require is_hierarchy(depressions)
+    and id < layers.size == depressions.size
+    and layers[id].is_full
+  claim result == next_from(depressions, filling_of(layers).is_full, id)
+
   depression = depressions[id]
   if depression.parent is some(parent) and has_merged(depressions[parent], layers) { return parent }
   depression.spills_into

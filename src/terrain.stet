@@ -2,7 +2,7 @@
 import ./drainage { PitId, find_drainage }
 import ./grid { Cell, Grid }
 import ./hierarchy { BedCell, Depression, find_hierarchy }
-import ./nesting { has_pits, is_hierarchy }
+import ./nesting { has_pits, is_hierarchy, is_pit_or_off_map }
 import ./outlets { has_lowest_outlet }
 import ./routes { Routes, ends_in_pits, pits_have_catchments }
 import ./units { Length }
@@ -30,11 +30,14 @@ pub type Terrain {
   pub readonly catchments: Catchments,
   internal readonly bed: List<BedCell>,
   // For proofs: a cell of each pit, and the way that each cell's water goes.
-  pits: ProofOnly<List<Size>>,
+  internal readonly pits: ProofOnly<List<Size>>,
   routes: ProofOnly<Routes>,
 }
   // Each cell's water runs downhill, and ends off the map or in the pit that `pit_of` names.
   claim ends_in_pits(@ground, @routes, @pits, @pit_of)
+
+  claim every pit in @pit_of { is_pit_or_off_map(@depressions, pit) }
+  claim @catchments.of_pits.size == @pits.size and @pit_of.size == @ground.values.size
 
   // The depressions nest, and each spills over its lowest outlet.
   claim is_hierarchy(@depressions) and has_pits(@depressions, @pits.size)
