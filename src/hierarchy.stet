@@ -1,6 +1,6 @@
 // Arranges the pits into nested depressions, by raising the water in all of them together and
 // noting what meets at each pass.
-part proofs/hierarchy
+part proofs/capacity, proofs/hierarchy
 
 import ./drainage { Drainage, PitId, height_at }
 import ./grid { Cell, Grid }
@@ -11,8 +11,12 @@ import ./nesting {
 import ./outlets { has_lowest_outlet, leads_out }
 import ./passes { Pass, are_the_passes, find_passes, is_real }
 import ./redirects { Redirects, lead }
-import ./routes { has_catchments, height_between, touches }
+import ./routes { has_catchments, has_height, height_between, height_of, touches }
 import ./units { Length, Volume, volume_of }
+import ./volumes {
+  bed_holds_it_all, catchment_cells, cells_under, is_above_rims, is_bed, is_measured, is_rising,
+  rises_evenly, water_under,
+}
 
 // A depression's position in the list of them. The pits come first, with their own numbers, and a
 // parent comes after its children.
@@ -37,8 +41,12 @@ pub data Depression {
 // A cell that's under water when every depression is full.
 pub data BedCell { height: Length, pit: PitId }
 
-// `bed` is sorted from lowest to highest.
-pub data Hierarchy { depressions: List<Depression>, bed: List<BedCell> }
+// `bed` is sorted from lowest to highest. The other cells that drain to a pit are `dry`.
+pub data Hierarchy {
+  depressions: List<Depression>,
+  bed: List<BedCell>,
+  dry: ProofOnly<List<BedCell>>,
+}
 
 // A depression holds more than a Volume can count.
 pub data TooLarge {}
@@ -49,6 +57,8 @@ type Builder {
   depressions: List<Depression>,
   // Leads from a pit to the rising depression that it's part of, or off the map if it's done.
   rising: Redirects,
+  bed: List<BedCell> = [],
+  dry: ProofOnly<List<BedCell>> = proof_only([]),
   passes: ProofOnly<List<Pass>>,
   pit_count: ProofOnly<Size>,
 }
@@ -65,49 +75,52 @@ pub fn find_hierarchy(ground: Grid, drainage: Drainage) -> Hierarchy fails TooLa
     }
   }
 
+  spec all = catchment_cells(ground, drainage.pit_of, drainage.pit_of.size)
+  claim if succeeds { is_bed(result.depressions, all, result.bed, result.dry) }
+  claim if succeeds {
+    every id in 0..result.depressions.size { is_measured(result.depressions, all, id) }
+  }
+
   passes = find_passes(ground, drainage)
   cells = cells_by_height(ground, drainage)
   ties = passes.chunks_by(pass => pass.height)
   proof ties_are_in_order(passes)
-  var builder = Builder.new(ground, drainage.pits, passes), bed = List<BedCell>(), next = 0
+  var builder = Builder.new(ground, drainage.pits, passes), next = 0
   for done, tied in ties {
-    invariant builder.passes == passes and builder.pit_count == drainage.pits.size
     invariant builder.is_ready_for(ties, done)
+      and builder.has_taken(cells, next, level_of(ties, done))
 
     while cells.get(next) is some(cell) and cell.height < tied[0].height {
-      invariant builder.passes == passes and builder.pit_count == drainage.pits.size
-      invariant builder.is_ready_for(ties, done)
+      invariant builder.is_ready_for(ties, done) and builder.has_taken(cells, next, tied[0].height)
 
-      if builder.submerge(cell, tied[0].height) { bed.push(cell) }
+      builder.submerge(cell, tied[0].height)
       next += 1
     }
 
     builder.cross(tied)
-    proof ready_for_the_next(
-      builder.depressions,
-      builder.rising.leads(),
-      passes,
-      builder.pit_count,
-      ties,
-      done,
-    )
+    proof ready_for_the_next(builder, ties, done)
+    proof counted_higher(builder, tied[0].height, level_of(ties, done + 1))
   }
 
-  proof all_find_outlets(
-    ground,
-    drainage.pits,
-    drainage.pit_of,
-    builder.depressions,
-    builder.rising.leads(),
-    passes,
-    level_of(ties, ties.size),
-  )
-  Hierarchy { depressions: builder.depressions, bed }
+  proof all_find_outlets(ground, drainage, builder, level_of(ties, ties.size))
+  proof all_are_measured(ground, drainage, builder, cells, next, level_of(ties, ties.size))
+  Hierarchy {
+    depressions: builder.depressions,
+    dry: proof_only(builder.dry + cells[next..]),
+    bed: builder.bed,
+  }
 }
 
 fn cells_by_height(ground: Grid, drainage: Drainage) -> List<BedCell> {
+  proved require has_catchments(ground, drainage.pits, drainage.pit_of)
+  claim is_permutation(result, catchment_cells(ground, drainage.pit_of, drainage.pit_of.size))
+  claim is_rising(result) and every cell in result { cell.pit < drainage.pits.size }
+
   var cells = List<BedCell>()
   for index, drains_to in drainage.pit_of {
+    invariant cells == catchment_cells(ground, drainage.pit_of, index)
+    invariant every cell in cells { cell.pit < drainage.pits.size }
+
     if drains_to is some(pit) {
       cells.push(BedCell { height: height_at(ground, index), pit })
     }
@@ -122,8 +135,13 @@ fn Builder.new(ground: Grid, pits: [Size], _passes: [Pass]) -> Builder {
     and result.pit_count == pits.size
     and result.depressions.size == pits.size
   claim every depression in result.depressions {
-    depression.parent is none and depression.children is none
+    depression.parent is none
+      and depression.children is none
+      and depression.capacity == 0
+      and depression.cell_count == 0
   }
+
+  claim result.bed.is_empty() and result.dry.is_empty()
 
   claim result.rising.leads().size == 2 * pits.size
     and every id, end in result.rising.leads() { end == id }
@@ -149,24 +167,36 @@ fn Builder.new(ground: Grid, pits: [Size], _passes: [Pass]) -> Builder {
   }
 }
 
-// Adds a cell to the depression around it. Returns false if that has already found its rim.
-fn Builder.submerge(edit self, cell: BedCell, _level: Length) -> Bool {
+// Adds a cell to the depression around it, unless that has already found its rim.
+fn Builder.submerge(edit self, cell: BedCell, _level: Length) {
+  proved require @is_counted_to(_level)
+    and @is_under(cell.height)
+    and cell.height < _level
+    and cell.pit < @pit_count
   proved require @has_risen_to(_level) and drained_below(@depressions, @rising.leads(), _level)
   claim if succeeds {
     @has_risen_to(_level) and drained_below(@depressions, @rising.leads(), _level)
   }
 
-  claim @rising.leads() == (old @rising).leads()
+  claim if succeeds { @is_counted_to(_level) and @is_under(cell.height) }
+  claim if succeeds {
+    (@bed == old @bed + [cell] and @dry == old @dry)
+      or (@bed == old @bed and @dry == old @dry + [cell])
+  }
 
-  id = @rising.follow(cell.pit) else return false
+  id = @rising.follow(cell.pit) else {
+    @dry = proof_only(@dry + [cell])
+    return
+  }
+
+  proof raising_adds_a_layer(self, id, cell.height, _level)
   @depressions[id].rise_to(cell.height)
   @depressions[id].cell_count += 1
+  @bed.push(cell)
   prove parents_of(@depressions) == parents_of(old @depressions)
   prove every each in 0..@depressions.size {
     @rising.leads()[each] == each or spills_rightly(@depressions, each)
   }
-
-  true
 }
 
 // Raises the water over some passes that are all the same height.
@@ -175,6 +205,8 @@ fn Builder.cross(edit self, tied: [Pass]) {
   spec level = tied[0].height
   proved require every pass in tied { pass.height == level and @passes.has(pass) }
   proved require @has_risen_to(level) and drained_below(@depressions, @rising.leads(), level)
+  proved require @is_counted_to(level)
+  claim if succeeds { @is_counted_to(level) }
   claim if succeeds {
     @has_risen_to(level) and every pass in tied { is_closed(@rising.leads(), pass) }
   }
@@ -183,13 +215,14 @@ fn Builder.cross(edit self, tied: [Pass]) {
   // outlet of the same height that leads away, and they would never become one pool.
   for done, pass in tied {
     invariant @has_risen_to(level) and drained_below(@depressions, @rising.leads(), level)
+    invariant @is_counted_to(level)
     invariant every earlier in 0..done { is_quiet(@rising.leads(), tied[earlier]) }
 
     @merge_across(pass)
   }
 
   for done, pass in tied {
-    invariant @has_risen_to(level)
+    invariant @has_risen_to(level) and @is_counted_to(level)
     invariant every each in tied { is_merged_across(@depressions, @rising.leads(), each) }
     invariant every earlier in 0..done { is_closed(@rising.leads(), tied[earlier]) }
 
@@ -199,9 +232,9 @@ fn Builder.cross(edit self, tied: [Pass]) {
 
 // If the pass is between two rising depressions, it's the outlet of both, and they get a parent.
 fn Builder.merge_across(edit self, pass: Pass) {
-  proved require @has_risen_to(pass.height) and @passes.has(pass)
+  proved require @has_risen_to(pass.height) and @is_counted_to(pass.height) and @passes.has(pass)
   proved require drained_below(@depressions, @rising.leads(), pass.height)
-  claim if succeeds { @has_risen_to(pass.height) }
+  claim if succeeds { @has_risen_to(pass.height) and @is_counted_to(pass.height) }
   claim if succeeds { drained_below(@depressions, @rising.leads(), pass.height) }
   claim if succeeds {
     every each in @passes {
@@ -216,6 +249,8 @@ fn Builder.merge_across(edit self, pass: Pass) {
   spec (before, leads) = (parents_of(@depressions), @rising.leads())
   proof first_pass_is_lowest(before, leads, @passes, pass, first, pass.sides.1)
   proof first_pass_is_lowest(before, leads, @passes, pass, second, pass.sides.0)
+  proof raising_adds_a_layer(self, first, pass.height, pass.height)
+  proof raising_adds_a_layer(self, second, pass.height, pass.height)
   @set_outlet(first, pass, pass.sides.1)
   @set_outlet(second, pass, pass.sides.0)
   parent = Id(@depressions.size)
@@ -236,14 +271,21 @@ fn Builder.merge_across(edit self, pass: Pass) {
   prove every id in 0..before.size {
     @rising.leads()[id] == id or spills_rightly(@depressions, id)
   }
+
+  prove every id, depression in @depressions {
+    is_counted(after, @bed, id, depression, @rising.leads()[id] == id, pass.height)
+  } by {
+    merger_adds_up(before, after, first, second, @bed, id, depression.rim.units)
+    merger_adds_up(before, after, first, second, @bed, id, pass.height.units)
+  }
 }
 
 // If just one side of the pass is still rising, that side spills over it and rises no further.
 fn Builder.drain_across(edit self, pass: Pass) {
-  proved require @has_risen_to(pass.height) and @passes.has(pass)
+  proved require @has_risen_to(pass.height) and @is_counted_to(pass.height) and @passes.has(pass)
   proved require is_merged_across(@depressions, @rising.leads(), pass)
   claim if succeeds {
-    @has_risen_to(pass.height) and is_closed(@rising.leads(), pass)
+    @has_risen_to(pass.height) and @is_counted_to(pass.height) and is_closed(@rising.leads(), pass)
   }
 
   claim if succeeds {
@@ -261,6 +303,7 @@ fn Builder.drain_across(edit self, pass: Pass) {
   }
 
   proof first_pass_is_lowest(parents_of(@depressions), @rising.leads(), @passes, pass, id, target)
+  proof raising_adds_a_layer(self, id, pass.height, pass.height)
   @set_outlet(id, pass, target)
   @rising.redirect(id, none)
   prove parents_of(@depressions) == parents_of(old @depressions)

@@ -6,6 +6,7 @@ import ./nesting { has_pits, is_hierarchy, is_pit_or_off_map }
 import ./outlets { has_lowest_outlet }
 import ./routes { Routes, ends_in_pits, pits_have_catchments }
 import ./units { Length }
+import ./volumes { catchment_cells, is_bed, is_measured }
 
 // Heights have to be this close to 0, so that slopes can be compared exactly.
 const largest_height: Length = 1_000_000_000
@@ -29,7 +30,8 @@ pub type Terrain {
   pub readonly pit_of: List<PitId?>,
   pub readonly catchments: Catchments,
   internal readonly bed: List<BedCell>,
-  // For proofs: a cell of each pit, and the way that each cell's water goes.
+  // For proofs: the cells that the bed leaves out, a cell of each pit, and each cell's route.
+  internal readonly dry: ProofOnly<List<BedCell>>,
   internal readonly pits: ProofOnly<List<Size>>,
   routes: ProofOnly<Routes>,
 }
@@ -43,6 +45,12 @@ pub type Terrain {
   claim is_hierarchy(@depressions) and has_pits(@depressions, @pits.size)
   claim every id in 0..@depressions.size { has_lowest_outlet(@ground, @pit_of, @depressions, id) }
   claim @catchments.cell_count() == cells_with_height(@ground)
+
+  // Each holds just what the ground below its rim can.
+  claim every id in 0..@depressions.size {
+    is_measured(@depressions, catchment_cells(@ground, @pit_of, @pit_of.size), id)
+  }
+  claim is_bed(@depressions, catchment_cells(@ground, @pit_of, @pit_of.size), @bed, @dry)
 
 // How many cells drain to each pit, and how many drain straight off the map.
 pub data Catchments { of_pits: List<Size>, off_map: Size }
@@ -74,6 +82,7 @@ pub fn Terrain.new(take ground: Grid) -> Terrain fails TerrainError {
     depressions: found.depressions,
     pit_of: drainage.pit_of,
     bed: found.bed,
+    dry: found.dry,
     pits: proof_only(drainage.pits),
     routes: drainage.routes,
   }

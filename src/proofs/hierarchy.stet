@@ -235,53 +235,31 @@ proof fn ties_are_in_order(passes: [Pass]) {
   }
 }
 
-spec fn is_ready(
-  depressions: [Depression],
-  leads: [u32?],
-  passes: [Pass],
-  pit_count: Int,
-  ties: [List<Pass>],
-  done: Int,
-) -> Bool {
-  has_risen(depressions, leads, passes, pit_count, level_of(ties, done))
+spec fn Builder.is_ready_for(self, ties: [List<Pass>], done: Int) -> Bool {
+  @has_risen_to(level_of(ties, done))
     and if done < ties.size {
-      drained_below(depressions, leads, level_of(ties, done))
+      drained_below(@depressions, @rising.leads(), level_of(ties, done))
     } else {
-      every pass in passes { is_closed(leads, pass) }
+      every pass in @passes { is_closed(@rising.leads(), pass) }
     }
 }
 
-spec fn Builder.is_ready_for(self, ties: [List<Pass>], done: Int) -> Bool {
-  is_ready(@depressions, @rising.leads(), @passes, @pit_count, ties, done)
-}
-
-proof fn ready_for_the_next(
-  depressions: [Depression],
-  leads: [u32?],
-  passes: [Pass],
-  pit_count: Int,
-  ties: [List<Pass>],
-  done: Int,
-) {
-  require are_ties(passes, ties), 0 <= done < ties.size
-  require has_risen(depressions, leads, passes, pit_count, level_of(ties, done))
-  require every pass in ties[done] { is_closed(leads, pass) }
-  claim is_ready(depressions, leads, passes, pit_count, ties, done + 1)
+proof fn ready_for_the_next(builder: Builder, ties: [List<Pass>], done: Int) {
+  require are_ties(builder.passes, ties), 0 <= done < ties.size
+  require builder.has_risen_to(level_of(ties, done))
+  require every pass in ties[done] { is_closed(builder.rising.leads(), pass) }
+  claim builder.is_ready_for(ties, done + 1)
 }
 
 // Once every pass is crossed, nothing is still rising, and each rim is the lowest way out.
-proof fn all_find_outlets(
-  ground: Grid,
-  pits: [Size],
-  pit_of: [PitId?],
-  depressions: [Depression],
-  leads: [u32?],
-  passes: [Pass],
-  level: Length,
-) {
+proof fn all_find_outlets(ground: Grid, drainage: Drainage, builder: Builder, level: Length) {
+  spec (pits, pit_of) = (drainage.pits, drainage.pit_of)
+  spec (depressions, leads, passes) = (builder.depressions, builder.rising.leads(), builder.passes)
+
   require has_catchments(ground, pits, pit_of), are_the_passes(ground, pit_of, passes)
   require has_risen(depressions, leads, passes, pits.size, level)
   require every pass in passes { is_closed(leads, pass) }
+
   claim every id in 0..depressions.size { leads[id] is none }
   claim is_hierarchy(depressions)
   claim every id in 0..depressions.size { has_lowest_outlet(ground, pit_of, depressions, id) }
