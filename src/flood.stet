@@ -33,7 +33,7 @@ pub type Flood { pub readonly terrain: Terrain, storage: Storage }
 pub fn Flood.new(take terrain: Terrain) -> Flood {
   claim result.storage.added == 0
 
-  Flood { storage: Storage.new(terrain.depressions), terrain }
+  Flood { storage: Storage.new(terrain.depressions, terrain.catchments.of_pits.size), terrain }
 }
 
 pub fn Flood.balance(self) -> Balance {

@@ -1,7 +1,10 @@
 // Keeps count of the water in each depression, and passes on what doesn't fit. This is the only
 // module that changes an amount of water.
 import ./hierarchy { Depression, Id }
-import ./nesting { is_hierarchy, is_inside, is_pit_or_off_map, is_within, parents_of }
+import ./nesting { has_pits, is_hierarchy, is_inside, is_pit_or_off_map, is_within, parents_of }
+import ./portions {
+  Amounts, all_at_once, can_pour, no_water_leaves_it_dry, portion_joins_its_dose, room_in, when_dry,
+}
 import ./redirects { Redirects, lead }
 import ./spilling {
   Filling, poured, filling_moves_on, has_full_children, is_open, is_stacked, landing,
@@ -26,6 +29,8 @@ pub type Storage {
   overflow: Redirects,
   // The list that this was made from.
   pub readonly depressions: ProofOnly<List<Depression>>,
+  // All that has been poured into each pit.
+  pub readonly inflows: ProofOnly<Amounts>,
 }
   // No water is lost or invented.
   claim @added.units == total_held(@layers) + @ran_off.units
@@ -40,6 +45,11 @@ pub type Storage {
   claim every id, layer in @layers {
     layer.held == 0 or has_full_children(@depressions, filling_of(@layers).is_full, id)
   }
+
+  // However the water was added, it's where it would be if each pit had got its own in one dose.
+  claim has_pits(@depressions, @inflows.each.size) and can_pour(@depressions, @inflows.each)
+  claim filling_of(@layers) == all_at_once(@depressions, @inflows.each)
+  claim every id, layer in @layers { layer.room.units == room_in(@depressions, id) }
 
   // The shortcuts lead where the overflow would have gone, one step at a time.
   claim are_shortcuts(@depressions, filling_of(@layers).is_full, @overflow.leads())
@@ -66,12 +76,23 @@ spec fn are_shortcuts(depressions: [Depression], is_full: [Bool], leads: [u32?])
 
 pub spec fn total_held(layers: [Layer]) -> Int { layers.sum(layer => layer.held.units) }
 
-pub fn Storage.new(depressions: [Depression]) -> Storage {
+pub fn Storage.new(depressions: [Depression], _pit_count: Size) -> Storage {
   proved require is_hierarchy(depressions)
+    and every depression in depressions { depression.capacity > 0 }
+  proved require has_pits(depressions, _pit_count)
+  claim result.inflows.each.size == _pit_count and every water in result.inflows.each { water == 0 }
   claim result.added == 0 and result.ran_off == 0 and result.depressions == depressions
 
   layers = depressions.map(depression => Layer { room: own_room(depressions, depression) })
-  Storage { layers, overflow: Redirects.new(layers.size), depressions: proof_only(depressions) }
+  spec nothing = range_list(0, _pit_count).map(_ => 0)
+  prove filling_of(layers) == when_dry(depressions)
+  proof no_water_leaves_it_dry(depressions, nothing)
+  Storage {
+    layers,
+    overflow: Redirects.new(layers.size),
+    depressions: proof_only(depressions),
+    inflows: proof_only(Amounts { each: nothing }),
+  }
 }
 
 fn own_room(depressions: [Depression], depression: Depression) -> Water {
@@ -96,6 +117,8 @@ pub fn Storage.pour(edit self, depressions: [Depression], pit: Id?, water: Water
   require @can_take(water)
   proved require depressions == @depressions and is_pit_or_off_map(depressions, pit)
   claim @added == old @added + water
+  claim @inflows
+    == if pit is some(id) { (old @inflows).plus(id, water.units) } else { old @inflows }
   claim filling_of(@layers) == poured(depressions, filling_of(old @layers), pit, water.units)
   claim terminates
   claim never panics
@@ -114,6 +137,15 @@ pub fn Storage.pour(edit self, depressions: [Depression], pit: Id?, water: Water
     @layers[id].held >= (old @layers)[id].held and @layers[id].room == (old @layers)[id].room
   }
 
+  proof {
+    if pit is some(id) {
+      portion_joins_its_dose(depressions, @inflows.each, id, water.units)
+    } else {
+      unfold poured(depressions, filling_of(@layers), none, water.units)
+    }
+  }
+
+  @inflows = proof_only(if pit is some(id) { @inflows.plus(id, water.units) } else { @inflows })
   @added += water
   var left: Water = water, from = pit
 

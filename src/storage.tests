@@ -6,7 +6,7 @@ import ./sketch { trench }
 fn after_pouring(heights: Str, pit: Id?, water: Water) -> (List<Volume>, Volume) {
   ground = trench(heights)
   depressions = find_hierarchy(ground, find_drainage(ground)).depressions
-  var storage = Storage.new(depressions)
+  var storage = Storage.new(depressions, depressions.count(each => each.children is none))
   storage.pour(depressions, pit, water)
   (storage.layers.map(layer => Volume(layer.held)), storage.ran_off)
 }
