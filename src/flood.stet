@@ -1,5 +1,9 @@
 // Water on a terrain: adding it, and finding where it has gone.
+part proofs/flood
+
+import ./drainage { PitId }
 import ./grid { Cell, Grid }
+import ./portions { Amounts }
 import ./storage { Storage, Water, total_held }
 import ./survey { Survey, take_survey }
 import ./terrain { Terrain, cells_with_height }
@@ -26,14 +30,41 @@ FloodError is Shown {
 
 pub data Balance { added: Volume, stored: Volume, ran_off: Volume }
 
-pub type Flood { pub readonly terrain: Terrain, storage: Storage }
+pub type Flood {
+  pub readonly terrain: Terrain,
+  storage: Storage,
+  // For proofs: all the water that has been added to each cell.
+  fallen: ProofOnly<Amounts>,
+}
   claim @storage.depressions == @terrain.depressions
+    and @storage.inflows.each.size == @terrain.pits.size
+
+  // What has fallen on each cell has gone into the pit that it drains to, if there is one.
+  claim @storage.added.units == @fallen.each.sum()
+  claim has_run_into(@terrain.pit_of, @fallen.each, @storage.inflows.each)
+  claim every method { identical(@terrain, old @terrain) }
+
+// Water that's added in portions, in any order and by any of the methods, leaves the same pools and
+// depths as adding it all at once.
+pub proof fn only_the_totals_matter(one: Flood, other: Flood) {
+  require identical(one.terrain, other.terrain), one.fallen == other.fallen
+  claim one.balance() == other.balance()
+  claim if one.survey() returns first and other.survey() returns second { first == second }
+
+  prove one.storage.inflows.each == other.storage.inflows.each
+  prove one.storage.layers == other.storage.layers
+}
 
 // Starts with dry ground.
 pub fn Flood.new(take terrain: Terrain) -> Flood {
-  claim result.storage.added == 0
+  claim result.storage.added == 0 and every water in result.fallen.each { water == 0 }
+  claim identical(result.terrain, terrain)
 
-  Flood { storage: Storage.new(terrain.depressions, terrain.catchments.of_pits.size), terrain }
+  Flood {
+    storage: Storage.new(terrain.depressions, terrain.catchments.of_pits.size),
+    fallen: proof_only(Amounts { each: terrain.pit_of.map(_ => 0) }),
+    terrain,
+  }
 }
 
 pub fn Flood.balance(self) -> Balance {
@@ -52,6 +83,8 @@ pub fn Flood.pour(edit self, cell: Cell, depth: Depth) fails FloodError {
   claim fails == (@terrain.ground.get(cell) is none or not fits(old @storage, depth.units))
   claim if succeeds {
     @storage.added.units == old @storage.added.units + depth.units
+      and @fallen
+        == (old @fallen).plus(cell.row * @terrain.ground.columns + cell.column, depth.units)
   }
 
   claim if fails { identical(self, old self) }
@@ -61,6 +94,8 @@ pub fn Flood.pour(edit self, cell: Cell, depth: Depth) fails FloodError {
   water = Volume.units(depth.units)
   if not @storage.can_take(water) { fail :too_much_water }
   @storage.pour(@terrain.depressions, @terrain.pit_of[index], water)
+  proof more_on_one_cell(@terrain.pit_of, @fallen, (old @storage).inflows, index, water.units)
+  @fallen = proof_only(@fallen.plus(index, water.units))
 }
 
 // Adds the same depth of water to every cell that has a height.
@@ -68,6 +103,10 @@ pub fn Flood.rain(edit self, depth: Depth) fails FloodError {
   spec total = depth.units * cells_with_height((old @terrain).ground)
   claim fails == not fits(old @storage, total)
   claim if succeeds { @storage.added.units == old @storage.added.units + total }
+  claim if succeeds {
+    @fallen.each == with_rain(@terrain.ground.values, (old @fallen).each, depth)
+  }
+
   claim if fails { identical(self, old self) }
 
   catchments = @terrain.catchments
@@ -77,23 +116,39 @@ pub fn Flood.rain(edit self, depth: Depth) fails FloodError {
   for pit, size in catchments.of_pits {
     invariant @storage.added.units
       == old @storage.added.units + depth.units * catchments.of_pits[..pit].sum()
+    invariant @storage.inflows.each.size == catchments.of_pits.size
+    invariant every each, inflow in @storage.inflows.each {
+      inflow
+        == (old @storage).inflows.each[each]
+          + if each < pit { depth.units * catchments.of_pits[each] } else { 0 }
+    }
 
     @storage.pour(@terrain.depressions, u32(pit), Volume.units(depth.units * size))
   }
 
   @storage.pour(@terrain.depressions, none, Volume.units(depth.units * catchments.off_map))
+  proof more_on_every_cell(@terrain.ground.values, @terrain.pit_of, @fallen.each, depth)
+  @fallen = proof_only(Amounts { each: with_rain(@terrain.ground.values, @fallen.each, depth) })
 }
 
 // Adds a depth of its own to every cell that has a height. A missing depth adds nothing.
 pub fn Flood.rain_by_cell(edit self, depths: Grid) fails FloodError {
   spec under = (old @terrain).ground
-  spec fallen = total_rain(under.values, depths.values, depths.values.size)
+  spec all = total_rain(under.values, depths.values, depths.values.size)
   claim succeeds
     == (depths.rows == under.rows
       and depths.columns == under.columns
       and is_never_negative(under.values, depths.values, depths.values.size)
-      and fits(old @storage, fallen))
-  claim if succeeds { @storage.added.units == old @storage.added.units + fallen }
+      and fits(old @storage, all))
+  claim if succeeds { @storage.added.units == old @storage.added.units + all }
+  claim if succeeds {
+    every cell, water in @fallen.each {
+      water
+        == (old @fallen).each[cell]
+          + if under.values[cell] is none { 0 } else { depths.values[cell]?.units else 0 }
+    }
+  }
+
   claim if fails { identical(self, old self) }
 
   ground = @terrain.ground
@@ -116,9 +171,18 @@ pub fn Flood.rain_by_cell(edit self, depths: Grid) fails FloodError {
   for index in 0..depths.values.size {
     invariant @storage.added.units
       == old @storage.added.units + total_rain(ground.values, depths.values, index)
+    invariant @storage.added.units == @fallen.each.sum()
+    invariant has_run_into(@terrain.pit_of, @fallen.each, @storage.inflows.each)
+    invariant every cell, so_far in @fallen.each {
+      so_far
+        == (old @fallen).each[cell]
+          + if cell < index { rain_on(ground.values[cell], depths.values[cell]).units } else { 0 }
+    }
 
     water = rain_on(ground.values[index], depths.values[index])
+    proof more_on_one_cell(@terrain.pit_of, @fallen, @storage.inflows, index, water.units)
     @storage.pour(@terrain.depressions, @terrain.pit_of[index], water)
+    @fallen = proof_only(@fallen.plus(index, water.units))
   }
 }
 
@@ -145,13 +209,22 @@ spec fn is_never_negative(heights: [Length?], depths: [Length?], count: Int) -> 
   }
 }
 
-proof fn rain_only_grows(heights: [Length?], depths: [Length?], fewer: Int, more: Int) {
-  require 0 <= fewer <= more <= heights.size, more <= depths.size
-  claim if is_never_negative(heights, depths, more) {
-    total_rain(heights, depths, fewer) <= total_rain(heights, depths, more)
-  }
+// What has fallen on each cell, after some more on all those that have a height.
+spec fn with_rain(heights: [Length?], fallen: [Int], depth: Length) -> [Int] {
+  range_list(0, min(heights.size, fallen.size))
+    .map(cell => fallen[cell] + if heights[cell] is none { 0 } else { depth.units })
+}
 
-  if fewer < more { rain_only_grows(heights, depths, fewer, more - 1) }
+// What has fallen on those of the first `count` cells that drain to a pit.
+spec fn share_of(pit_of: [PitId?], fallen: [Int], pit: Int, count: Int) -> Int {
+  if count <= 0 or count > pit_of.size or count > fallen.size { return 0 }
+  share_of(pit_of, fallen, pit, count - 1)
+    + if pit_of[count - 1] == pit { fallen[count - 1] } else { 0 }
+}
+
+spec fn has_run_into(pit_of: [PitId?], fallen: [Int], inflows: [Int]) -> Bool {
+  fallen.size == pit_of.size
+    and every pit, inflow in inflows { inflow == share_of(pit_of, fallen, pit, pit_of.size) }
 }
 
 spec fn fits(storage: Storage, millionths: Int) -> Bool {

@@ -37,14 +37,19 @@ pub type Terrain {
 }
   // Each cell's water runs downhill, and ends off the map or in the pit that `pit_of` names.
   claim ends_in_pits(@ground, @routes, @pits, @pit_of)
+  claim @pit_of.size == @ground.values.size
+  claim every cell, pit in @pit_of {
+    is_pit_or_off_map(@depressions, pit) and (pit is none or @ground.values[cell] is not none)
+  }
 
-  claim every pit in @pit_of { is_pit_or_off_map(@depressions, pit) }
-  claim @catchments.of_pits.size == @pits.size and @pit_of.size == @ground.values.size
+  // Each cell that has a height is counted in its own catchment.
+  claim @catchments.of_pits.size == @pits.size
+    and @catchments.cell_count() == cells_with_height(@ground)
+  claim every pit, size in @catchments.of_pits { size == @pit_of.count(each => each == pit) }
 
   // The depressions nest, and each spills over its lowest outlet.
   claim is_hierarchy(@depressions) and has_pits(@depressions, @pits.size)
   claim every id in 0..@depressions.size { has_lowest_outlet(@ground, @pit_of, @depressions, id) }
-  claim @catchments.cell_count() == cells_with_height(@ground)
 
   // Each holds just what the ground below its rim can.
   claim every id in 0..@depressions.size {
@@ -89,11 +94,15 @@ pub fn Terrain.new(take ground: Grid) -> Terrain fails TerrainError {
 }
 
 fn measure_catchments(ground: Grid, pit_of: [PitId?], pit_count: Size) -> Catchments {
-  claim result.cell_count() == cells_with_height(ground)
+  proved require pit_of.size == ground.values.size
+    and every cell, pit in pit_of { pit is none or ground.values[cell] is not none }
+  claim result.cell_count() == cells_with_height(ground) and result.of_pits.size == pit_count
+  claim every pit, size in result.of_pits { size == pit_of.count(each => each == pit) }
 
   var of_pits = List<Size>.filled(pit_count, 0), off_map: Size = 0
   for index, height in ground.values {
     invariant of_pits.sum() + off_map == ground.values[..index].count(each => each is not none)
+    invariant every pit, size in of_pits { size == pit_of[..index].count(each => each == pit) }
 
     if height is none { continue }
     if pit_of[index] is some(pit) { of_pits[pit] += 1 } else { off_map += 1 }
