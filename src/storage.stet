@@ -46,6 +46,9 @@ pub type Storage {
     layer.held == 0 or has_full_children(@depressions, filling_of(@layers).is_full, id)
   }
 
+  // A depression overflows as soon as it's filled, so two that have reached their rim are one pool.
+  claim every id in 0..@layers.size { not is_brimming(@depressions, @layers, id) }
+
   // However the water was added, it's where it would be if each pit had got its own in one dose.
   claim has_pits(@depressions, @inflows.each.size) and can_pour(@depressions, @inflows.each)
   claim filling_of(@layers) == all_at_once(@depressions, @inflows.each)
@@ -66,6 +69,14 @@ pub spec fn filling_of(layers: [Layer]) -> Filling {
     space: layers.map(layer => layer.room.units - layer.held.units),
     is_full: layers.map(layer => layer.is_full),
   }
+}
+
+// Whether a depression is filled to its rim, but doesn't yet count as full.
+pub spec fn is_brimming(depressions: [Depression], layers: [Layer], id: Int) -> Bool {
+  layers.get(id) is some(layer)
+    and not layer.is_full
+    and layer.held == layer.room
+    and has_full_children(depressions, filling_of(layers).is_full, id)
 }
 
 spec fn are_shortcuts(depressions: [Depression], is_full: [Bool], leads: [u32?]) -> Bool {
@@ -162,6 +173,11 @@ pub fn Storage.pour(edit self, depressions: [Depression], pit: Id?, water: Water
         and (layer.held == 0 or has_full_children(depressions, filling_of(@layers).is_full, each))
     }
 
+    invariant every each in 0..@layers.size {
+      not is_brimming(depressions, @layers, each)
+        or landing(depressions, filling_of(@layers).is_full, from) == each
+    }
+
     invariant poured(depressions, filling_of(@layers), from, left.units)
       == poured(depressions, filling_of(old @layers), pit, water.units)
     invariant every outer in 0..@layers.size {
@@ -195,6 +211,14 @@ pub fn Storage.pour(edit self, depressions: [Depression], pit: Id?, water: Water
       end == landing(depressions, filling_of(@layers).is_full, each)
     } by {
       filling_moves_on(depressions, before.is_full, id, each)
+    }
+
+    prove every each in 0..@layers.size {
+      not is_brimming(depressions, @layers, each)
+        or landing(depressions, filling_of(@layers).is_full, id) == each
+    } by {
+      unfold landing(depressions, filling_of(@layers).is_full, id)
+      unfold landing(depressions, filling_of(@layers).is_full, each)
     }
 
     from = id

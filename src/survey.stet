@@ -1,7 +1,15 @@
 // Turns the amount of water in each depression into pools, their levels and each cell's depth.
+part proofs/survey
+
 import ./grid { Grid }
-import ./hierarchy { Depression, Id }
-import ./storage { Layer, has_merged }
+import ./hierarchy { BedCell, Depression, Id }
+import ./nesting { is_inside, is_within, parents_of }
+import ./portions { room_in }
+import ./spilling { has_full_children, is_stacked }
+import ./storage { Layer, filling_of, has_merged, is_brimming, total_held }
+import ./volumes {
+  bed_holds_it_all, catchment_cells, cells_under, is_measured, is_rising, rises_evenly, water_under,
+}
 import ./terrain { Terrain }
 import ./units { Length, Volume, volume_of }
 
@@ -24,6 +32,19 @@ pub data Survey {
   depths: Grid,
 }
 
+// Whether these could be the layers of a Storage for these depressions.
+pub spec fn are_layers(depressions: [Depression], layers: [Layer]) -> Bool {
+  is_full = filling_of(layers).is_full
+  is_stacked(depressions, is_full) and every id, layer in layers {
+    layer.room.units == room_in(depressions, id)
+      and layer.held <= layer.room
+      and (not layer.is_full or layer.held == layer.room)
+      and (layer.held == 0 or has_full_children(depressions, is_full, id))
+      and not is_brimming(depressions, layers, id)
+      and depressions[id].capacity > 0
+  }
+}
+
 // A pool's water as it's being spread over its cells, from the lowest one up.
 type Surface {
   level: Length,
@@ -34,15 +55,10 @@ type Surface {
 }
 
 pub fn take_survey(terrain: Terrain, layers: [Layer]) -> Survey {
+  proved require are_layers(terrain.depressions, layers)
+
   pool_of = merged_into(terrain.depressions, layers)
-  var surfaces = List.filled_by(layers.size, id => Surface {
-    level: 0,
-    left: volume_in(terrain.depressions[id], layers[id]),
-  })
-
-  for cell in terrain.bed { surfaces[pool_of[cell.pit]].try_to_reach(cell.height) }
-  for edit surface in surfaces { surface.spread_evenly() }
-
+  var surfaces = find_surfaces(terrain, layers, pool_of)
   var depths = List<Length?>(), wet_counts = List<Size>.filled(layers.size, 0)
   for index, value in terrain.ground.values {
     if value is some(height) and terrain.pit_of[index] is some(pit) {
@@ -72,15 +88,90 @@ pub fn take_survey(terrain: Terrain, layers: [Layer]) -> Survey {
   }
 }
 
+// Raises each pool's surface until it has used up the pool's water.
+fn find_surfaces(terrain: Terrain, layers: [Layer], pool_of: [Id]) -> List<Surface> {
+  spec depressions = terrain.depressions
+  spec parents = parents_of(depressions)
+  proved require are_layers(depressions, layers) and are_pools(depressions, layers, pool_of)
+  claim result.size == layers.size
+  claim every id, surface in result {
+    not is_pool(depressions, layers, id)
+      or is_settled(terrain, id, water_in(depressions, layers, id), surface)
+  }
+
+  var surfaces = List.filled_by(layers.size, id => Surface {
+    level: 0,
+    left: volume_in(terrain.depressions[id], layers[id]),
+  })
+
+  proof bed_is_in_pits(terrain)
+  for done, cell in terrain.bed {
+    invariant surfaces.size == layers.size
+    invariant every id, surface in surfaces {
+      not is_pool(depressions, layers, id)
+        or has_reached(parents, terrain.bed, done, id, water_in(depressions, layers, id), surface)
+    }
+
+    spec before = surfaces
+    surfaces[pool_of[cell.pit]].try_to_reach(cell.height)
+    prove every id, surface in surfaces {
+      if is_pool(depressions, layers, id) {
+        has_reached(parents, terrain.bed, done + 1, id, water_in(depressions, layers, id), surface)
+      }
+    } by {
+      if is_pool(depressions, layers, id) {
+        reaches_one_more(
+          parents,
+          terrain.bed,
+          done,
+          id,
+          water_in(depressions, layers, id),
+          before[id],
+          surface,
+        )
+      }
+    }
+  }
+
+  spec reached = surfaces
+  for id in 0..surfaces.size {
+    invariant surfaces.size == reached.size
+    invariant every each, surface in surfaces {
+      if each >= id {
+        surface == reached[each]
+      } else {
+        not is_pool(depressions, layers, each)
+          or is_settled(terrain, each, water_in(depressions, layers, each), surface)
+      }
+    }
+
+    surfaces[id].spread_evenly()
+    proof if is_pool(depressions, layers, id) {
+      spreading_settles(terrain, id, water_in(depressions, layers, id), reached[id], surfaces[id])
+    }
+  }
+
+  surfaces
+}
+
 // For each depression, the largest one that it has merged into, which may be itself.
 fn merged_into(depressions: [Depression], layers: [Layer]) -> List<Id> {
+  proved require are_layers(depressions, layers)
+  claim are_pools(depressions, layers, result)
+
   var largest = List.filled_by(depressions.size, id => Id(id))
   for id, depression in reverse depressions {
+    invariant largest.size == depressions.size
+    invariant every each, pool in largest {
+      pool == if each < id { each } else { largest_around(depressions, layers, each) }
+    }
+
     if depression.parent is some(parent) and has_merged(depressions[parent], layers) {
       largest[id] = largest[parent]
     }
   }
 
+  proof largest_are_pools(depressions, layers, largest)
   largest
 }
 

@@ -1,0 +1,226 @@
+// How the water in the layers is shared among the pools, and each pool's among its cells.
+part of survey
+
+spec fn is_one_pool(depressions: [Depression], layers: [Layer], id: Int) -> Bool {
+  0 <= id < depressions.size and has_full_children(depressions, filling_of(layers).is_full, id)
+}
+
+// Whether a depression's water is one pool, which may be dry, and isn't part of a larger one.
+spec fn is_pool(depressions: [Depression], layers: [Layer], id: Int) -> Bool {
+  is_one_pool(depressions, layers, id)
+    and not (depressions[id].parent is some(parent) and is_one_pool(depressions, layers, parent))
+}
+
+spec fn water_in(depressions: [Depression], layers: [Layer], id: Int) -> Int {
+  depression = depressions.get(id) else return 0
+  layer = layers.get(id) else return 0
+  depression.capacity.units - layer.room.units + layer.held.units
+}
+
+spec fn largest_around(depressions: [Depression], layers: [Layer], id: Int) -> Int {
+  decreases depressions.size - id
+
+  if depressions.get(id)?.parent is some(parent)
+      and parent > id
+      and is_one_pool(depressions, layers, parent) {
+    largest_around(depressions, layers, parent)
+  } else {
+    id
+  }
+}
+
+// `pool_of` gives each pit the one pool that it's within.
+spec fn are_pools(depressions: [Depression], layers: [Layer], pool_of: [Id]) -> Bool {
+  pool_of.size == depressions.size and every pit, depression in depressions {
+    depression.children is not none
+      or (is_pool(depressions, layers, pool_of[pit]) and every id in 0..depressions.size {
+        not is_pool(depressions, layers, id)
+          or is_within(parents_of(depressions), pit, id) == (pool_of[pit] == id)
+      })
+  }
+}
+
+proof fn largest_is_the_pool(depressions: [Depression], layers: [Layer], inner: Int, outer: Int) {
+  require are_layers(depressions, layers), 0 <= inner < depressions.size
+  decreases depressions.size - inner
+
+  spec largest = largest_around(depressions, layers, inner)
+  claim is_within(parents_of(depressions), inner, largest)
+  claim not is_one_pool(depressions, layers, inner) or is_pool(depressions, layers, largest)
+  claim if is_pool(depressions, layers, outer)
+      and is_within(parents_of(depressions), inner, outer) {
+    largest == outer and is_one_pool(depressions, layers, inner)
+  }
+
+  if depressions[inner].parent is some(parent) {
+    largest_is_the_pool(depressions, layers, parent, outer)
+  }
+}
+
+proof fn largest_are_pools(depressions: [Depression], layers: [Layer], largest: [Id]) {
+  require are_layers(depressions, layers), largest.size == depressions.size
+  require every id, pool in largest { pool == largest_around(depressions, layers, id) }
+  claim are_pools(depressions, layers, largest)
+
+  prove every pit in 0..depressions.size {
+    depressions[pit].children is not none or is_pool(depressions, layers, largest[pit])
+  } by {
+    largest_is_the_pool(depressions, layers, pit, pit)
+  }
+
+  prove every pit in 0..depressions.size {
+    every id in 0..depressions.size {
+      not is_pool(depressions, layers, id)
+        or is_within(parents_of(depressions), pit, id) == (largest[pit] == id)
+    }
+  } by {
+    largest_is_the_pool(depressions, layers, pit, id)
+  }
+}
+
+proof fn bed_is_in_pits(terrain: Terrain) {
+  claim every cell in terrain.bed { cell.pit < terrain.pits.size }
+
+  prove every count in 0..=terrain.pit_of.size {
+    every cell in catchment_cells(terrain.ground, terrain.pit_of, count) {
+      cell.pit < terrain.pits.size
+    }
+  }
+
+  prove every cell in terrain.bed + terrain.dry { cell.pit < terrain.pits.size }
+  prove every at, cell in terrain.bed { (terrain.bed + terrain.dry)[at] == cell }
+}
+
+// A surface has covered those of the bed's first `done` cells that its water can reach.
+spec fn has_reached(
+  parents: [Id?],
+  bed: [BedCell],
+  done: Int,
+  id: Int,
+  water: Int,
+  surface: Surface,
+) -> Bool {
+  opaque
+
+  claim if done == 0 and surface.cell_count == 0 and surface.left.units == water >= 0 { result }
+
+  if not 0 <= done <= bed.size { return false }
+  level = surface.level.units
+  surface.left >= 0
+    and water == water_under(parents, bed[..done], id, level) + surface.left.units
+    and surface.cell_count == cells_under(parents, bed[..done], id, level + 1)
+    and every at, cell in bed {
+      if at >= done {
+        surface.cell_count == 0 or cell.height >= surface.level
+      } else {
+        not is_within(parents, cell.pit, id)
+          or cell.height <= surface.level
+          or (cell.height.units - level) * surface.cell_count > surface.left.units
+      }
+    }
+}
+
+proof fn reaches_one_more(
+  parents: [Id?],
+  bed: [BedCell],
+  done: Int,
+  id: Int,
+  water: Int,
+  before: Surface,
+  after: Surface,
+) {
+  require is_rising(bed), 0 <= done < bed.size, has_reached(parents, bed, done, id, water, before)
+
+  spec height = bed[done].height
+  spec needed = (height.units - before.level.units) * before.cell_count
+
+  require if is_within(parents, bed[done].pit, id) and needed <= before.left.units and needed >= 0 {
+    after.level == height
+      and after.cell_count == before.cell_count + 1
+      and after.left.units == before.left.units - needed
+  } else {
+    needed < 0 and is_within(parents, bed[done].pit, id) or after == before
+  }
+
+  claim has_reached(parents, bed, done + 1, id, water, after)
+
+  unfold has_reached(parents, bed, done, id, water, before)
+  unfold has_reached(parents, bed, done + 1, id, water, after)
+  prove needed >= 0
+  if is_within(parents, bed[done].pit, id) and needed <= before.left.units {
+    prove every cell in bed[..done] {
+      not is_within(parents, cell.pit, id)
+        or (before.cell_count > 0 and cell.height <= before.level)
+    }
+
+    prove cells_under(parents, bed[..done], id, height.units + 1) == before.cell_count
+    if before.cell_count > 0 {
+      rises_evenly(parents, bed[..done], id, before.level.units, height.units)
+    } else {
+      prove water_under(parents, bed[..done], id, height.units) == 0
+        and water_under(parents, bed[..done], id, before.level.units) == 0
+    }
+  }
+}
+
+// A surface holds all its water, bar less than a millionth for each cell, and isn't above the rim.
+spec fn is_settled(terrain: Terrain, id: Int, water: Int, surface: Surface) -> Bool {
+  opaque
+
+  depression = terrain.depressions.get(id) else return false
+  parents = parents_of(terrain.depressions)
+  cells = catchment_cells(terrain.ground, terrain.pit_of, terrain.pit_of.size)
+  water == water_under(parents, cells, id, surface.level.units) + surface.left.units
+    and 0 <= surface.left.units < cells_under(parents, cells, id, surface.level.units + 1)
+    and surface.level <= depression.rim
+    and (surface.level == depression.rim) == (water == depression.capacity.units)
+    and (surface.level < depression.rim or surface.left == 0)
+}
+
+proof fn higher_holds_more(parents: [Id?], cells: [BedCell], id: Int, low: Int, high: Int) {
+  decreases cells.size
+  claim if low < high {
+    water_under(parents, cells, id, high)
+      >= water_under(parents, cells, id, low) + cells_under(parents, cells, id, low + 1)
+  }
+
+  claim water_under(parents, cells, id, low) == 0 or cells_under(parents, cells, id, low + 1) > 0
+
+  if cells.size > 0 {
+    higher_holds_more(parents, cells[..cells.size - 1], id, low, high)
+  }
+}
+
+proof fn spreading_settles(terrain: Terrain, id: Int, water: Int, before: Surface, after: Surface) {
+  spec depressions = terrain.depressions
+  spec parents = parents_of(depressions)
+  spec bed = terrain.bed
+
+  require 0 <= id < depressions.size, water <= depressions[id].capacity.units
+  require has_reached(parents, bed, bed.size, id, water, before)
+  require before.cell_count == 0
+    or (after.level.units == before.level.units + before.left.units / before.cell_count
+      and after.left.units == before.left.units % before.cell_count)
+
+  claim is_settled(terrain, id, water, after)
+
+  unfold has_reached(parents, bed, bed.size, id, water, before)
+  prove bed[..bed.size] == bed
+  cells = catchment_cells(terrain.ground, terrain.pit_of, terrain.pit_of.size)
+  (level, rim) = (after.level.units, depressions[id].rim.units)
+  prove is_measured(depressions, cells, id)
+  bed_holds_it_all(depressions, cells, bed, terrain.dry, id, rim)
+  prove any cell in bed { is_within(parents, cell.pit, id) }
+  prove before.cell_count > 0
+  prove every cell in bed {
+    not is_within(parents, cell.pit, id) or cell.height <= before.level or cell.height > after.level
+  }
+
+  rises_evenly(parents, bed, id, before.level.units, level)
+  prove cells_under(parents, bed, id, level + 1) == before.cell_count
+  prove water == water_under(parents, bed, id, level) + after.left.units
+  higher_holds_more(parents, bed, id, rim, level)
+  higher_holds_more(parents, bed, id, level, rim)
+  bed_holds_it_all(depressions, cells, bed, terrain.dry, id, level)
+  bed_holds_it_all(depressions, cells, bed, terrain.dry, id, level + 1)
+}
