@@ -5,7 +5,7 @@ import ./drainage { PitId }
 import ./grid { Cell, Grid }
 import ./portions { Amounts }
 import ./storage { Storage, Water, total_held }
-import ./survey { Survey, take_survey }
+import ./survey { Survey, is_survey_of, take_survey }
 import ./terrain { Terrain, cells_with_height }
 import ./units { Depth, Length, Volume, volume_of }
 
@@ -76,7 +76,11 @@ pub fn Flood.balance(self) -> Balance {
 }
 
 // Works out the pools and each cell's depth. This goes over the whole grid, and `balance` doesn't.
-pub fn Flood.survey(self) -> Survey { take_survey(@terrain, @storage.layers) }
+pub fn Flood.survey(self) -> Survey {
+  claim is_survey_of(@terrain, result, @balance().stored.units)
+
+  take_survey(@terrain, @storage.layers)
+}
 
 // Adds water to one cell.
 pub fn Flood.pour(edit self, cell: Cell, depth: Depth) fails FloodError {

@@ -1,10 +1,11 @@
 // Turns the amount of water in each depression into pools, their levels and each cell's depth.
-part proofs/survey
+part proofs/depths, proofs/survey
 
 import ./grid { Grid }
 import ./hierarchy { BedCell, Depression, Id }
 import ./nesting { is_inside, is_within, parents_of }
 import ./portions { room_in }
+import ./routes { height_of }
 import ./spilling { has_full_children, is_stacked }
 import ./storage { Layer, filling_of, has_merged, is_brimming, total_held }
 import ./volumes {
@@ -32,6 +33,55 @@ pub data Survey {
   depths: Grid,
 }
 
+// Whether a survey shows just `stored` millionths of water, all of it in level pools.
+pub spec fn is_survey_of(terrain: Terrain, survey: Survey, stored: Int) -> Bool {
+  depths = survey.depths.values
+  total_depth(depths) == stored
+    and survey.pools.sum(pool => pool.volume.units) == stored
+    and (every pool in survey.pools { is_level(terrain, depths, pool) })
+    and survey.depths.rows == terrain.ground.rows
+    and survey.depths.columns == terrain.ground.columns
+    and depths.size == terrain.ground.values.size
+    and every cell, depth in depths {
+      (depth is none) == (terrain.ground.values[cell] is none)
+        and ((depth else 0) == 0
+          or any pool in survey.pools { drains_into(terrain, cell, pool.depression) })
+    }
+}
+
+// A pool covers the ground below its level, to within a millionth, and doesn't rise above its rim.
+// Its depths add up to its volume, and it's full just when that's its depression's capacity.
+spec fn is_level(terrain: Terrain, depths: [Length?], pool: Pool) -> Bool {
+  opaque
+
+  depression = terrain.depressions.get(pool.depression) else return false
+  pool.volume > 0
+    and pool.volume.units == depth_in(terrain, depths, pool.depression)
+    and pool.level <= depression.rim
+    and pool.is_full == (pool.level == depression.rim)
+    and pool.is_full == (pool.volume == depression.capacity)
+    and every cell, depth in depths {
+      below = pool.level.units - height_of(terrain.ground, cell)
+      not drains_into(terrain, cell, pool.depression)
+        or depth?.units == max(below, 0)
+        or (depth?.units == below + 1 and below >= 0 and not pool.is_full)
+    }
+}
+
+spec fn drains_into(terrain: Terrain, cell: Int, id: Int) -> Bool {
+  terrain.pit_of.get(cell) is some(pit) and is_inside(parents_of(terrain.depressions), pit, id)
+}
+
+spec fn total_depth(depths: [Length?]) -> Int { depths.sum(depth => depth?.units else 0) }
+
+// The sum of the depths on the cells that drain into a depression.
+spec fn depth_in(terrain: Terrain, depths: [Length?], id: Int) -> Int {
+  last = depths.last() else return 0
+  cell = depths.size - 1
+  depth_in(terrain, depths[..cell], id)
+    + if drains_into(terrain, cell, id) { last?.units else 0 } else { 0 }
+}
+
 // Whether these could be the layers of a Storage for these depressions.
 pub spec fn are_layers(depressions: [Depression], layers: [Layer]) -> Bool {
   is_full = filling_of(layers).is_full
@@ -56,30 +106,102 @@ type Surface {
 
 pub fn take_survey(terrain: Terrain, layers: [Layer]) -> Survey {
   proved require are_layers(terrain.depressions, layers)
+  claim is_survey_of(terrain, result, total_held(layers))
 
   pool_of = merged_into(terrain.depressions, layers)
   var surfaces = find_surfaces(terrain, layers, pool_of)
+  spec (depressions, settled) = (terrain.depressions, surfaces)
+
   var depths = List<Length?>(), wet_counts = List<Size>.filled(layers.size, 0)
+  spec var given = layers.map(_ => 0)
   for index, value in terrain.ground.values {
+    invariant depths.size == index
+      and surfaces.size == layers.size
+      and wet_counts.size == layers.size
+      and given.size == layers.size
+    invariant total_depth(depths) == given.sum()
+    invariant every id, water in given { water >= 0 and (wet_counts[id] > 0) == (water > 0) }
+    invariant every id, water in given {
+      if is_pool(depressions, layers, id) {
+        has_given(terrain, depths, id, water, settled[id], surfaces[id])
+      } else {
+        water == 0
+      }
+    }
+
+    invariant every cell, depth in depths {
+      is_from_surface(terrain, pool_of, settled, given, cell, depth)
+    }
+
+    spec (earlier, before, given_before) = (depths, surfaces, given)
     if value is some(height) and terrain.pit_of[index] is some(pit) {
+      prove is_pool(depressions, layers, pool_of[pit])
+      prove surfaces[pool_of[pit]].level == settled[pool_of[pit]].level
+        and 0 <= surfaces[pool_of[pit]].left <= settled[pool_of[pit]].left
       depth = surfaces[pool_of[pit]].take_depth(height)
       if depth > 0 { wet_counts[pool_of[pit]] += 1 }
       depths.push(depth)
+      spec given = given.with_item_at(pool_of[pit], given[pool_of[pit]] + depth.units)
     } else {
       depths.push(value.map(_ => Length(0)))
     }
+
+    prove every id, water in given {
+      if is_pool(depressions, layers, id) {
+        has_given(terrain, depths, id, water, settled[id], surfaces[id])
+      }
+    } by {
+      if is_pool(depressions, layers, id) {
+        gives_one_more(
+          terrain,
+          earlier,
+          depths[index],
+          id,
+          given_before[id],
+          water,
+          settled[id],
+          before[id],
+          surfaces[id],
+        )
+      }
+    }
   }
+
+  prove every id, water in given { water == pool_volume(depressions, layers, id) } by {
+    if is_pool(depressions, layers, id) {
+      gives_it_all(
+        terrain,
+        depths,
+        id,
+        water_in(depressions, layers, id),
+        water,
+        settled[id],
+        surfaces[id],
+      )
+    }
+  }
+
+  proof pools_hold_it_all(depressions, layers, given)
 
   var pools = List<Pool>()
   for id, cell_count in wet_counts {
+    invariant pools.sum(pool => pool.volume.units) == given[..id].sum()
+    invariant every pool in pools { pool.depression < id and is_level(terrain, depths, pool) }
+    invariant every each in 0..id {
+      given[each] == 0 or pools.map(pool => Int(pool.depression)).has(each)
+    }
+
     if cell_count == 0 { continue }
-    pools.push(Pool {
+    pool = Pool {
       depression: Id(id),
       level: surfaces[id].level,
       volume: volume_in(terrain.depressions[id], layers[id]),
       cell_count,
       is_full: layers[id].is_full,
-    })
+    }
+
+    proof pool_is_level(terrain, layers, pool_of, settled, given, depths, surfaces[id], pool)
+    pools.push(pool)
   }
 
   Survey {

@@ -1,0 +1,179 @@
+// Why the depths and the pools each add up to what the layers hold.
+part of survey
+
+spec fn pool_volume(depressions: [Depression], layers: [Layer], id: Int) -> Int {
+  if is_pool(depressions, layers, id) { water_in(depressions, layers, id) } else { 0 }
+}
+
+// The water in the first `count` depressions' pools, if only those before `limit` existed.
+spec fn pooled(depressions: [Depression], layers: [Layer], limit: Int, count: Int) -> Int {
+  if count <= 0 { return 0 }
+  id = count - 1
+  is_largest = is_one_pool(depressions, layers, id)
+    and not (depressions[id].parent is some(parent)
+      and parent < limit
+      and is_one_pool(depressions, layers, parent))
+  pooled(depressions, layers, limit, id)
+    + if is_largest { water_in(depressions, layers, id) } else { 0 }
+}
+
+proof fn parent_takes_over(depressions: [Depression], layers: [Layer], parent: Int, count: Int) {
+  require are_layers(depressions, layers), 0 <= count <= parent < depressions.size
+  decreases count
+  claim pooled(depressions, layers, parent, count) - pooled(depressions, layers, parent + 1, count)
+    == if is_one_pool(depressions, layers, parent)
+        and depressions[parent].children is some((first, second)) {
+          (if first < count { depressions[first].capacity.units } else { 0 })
+            + (if second < count { depressions[second].capacity.units } else { 0 })
+        } else {
+          0
+        }
+
+  if count > 0 { parent_takes_over(depressions, layers, parent, count - 1) }
+}
+
+proof fn pooled_is_held(depressions: [Depression], layers: [Layer], count: Int) {
+  require are_layers(depressions, layers), 0 <= count <= depressions.size
+  decreases count
+  claim pooled(depressions, layers, count, count) == total_held(layers[..count])
+
+  if count > 0 {
+    pooled_is_held(depressions, layers, count - 1)
+    parent_takes_over(depressions, layers, count - 1, count - 1)
+  }
+}
+
+proof fn pools_hold_it_all(depressions: [Depression], layers: [Layer], volumes: [Int]) {
+  require are_layers(depressions, layers), volumes.size == layers.size
+  require every id, volume in volumes { volume == pool_volume(depressions, layers, id) }
+  claim volumes.sum() == total_held(layers)
+
+  prove every count in 0..=layers.size {
+    volumes[..count].sum() == pooled(depressions, layers, layers.size, count)
+  }
+
+  pooled_is_held(depressions, layers, layers.size)
+}
+
+// A surface has given `water` to the cells that have their depths so far.
+spec fn has_given(
+  terrain: Terrain,
+  depths: [Length?],
+  id: Int,
+  water: Int,
+  settled: Surface,
+  surface: Surface,
+) -> Bool {
+  opaque
+
+  claim if result {
+    surface.level == settled.level and 0 <= surface.left <= settled.left
+  }
+
+  parents = parents_of(terrain.depressions)
+  cells = catchment_cells(terrain.ground, terrain.pit_of, depths.size)
+  extra = min(settled.left.units, cells_under(parents, cells, id, settled.level.units + 1))
+  surface.level == settled.level
+    and settled.left >= 0
+    and surface.left.units == settled.left.units - extra
+    and water == water_under(parents, cells, id, settled.level.units) + extra
+    and water == depth_in(terrain, depths, id)
+}
+
+proof fn gives_one_more(
+  terrain: Terrain,
+  depths: [Length?],
+  depth: Length?,
+  id: Int,
+  was: Int,
+  water: Int,
+  settled: Surface,
+  before: Surface,
+  after: Surface,
+) {
+  require has_given(terrain, depths, id, was, settled, before), depths.size < terrain.pit_of.size
+
+  spec below = settled.level.units - height_of(terrain.ground, depths.size)
+  spec extra = if below >= 0 { min(before.left.units, 1) } else { 0 }
+
+  require if drains_into(terrain, depths.size, id) {
+    depth?.units == max(below, 0) + extra
+      and water == was + max(below, 0) + extra
+      and after.level == before.level
+      and after.left.units == before.left.units - extra
+  } else {
+    water == was and after == before
+  }
+
+  claim has_given(terrain, depths + [depth], id, water, settled, after)
+
+  unfold has_given(terrain, depths, id, was, settled, before)
+  unfold has_given(terrain, depths + [depth], id, water, settled, after)
+}
+
+proof fn gives_it_all(
+  terrain: Terrain,
+  depths: [Length?],
+  id: Int,
+  volume: Int,
+  water: Int,
+  settled: Surface,
+  surface: Surface,
+) {
+  require is_settled(terrain, id, volume, settled),
+    has_given(terrain, depths, id, water, settled, surface)
+  require depths.size == terrain.pit_of.size
+  claim water == volume
+
+  unfold is_settled(terrain, id, volume, settled)
+  unfold has_given(terrain, depths, id, water, settled, surface)
+}
+
+// A cell's depth comes from the surface of the pool that it drains to, and is part of what that
+// gave.
+spec fn is_from_surface(
+  terrain: Terrain,
+  pool_of: [Id],
+  settled: [Surface],
+  given: [Int],
+  cell: Int,
+  depth: Length?,
+) -> Bool {
+  value = terrain.ground.values.get(cell) else return false
+  height = value else return depth is none
+  some(some(pit)) = terrain.pit_of.get(cell) else return depth == Length(0)
+  id = pool_of.get(pit) else return false
+  surface = settled.get(id) else return false
+  below = surface.level.units - height.units
+  (depth?.units == max(below, 0) or (depth?.units == below + 1 and below >= 0 and surface.left > 0))
+    and (depth == Length(0) or (given.get(id) else 0) > 0)
+}
+
+proof fn pool_is_level(
+  terrain: Terrain,
+  layers: [Layer],
+  pool_of: [Id],
+  settled: [Surface],
+  given: [Int],
+  depths: [Length?],
+  surface: Surface,
+  pool: Pool,
+) {
+  spec id = pool.depression
+
+  require are_layers(terrain.depressions, layers), are_pools(terrain.depressions, layers, pool_of)
+  require is_pool(terrain.depressions, layers, id), settled.size == layers.size
+  require pool.volume.units == water_in(terrain.depressions, layers, id) > 0
+  require pool.level == settled[id].level, pool.is_full == layers[id].is_full
+  require is_settled(terrain, id, pool.volume.units, settled[id])
+  require has_given(terrain, depths, id, pool.volume.units, settled[id], surface)
+  require every cell, depth in depths {
+    is_from_surface(terrain, pool_of, settled, given, cell, depth)
+  }
+
+  claim is_level(terrain, depths, pool)
+
+  unfold is_settled(terrain, id, pool.volume.units, settled[id])
+  unfold has_given(terrain, depths, id, pool.volume.units, settled[id], surface)
+  unfold is_level(terrain, depths, pool)
+}
