@@ -78,6 +78,7 @@ pub fn Flood.balance(self) -> Balance {
 // Works out the pools and each cell's depth. This goes over the whole grid, and `balance` doesn't.
 pub fn Flood.survey(self) -> Survey {
   claim is_survey_of(@terrain, result, @balance().stored.units)
+  claim terminates
 
   take_survey(@terrain, @storage.layers)
 }
@@ -92,6 +93,8 @@ pub fn Flood.pour(edit self, cell: Cell, depth: Depth) fails FloodError {
   }
 
   claim if fails { identical(self, old self) }
+  claim terminates
+  claim never panics
 
   index = @terrain.ground.index_of(cell) else fail :outside_grid(cell)
   if @terrain.ground.values[index] is none { fail :no_height(cell) }
@@ -112,8 +115,14 @@ pub fn Flood.rain(edit self, depth: Depth) fails FloodError {
   }
 
   claim if fails { identical(self, old self) }
+  claim terminates
+  claim never panics
 
   catchments = @terrain.catchments
+  prove every count in 0..=catchments.of_pits.size {
+    0 <= catchments.of_pits[..count].sum() <= catchments.of_pits.sum()
+  }
+
   water = volume_of(depth, catchments.of_pits.sum() + catchments.off_map) else fail :too_much_water
   if not @storage.can_take(water) { fail :too_much_water }
 
@@ -127,6 +136,8 @@ pub fn Flood.rain(edit self, depth: Depth) fails FloodError {
           + if each < pit { depth.units * catchments.of_pits[each] } else { 0 }
     }
 
+    prove catchments.of_pits[..pit].sum() + size <= catchments.of_pits.sum()
+    prove depth.units * (catchments.of_pits[..pit].sum() + size) <= water.units
     @storage.pour(@terrain.depressions, u32(pit), Volume.units(depth.units * size))
   }
 
@@ -154,6 +165,8 @@ pub fn Flood.rain_by_cell(edit self, depths: Grid) fails FloodError {
   }
 
   claim if fails { identical(self, old self) }
+  claim terminates
+  claim never panics
 
   ground = @terrain.ground
   if depths.rows != ground.rows or depths.columns != ground.columns { fail :different_size }
@@ -184,6 +197,7 @@ pub fn Flood.rain_by_cell(edit self, depths: Grid) fails FloodError {
     }
 
     water = rain_on(ground.values[index], depths.values[index])
+    proof rain_only_grows(ground.values, depths.values, index + 1, depths.values.size)
     proof more_on_one_cell(@terrain.pit_of, @fallen, @storage.inflows, index, water.units)
     @storage.pour(@terrain.depressions, @terrain.pit_of[index], water)
     @fallen = proof_only(@fallen.plus(index, water.units))

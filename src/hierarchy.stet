@@ -15,7 +15,7 @@ import ./routes { has_catchments, has_height, height_between, height_of, touches
 import ./units { Length, Volume, volume_of }
 import ./volumes {
   bed_holds_it_all, catchment_cells, cells_under, is_above_rims, is_bed, is_measured, is_rising,
-  rises_evenly, water_under,
+  is_vast, rises_evenly, water_under,
 }
 
 // A depression's position in the list of them. The pits come first, with their own numbers, and a
@@ -81,6 +81,9 @@ pub fn find_hierarchy(ground: Grid, drainage: Drainage) -> Hierarchy fails TooLa
     every id in 0..result.depressions.size { is_measured(result.depressions, all, id) }
   }
 
+  claim if fails { is_vast(ground) }
+  claim terminates
+
   passes = find_passes(ground, drainage)
   cells = cells_by_height(ground, drainage)
   ties = passes.chunks_by(pass => pass.height)
@@ -93,10 +96,12 @@ pub fn find_hierarchy(ground: Grid, drainage: Drainage) -> Hierarchy fails TooLa
     while cells.get(next) is some(cell) and cell.height < tied[0].height {
       invariant builder.is_ready_for(ties, done) and builder.has_taken(cells, next, tied[0].height)
 
+      proof overflow_is_vast(ground, drainage, builder, cells, next, tied[0])
       builder.submerge(cell, tied[0].height)
       next += 1
     }
 
+    proof overflow_is_vast(ground, drainage, builder, cells, next, tied[0])
     builder.cross(tied)
     proof ready_for_the_next(builder, ties, done)
     proof counted_higher(builder, tied[0].height, level_of(ties, done + 1))
@@ -178,6 +183,7 @@ fn Builder.submerge(edit self, cell: BedCell, _level: Length) {
     @has_risen_to(_level) and drained_below(@depressions, @rising.leads(), _level)
   }
 
+  claim if fails { could_overflow(old @bed, _level) }
   claim if succeeds { @is_counted_to(_level) and @is_under(cell.height) }
   claim if succeeds {
     (@bed == old @bed + [cell] and @dry == old @dry)
@@ -206,7 +212,7 @@ fn Builder.cross(edit self, tied: [Pass]) {
   proved require every pass in tied { pass.height == level and @passes.has(pass) }
   proved require @has_risen_to(level) and drained_below(@depressions, @rising.leads(), level)
   proved require @is_counted_to(level)
-  claim if succeeds { @is_counted_to(level) }
+  claim if succeeds { @is_counted_to(level) } else { could_overflow(@bed, level) }
   claim if succeeds {
     @has_risen_to(level) and every pass in tied { is_closed(@rising.leads(), pass) }
   }
@@ -236,6 +242,7 @@ fn Builder.merge_across(edit self, pass: Pass) {
   proved require drained_below(@depressions, @rising.leads(), pass.height)
   claim if succeeds { @has_risen_to(pass.height) and @is_counted_to(pass.height) }
   claim if succeeds { drained_below(@depressions, @rising.leads(), pass.height) }
+  claim if fails { could_overflow(@bed, pass.height) }
   claim if succeeds {
     every each in @passes {
       if each == pass or is_quiet((old @rising).leads(), each) { is_quiet(@rising.leads(), each) }
@@ -251,6 +258,7 @@ fn Builder.merge_across(edit self, pass: Pass) {
   proof first_pass_is_lowest(before, leads, @passes, pass, second, pass.sides.0)
   proof raising_adds_a_layer(self, first, pass.height, pass.height)
   proof raising_adds_a_layer(self, second, pass.height, pass.height)
+  proof holds_at_most(before, @bed, first, second, pass.height.units, pass.height)
   @set_outlet(first, pass, pass.sides.1)
   @set_outlet(second, pass, pass.sides.0)
   parent = Id(@depressions.size)
@@ -284,6 +292,7 @@ fn Builder.merge_across(edit self, pass: Pass) {
 fn Builder.drain_across(edit self, pass: Pass) {
   proved require @has_risen_to(pass.height) and @is_counted_to(pass.height) and @passes.has(pass)
   proved require is_merged_across(@depressions, @rising.leads(), pass)
+  claim if fails { could_overflow(@bed, pass.height) }
   claim if succeeds {
     @has_risen_to(pass.height) and @is_counted_to(pass.height) and is_closed(@rising.leads(), pass)
   }

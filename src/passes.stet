@@ -3,7 +3,7 @@ part proofs/passes
 
 import ./drainage { Drainage, PitId, height_at, neighbors }
 import ./grid { Grid }
-import ./routes { height_between, height_of, touches }
+import ./routes { has_height, height_between, height_of, touches }
 import ./units { Length }
 
 // A pair of neighboring cells that drain to different places.
@@ -103,6 +103,7 @@ pub spec fn is_real(ground: Grid, pit_of: [PitId?], pass: Pass) -> Bool {
     and touches(ground, first, second)
     and pass.sides == (pit_of[first], pit_of[second])
     and (pass.saddle == first or pass.saddle == second)
+    and has_height(ground, pass.saddle)
     and pass.height.units == height_of(ground, pass.saddle)
     and pass.height.units == height_between(ground, first, second)
 }

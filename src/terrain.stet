@@ -6,7 +6,7 @@ import ./nesting { has_pits, is_hierarchy, is_pit_or_off_map }
 import ./outlets { has_lowest_outlet }
 import ./routes { Routes, ends_in_pits, pits_have_catchments }
 import ./units { Length }
-import ./volumes { catchment_cells, is_bed, is_measured }
+import ./volumes { catchment_cells, is_bed, is_measured, is_vast }
 
 // Heights have to be this close to 0, so that slopes can be compared exactly.
 const largest_height: Length = 1_000_000_000
@@ -37,6 +37,7 @@ pub type Terrain {
 }
   // Each cell's water runs downhill, and ends off the map or in the pit that `pit_of` names.
   claim ends_in_pits(@ground, @routes, @pits, @pit_of)
+  claim @pits.size <= 1 << 32
   claim @pit_of.size == @ground.values.size
   claim every cell, pit in @pit_of {
     is_pit_or_off_map(@depressions, pit) and (pit is none or @ground.values[cell] is not none)
@@ -72,6 +73,9 @@ pub fn Terrain.new(take ground: Grid) -> Terrain fails TerrainError {
     value is some(height) and not -1_000_000_000 <= height <= 1_000_000_000
   }
 
+  claim if fails :too_large { is_vast(ground) }
+  claim terminates
+
   for index, value in ground.values {
     if value is some(height) and not -largest_height <= height <= largest_height {
       fail :height_out_of_range(ground.cell_at(index))
@@ -81,6 +85,7 @@ pub fn Terrain.new(take ground: Grid) -> Terrain fails TerrainError {
   drainage = find_drainage(ground)
   proof pits_have_catchments(ground, drainage.routes, drainage.pits, drainage.pit_of)
   found = find_hierarchy(ground, drainage) catch _ { fail :too_large }
+  prove if drainage.pits.last() is some(cell) { drainage.pit_of[cell] == drainage.pits.size - 1 }
   Terrain {
     catchments: measure_catchments(ground, drainage.pit_of, drainage.pits.size),
     ground,

@@ -3,6 +3,7 @@ import ./drainage { PitId }
 import ./grid { Grid }
 import ./hierarchy { BedCell, Depression, Id }
 import ./nesting { is_within, parents_of }
+import ./routes { has_height, height_of }
 
 // Those of the grid's first `count` cells that drain to a pit.
 pub spec fn catchment_cells(ground: Grid, pit_of: [PitId?], count: Int) -> [BedCell] {
@@ -38,6 +39,20 @@ pub spec fn is_measured(depressions: [Depression], cells: [BedCell], id: Int) ->
     and depression.cell_count
       == cells_under(parents_of(depressions), cells, id, depression.rim.units)
     and depression.capacity > 0
+}
+
+// Whether a box as wide as the grid and as tall as its relief would hold more than can be counted.
+pub spec fn is_vast(ground: Grid) -> Bool {
+  opaque
+
+  any high in 0..ground.values.size {
+    any low in 0..ground.values.size {
+      has_height(ground, high)
+        and has_height(ground, low)
+        and ground.values.size * (height_of(ground, high) - height_of(ground, low))
+          > Int.max_value()
+    }
+  }
 }
 
 // `bed` is in order of height, and together with `dry` it's all the cells. No water can reach those

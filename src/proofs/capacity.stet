@@ -71,7 +71,15 @@ proof fn raising_adds_a_layer(builder: Builder, id: Int, height: Length, level: 
 
   claim water_under(parents, bed, id, height.units)
     == depression.capacity.units + (height.units - depression.rim.units) * depression.cell_count
+  claim if height <= level {
+    water_under(parents, bed, id, height.units) <= most_under(bed, level)
+  }
 
+  claim depression.cell_count == 0
+    or height >= depression.rim
+    or depression.capacity.units >= (depression.rim.units - height.units) * depression.cell_count
+
+  holds_at_most(parents, bed, id, -1, height.units, level)
   low = min(height.units, depression.rim.units)
   rises_evenly(parents, bed, id, low, max(height.units, depression.rim.units))
   prove cells_under(parents, bed, id, low + 1) == depression.cell_count
@@ -185,4 +193,80 @@ proof fn cell_is_listed(ground: Grid, pit_of: [PitId?], index: Int, count: Int) 
   }
 
   if index < count - 1 { cell_is_listed(ground, pit_of, index, count - 1) }
+}
+
+// All the water that could stand on the bed up to a level.
+spec fn most_under(bed: [BedCell], level: Length) -> Int {
+  bed.sum(cell => max(level.units - cell.height.units, 0))
+}
+
+spec fn could_overflow(bed: [BedCell], level: Length) -> Bool {
+  most_under(bed, level) > Int.max_value()
+}
+
+proof fn holds_at_most(
+  parents: [Id?],
+  bed: [BedCell],
+  first: Int,
+  second: Int,
+  height: Int,
+  level: Length,
+) {
+  require every cell in bed {
+    not is_within(parents, cell.pit, first) or not is_within(parents, cell.pit, second)
+  }
+
+  decreases bed.size
+  claim if height <= level.units {
+    water_under(parents, bed, first, height) + water_under(parents, bed, second, height)
+      <= most_under(bed, level)
+  }
+
+  if bed.size > 0 {
+    holds_at_most(parents, bed[..bed.size - 1], first, second, height, level)
+  }
+}
+
+proof fn cells_are_real(ground: Grid, pit_of: [PitId?], count: Int) {
+  decreases count
+  require count >= 0
+
+  spec cells = catchment_cells(ground, pit_of, count)
+  claim cells.size <= count
+  claim every cell in cells {
+    any index in 0..ground.values.size {
+      has_height(ground, index) and height_of(ground, index) == cell.height.units
+    }
+  }
+
+  if count > 0 { cells_are_real(ground, pit_of, count - 1) }
+}
+
+proof fn overflow_is_vast(
+  ground: Grid,
+  drainage: Drainage,
+  builder: Builder,
+  cells: [BedCell],
+  next: Int,
+  pass: Pass,
+) {
+  spec all = catchment_cells(ground, drainage.pit_of, drainage.pit_of.size)
+
+  require has_catchments(ground, drainage.pits, drainage.pit_of),
+    is_real(ground, drainage.pit_of, pass)
+  require is_permutation(cells, all), builder.has_taken(cells, next, pass.height)
+
+  claim not could_overflow(builder.bed, pass.height) or is_vast(ground)
+
+  cells_are_real(ground, drainage.pit_of, drainage.pit_of.size)
+  bed = builder.bed
+  if bed.size > 0 {
+    rise = pass.height.units - bed[0].height.units
+    sum_bounds(bed, cell => max(pass.height.units - cell.height.units, 0), 0, rise)
+    prove rise * bed.size <= rise * ground.values.size
+    prove (bed + builder.dry)[0] == bed[0]
+    prove cells[..next].has(bed[0])
+    prove all.has(bed[0])
+    unfold is_vast(ground)
+  }
 }
