@@ -7,8 +7,8 @@ part proofs/drainage
 
 import ./grid { Grid }
 import ./routes {
-  Routes, end_of, ends_in_pits, is_further, names_pits, has_height, height_of, is_inland,
-  is_on_border, is_stranded, runs_downhill, step, stops_rightly, touches,
+  Routes, end_of, ends_in_pits, is_further, names_pits, has_height, has_no_lower_neighbor,
+  height_of, is_inland, is_on_border, is_stranded, runs_downhill, step, stops_rightly, touches,
 }
 import ./units { Length }
 
@@ -122,6 +122,7 @@ fn cross_flats(ground: Grid, edit flows: [Flow]) -> ProofOnly<Routes> {
   claim result.flows == flows and runs_downhill(ground, flows, result.rings)
   claim every cell in 0..flows.size { not is_stranded(ground, flows, cell) }
   claim terminates
+  claim never panics
 
   var ring = first_ring(ground, flows), is_reached = List.filled(flows.size, false)
   spec var rings = flows.map(_ => 0)
@@ -194,6 +195,11 @@ fn ring_beyond(ground: Grid, flows: [Flow], ring: Ring, edit is_reached: [Bool])
       or any at in 0..ring.size { touches(ground, ring[at].0, cell) }
   }
 
+  proved require every (cell, _) in ring {
+    is_inland(ground, cell) and flows[cell] is not :level and has_no_lower_neighbor(ground, cell)
+  }
+
+  claim never panics
   claim is_frontier(ground, flows, result)
   claim every cell, flow in flows {
     not is_reached[cell] or flow is not :level or is_in(result, cell)
@@ -228,6 +234,7 @@ fn ring_beyond(ground: Grid, flows: [Flow], ring: Ring, edit is_reached: [Bool])
       if flows[neighbor] is not :level or is_reached[neighbor] { continue }
 
       // Two neighbors with nothing below them have the same height.
+      prove touches(ground, neighbor, index) and is_stranded(ground, flows, neighbor)
       direction = way_across(ground, flows, neighbor) else panic("it can flow to this ring")
       is_reached[neighbor] = true
       next_ring.push((neighbor, direction))
