@@ -138,6 +138,36 @@ test "a deluge fills every cell to the lowest level that it can drain at" (seed:
     == outermost.map(each => (each.rim, each.capacity, each.cell_count, true))
 }
 
+test "each depression names its lowest cell, and a cell that it overflows across" (seed: u64) {
+  var rng = random.new(seed)
+  ground = random_ground(edit rng, each(Relief.all), 12)
+  terrain = Terrain.new(ground)
+  model = model_of(ground)
+  heights = drops(ground)
+  var catchments = List<List<Int>>()
+  for id, depression in terrain.depressions {
+    cells = match depression.children {
+      some((first, second)) => catchments[first] + catchments[second]
+      none => List<Int>
+        .filled_by(heights.size, cell => cell)
+        .filter(cell => terrain.pit_of[cell] == u32(id))
+    }
+
+    expect ground.index_of(depression.lowest_cell) == cells.min_by(cell => (heights[cell], cell))
+
+    outlet = ground.index_of(depression.outlet) else panic("the outlet is outside the grid")
+    expect heights[outlet] == depression.rim.units
+    expect model.around(outlet).any(other => {
+      (inner, outer) = if cells.has(outlet) { (Int(outlet), other) } else { (other, Int(outlet)) }
+      heights[other] <= heights[outlet]
+        and cells.has(inner)
+        and terrain.pit_of[outer] == depression.spills_into
+    })
+
+    catchments.push(cells)
+  }
+}
+
 // Divides some drops into portions of at most a step each.
 fn split(edit rng: random.Rng, relief: Relief, count: Int) -> List<Depth> {
   var portions = List<Depth>(), left = count

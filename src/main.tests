@@ -119,3 +119,10 @@ test "whatever fails, a saved grid is the old one or the new one" with scenarios
     check_all_or_nothing("fill valley.asc --rain 1 --depths d")
   })
 }
+
+test "whatever fails, saved pools are the old ones or the new ones" with scenarios {
+  with_tool(() => {
+    write_file("p", "old")
+    check_all_or_nothing("fill valley.asc --rain 1 --pools p")
+  })
+}
