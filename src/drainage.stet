@@ -7,8 +7,8 @@ part proofs/drainage
 
 import ./grid { Grid }
 import ./routes {
-  Routes, end_of, ends_in_pits, is_further, names_pits, has_height, has_no_lower_neighbor,
-  height_of, is_inland, is_on_border, is_stranded, runs_downhill, step, stops_rightly, touches,
+  Routes, end_of, ends_in_pits, has_height, has_no_lower_neighbor, height_of, is_further, is_inland,
+  is_on_border, is_stranded, names_pits, runs_downhill, step, stops_rightly, touches,
 }
 import ./units { Length }
 
@@ -51,7 +51,6 @@ pub fn find_drainage(ground: Grid) -> Drainage {
   routes = cross_flats(ground, edit flows)
   var drainage = find_pits(ground, flows, routes)
   follow_flows(ground, flows, routes, edit drainage.pit_of)
-  proof unfold ends_in_pits(ground, routes, drainage.pits, drainage.pit_of)
   drainage
 }
 
@@ -61,22 +60,7 @@ fn follow_slopes(ground: Grid) -> List<Flow> {
 
   var flows = List.filled(ground.values.size, Flow.off_map)
   for row in 1..ground.rows - 1 {
-    invariant flows.size == ground.values.size
-    invariant every cell, flow in flows {
-      if cell < row * ground.columns { follows_slope(ground, cell, flow) } else { flow is :off_map }
-    }
-
-    prove every cell in row * ground.columns..(row + 1) * ground.columns {
-      is_on_border(ground, cell)
-        == (cell == row * ground.columns or cell == (row + 1) * ground.columns - 1)
-    }
-
     for index in row * ground.columns + 1..(row + 1) * ground.columns - 1 {
-      invariant flows.size == ground.values.size
-      invariant every cell, flow in flows {
-        if cell < index { follows_slope(ground, cell, flow) } else { flow is :off_map }
-      }
-
       flows[index] = steepest_flow(ground, index)
     }
   }
@@ -88,7 +72,6 @@ fn steepest_flow(ground: Grid, index: Int) -> Flow {
   proved require not is_on_border(ground, index)
   claim follows_slope(ground, index, result)
 
-  proof unfold is_inland(ground, index)
   height = ground.values[index] else return :off_map
   var flow = Flow.level, steepest: i128 = 0
   for direction, neighbor in neighbors(ground, index) {
@@ -255,7 +238,6 @@ fn way_across(ground: Grid, flows: [Flow], index: Int) -> Direction? {
     not is_stranded(ground, flows, index)
   }
 
-  proof unfold is_inland(ground, index)
   direction = try neighbors(ground, index).find_where(neighbor => {
     flows[neighbor] is not :level and ground.values[neighbor] == ground.values[index]
   })
@@ -336,14 +318,9 @@ fn follow_flows(ground: Grid, flows: [Flow], _routes: ProofOnly<Routes>, edit pi
   claim terminates
 
   spec answers = range_list(0, flows.size).map(cell => pit_of[end_of(ground, flows, rings, cell)])
-  prove every cell, flow in flows {
-    answers[cell]
-      == if flow is :toward(_) { answers[step(ground, cell, flow)] } else { pit_of[cell] }
-  }
 
   var is_walked = List.filled(flows.size, false), path = List<Int>()
   for start in 0..flows.size {
-    invariant is_walked.size == flows.size and path.is_empty()
     invariant every cell, flow in flows {
       pit_of[cell] == answers[cell]
         or (flow is :toward(_) and not is_walked[cell] and cell >= start)
@@ -351,7 +328,6 @@ fn follow_flows(ground: Grid, flows: [Flow], _routes: ProofOnly<Routes>, edit pi
 
     var index: Int = start
     while flows[index] is :toward(direction) and not is_walked[index] {
-      invariant 0 <= index < flows.size and is_walked.size == flows.size
       invariant index == start or path.has(start)
       invariant every cell in path {
         is_further(ground, rings, index, cell) and answers[cell] == answers[index]
@@ -372,7 +348,6 @@ fn follow_flows(ground: Grid, flows: [Flow], _routes: ProofOnly<Routes>, edit pi
 
     while path.pop() is some(upstream) {
       invariant pit_of[index] == answers[index]
-      invariant every cell in path { 0 <= cell < flows.size and answers[cell] == answers[index] }
       invariant every cell, flow in flows {
         pit_of[cell] == answers[cell]
           or path.has(cell)

@@ -5,13 +5,12 @@ part proofs/capacity, proofs/hierarchy
 import ./drainage { Drainage, PitId, height_at }
 import ./grid { Cell, Grid }
 import ./nesting {
-  has_pits, is_hierarchy, is_inside, is_nested, is_within, parents_of, within_a_child,
-  spills_rightly,
+  has_pits, is_hierarchy, is_inside, is_nested, is_within, parents_of, spills_rightly,
 }
 import ./outlets { has_lowest_outlet, leads_out }
 import ./passes { Pass, are_the_passes, find_passes, is_real }
 import ./redirects { Redirects, lead }
-import ./routes { has_catchments, has_height, height_between, height_of, touches }
+import ./routes { has_catchments, has_height, height_of, touches }
 import ./units { Length, Volume, volume_of }
 import ./volumes {
   bed_holds_it_all, catchment_cells, cells_under, is_above_rims, is_bed, is_measured, is_rising,
@@ -123,9 +122,6 @@ fn cells_by_height(ground: Grid, drainage: Drainage) -> List<BedCell> {
 
   var cells = List<BedCell>()
   for index, drains_to in drainage.pit_of {
-    invariant cells == catchment_cells(ground, drainage.pit_of, index)
-    invariant every cell in cells { cell.pit < drainage.pits.size }
-
     if drains_to is some(pit) {
       cells.push(BedCell { height: height_at(ground, index), pit })
     }
@@ -228,7 +224,6 @@ fn Builder.cross(edit self, tied: [Pass]) {
   }
 
   for done, pass in tied {
-    invariant @has_risen_to(level) and @is_counted_to(level)
     invariant every each in tied { is_merged_across(@depressions, @rising.leads(), each) }
     invariant every earlier in 0..done { is_closed(@rising.leads(), tied[earlier]) }
 

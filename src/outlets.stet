@@ -3,7 +3,7 @@ import ./drainage { PitId }
 import ./grid { Grid }
 import ./hierarchy { Depression, Id }
 import ./nesting { is_inside, parents_of }
-import ./routes { height_between, height_of, touches }
+import ./routes { height_between, touches }
 
 // Whether a step from `cell` to `other` takes water out of a depression's catchment.
 pub spec fn leads_out(

@@ -63,12 +63,9 @@ pub proof fn no_water_leaves_it_dry(depressions: [Depression], inflows: [Int]) {
   decreases inflows.size
   claim all_at_once(depressions, inflows) == when_dry(depressions)
 
-  unfold all_at_once(depressions, inflows)
   if inflows.size > 0 {
     pit = inflows.size - 1
     no_water_leaves_it_dry(depressions, inflows[..pit])
-    unfold landing(depressions, when_dry(depressions).is_full, pit)
-    unfold poured(depressions, when_dry(depressions), pit, 0)
   }
 }
 
@@ -88,13 +85,9 @@ pub proof fn portion_joins_its_dose(
 
   last = inflows.size - 1
   earlier = all_at_once(depressions, inflows[..last])
-  unfold all_at_once(depressions, inflows)
-  unfold all_at_once(depressions, more)
   if pit == last {
-    prove more[..last] == inflows[..last]
     pours_add_up(depressions, earlier, pit, inflows[pit], pit, water)
   } else {
-    prove more[..last] == inflows[..last].with_item_at(pit, inflows[pit] + water)
     portion_joins_its_dose(depressions, inflows[..last], pit, water)
     pours_commute(depressions, earlier, last, inflows[last], pit, water)
   }
@@ -120,8 +113,6 @@ proof fn pours_add_up(
   claim poured(depressions, between, second, second_water)
     == poured(depressions, filling, first, first_water + second_water)
 
-  unfold poured(depressions, filling, first, first_water)
-  unfold poured(depressions, filling, first, first_water + second_water)
   lands_above_full_children(depressions, filling.is_full, first)
   if landing(depressions, filling.is_full, first) is some(id) and first_water >= filling.space[id] {
     filling_moves_on(depressions, filling.is_full, id, second)
@@ -133,12 +124,6 @@ proof fn pours_add_up(
       second,
       second_water,
     )
-  } else {
-    unfold poured(depressions, between, second, second_water)
-    if landing(depressions, filling.is_full, first) is some(id) {
-      prove between.with_full(id) == filling.with_full(id)
-      prove between.with_more(id, second_water) == filling.with_more(id, first_water + second_water)
-    }
   }
 }
 
@@ -155,7 +140,6 @@ proof fn still_runs_off(
   decreases filling.is_full.count(full => not full)
   claim landing(depressions, poured(depressions, filling, from, water).is_full, other) is none
 
-  unfold poured(depressions, filling, from, water)
   lands_above_full_children(depressions, filling.is_full, from)
   if landing(depressions, filling.is_full, from) is some(id) and water >= filling.space[id] {
     filling_moves_on(depressions, filling.is_full, id, other)
@@ -185,14 +169,9 @@ proof fn pours_commute(
   first_landing = landing(depressions, filling.is_full, first)
   second_landing = landing(depressions, filling.is_full, second)
   lands_above_full_children(depressions, filling.is_full, first)
-  lands_above_full_children(depressions, filling.is_full, second)
-  unfold poured(depressions, filling, first, first_water)
-  unfold poured(depressions, filling, second, second_water)
   if first_landing == second_landing {
     pours_add_up(depressions, filling, first, first_water, second, second_water)
     pours_add_up(depressions, filling, second, second_water, first, first_water)
-    unfold poured(depressions, filling, first, first_water + second_water)
-    unfold poured(depressions, filling, second, first_water + second_water)
   } else if first_landing is some(one) and second_landing is some(other) {
     // Each takes one step, which doesn't affect the other's. What overflows has fewer layers to
     // fill.
@@ -228,8 +207,6 @@ proof fn pours_commute(
     prove can_fill(depressions, with_one)
       and can_fill(depressions, with_other)
       and can_fill(depressions, both)
-    unfold poured(depressions, with_one, second, second_water)
-    unfold poured(depressions, with_other, first, first_water)
     if first_left >= 0 {
       pours_commute(depressions, with_one, one, first_left, second, second_water)
     }
@@ -243,9 +220,8 @@ proof fn pours_commute(
     }
   } else if first_landing is none {
     still_runs_off(depressions, filling, second, second_water, first)
-    unfold poured(depressions, after_second, first, first_water)
   } else {
+    // The same goes if it's the second pour that leaves the map.
     still_runs_off(depressions, filling, first, first_water, second)
-    unfold poured(depressions, after_first, second, second_water)
   }
 }

@@ -171,7 +171,6 @@ pub proof fn pits_have_catchments(ground: Grid, routes: Routes, pits: [Size], pi
   require ends_in_pits(ground, routes, pits, pit_of)
   claim has_catchments(ground, pits, pit_of)
 
-  unfold ends_in_pits(ground, routes, pits, pit_of)
   prove every cell in 0..pit_of.size {
     end = end_of(ground, routes.flows, routes.rings, cell)
     end == cell or routes.flows[end] is :off_map or height_of(ground, end) < height_of(ground, cell)

@@ -7,8 +7,8 @@ import ./portions {
 }
 import ./redirects { Redirects, lead }
 import ./spilling {
-  Filling, poured, filling_moves_on, has_full_children, is_open, is_stacked, landing,
-  lands_above_full_children, lands_within_all, next_from, overflow_lands_elsewhere,
+  Filling, filling_moves_on, has_full_children, is_open, is_stacked, landing,
+  lands_above_full_children, lands_within_all, next_from, overflow_lands_elsewhere, poured,
 }
 import ./units { Volume }
 

@@ -8,11 +8,11 @@ import ./portions { room_in }
 import ./routes { height_of }
 import ./spilling { has_full_children, is_stacked }
 import ./storage { Layer, filling_of, has_merged, is_brimming, total_held }
+import ./terrain { Terrain }
+import ./units { Length, Volume, volume_of }
 import ./volumes {
   bed_holds_it_all, catchment_cells, cells_under, is_measured, is_rising, rises_evenly, water_under,
 }
-import ./terrain { Terrain }
-import ./units { Length, Volume, volume_of }
 
 pub data Pool {
   // The largest depression whose water has merged into this pool.
@@ -228,7 +228,6 @@ fn find_surfaces(terrain: Terrain, layers: [Layer], pool_of: [Id]) -> List<Surfa
 
   proof bed_is_in_pits(terrain)
   for done, cell in terrain.bed {
-    invariant surfaces.size == layers.size
     invariant every id, surface in surfaces {
       not is_pool(depressions, layers, id)
         or has_reached(parents, terrain.bed, done, id, water_in(depressions, layers, id), surface)
@@ -257,16 +256,6 @@ fn find_surfaces(terrain: Terrain, layers: [Layer], pool_of: [Id]) -> List<Surfa
 
   spec reached = surfaces
   for id in 0..surfaces.size {
-    invariant surfaces.size == reached.size
-    invariant every each, surface in surfaces {
-      if each >= id {
-        surface == reached[each]
-      } else {
-        not is_pool(depressions, layers, each)
-          or is_settled(terrain, each, water_in(depressions, layers, each), surface)
-      }
-    }
-
     surfaces[id].spread_evenly()
     proof if is_pool(depressions, layers, id) {
       spreading_settles(terrain, id, water_in(depressions, layers, id), reached[id], surfaces[id])
@@ -283,7 +272,6 @@ fn merged_into(depressions: [Depression], layers: [Layer]) -> List<Id> {
 
   var largest = List.filled_by(depressions.size, id => Id(id))
   for id, depression in reverse depressions {
-    invariant largest.size == depressions.size
     invariant every each, pool in largest {
       pool == if each < id { each } else { largest_around(depressions, layers, each) }
     }

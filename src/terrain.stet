@@ -106,9 +106,6 @@ fn measure_catchments(ground: Grid, pit_of: [PitId?], pit_count: Size) -> Catchm
 
   var of_pits = List<Size>.filled(pit_count, 0), off_map: Size = 0
   for index, height in ground.values {
-    invariant of_pits.sum() + off_map == ground.values[..index].count(each => each is not none)
-    invariant every pit, size in of_pits { size == pit_of[..index].count(each => each == pit) }
-
     if height is none { continue }
     if pit_of[index] is some(pit) { of_pits[pit] += 1 } else { off_map += 1 }
   }

@@ -99,10 +99,6 @@ pub proof fn bed_holds_it_all(
   }
 
   prove water_under(parents, cells, id, level) == water_under(parents, bed + dry, id, level)
-  prove cells_under(parents, cells, id, level) == cells_under(parents, bed + dry, id, level)
-  prove if level <= depressions[id].rim.units {
-    water_under(parents, dry, id, level) == 0 and cells_under(parents, dry, id, level) == 0
-  }
 }
 
 // Between two levels that no cell is at, each millionth of height adds one for each covered cell.

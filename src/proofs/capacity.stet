@@ -79,10 +79,8 @@ proof fn raising_adds_a_layer(builder: Builder, id: Int, height: Length, level: 
     or height >= depression.rim
     or depression.capacity.units >= (depression.rim.units - height.units) * depression.cell_count
 
-  holds_at_most(parents, bed, id, -1, height.units, level)
   low = min(height.units, depression.rim.units)
   rises_evenly(parents, bed, id, low, max(height.units, depression.rim.units))
-  prove cells_under(parents, bed, id, low + 1) == depression.cell_count
 }
 
 proof fn merger_adds_up(
@@ -119,12 +117,6 @@ proof fn merger_adds_up(
 proof fn counted_higher(builder: Builder, level: Length, higher: Length) {
   require builder.is_counted_to(level), level <= higher
   claim builder.is_counted_to(higher)
-
-  parents = parents_of(builder.depressions)
-  prove every id in 0..parents.size {
-    cells_under(parents, builder.bed, id, higher.units)
-      == cells_under(parents, builder.bed, id, level.units)
-  }
 }
 
 proof fn all_are_measured(
@@ -149,8 +141,6 @@ proof fn all_are_measured(
   claim is_bed(depressions, all, builder.bed, dry)
   claim every id in 0..depressions.size { is_measured(depressions, all, id) }
 
-  prove is_permutation(builder.bed + dry, cells)
-  prove is_bed(depressions, all, builder.bed, dry)
   prove every id in 0..depressions.size { is_measured(depressions, all, id) } by {
     bed_holds_it_all(depressions, all, builder.bed, dry, id, depressions[id].rim.units)
     bottom_is_below_rim(ground, drainage.pits, drainage.pit_of, depressions, id)
@@ -173,7 +163,6 @@ proof fn bottom_is_below_rim(
   spec parents = parents_of(depressions)
   claim water_under(parents, cells, id, depressions[id].rim.units) > 0
 
-  unfold has_lowest_outlet(ground, pit_of, depressions, id)
   prove any pit in 0..pits.size {
     is_within(parents, pit, id) and height_of(ground, pits[pit]) < depressions[id].rim.units
   }
@@ -264,9 +253,6 @@ proof fn overflow_is_vast(
     rise = pass.height.units - bed[0].height.units
     sum_bounds(bed, cell => max(pass.height.units - cell.height.units, 0), 0, rise)
     prove rise * bed.size <= rise * ground.values.size
-    prove (bed + builder.dry)[0] == bed[0]
     prove cells[..next].has(bed[0])
-    prove all.has(bed[0])
-    unfold is_vast(ground)
   }
 }

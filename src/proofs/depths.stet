@@ -48,10 +48,6 @@ proof fn pools_hold_it_all(depressions: [Depression], layers: [Layer], volumes: 
   require every id, volume in volumes { volume == pool_volume(depressions, layers, id) }
   claim volumes.sum() == total_held(layers)
 
-  prove every count in 0..=layers.size {
-    volumes[..count].sum() == pooled(depressions, layers, layers.size, count)
-  }
-
   pooled_is_held(depressions, layers, layers.size)
 }
 
@@ -106,9 +102,6 @@ proof fn gives_one_more(
   }
 
   claim has_given(terrain, depths + [depth], id, water, settled, after)
-
-  unfold has_given(terrain, depths, id, was, settled, before)
-  unfold has_given(terrain, depths + [depth], id, water, settled, after)
 }
 
 proof fn gives_it_all(
@@ -124,9 +117,6 @@ proof fn gives_it_all(
     has_given(terrain, depths, id, water, settled, surface)
   require depths.size == terrain.pit_of.size
   claim water == volume
-
-  unfold is_settled(terrain, id, volume, settled)
-  unfold has_given(terrain, depths, id, water, settled, surface)
 }
 
 // A cell's depth comes from the surface of the pool that it drains to, and is part of what that
@@ -172,8 +162,4 @@ proof fn pool_is_level(
   }
 
   claim is_level(terrain, depths, pool)
-
-  unfold is_settled(terrain, id, pool.volume.units, settled[id])
-  unfold has_given(terrain, depths, id, pool.volume.units, settled[id], surface)
-  unfold is_level(terrain, depths, pool)
 }

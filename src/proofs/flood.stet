@@ -21,14 +21,6 @@ proof fn more_on_one_cell(
 
   spec more = if pit_of[cell] is some(pit) { inflows.plus(pit, water) } else { inflows }
   claim has_run_into(pit_of, fallen.plus(cell, water).each, more.each)
-
-  prove every pit in 0..inflows.each.size {
-    every count in 0..=pit_of.size {
-      share_of(pit_of, fallen.plus(cell, water).each, pit, count)
-        == share_of(pit_of, fallen.each, pit, count)
-          + if cell < count and pit_of[cell] == pit { water } else { 0 }
-    }
-  }
 }
 
 proof fn more_on_every_cell(heights: [Length?], pit_of: [PitId?], fallen: [Int], depth: Length) {

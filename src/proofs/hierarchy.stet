@@ -165,9 +165,6 @@ proof fn merger_keeps_lowest_pass(
       and has_lowest_pass(before, passes, id, rim, target) {
     has_lowest_pass(after, passes, id, rim, target)
   }
-
-  unfold has_lowest_pass(before, passes, id, rim, target)
-  unfold has_lowest_pass(after, passes, id, rim, target)
 }
 
 // The first pass that a rising depression meets is its lowest.
@@ -185,10 +182,6 @@ proof fn first_pass_is_lowest(
   require (lead(leads, pass.sides.0) == id and pass.sides.1 == target)
     or (lead(leads, pass.sides.1) == id and pass.sides.0 == target)
   claim has_lowest_pass(parents, passes, id, pass.height, target)
-
-  prove every inner in 0..leads.size { is_within(parents, inner, id) == (leads[inner] == id) }
-
-  unfold has_lowest_pass(parents, passes, id, pass.height, target)
 }
 
 spec fn Builder.has_risen_to(self, level: Length) -> Bool {
@@ -272,27 +265,11 @@ proof fn all_find_outlets(ground: Grid, drainage: Drainage, builder: Builder, le
   }
 
   prove every cell in 0..pit_of.size { lead(leads, pit_of[cell]) is none }
-  prove every id in 0..pits.size { leads[id] is none } by { prove pit_of[pits[id]] == id }
-  prove every id in 0..depressions.size { leads[id] is none } by {
-    parents_drain_too(depressions, leads, pits.size, id)
-  }
 
+  // So every pit has drained, and with it each depression that it's within.
+  prove every id in 0..depressions.size { leads[id] is none }
   prove every id in 0..depressions.size { has_lowest_outlet(ground, pit_of, depressions, id) } by {
     lowest_pass_is_outlet(ground, pit_of, depressions, passes, id)
-  }
-}
-
-proof fn parents_drain_too(depressions: [Depression], leads: [u32?], pit_count: Int, id: Int) {
-  require is_nested(depressions),
-    has_pits(depressions, pit_count),
-    is_tracked(parents_of(depressions), leads)
-  require every pit in 0..pit_count { leads[pit] is none }
-  require 0 <= id < depressions.size
-  decreases id
-  claim leads[id] is none
-
-  if depressions[id].children is some((first, _)) {
-    parents_drain_too(depressions, leads, pit_count, first)
   }
 }
 
@@ -312,8 +289,6 @@ proof fn lowest_pass_is_outlet(
 
   claim has_lowest_outlet(ground, pit_of, depressions, id)
 
-  unfold has_lowest_pass(parents, passes, id, depression.rim, depression.spills_into)
-  unfold has_lowest_outlet(ground, pit_of, depressions, id)
   if passes.first_where(
     pass => pass.height == depression.rim and leaves_for(parents, pass, id, depression.spills_into)
   ) is some(pass) {

@@ -61,10 +61,7 @@ proof fn overflow_gets_on(depressions: [Depression], is_full: [Bool], id: Int) {
   claim is_open(depressions, is_full, next)
 
   parents = parents_of(depressions)
-  prove spills_rightly(depressions, id)
   if sibling_of(depressions, id) is some(sibling) and depressions[id].parent is some(parent) {
-    prove outermost(parents, id) == outermost(parents, parent)
-      and outermost(parents, sibling) == outermost(parents, parent)
     prove ceiling(parents, is_full, id) == ceiling(parents, is_full, parent)
     if not is_full[sibling] and next is some(pit) {
       within_stays_under(parents, is_full, pit, sibling)
@@ -77,7 +74,6 @@ pub proof fn lands_above_full_children(depressions: [Depression], is_full: [Bool
   decreases way_to_go(depressions, is_full, from)
   claim is_open(depressions, is_full, landing(depressions, is_full, from))
 
-  unfold landing(depressions, is_full, from)
   if from is some(id) and is_full[id] {
     overflow_gets_on(depressions, is_full, id)
     lands_above_full_children(depressions, is_full, next_from(depressions, is_full, id))
@@ -89,7 +85,6 @@ proof fn never_lands_higher(depressions: [Depression], is_full: [Bool], from: In
   decreases way_to_go(depressions, is_full, from)
   claim terrace(depressions, landing(depressions, is_full, from)) <= terrace(depressions, from)
 
-  unfold landing(depressions, is_full, from)
   if from is some(id) and is_full.get(id) == true {
     overflow_gets_on(depressions, is_full, id)
     never_lands_higher(depressions, is_full, next_from(depressions, is_full, id))
@@ -105,8 +100,6 @@ pub proof fn full_all_through(depressions: [Depression], is_full: [Bool], inner:
 
   if inner != outer and depressions[inner].parent is some(parent) {
     full_all_through(depressions, is_full, parent, outer)
-    prove has_full_children(depressions, is_full, parent)
-    unfold landing(depressions, is_full, inner)
   }
 }
 
@@ -119,17 +112,12 @@ pub proof fn lands_within(depressions: [Depression], is_full: [Bool], inner: Int
 
   claim landing(depressions, is_full, inner) is some(id) and is_within(parents, id, outer)
 
-  unfold landing(depressions, is_full, inner)
   if is_full[inner]
       and sibling_of(depressions, inner) is some(sibling)
       and next_from(depressions, is_full, inner) is some(next) {
     overflow_gets_on(depressions, is_full, inner)
-    prove spills_rightly(depressions, inner)
-    prove is_within(parents, sibling, outer)
     if not is_full[sibling] { within_is_transitive(parents, next, sibling, outer) }
     lands_within(depressions, is_full, next, outer)
-  } else {
-    prove spills_rightly(depressions, inner)
   }
 }
 
@@ -148,19 +136,10 @@ pub proof fn filling_moves_on(depressions: [Depression], is_full: [Bool], filled
   claim landing(depressions, after, from)
     == if was == filled { landing(depressions, after, filled) } else { was }
 
-  prove is_stacked(depressions, after)
-  unfold landing(depressions, is_full, from)
-  unfold landing(depressions, after, from)
   if from is some(id) and is_full.get(id) == true {
     if sibling_of(depressions, id) == filled and depressions[id].spills_into is some(pit) {
-      prove spills_rightly(depressions, id)
       full_all_through(depressions, is_full, pit, filled)
-      unfold landing(depressions, is_full, filled)
-      unfold landing(depressions, after, filled)
-      prove next_from(depressions, after, id) == next_from(depressions, after, filled)
     } else {
-      prove spills_rightly(depressions, id)
-      prove next_from(depressions, after, id) == next_from(depressions, is_full, id)
       overflow_gets_on(depressions, is_full, id)
       filling_moves_on(depressions, is_full, filled, next_from(depressions, is_full, id))
     }
@@ -184,19 +163,14 @@ pub proof fn overflow_lands_elsewhere(depressions: [Depression], is_full: [Bool]
     if sibling_of(depressions, filled) is some(sibling)
         and depressions[filled].parent is some(parent)
         and next is some(id) {
-      if is_full[sibling] {
-        unfold landing(depressions, is_full, next)
-      } else {
+      if not is_full[sibling] {
         lands_within(depressions, is_full, id, sibling)
         within_a_child(depressions, filled, parent)
       }
     } else {
-      unfold landing(depressions, is_full, next)
       never_lands_higher(depressions, is_full, next)
     }
   }
-
-  unfold landing(depressions, after, filled)
 }
 
 // The same, for all the depressions around a place at once.

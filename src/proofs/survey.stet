@@ -86,9 +86,6 @@ proof fn bed_is_in_pits(terrain: Terrain) {
       cell.pit < terrain.pits.size
     }
   }
-
-  prove every cell in terrain.bed + terrain.dry { cell.pit < terrain.pits.size }
-  prove every at, cell in terrain.bed { (terrain.bed + terrain.dry)[at] == cell }
 }
 
 // A surface has covered those of the bed's first `done` cells that its water can reach.
@@ -146,19 +143,9 @@ proof fn reaches_one_more(
 
   unfold has_reached(parents, bed, done, id, water, before)
   unfold has_reached(parents, bed, done + 1, id, water, after)
-  prove needed >= 0
   if is_within(parents, bed[done].pit, id) and needed <= before.left.units {
-    prove every cell in bed[..done] {
-      not is_within(parents, cell.pit, id)
-        or (before.cell_count > 0 and cell.height <= before.level)
-    }
-
-    prove cells_under(parents, bed[..done], id, height.units + 1) == before.cell_count
     if before.cell_count > 0 {
       rises_evenly(parents, bed[..done], id, before.level.units, height.units)
-    } else {
-      prove water_under(parents, bed[..done], id, height.units) == 0
-        and water_under(parents, bed[..done], id, before.level.units) == 0
     }
   }
 }
@@ -204,7 +191,6 @@ proof fn spreading_settles(terrain: Terrain, id: Int, water: Int, before: Surfac
 
   claim is_settled(terrain, id, water, after)
 
-  unfold has_reached(parents, bed, bed.size, id, water, before)
   prove bed[..bed.size] == bed
   cells = catchment_cells(terrain.ground, terrain.pit_of, terrain.pit_of.size)
   (level, rim) = (after.level.units, depressions[id].rim.units)
