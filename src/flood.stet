@@ -5,7 +5,7 @@ import ./drainage { PitId }
 import ./grid { Cell, Grid }
 import ./portions { Amounts }
 import ./storage { Storage, Water, total_held }
-import ./survey { Survey, is_survey_of, take_survey }
+import ./survey { Survey, are_pools_of, is_survey_of, take_survey }
 import ./terrain { Terrain, cells_with_height }
 import ./units { Depth, Length, Volume, volume_of }
 
@@ -78,6 +78,7 @@ pub fn Flood.balance(self) -> Balance {
 // Works out the pools and each cell's depth. This goes over the whole grid, and `balance` doesn't.
 pub fn Flood.survey(self) -> Survey {
   claim is_survey_of(@terrain, result, @balance().stored.units)
+  claim are_pools_of(@terrain.depressions, @storage.layers, result.pools)
   claim terminates
 
   take_survey(@terrain, @storage.layers)

@@ -82,6 +82,33 @@ spec fn depth_in(terrain: Terrain, depths: [Length?], id: Int) -> Int {
     + if drains_into(terrain, cell, id) { last?.units else 0 } else { 0 }
 }
 
+// Each pool is listed once, under the largest depression that has merged, with the water that's
+// there.
+pub spec fn are_pools_of(depressions: [Depression], layers: [Layer], pools: [Pool]) -> Bool {
+  (every at in 1..pools.size { pools[at - 1].depression < pools[at].depression })
+    and every pool in pools {
+      is_pool(depressions, layers, pool.depression)
+        and pool.volume.units == water_in(depressions, layers, pool.depression)
+    }
+}
+
+spec fn is_one_pool(depressions: [Depression], layers: [Layer], id: Int) -> Bool {
+  0 <= id < depressions.size and has_full_children(depressions, filling_of(layers).is_full, id)
+}
+
+// Whether a depression's water is one pool, which may be dry, and isn't part of a larger one.
+spec fn is_pool(depressions: [Depression], layers: [Layer], id: Int) -> Bool {
+  is_one_pool(depressions, layers, id)
+    and not (depressions[id].parent is some(parent) and is_one_pool(depressions, layers, parent))
+}
+
+// The water in such a depression: its children's capacity, and what its own layer holds.
+spec fn water_in(depressions: [Depression], layers: [Layer], id: Int) -> Int {
+  depression = depressions.get(id) else return 0
+  layer = layers.get(id) else return 0
+  depression.capacity.units - layer.room.units + layer.held.units
+}
+
 // Whether these could be the layers of a Storage for these depressions.
 pub spec fn are_layers(depressions: [Depression], layers: [Layer]) -> Bool {
   is_full = filling_of(layers).is_full
@@ -107,6 +134,7 @@ type Surface {
 pub fn take_survey(terrain: Terrain, layers: [Layer]) -> Survey {
   proved require are_layers(terrain.depressions, layers)
   claim is_survey_of(terrain, result, total_held(layers))
+  claim are_pools_of(terrain.depressions, layers, result.pools)
 
   pool_of = merged_into(terrain.depressions, layers)
   var surfaces = find_surfaces(terrain, layers, pool_of)
@@ -186,6 +214,7 @@ pub fn take_survey(terrain: Terrain, layers: [Layer]) -> Survey {
   var pools = List<Pool>()
   for id, cell_count in wet_counts {
     invariant pools.sum(pool => pool.volume.units) == given[..id].sum()
+    invariant are_pools_of(depressions, layers, pools)
     invariant every pool in pools { pool.depression < id and is_level(terrain, depths, pool) }
     invariant every each in 0..id {
       given[each] == 0 or pools.map(pool => Int(pool.depression)).has(each)
@@ -214,7 +243,7 @@ pub fn take_survey(terrain: Terrain, layers: [Layer]) -> Survey {
 fn find_surfaces(terrain: Terrain, layers: [Layer], pool_of: [Id]) -> List<Surface> {
   spec depressions = terrain.depressions
   spec parents = parents_of(depressions)
-  proved require are_layers(depressions, layers) and are_pools(depressions, layers, pool_of)
+  proved require are_layers(depressions, layers) and assigns_pools(depressions, layers, pool_of)
   claim result.size == layers.size
   claim every id, surface in result {
     not is_pool(depressions, layers, id)
@@ -268,7 +297,7 @@ fn find_surfaces(terrain: Terrain, layers: [Layer], pool_of: [Id]) -> List<Surfa
 // For each depression, the largest one that it has merged into, which may be itself.
 fn merged_into(depressions: [Depression], layers: [Layer]) -> List<Id> {
   proved require are_layers(depressions, layers)
-  claim are_pools(depressions, layers, result)
+  claim assigns_pools(depressions, layers, result)
 
   var largest = List.filled_by(depressions.size, id => Id(id))
   for id, depression in reverse depressions {

@@ -151,7 +151,8 @@ proof fn pool_is_level(
 ) {
   spec id = pool.depression
 
-  require are_layers(terrain.depressions, layers), are_pools(terrain.depressions, layers, pool_of)
+  require are_layers(terrain.depressions, layers),
+    assigns_pools(terrain.depressions, layers, pool_of)
   require is_pool(terrain.depressions, layers, id), settled.size == layers.size
   require pool.volume.units == water_in(terrain.depressions, layers, id) > 0
   require pool.level == settled[id].level, pool.is_full == layers[id].is_full

@@ -1,22 +1,6 @@
 // How the water in the layers is shared among the pools, and each pool's among its cells.
 part of survey
 
-spec fn is_one_pool(depressions: [Depression], layers: [Layer], id: Int) -> Bool {
-  0 <= id < depressions.size and has_full_children(depressions, filling_of(layers).is_full, id)
-}
-
-// Whether a depression's water is one pool, which may be dry, and isn't part of a larger one.
-spec fn is_pool(depressions: [Depression], layers: [Layer], id: Int) -> Bool {
-  is_one_pool(depressions, layers, id)
-    and not (depressions[id].parent is some(parent) and is_one_pool(depressions, layers, parent))
-}
-
-spec fn water_in(depressions: [Depression], layers: [Layer], id: Int) -> Int {
-  depression = depressions.get(id) else return 0
-  layer = layers.get(id) else return 0
-  depression.capacity.units - layer.room.units + layer.held.units
-}
-
 spec fn largest_around(depressions: [Depression], layers: [Layer], id: Int) -> Int {
   decreases depressions.size - id
 
@@ -30,7 +14,7 @@ spec fn largest_around(depressions: [Depression], layers: [Layer], id: Int) -> I
 }
 
 // `pool_of` gives each pit the one pool that it's within.
-spec fn are_pools(depressions: [Depression], layers: [Layer], pool_of: [Id]) -> Bool {
+spec fn assigns_pools(depressions: [Depression], layers: [Layer], pool_of: [Id]) -> Bool {
   pool_of.size == depressions.size and every pit, depression in depressions {
     depression.children is not none
       or (is_pool(depressions, layers, pool_of[pit]) and every id in 0..depressions.size {
@@ -60,7 +44,7 @@ proof fn largest_is_the_pool(depressions: [Depression], layers: [Layer], inner: 
 proof fn largest_are_pools(depressions: [Depression], layers: [Layer], largest: [Id]) {
   require are_layers(depressions, layers), largest.size == depressions.size
   require every id, pool in largest { pool == largest_around(depressions, layers, id) }
-  claim are_pools(depressions, layers, largest)
+  claim assigns_pools(depressions, layers, largest)
 
   prove every pit in 0..depressions.size {
     depressions[pit].children is not none or is_pool(depressions, layers, largest[pit])
