@@ -28,4 +28,6 @@
 - A grid of rain has to be the size of the ground's and, as a file, line up with it to a tenth of a
   cell. A missing depth adds nothing, and a depth over a missing height is ignored.
 - Pouring on a cell that has no height is refused.
-- An output file may not be an input, or the other output. Each is saved whole or not at all.
+- An output file may not be an input, or the other output. If the two are different spellings of a
+  name that doesn't exist yet, that's found by saving the depths, which are then removed again.
+- Each output is saved whole or not at all, the depths first. They stay if the pools can't be saved.

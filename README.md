@@ -69,20 +69,48 @@ test "a bowl keeps the water that reaches it" {
 
 ## What's proved and what's tested
 
-Proved, for every call that returns:
-- In a flood's balance, water added equals water stored plus water that ran off, and what's stored is
-  the sum of what the depressions hold.
-- Rain, a pour and a grid of rain each add exactly the water that falls on cells with a height, or
-  are refused and change nothing. Rain and a pour are refused only if the total would be too large to
-  count, or the cell has no height or is outside the grid. When a grid of rain is refused is only
-  tested.
-- No depression holds more than the room that was worked out for it, and adding water to one never
-  takes any from another.
+These are proved of the library, for every grid and every series of calls:
 
-Checked on every call: overflow is never led to a depression that's already full. With that check,
-passing overflow along is proved to end.
+- **No water is lost or invented.** What was added equals what's stored plus what ran off. A survey's
+  depths add up to what's stored, and so do its pools' volumes.
+- **Water finds an end.** From each cell it steps from neighbor to neighbor, never uphill and never in
+  a circle, until it leaves the map at an edge or reaches a pit. It never stops on a slope, or on a
+  flat that has a way down ([routes.stet](src/routes.stet)).
+- **A depression's rim is the lowest way out of its catchment,** and it spills where such a way leads.
+  That's into the one that it merges with, which has the same rim, or else into one that can't fill as
+  high, or off the map. Its capacity and cell count are those of the ground below its rim
+  ([nesting.stet](src/nesting.stet), [outlets.stet](src/outlets.stet), [volumes.stet](src/volumes.stet)).
+- **Water fills, then spills, then merges,** just as in the plain model in
+  [spilling.stet](src/spilling.stet). None leaves a depression that still has room, a parent holds none
+  until both its children are full, and they're then one pool. Overflow never circles, and adding
+  water never takes any from a depression.
+- **Every pool is level** to a millionth, no higher than its rim, and marked full just when it's at
+  its rim. It has its own depression's water, and its depths add up to that. Other cells are dry.
+- **Portions give the same result as one dose.** Two floods of a terrain that have had the same total
+  on each cell have the same balance, pools and depths, in whatever order and by whichever calls it
+  was added ([portions.stet](src/portions.stet)).
+- **Water is added exactly, or refused with no change.** It's refused just when the total would be too
+  large to count, a pour's cell has no height or is outside the grid, or a grid of rain is the wrong
+  size or has a negative depth over a height. Adding water always ends, and never panics.
+- **A terrain is refused** if a height is beyond a billion. Otherwise it's only refused if the number
+  of cells times the range of the heights is too large to count.
 
-Only tested: where water runs, the hierarchy with its rims and capacities, the pools and depths, that
-portions give the same result as one dose, the file formats and the command. Random landscapes that
-are full of ties and flats are compared with a separate model that moves one drop at a time, and a
-script runs the command on four million cells.
+Of the command, it's proved only that no file is written if it refuses a grid or some water as
+unusable, which is exit code 1.
+
+**Where the proofs stop.** Making a terrain and taking a survey are proved to end. They and starting a
+flood aren't proved never to panic: some indexes, sums and lookups of heights are checked as they run,
+and what's proved is about the calls that return. The proofs assume the claims of Stet's own
+libraries, and that memory doesn't run out.
+
+**Only tested:**
+- which way water takes when it has a choice: the steepest slope, the nearest way off a flat, and the
+  tie rule, including which cells get a pool's spare millionths
+- which cells are reported as a depression's outlet and its lowest, and a pool's count of cells
+- whether a terrain with such a vast range is refused, and which reason refused water is given
+- the file formats, the tables, and the rest of the command, including that two outputs which are one
+  file are refused and leave it as it was, and that each output is saved whole or not at all
+
+Random landscapes are compared with a separate model that has no hierarchy. They range from a few
+millionths high, full of ties and flats, to the whole range of heights. One script runs the command on
+four million cells, and another on outputs that are links to each other.
