@@ -158,18 +158,37 @@ pub proof fn overflow_lands_elsewhere(depressions: [Depression], is_full: [Bool]
   claim landing(depressions, after, filled) == landing(depressions, is_full, next)
 
   filling_moves_on(depressions, is_full, filled, next)
-  prove spills_rightly(depressions, filled)
-  prove landing(depressions, is_full, next) != filled by {
-    if sibling_of(depressions, filled) is some(sibling)
-        and depressions[filled].parent is some(parent)
-        and next is some(id) {
-      if not is_full[sibling] {
-        lands_within(depressions, is_full, id, sibling)
-        within_a_child(depressions, filled, parent)
-      }
-    } else {
-      never_lands_higher(depressions, is_full, next)
-    }
+  if sibling_of(depressions, filled) is some(sibling) and is_full[sibling] {
+    // The parent can't be full yet, so the water lands there.
+    prove next is some(parent) and parent != filled and not is_full[parent]
+    unfold landing(depressions, is_full, next)
+  } else {
+    spill_lands_elsewhere(depressions, is_full, filled)
+  }
+
+  // These two steps keep the search short for importers, who don't get this project's saved proofs.
+  prove landing(depressions, is_full, next) != filled
+  unfold landing(depressions, after, filled)
+}
+
+// What goes over an outlet stays in the sibling until that's full, or else lands on a lower
+// terrace.
+proof fn spill_lands_elsewhere(depressions: [Depression], is_full: [Bool], id: Int) {
+  require is_stacked(depressions, is_full), 0 <= id < depressions.size
+  require not (sibling_of(depressions, id) is some(sibling) and is_full[sibling])
+
+  spec next = depressions[id].spills_into
+  claim landing(depressions, is_full, next) != id
+
+  prove spills_rightly(depressions, id)
+  if depressions[id].parent is some(parent)
+      and sibling_of(depressions, id) is some(sibling)
+      and next is some(pit) {
+    lands_within(depressions, is_full, pit, sibling)
+    within_a_child(depressions, id, parent)
+  } else {
+    prove terrace(depressions, next) < terrace(depressions, id)
+    never_lands_higher(depressions, is_full, next)
   }
 }
 
