@@ -126,3 +126,15 @@ test "whatever fails, saved pools are the old ones or the new ones" with scenari
     check_all_or_nothing("fill valley.asc --rain 1 --pools p")
   })
 }
+
+test "the depths stay if the disk fails when the pools' file is looked at" with scenarios {
+  with_tool(() => {
+    write_file("d", "old")
+    write_file("p", "old")
+    simulate(replay: "error(FileInfo.stat, 7, failed(other))", () => {
+      _ = run_command("fill valley.asc --rain 1 --depths d --pools p")
+    })
+
+    expect read_file("d") is not none
+  })
+}
