@@ -138,3 +138,23 @@ test "the depths stay if the disk fails when the pools' file is looked at" with 
     expect read_file("d") is not none
   })
 }
+
+test "whatever fails, both outputs are old or new, and the exit code says which" with scenarios {
+  with_tool(() => {
+    _ = run_command("fill valley.asc --rain 1 --depths new_d --pools new_p")
+    (new_depths, new_pools) = (read_file("new_d"), read_file("new_p"))
+    before: Text? = each(none, "old")
+    if before is some(text) {
+      write_file("d", text)
+      write_file("p", text)
+    }
+
+    ended = simulate(() => run_command("fill valley.asc --rain 1 --depths d --pools p"))
+    saved = (read_file("d"), read_file("p"))
+    match ended.exit_code {
+      0 => expect saved == (new_depths, new_pools)
+      1 | 2 => expect saved == (before, before)
+      else => expect [(before, before), (new_depths, before), (new_depths, new_pools)].has(saved)
+    }
+  })
+}
