@@ -135,9 +135,10 @@ fn save_survey(flood: Flood, placement: Placement, options: Fill) fails Failure 
 
     // Two spellings of a new name can only be found to be one file once it exists. `fill` has
     // refused any that existed before, so removing this one leaves things as they were.
-    check_apart(options.pools, file) catch refusal {
+    if options.pools is some(pools)
+        and (io.is_same_file(pools.path(), file.path()) catch e { fail :write_failed("{e}") }) {
       io.remove(file_details.resolve_link(file.path())) catch e { fail :write_failed("{e}") }
-      fail refusal
+      fail would_overwrite(pools, file)
     }
   }
 
@@ -153,9 +154,11 @@ fn save_survey(flood: Flood, placement: Placement, options: Fill) fails Failure 
 fn check_apart(output: cli.File?, other: cli.File) fails Failure {
   file = output else return
   is_same = io.is_same_file(file.path(), other.path()) catch e { fail :bad_argument("{e}") }
-  if is_same or file.text() == other.text() {
-    fail :bad_argument("saving {file.text()} would overwrite {other.text()}")
-  }
+  if is_same or file.text() == other.text() { fail would_overwrite(file, other) }
+}
+
+fn would_overwrite(output: cli.File, other: cli.File) -> Failure {
+  :bad_argument("saving {output.text()} would overwrite {other.text()}")
 }
 
 fn read_terrain(file: cli.File) -> (Terrain, Placement) fails Failure {
