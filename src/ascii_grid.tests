@@ -23,6 +23,12 @@ test "gaps are recognized as other programs write them" {
   expect values_of("{two_cells}nodata_value 0\n0 0.0000001") == [none, 0]
 }
 
+test "a gap is recognized when only the header or the cell has it as a 32-bit float" {
+  expect values_of("{two_cells}nodata_value -999.9\n-999.9000244140625 1") == [none, 1]
+  expect values_of("{two_cells}nodata_value -9999.900390625\n-9999.9 1") == [none, 1]
+  expect values_of("{two_cells}nodata_value -99999999\n-100000000 1") == [none, 1]
+}
+
 test "values are rounded to six places" {
   expect values_of("{two_cells}123.45600128173828125 -0.0000006") == [123.456001, -0.000001]
   expect values_of("{two_cells}999999999.999999 -1e9") == [999_999_999.999999, -1_000_000_000]
