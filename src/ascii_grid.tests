@@ -29,6 +29,24 @@ test "a gap is recognized when only the header or the cell has it as a 32-bit fl
   expect values_of("{two_cells}nodata_value -99999999\n-100000000 1") == [none, 1]
 }
 
+type Thousandths = Int where -900_000_000_000 <= it <= 900_000_000_000
+
+// A marker as it was chosen, and as a 32-bit float with all its digits or with just enough.
+fn spellings(marker: F64) -> List<Text> { ["{marker}", "{F64(F32(marker))}", "{F32(marker)}"] }
+
+test "any marker is a gap at either precision, and the next 32-bit float is ground" (
+  thousandths: Thousandths,
+) {
+  marker = F64(thousandths) / 1000.0
+  ground = F64(F32(marker).nextafter(each(F32.min_value(), F32.max_value())))
+  for in_header in spellings(marker) {
+    for in_cell in spellings(marker) {
+      values = values_of("{two_cells}nodata_value {in_header}\n{in_cell} {ground}")
+      expect values[0] is none and values[1] is not none
+    }
+  }
+}
+
 test "values are rounded to six places" {
   expect values_of("{two_cells}123.45600128173828125 -0.0000006") == [123.456001, -0.000001]
   expect values_of("{two_cells}999999999.999999 -1e9") == [999_999_999.999999, -1_000_000_000]
