@@ -20,7 +20,8 @@
   and a full C are listed as two pools until A is full too.
 - A level patch with no way down is one pit, and its lowest cell is its first in reading order.
 - A grid file needs `ncols`, `nrows`, `cellsize` and its corner or center. Cells have to be square.
-- A value is missing if it's `nan` or the header's `NODATA_value`, which is -9999 unless given.
+- A value is missing if it's `nan` or the header's `NODATA_value`, which is -9999 unless given. The
+  two are compared as 32-bit floats, or to five digits if the value is beyond a billion.
 - Heights, and any values in a file, have to be within a billion of 0. A depression's capacity and the
   total water added have to be under about 9.2 trillion. Anything larger is refused.
 - Water is never taken away: a negative depth is refused. On the command line, so is a depth with more

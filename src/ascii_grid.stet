@@ -117,6 +117,8 @@ fn read_value(edit input: scan.Scanner, no_data: F64) -> Length? {
   number = read_number(edit input)
   if number == no_data or number.is_nan() { return none }
   if number.abs() <= F64(largest_value) {
+    // Most grids are 32-bit floats, so a marker of -999.9 may be -999.9000244140625 in the cells.
+    if F32(number) == F32(no_data) { return none }
     return Length.units((number * 1e6).round().to_int() else panic("its range was just tested"))
   }
 
