@@ -158,3 +158,13 @@ test "whatever fails, both outputs are old or new, and the exit code says which"
     }
   })
 }
+
+test "an output that's printed doesn't have the balance added to its end" with scenarios {
+  with_tool(() => {
+    expect run_command("fill valley.asc --pour 1,1,1 --pools /dev/stdout") == CommandResult {
+      stdout: "depression,lowest_row,lowest_column,level,is_full,cells,volume,cubic_volume\n"
+        + "0,1,1,3,false,1,1,100\n",
+      stderr: "water,volume,cubic_volume\nadded,1,100\nstored,1,100\nran_off,0,0\n",
+    }
+  })
+}
