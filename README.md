@@ -25,9 +25,12 @@ map. A depression's cells and capacity include its children's.
     ran_off,9,900
 
 `--rain DEPTH` adds water to every cell, `--pour ROW,COLUMN,DEPTH` to one, and `--rain-grid FILE` to
-each by a grid of depths. All three can be repeated. The exit code is 1 for a grid or water that
-can't be used, 2 for a wrong argument or a file that can't be read, and 3 if output couldn't be
-saved. A grid of 4,000 by 4,000 cells takes 2 to 7 seconds, and 0.4 to 2 GB.
+each by a grid of depths. All three can be repeated. If the depths or the pools are sent to standard
+output, as by `--pools /dev/stdout`, the balance goes to standard error.
+
+The exit code is 1 for a grid or water that can't be used, 2 for a wrong argument or a file that
+can't be read, and 3 if output couldn't be saved. A grid of 4,000 by 4,000 cells takes 2 to 7
+seconds, and 0.4 to 2 GB.
 
 ## The library
 

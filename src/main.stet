@@ -95,6 +95,9 @@ fn fill(ground: cli.File, options: Fill) fails Failure {
 
   if options.depths is some(file) { check_apart(options.pools, file) }
 
+  // This has to be asked before saving, which replaces a file that the shell has opened.
+  is_stdout_taken = is_stdout(options.depths) or is_stdout(options.pools)
+
   (terrain, placement) = read_terrain(ground)
   var flood = Flood.new(terrain)
   add_water(edit flood, placement, options)
@@ -102,9 +105,9 @@ fn fill(ground: cli.File, options: Fill) fails Failure {
     save_survey(flood, placement, options)
   }
 
-  io.with_stdout(add => report.write_balance(flood.balance(), placement.cell_size, add)) catch e {
-    fail :write_failed("{e}")
-  }
+  balance = report.balance_table(flood.balance(), placement.cell_size)
+  if is_stdout_taken { return io.print_error(balance.trim_end()) }
+  io.with_stdout(add => add(balance)) catch e { fail :write_failed("{e}") }
 }
 
 fn add_water(edit flood: Flood, placement: Placement, options: Fill) fails Failure {
@@ -155,6 +158,12 @@ fn check_apart(output: cli.File?, other: cli.File) fails Failure {
   file = output else return
   is_same = io.is_same_file(file.path(), other.path()) catch e { fail :bad_argument("{e}") }
   if is_same or file.text() == other.text() { fail would_overwrite(file, other) }
+}
+
+fn is_stdout(output: cli.File?) -> Bool fails Failure {
+  file = output else return false
+  file.text() == "/dev/stdout"
+    or (io.is_same_file(file.path(), "/dev/stdout") catch e { fail :bad_argument("{e}") })
 }
 
 fn would_overwrite(output: cli.File, other: cli.File) -> Failure {

@@ -131,11 +131,12 @@ test "the depths stay if the disk fails when the pools' file is looked at" with 
   with_tool(() => {
     write_file("d", "old")
     write_file("p", "old")
-    simulate(replay: "error(FileInfo.stat, 7, failed(other))", () => {
-      _ = run_command("fill valley.asc --rain 1 --depths d --pools p")
+    ended = simulate(replay: "error(FileInfo.stat, 11, failed(other))", () => {
+      run_command("fill valley.asc --rain 1 --depths d --pools p")
     })
 
-    expect read_file("d") is not none
+    expect ended == refused(3, `"p": the system reported an error`)
+    expect read_file("d")?.starts_with(header) == true and read_file("p") == "old"
   })
 }
 

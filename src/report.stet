@@ -32,11 +32,11 @@ pub fn write_pools<E>(terrain: Terrain, pools: [Pool], cell_size: F64, add: fn([
   }
 }
 
-pub fn write_balance<E>(balance: Balance, cell_size: F64, add: fn([u8]) fails E) fails E {
-  add("water,volume,cubic_volume\n")
-  add("added,{volume_fields(balance.added, cell_size)}\n")
-  add("stored,{volume_fields(balance.stored, cell_size)}\n")
-  add("ran_off,{volume_fields(balance.ran_off, cell_size)}\n")
+pub fn balance_table(balance: Balance, cell_size: F64) -> Text {
+  "water,volume,cubic_volume\n"
+    + "added,{volume_fields(balance.added, cell_size)}\n"
+    + "stored,{volume_fields(balance.stored, cell_size)}\n"
+    + "ran_off,{volume_fields(balance.ran_off, cell_size)}\n"
 }
 
 fn id_field(id: Id?) -> Text { id.map(number => "{number}") else "" }
