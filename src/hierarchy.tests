@@ -47,3 +47,9 @@ test "depressions that share a rim merge, even if a way off the map is just as l
 test "ground that drains freely has no depressions" {
   expect depressions_of(sketch(["987", "876", "765"])).is_empty()
 }
+
+test "of two equally low outlets, water takes the first in reading order" {
+  ground = sketch(["999999999", "999333514", "415999999", "999999999"])
+  lake = depressions_of(ground)[0]
+  expect lake.outlet == Cell { row: 1, column: 6 } and lake.spills_into == 1
+}
