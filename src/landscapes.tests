@@ -138,11 +138,11 @@ test "a deluge fills every cell to the lowest level that it can drain at" (seed:
     == outermost.map(each => (each.rim, each.capacity, each.cell_count, true))
 }
 
-test "each depression names its lowest cell, and a cell that it overflows across" (seed: u64) {
+test "each depression names its lowest cell, and the cell that it overflows across" (seed: u64) {
   var rng = random.new(seed)
   ground = random_ground(edit rng, each(Relief.all), 12)
   terrain = Terrain.new(ground)
-  model = model_of(ground)
+  var model = model_of(ground)
   heights = drops(ground)
   var catchments = List<List<Int>>()
   for id, depression in terrain.depressions {
@@ -164,6 +164,11 @@ test "each depression names its lowest cell, and a cell that it overflows across
         and terrain.pit_of[outer] == depression.spills_into
     })
 
+    if depression.children is some((first, second)) {
+      model.join(catchments[first][0], catchments[second][0])
+    }
+
+    expect outlet == model.outlet_cell(cells[0])
     catchments.push(cells)
   }
 }

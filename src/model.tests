@@ -1,8 +1,9 @@
 // A slow model that moves water one drop at a time, written from the rules in README.md. It has no
 // hierarchy and shares no code with the library. Heights and depths are counted in drops.
 
-// Two neighboring cells, with the first one first in reading order. Lower ranks are preferred.
-data Crossing { height: Int, leads_away: Bool, first: Int, second: Int }
+// Two neighboring cells: the one that water has to rise over, and the one beside it. Lower ranks
+// are preferred.
+data Crossing { height: Int, leads_away: Bool, over: Int, beside: Int }
 
 Crossing is Ordered
 
@@ -107,7 +108,7 @@ fn Model.resting_place(self, steps: [Int?], cell: Int) -> Int? {
   @resting_place(steps, next else panic("it has a way down"))
 }
 
-fn Model.join(edit self, cell: Int, other: Int) {
+pub fn Model.join(edit self, cell: Int, other: Int) {
   (kept, dropped) = (@lake_of[cell], @lake_of[other])
   for edit lake in @lake_of {
     if lake == dropped { lake = kept }
@@ -126,12 +127,17 @@ fn Model.outlet(self, lake: Int) -> (Crossing, Int) {
       if @lake_of[other] == lake { continue }
       height = max(@height(cell), @height(other))
       leads_away = [cell, other].any(side => not @can_fill_to(side, height))
-      (first, second) = (min(cell, other), max(cell, other))
-      crossings.push((Crossing { height, leads_away, first, second }, other))
+      sides = [cell, other].sorted_by(side => (-@height(side), side))
+      crossings.push((Crossing { height, leads_away, over: sides[0], beside: sides[1] }, other))
     }
   }
 
   crossings.min() else panic("every lake has a shore")
+}
+
+// The cell that the lake which this one drains to overflows across.
+pub fn Model.outlet_cell(self, cell: Int) -> Int {
+  @outlet(@lake_of[cell] else panic("it drains off the map")).0.over
 }
 
 // Whether the lake that this cell drains to could ever be that high.
