@@ -18,7 +18,7 @@ pub data Pass {
 }
 
 // Returns the lowest pass between each two catchments that touch, from lowest to highest. Passes of
-// the same height are in the reading order of their cells.
+// the same height are in the reading order of their saddles, and then of their other cells.
 pub fn find_passes(ground: Grid, drainage: Drainage) -> List<Pass> {
   claim are_the_passes(ground, drainage.pit_of, result)
   claim every j in 0..result.size {
@@ -71,7 +71,7 @@ pub fn find_passes(ground: Grid, drainage: Drainage) -> List<Pass> {
   passes
 }
 
-fn Pass.rank(self) -> (Length, Size, Size) { (@height, @cells.0, @cells.1) }
+fn Pass.rank(self) -> (Length, Size, Size, Size) { (@height, @saddle, @cells.0, @cells.1) }
 
 fn pass_between(ground: Grid, drainage: Drainage, first: Size, second: Size) -> Pass {
   saddle = if height_at(ground, second) > height_at(ground, first) { second } else { first }
