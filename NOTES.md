@@ -3,6 +3,13 @@
 ## Open questions about the spec
 - Should a gap in the data hold water back? Here a missing height counts as off the map, which suits
   a coast or a clipped catchment, but a void in a lake's bed drains that lake.
+- Should two full pools at one rim be listed as one while a third at that rim still has room? Hollows
+  A, B and C in a row, with equal rims, give one pool if A and B are full, but two if B and C are.
+  The depths are right either way. Listing one would need pools that aren't each one depression's.
+- Should overflow take the steepest way down from its outlet? Here, if the outlet has several lower
+  hollows beside it, the tie rule chooses, so one that's barely lower may fill before a deep one.
+- Should the two outputs be saved together or not at all? Here new depths stay if the pools can't be
+  saved, which can leave them beside the pools of an earlier run. The exit code is then 3.
 
 ## Rules that must always hold
 1. No water is lost or invented: what I added equals what is stored plus what left the map.
@@ -18,6 +25,8 @@
 - Where three or more depressions meet at one height, they merge two at a time in the tie rule's
   order. So a parent may have no room of its own. And if A and B merge before C joins them, a full B
   and a full C are listed as two pools until A is full too.
+- Overflow crosses between its outlet and a neighbor that's no higher, and then goes where rain on the
+  far one of the two would. If several neighbors would do, the tie rule picks one, whatever the slope.
 - A level patch with no way down is one pit, and its lowest cell is its first in reading order.
 - A grid file needs `ncols`, `nrows`, `cellsize` and its corner or center. Cells have to be square.
 - A value is missing if it's `nan` or the header's `NODATA_value`, which is -9999 unless given. The

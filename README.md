@@ -29,7 +29,7 @@ each by a grid of depths. All three can be repeated. If the depths or the pools 
 output, as by `--pools /dev/stdout`, the balance goes to standard error.
 
 The exit code is 1 for a grid or water that can't be used, 2 for a wrong argument or a file that
-can't be read, and 3 if output couldn't be saved. A grid of 4,000 by 4,000 cells takes 2 to 7
+can't be read, and 3 if output couldn't be saved. A grid of 4,000 by 4,000 cells takes 2 to 15
 seconds, and 0.4 to 2 GB.
 
 ## The library
@@ -86,7 +86,8 @@ These are proved of the library, for every grid and every series of calls:
 - **Water fills, then spills, then merges,** just as in the plain model in
   [spilling.stet](src/spilling.stet). None leaves a depression that still has room, a parent holds none
   until both its children are full, and they're then one pool. Overflow never circles, and adding
-  water never takes any from a depression.
+  water never takes any from a depression. Where three share a rim they merge two at a time, so two
+  full neighbors may be listed apart until the third is full.
 - **Every pool is level** to a millionth, no higher than its rim, and marked full just when it's at
   its rim. It has its own depression's water, and its depths add up to that. Other cells are dry.
 - **Portions give the same result as one dose.** Two floods of a terrain that have had the same total
@@ -109,6 +110,7 @@ libraries, and that memory doesn't run out.
 **Only tested:**
 - which way water takes when it has a choice: the steepest slope, the nearest way off a flat, and the
   tie rule, including which cells get a pool's spare millionths
+- that two level patches at one height which don't touch are separate pits
 - which cells are reported as a depression's outlet and its lowest, and a pool's count of cells
 - whether a terrain with such a vast range is refused, and which reason refused water is given
 - the file formats, the tables, and the rest of the command, including that two outputs which are one
@@ -116,4 +118,4 @@ libraries, and that memory doesn't run out.
 
 Random landscapes are compared with a separate model that has no hierarchy. They range from a few
 millionths high, full of ties and flats, to the whole range of heights. One script runs the command on
-four million cells, and another on outputs that are links to each other.
+four million cells, and others on outputs that are links to each other or to standard output.
