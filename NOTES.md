@@ -1,15 +1,7 @@
 # Notes
 
 ## Open questions about the spec
-- Should a gap in the data hold water back? Here a missing height counts as off the map, which suits
-  a coast or a clipped catchment, but a void in a lake's bed drains that lake.
-- Should two full pools at one rim be listed as one while a third at that rim still has room? Hollows
-  A, B and C in a row, with equal rims, give one pool if A and B are full, but two if B and C are.
-  The depths are right either way. Listing one would need pools that aren't each one depression's.
-- Should overflow take the steepest way down from its outlet? Here, if the outlet has several lower
-  hollows beside it, the tie rule chooses, so one that's barely lower may fill before a deep one.
-- Should the two outputs be saved together or not at all? Here new depths stay if the pools can't be
-  saved, which can leave them beside the pools of an earlier run. The exit code is then 3.
+None.
 
 ## Rules that must always hold
 1. No water is lost or invented: what I added equals what is stored plus what left the map.
@@ -20,6 +12,7 @@
 4. One rule settles every flat and every tie, so the same ground always gives the same answer.
 5. Adding water in portions, in any order, gives the same pools as adding it all at once.
 6. Input that can't be used is refused with a reason, and a refusal changes nothing.
+7. Patching leaves no enclosed gap, and changes no other cell.
 
 ## Other rules that a user would notice
 - Where three or more depressions meet at one height, they merge two at a time in the tie rule's
@@ -38,6 +31,8 @@
 - A grid of rain has to be the size of the ground's and, as a file, line up with it to a tenth of a
   cell. A missing depth adds nothing, and a depth over a missing height is ignored.
 - Pouring on a cell that has no height is refused.
+- Both commands patch the ground's enclosed gaps, unless they're given `--open-gaps`. A patched cell
+  has a height, so it can be poured on, and a grid of rain's depth over it counts.
 - An output file may not be an input, or the other output. If the two are different spellings of a
   name that doesn't exist yet, that's found by saving the depths, which are then removed again.
 - Each output is saved whole or not at all, the depths first. They stay if the pools can't be saved.

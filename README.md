@@ -60,6 +60,8 @@ test "a bowl keeps the water that reaches it" {
 - **Numbers** are exact decimals with six places, and a file's values are rounded to that. A *volume*
   is a depth on one cell. The command also multiplies it by a cell's area, to 12 digits, which gives
   cubic units if the cell size is in the same unit as the heights.
+- **A value is missing** if it's `nan` or the header's `NODATA_value`. A marker that the cells round
+  more coarsely than a 32-bit float does, such as -9999999 written as -1e+07, is still read as ground.
 - **Cells** count from row 0, column 0 at the top left, and have eight neighbors. *Reading order* is
   the top row first, and each row from left to right.
 - **Water runs** down the steepest slope, and across a flat toward the nearest way down.
