@@ -38,3 +38,9 @@ test "they merge at the rim, and then rise together" {
 test "depths add up exactly when the water doesn't divide evenly" {
   expect after_pouring("91119", 3, 1).middle_row() == [0, 0.333334, 0.333333, 0.333333, 0]
 }
+
+test "two full neighbors are one pool, while a third at their rim is dry" {
+  pools = after_pouring("9151519", each(1, 5), 8).pools
+  expect pools.map(pool => (pool.level, pool.volume, pool.cell_count, pool.is_full))
+    == [(5, 8, 2, true)]
+}
