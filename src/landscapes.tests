@@ -59,6 +59,20 @@ fn random_rain(edit rng: random.Rng, relief: Relief, ground: Grid) -> Grid {
 
 fn drops(depths: Grid) -> List<Int> { depths.values.map(depth => depth?.units else 0) }
 
+fn expect_same(flood: Flood, model: Model) {
+  survey = flood.survey()
+  expect drops(survey.depths) == model.depths
+  expect flood.balance().ran_off.units == model.ran_off
+
+  pools = survey.pools.map(pool => {
+    cell = flood.terrain.depressions[pool.depression].lowest_cell
+    lowest = cell.row * flood.terrain.ground.columns + cell.column
+    (lowest, pool.level.units, pool.volume.units, Int(pool.cell_count), pool.is_full)
+  })
+
+  expect pools.sorted() == model.pools()
+}
+
 test "depths and pools match a model that moves one drop at a time" (seed: u64) {
   var rng = random.new(seed)
   relief = each(Relief.all)
@@ -75,13 +89,35 @@ test "depths and pools match a model that moves one drop at a time" (seed: u64) 
       }
     }
 
-    survey = flood.survey()
-    expect drops(survey.depths) == model.depths
-    expect flood.balance().ran_off.units == model.ran_off
-    expect model.pools()
-      == survey.pools
-        .map(pool => (pool.level.units, pool.volume.units, Int(pool.cell_count), pool.is_full))
-        .sorted()
+    expect_same(flood, model)
+  }
+}
+
+// Hollows of any depth, with low and mostly equal banks between them, inside a wall.
+fn random_paddies(edit rng: random.Rng) -> Grid {
+  rows = Size(3 + 2 * rng.below(4))
+  columns = Size(7 + 2 * rng.below(3))
+  var values = List<Length?>()
+  for row in 0..rows {
+    for column in 0..columns {
+      is_border = row == 0 or row == rows - 1 or column == 0 or column == columns - 1
+      bank = if is_border { 5 + rng.below(8) } else { 5 + rng.below(3) / 2 }
+      values.push(Length.units(if row % 2 == 1 and column % 2 == 1 { rng.below(5) } else { bank }))
+    }
+  }
+
+  Grid { rows, columns, values }
+}
+
+test "pools match the model where many hollows share a rim" (seed: u64) {
+  var rng = random.new(seed)
+  ground = random_paddies(edit rng)
+  var flood = Flood.new(Terrain.new(ground)), model = model_of(ground)
+  for _ in 0..12 {
+    (cell, count) = (rng.below(ground.values.size), rng.below(10))
+    flood.pour(ground.cell_at(cell), Length.units(count))
+    model.add_drops(cell, count)
+    expect_same(flood, model)
   }
 }
 

@@ -199,15 +199,36 @@ fn Model.merge_if_full(edit self, lake: Int) {
   }
 }
 
-// The level, volume, wet cells and fullness of each lake that has water, sorted.
-pub fn Model.pools(self) -> List<(Int, Int, Int, Bool)> {
-  var pools = List<(Int, Int, Int, Bool)>()
-  for lake in Set.of(@lake_of.filter_map(each => each)) {
-    cells = @cells_of(lake)
+// The level that the lake which this cell drains to has filled to, or none if that isn't full.
+fn Model.full_level(self, cell: Int) -> Int? {
+  lake = try @lake_of[cell]
+  if @is_full(lake) { @outlet(lake).0.height } else { none }
+}
+
+// The lowest cell, level, volume, wet cells and fullness of each pool, sorted. A pool is a lake
+// that has water, along with any that it shares a rim with.
+pub fn Model.pools(self) -> List<(Int, Int, Int, Int, Bool)> {
+  full_levels = List.filled_by(@heights.size, cell => @full_level(cell))
+  var joined = copy self
+  for cell, full_level in full_levels {
+    level = full_level else continue
+    for other in @around(cell) {
+      if full_levels[other] == level and @height(cell) <= level and @height(other) <= level {
+        joined.join(cell, other)
+      }
+    }
+  }
+
+  var pools = List<(Int, Int, Int, Int, Bool)>()
+  for lake in Set.of(joined.lake_of.filter_map(each => each)) {
+    cells = joined.cells_of(lake)
+    lowest = cells.min_by(cell => (@height(cell), cell)) else panic("a lake has a cell")
     level = cells.map(cell => @surface(cell)).min() else panic("a lake has a cell")
     volume = cells.sum(cell => @depths[cell])
     wet_count = cells.count(cell => @depths[cell] > 0)
-    if volume > 0 { pools.push((level, volume, wet_count, @is_full(lake))) }
+    if volume > 0 {
+      pools.push((lowest, level, volume, wet_count, full_levels[lowest] is not none))
+    }
   }
 
   pools.sorted()

@@ -5,7 +5,7 @@ import ./grid { Grid }
 import ./hierarchy { BedCell, Depression, Id }
 import ./nesting { is_inside, is_within, parents_of }
 import ./portions { room_in }
-import ./routes { height_of }
+import ./routes { height_between, height_of, touches }
 import ./spilling { has_full_children, is_stacked }
 import ./storage { Layer, filling_of, has_merged, is_brimming, total_held }
 import ./terrain { Terrain }
@@ -66,6 +66,29 @@ spec fn is_level(terrain: Terrain, depths: [Length?], pool: Pool) -> Bool {
         or depth?.units == max(below, 0)
         or (depth?.units == below + 1 and below >= 0 and not pool.is_full)
     }
+}
+
+// Whether no two of these pools share a rim.
+pub spec fn are_apart(terrain: Terrain, pools: [Pool]) -> Bool {
+  every one in pools {
+    every other in pools {
+      if one.is_full and other.is_full and one.level == other.level and one != other {
+        not meet_at(terrain, one.depression, other.depression, one.level)
+      }
+    }
+  }
+}
+
+// Whether there are two neighbors, one draining into each depression, with neither above the level.
+spec fn meet_at(terrain: Terrain, first: Int, second: Int, level: Length) -> Bool {
+  any cell in 0..terrain.pit_of.size {
+    any other in 0..terrain.pit_of.size {
+      touches(terrain.ground, cell, other)
+        and drains_into(terrain, cell, first)
+        and drains_into(terrain, other, second)
+        and height_between(terrain.ground, cell, other) <= level.units
+    }
+  }
 }
 
 spec fn drains_into(terrain: Terrain, cell: Int, id: Int) -> Bool {
