@@ -6,7 +6,8 @@ None.
 ## Rules that must always hold
 1. No water is lost or invented: what I added equals what is stored plus what left the map.
 2. A depression fills to its lowest outlet and no higher. It then spills into its neighbor, and the
-   two become one pool once both have reached their shared rim.
+   two become one pool once both have reached their shared rim. Full pools that share a rim are
+   never listed apart, and the pools' volumes add up to what's stored.
 3. Water never circles forever, and is never stranded on a slope, on a flat that has a way down, or
    above a lower neighbor. Every pool is level.
 4. One rule settles every flat and every tie, so the same ground always gives the same answer.
@@ -16,8 +17,8 @@ None.
 
 ## Other rules that a user would notice
 - Where three or more depressions meet at one height, they merge two at a time in the tie rule's
-  order. So a parent may have no room of its own. And if A and B merge before C joins them, a full B
-  and a full C are listed as two pools until A is full too.
+  order. So a parent may have no room of its own. If A and B merge before C joins them, a full A and
+  B are listed under their parent, with nothing in `joined_with`, and a full B and C as two parts.
 - Overflow crosses between its outlet and a neighbor that's no higher, and then goes where rain on the
   far one of the two would. If several neighbors would do, the tie rule picks one, whatever the slope.
 - A level patch with no way down is one pit, and its lowest cell is its first in reading order.

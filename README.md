@@ -71,6 +71,10 @@ test "a bowl keeps the water that reaches it" {
   depression that can fill to the same height comes before one that leads down and away.
 - **Pools are level** to a millionth. The millionths that don't divide evenly go one each to a pool's
   first cells, so its depths add up to exactly its volume.
+- **Full pools that share a rim are one pool,** even if they share it only through other such pools.
+  Two at one level share a rim if two neighboring cells drain one into each, and neither is above that
+  level. The pool's cells and volume are its parts' sums. Its `depression` and lowest cell are those of
+  the part with the lowest ground, and `joined_with` has the other parts' ids, in ascending order.
 
 ## What's proved and what's tested
 
@@ -88,8 +92,7 @@ These are proved of the library, for every grid and every series of calls:
 - **Water fills, then spills, then merges,** just as in the plain model in
   [spilling.stet](src/spilling.stet). None leaves a depression that still has room, a parent holds none
   until both its children are full, and they're then one pool. Overflow never circles, and adding
-  water never takes any from a depression. Where three share a rim they merge two at a time, so two
-  full neighbors may be listed apart until the third is full.
+  water never takes any from a depression.
 - **Every pool is level** to a millionth, no higher than its rim, and marked full just when it's at
   its rim. It has its own depression's water, and its depths add up to that. Other cells are dry.
 - **Portions give the same result as one dose.** Two floods of a terrain that have had the same total

@@ -326,7 +326,7 @@ fn Builder.set_outlet(edit self, id: Id, pass: Pass, target: PitId?) {
 fn Builder.parent_of(self, first_id: Id, second_id: Id) -> Depression {
   first = @depressions[first_id]
   second = @depressions[second_id]
-  is_second_lower = @depth_rank(second.lowest_cell) < @depth_rank(first.lowest_cell)
+  is_second_lower = depth_rank(@ground, second) < depth_rank(@ground, first)
   Depression {
     ..first,
     children: (first_id, second_id),
@@ -336,8 +336,10 @@ fn Builder.parent_of(self, first_id: Id, second_id: Id) -> Depression {
   }
 }
 
-fn Builder.depth_rank(self, cell: Cell) -> (Length, Int, Int) {
-  (@ground.get(cell) else panic("a pit has a height"), cell.row, cell.column)
+// Orders depressions by their lowest ground, with ties going by reading order.
+pub fn depth_rank(ground: Grid, depression: Depression) -> (Length, Int, Int) {
+  cell = depression.lowest_cell
+  (ground.get(cell) else panic("a pit has a height"), cell.row, cell.column)
 }
 
 fn Depression.rise_to(edit self, level: Length) {

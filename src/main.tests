@@ -38,6 +38,9 @@ test "a grid that's missing or damaged is reported" with scenarios {
 const header = "ncols 8\nnrows 3\nxllcorner 0\nyllcorner 0\ncellsize 10\n"
 const dry_row = "0 0 0 0 0 0 0 0\n"
 
+const pools_header =
+  "depression,lowest_row,lowest_column,level,is_full,cells,volume,cubic_volume,joined_with\n"
+
 test "fill prints the balance, and saves the depths and the pools" with scenarios {
   with_tool(() => {
     expect run_command("fill valley.asc --rain 0.5 --pour 1,1,4 --depths d --pools p")
@@ -47,8 +50,7 @@ test "fill prints the balance, and saves the depths and the pools" with scenario
 
     expect read_file("d") == "{header}NODATA_value -9999\n{dry_row}0 3 0 2.5 0.5 0 1 0\n{dry_row}"
     expect read_file("p")
-      == "depression,lowest_row,lowest_column,level,is_full,cells,volume,cubic_volume\n"
-        + "0,1,1,5,true,1,3,300\n1,1,3,3.5,false,2,3,300\n2,1,6,3,false,1,1,100\n"
+      == pools_header + "0,1,1,5,true,1,3,300,\n1,1,3,3.5,false,2,3,300,\n2,1,6,3,false,1,1,100,\n"
   })
 }
 
@@ -163,9 +165,40 @@ test "whatever fails, both outputs are old or new, and the exit code says which"
 test "an output that's printed doesn't have the balance added to its end" with scenarios {
   with_tool(() => {
     expect run_command("fill valley.asc --pour 1,1,1 --pools /dev/stdout") == CommandResult {
-      stdout: "depression,lowest_row,lowest_column,level,is_full,cells,volume,cubic_volume\n"
-        + "0,1,1,3,false,1,1,100\n",
+      stdout: pools_header + "0,1,1,3,false,1,1,100,\n",
       stderr: "water,volume,cubic_volume\nadded,1,100\nstored,1,100\nran_off,0,0\n",
     }
+  })
+}
+
+// Writes the grid g.asc.
+fn write_ground(cell_size: Int, rows: [Str]) {
+  size = "ncols {rows[0].words().count()}\nnrows {rows.size}\n"
+  write_file("g.asc", "{size}xllcorner 0\nyllcorner 0\ncellsize {cell_size}\n{rows.join("\n")}\n")
+}
+
+fn output_of(command: Str) -> Text {
+  ended = run_command(command)
+  expect ended.exit_code == 0
+  ended.stdout
+}
+
+test "full pools that share a rim are listed as one, under the lowest" with scenarios {
+  with_tool(() => {
+    write_ground(1, ["9 9 9 9 9 9 9", "9 1 5 1 5 1 9", "9 9 9 9 9 9 9"])
+    expect output_of("fill g.asc --pour 1,5,8 --pools /dev/stdout")
+      == "{pools_header}1,1,3,5,true,2,8,8,2\n"
+
+    write_ground(2, ["9 9 9 9 9 9 9 9 9", "9 1 5 3 5 2 5 0 9", "9 9 9 9 9 9 9 9 9"])
+    expect output_of("fill g.asc --pour 1,7,11 --pools /dev/stdout")
+      == "{pools_header}0,1,1,2,false,1,1,4,\n3,1,7,5,true,3,10,40,1 2\n"
+  })
+}
+
+test "full pools stay apart if a ridge is between them, or their levels differ" with scenarios {
+  with_tool(() => {
+    write_ground(1, ["9 9 9 9 9 9 9", "5 1 7 1 5 2 4", "9 9 9 9 9 9 9"])
+    expect output_of("fill g.asc --rain 3 --pools /dev/stdout")
+      == "{pools_header}0,1,1,5,true,1,4,4,\n1,1,3,5,true,1,4,4,\n2,1,5,4,true,1,2,2,\n"
   })
 }

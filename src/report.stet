@@ -24,11 +24,12 @@ pub fn write_depressions<E>(terrain: Terrain, cell_size: F64, add: fn([u8]) fail
 
 pub fn write_pools<E>(terrain: Terrain, pools: [Pool], cell_size: F64, add: fn([u8]) fails E)
     fails E {
-  add("depression,lowest_row,lowest_column,level,is_full,cells,volume,cubic_volume\n")
+  add("depression,lowest_row,lowest_column,level,is_full,cells,volume,cubic_volume,joined_with\n")
   for pool in pools {
     lowest = terrain.depressions[pool.depression].lowest_cell
     add("{pool.depression},{lowest.row},{lowest.column},{length_field(pool.level)},")
-    add("{pool.is_full},{pool.cell_count},{volume_fields(pool.volume, cell_size)}\n")
+    add("{pool.is_full},{pool.cell_count},{volume_fields(pool.volume, cell_size)},")
+    add("{pool.joined_with.map(id => "{id}").join(" ")}\n")
   }
 }
 

@@ -5,6 +5,7 @@ import ./grid { Grid }
 import ./hierarchy { BedCell, Depression, Id }
 import ./nesting { is_inside, is_within, parents_of }
 import ./portions { room_in }
+import ./rims { find_leaders }
 import ./routes { height_between, height_of, touches }
 import ./spilling { has_full_children, is_stacked }
 import ./storage { Layer, filling_of, has_merged, is_brimming, total_held }
@@ -15,7 +16,8 @@ import ./volumes {
 }
 
 pub data Pool {
-  // The largest depression whose water has merged into this pool.
+  // The largest depression whose water has merged into this pool. Full ones that share a rim are
+  // parts of one pool, and this is then the part with the lowest ground.
   depression: Id,
   // The height of its surface, rounded down to a millionth.
   level: Length,
@@ -24,7 +26,11 @@ pub data Pool {
   cell_count: Size,
   // Whether it has reached its outlet.
   is_full: Bool,
+  // The other parts, in ascending order.
+  joined_with: List<Id> = [],
 }
+
+spec fn Pool.parts(self) -> [Id] { [@depression] + @joined_with }
 
 pub data Survey {
   // In order of their depressions' ids. A dry depression has no pool.
@@ -44,27 +50,41 @@ pub spec fn is_survey_of(terrain: Terrain, survey: Survey, stored: Int) -> Bool 
     and depths.size == terrain.ground.values.size
     and every cell, depth in depths {
       (depth is none) == (terrain.ground.values[cell] is none)
-        and ((depth else 0) == 0
-          or any pool in survey.pools { drains_into(terrain, cell, pool.depression) })
+        and ((depth else 0) == 0 or any pool in survey.pools {
+          any id in pool.parts() { drains_into(terrain, cell, id) }
+        })
     }
 }
 
-// A pool covers the ground below its level, to within a millionth, and doesn't rise above its rim.
-// Its depths add up to its volume, and it's full just when that's its depression's capacity.
+// A pool has one level in all of its parts, and their depths add up to its volume.
 spec fn is_level(terrain: Terrain, depths: [Length?], pool: Pool) -> Bool {
+  pool.volume > 0
+    and pool.volume.units == pool.parts().sum(id => depth_in(terrain, depths, id))
+    and every id in pool.parts() { is_level_in(terrain, depths, id, pool.level, pool.is_full) }
+}
+
+// A depression's water covers the ground below its level, to within a millionth, and doesn't rise
+// above its rim. It's full just when it's at its rim, and just when its depths add up to its
+// capacity.
+spec fn is_level_in(
+  terrain: Terrain,
+  depths: [Length?],
+  id: Int,
+  level: Length,
+  is_full: Bool,
+) -> Bool {
   opaque
 
-  depression = terrain.depressions.get(pool.depression) else return false
-  pool.volume > 0
-    and pool.volume.units == depth_in(terrain, depths, pool.depression)
-    and pool.level <= depression.rim
-    and pool.is_full == (pool.level == depression.rim)
-    and pool.is_full == (pool.volume == depression.capacity)
+  depression = terrain.depressions.get(id) else return false
+  depth_in(terrain, depths, id) > 0
+    and level <= depression.rim
+    and is_full == (level == depression.rim)
+    and is_full == (depth_in(terrain, depths, id) == depression.capacity.units)
     and every cell, depth in depths {
-      below = pool.level.units - height_of(terrain.ground, cell)
-      not drains_into(terrain, cell, pool.depression)
+      below = level.units - height_of(terrain.ground, cell)
+      not drains_into(terrain, cell, id)
         or depth?.units == max(below, 0)
-        or (depth?.units == below + 1 and below >= 0 and not pool.is_full)
+        or (depth?.units == below + 1 and below >= 0 and not is_full)
     }
 }
 
@@ -73,7 +93,9 @@ pub spec fn are_apart(terrain: Terrain, pools: [Pool]) -> Bool {
   every one in pools {
     every other in pools {
       if one.is_full and other.is_full and one.level == other.level and one != other {
-        not meet_at(terrain, one.depression, other.depression, one.level)
+        every first in one.parts() {
+          every second in other.parts() { not meet_at(terrain, first, second, one.level) }
+        }
       }
     }
   }
@@ -105,13 +127,21 @@ spec fn depth_in(terrain: Terrain, depths: [Length?], id: Int) -> Int {
     + if drains_into(terrain, cell, id) { last?.units else 0 } else { 0 }
 }
 
-// Each pool is listed once, under the largest depression that has merged, with the water that's
-// there.
+// Each of the largest depressions that have merged is listed at most once, with the water that's
+// there. Only full ones are joined.
 pub spec fn are_pools_of(depressions: [Depression], layers: [Layer], pools: [Pool]) -> Bool {
   (every at in 1..pools.size { pools[at - 1].depression < pools[at].depression })
+    and (every one in pools {
+      every other in pools {
+        one == other or every id in one.parts() { not other.parts().has(id) }
+      }
+    })
     and every pool in pools {
-      is_pool(depressions, layers, pool.depression)
-        and pool.volume.units == water_in(depressions, layers, pool.depression)
+      (every at in 1..pool.joined_with.size { pool.joined_with[at - 1] < pool.joined_with[at] })
+        and not pool.joined_with.has(pool.depression)
+        and (pool.is_full or pool.joined_with.is_empty())
+        and (every id in pool.parts() { is_pool(depressions, layers, id) })
+        and pool.volume.units == pool.parts().sum(id => water_in(depressions, layers, id))
     }
 }
 
@@ -158,6 +188,7 @@ pub fn take_survey(terrain: Terrain, layers: [Layer]) -> Survey {
   proved require are_layers(terrain.depressions, layers)
   claim is_survey_of(terrain, result, total_held(layers))
   claim are_pools_of(terrain.depressions, layers, result.pools)
+  claim are_apart(terrain, result.pools)
 
   pool_of = merged_into(terrain.depressions, layers)
   var surfaces = find_surfaces(terrain, layers, pool_of)
@@ -234,32 +265,42 @@ pub fn take_survey(terrain: Terrain, layers: [Layer]) -> Survey {
 
   proof pools_hold_it_all(depressions, layers, given)
 
-  var pools = List<Pool>()
-  for id, cell_count in wet_counts {
-    invariant pools.sum(pool => pool.volume.units) == given[..id].sum()
-    invariant are_pools_of(depressions, layers, pools)
-    invariant every pool in pools { pool.depression < id and is_level(terrain, depths, pool) }
-    invariant every each in 0..id {
-      given[each] == 0 or pools.map(pool => Int(pool.depression)).has(each)
-    }
-
-    if cell_count == 0 { continue }
-    pool = Pool {
-      depression: Id(id),
-      level: surfaces[id].level,
-      volume: volume_in(terrain.depressions[id], layers[id]),
-      cell_count,
-      is_full: layers[id].is_full,
-    }
-
-    proof pool_is_level(terrain, layers, pool_of, settled, given, depths, surfaces[id], pool)
-    pools.push(pool)
-  }
-
+  leaders = find_leaders(terrain, layers, pool_of)
   Survey {
-    pools,
+    pools: list_pools(terrain.depressions, layers, surfaces, wet_counts, leaders),
     depths: Grid { rows: terrain.ground.rows, columns: terrain.ground.columns, values: depths },
   }
+}
+
+// Makes a pool for each leader that has water, and then adds its other parts to it.
+fn list_pools(
+  depressions: [Depression],
+  layers: [Layer],
+  surfaces: [Surface],
+  wet_counts: [Size],
+  leaders: [Id],
+) -> List<Pool> {
+  var pools = List<Pool>()
+  for id, cell_count in wet_counts {
+    if cell_count == 0 or leaders[id] != id { continue }
+    pools.push(Pool {
+      depression: Id(id),
+      level: surfaces[id].level,
+      volume: volume_in(depressions[id], layers[id]),
+      cell_count,
+      is_full: layers[id].is_full,
+    })
+  }
+
+  for id, leader in leaders {
+    if leader == id { continue }
+    at = pools.partition_point(pool => pool.depression < leader)
+    pools[at].joined_with.push(Id(id))
+    pools[at].volume += volume_in(depressions[id], layers[id])
+    pools[at].cell_count += wet_counts[id]
+  }
+
+  pools
 }
 
 // Raises each pool's surface until it has used up the pool's water.

@@ -33,9 +33,14 @@ millionths() {
 # A million pits in a plain all share one rim, so they nest a million deep.
 grid 'x % 2 && y % 2 ? 0 : 1' > pits.asc
 expect_same "$(fill pits.asc --pour 1001,1001,1000005 --pools pools)" "1000005 1000000 5"
-expect_same "$(tail -n +2 pools)" "1999998,1,1,1,true,1000000,1000000,1000000"
+expect_same "$(tail -n +2 pools)" "1999998,1,1,1,true,1000000,1000000,1000000,"
 timeout 120 "$PROGRAM" depressions pits.asc > depressions
 expect_same "$(tail -n 1 depressions | cut -d, -f1,2,13)" "1999998,,1000000"
+
+# With one pit in the middle left dry, those after it can't merge, and are joined at their rim.
+grid 'x % 2 && y % 2 && !(x == 1001 && y == 1001) ? 1 : 0' > rain.asc
+expect_same "$(fill pits.asc --rain-grid rain.asc --pools pools)" "999999 999999 0"
+expect_same "$(tail -n +2 pools | cut -d, -f2-8)" "1,1,1,true,999999,999999,999999"
 
 # A walled plain drains through one gap, however far away that is.
 grid 'x == 0 && y == 7 ? 0 : x % 2000 && y % 2000 ? 1 : 5' > plain.asc
