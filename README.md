@@ -94,7 +94,9 @@ These are proved of the library, for every grid and every series of calls:
   until both its children are full, and they're then one pool. Overflow never circles, and adding
   water never takes any from a depression.
 - **Every pool is level** to a millionth, no higher than its rim, and marked full just when it's at
-  its rim. It has its own depression's water, and its depths add up to that. Other cells are dry.
+  its rim. It has its own depressions' water, and its depths add up to that. Other cells are dry.
+- **Full pools that share a rim are never listed apart,** and no others are joined. No depression is
+  part of two pools ([rims.stet](src/rims.stet)).
 - **Portions give the same result as one dose.** Two floods of a terrain that have had the same total
   on each cell have the same balance, pools and depths, in whatever order and by whichever calls it
   was added ([portions.stet](src/portions.stet)).
@@ -116,7 +118,8 @@ libraries, and that memory doesn't run out.
 - which way water takes when it has a choice: the steepest slope, the nearest way off a flat, and the
   tie rule, including which cells get a pool's spare millionths
 - that two level patches at one height which don't touch are separate pits
-- which cells are reported as a depression's outlet and its lowest, and a pool's count of cells
+- which cells are reported as a depression's outlet and its lowest, a pool's count of cells, and which
+  of its parts it's listed under
 - whether a terrain with such a vast range is refused, and which reason refused water is given
 - the file formats, the tables, and the rest of the command, including that two outputs which are one
   file are refused and leave it as it was, and that each output is saved whole or not at all

@@ -5,7 +5,7 @@ import ./drainage { PitId }
 import ./grid { Cell, Grid }
 import ./portions { Amounts }
 import ./storage { Storage, Water, total_held }
-import ./survey { Survey, are_apart, are_pools_of, is_survey_of, take_survey }
+import ./survey { Survey, are_apart, are_pools_of, are_whole, is_survey_of, take_survey }
 import ./terrain { Terrain, cells_with_height }
 import ./units { Depth, Length, Volume, volume_of }
 
@@ -79,7 +79,7 @@ pub fn Flood.balance(self) -> Balance {
 pub fn Flood.survey(self) -> Survey {
   claim is_survey_of(@terrain, result, @balance().stored.units)
   claim are_pools_of(@terrain.depressions, @storage.layers, result.pools)
-  claim are_apart(@terrain, result.pools)
+  claim are_apart(@terrain, result.pools) and are_whole(@terrain, @storage.layers, result.pools)
   claim terminates
 
   take_survey(@terrain, @storage.layers)

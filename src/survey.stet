@@ -1,11 +1,11 @@
 // Turns the amount of water in each depression into pools, their levels and each cell's depth.
-part proofs/depths, proofs/survey
+part proofs/depths, proofs/pools, proofs/survey
 
 import ./grid { Grid }
 import ./hierarchy { BedCell, Depression, Id }
 import ./nesting { is_inside, is_within, parents_of }
 import ./portions { room_in }
-import ./rims { find_leaders }
+import ./rims { are_leaders, are_linked, find_leaders, leads_shared_rims, share_a_rim }
 import ./routes { height_between, height_of, touches }
 import ./spilling { has_full_children, is_stacked }
 import ./storage { Layer, filling_of, has_merged, is_brimming, total_held }
@@ -101,8 +101,15 @@ pub spec fn are_apart(terrain: Terrain, pools: [Pool]) -> Bool {
   }
 }
 
+// Whether each pool's parts share a rim, directly or through others.
+pub spec fn are_whole(terrain: Terrain, layers: [Layer], pools: [Pool]) -> Bool {
+  every pool in pools {
+    every id in pool.joined_with { are_linked(terrain, layers, id, pool.depression) }
+  }
+}
+
 // Whether there are two neighbors, one draining into each depression, with neither above the level.
-spec fn meet_at(terrain: Terrain, first: Int, second: Int, level: Length) -> Bool {
+pub spec fn meet_at(terrain: Terrain, first: Int, second: Int, level: Length) -> Bool {
   any cell in 0..terrain.pit_of.size {
     any other in 0..terrain.pit_of.size {
       touches(terrain.ground, cell, other)
@@ -113,7 +120,7 @@ spec fn meet_at(terrain: Terrain, first: Int, second: Int, level: Length) -> Boo
   }
 }
 
-spec fn drains_into(terrain: Terrain, cell: Int, id: Int) -> Bool {
+pub spec fn drains_into(terrain: Terrain, cell: Int, id: Int) -> Bool {
   terrain.pit_of.get(cell) is some(pit) and is_inside(parents_of(terrain.depressions), pit, id)
 }
 
@@ -150,7 +157,7 @@ spec fn is_one_pool(depressions: [Depression], layers: [Layer], id: Int) -> Bool
 }
 
 // Whether a depression's water is one pool, which may be dry, and isn't part of a larger one.
-spec fn is_pool(depressions: [Depression], layers: [Layer], id: Int) -> Bool {
+pub spec fn is_pool(depressions: [Depression], layers: [Layer], id: Int) -> Bool {
   is_one_pool(depressions, layers, id)
     and not (depressions[id].parent is some(parent) and is_one_pool(depressions, layers, parent))
 }
@@ -188,7 +195,7 @@ pub fn take_survey(terrain: Terrain, layers: [Layer]) -> Survey {
   proved require are_layers(terrain.depressions, layers)
   claim is_survey_of(terrain, result, total_held(layers))
   claim are_pools_of(terrain.depressions, layers, result.pools)
-  claim are_apart(terrain, result.pools)
+  claim are_apart(terrain, result.pools) and are_whole(terrain, layers, result.pools)
 
   pool_of = merged_into(terrain.depressions, layers)
   var surfaces = find_surfaces(terrain, layers, pool_of)
@@ -264,10 +271,20 @@ pub fn take_survey(terrain: Terrain, layers: [Layer]) -> Survey {
   }
 
   proof pools_hold_it_all(depressions, layers, given)
+  prove every id, water in given {
+    if water > 0 { has_level_water(terrain, layers, surfaces, depths, id) }
+  } by {
+    water_is_level(terrain, layers, pool_of, settled, given, depths, surfaces[id], id)
+  }
 
   leaders = find_leaders(terrain, layers, pool_of)
+  pools = list_pools(terrain.depressions, layers, surfaces, wet_counts, leaders)
+  proof pools_are_level(terrain, layers, surfaces, leaders, depths, pools)
+  proof pools_are_apart(terrain, layers, surfaces, leaders, depths, pools)
+  proof pools_are_listed_once(depressions, layers, surfaces, leaders, pools)
+  proof wet_cells_are_in_pools(terrain, layers, pool_of, settled, given, depths, pools)
   Survey {
-    pools: list_pools(terrain.depressions, layers, surfaces, wet_counts, leaders),
+    pools,
     depths: Grid { rows: terrain.ground.rows, columns: terrain.ground.columns, values: depths },
   }
 }
@@ -280,9 +297,39 @@ fn list_pools(
   wet_counts: [Size],
   leaders: [Id],
 ) -> List<Pool> {
+  proved require are_layers(depressions, layers) and are_leaders(depressions, layers, leaders)
+  proved require counts_the_wet(depressions, layers, wet_counts)
+  claim are_gathered(depressions, layers, surfaces, leaders, leaders.size, result)
+  claim every id in 0..layers.size {
+    pool_volume(depressions, layers, id) == 0 or is_listed(result, id)
+  }
+
+  claim result.sum(pool => pool.volume.units) == total_held(layers)
+
   var pools = List<Pool>()
+  spec var unlisted = range_list(0, layers.size).map(id => pool_volume(depressions, layers, id))
+  proof pools_hold_it_all(depressions, layers, unlisted)
   for id, cell_count in wet_counts {
+    invariant are_gathered(depressions, layers, surfaces, leaders, 0, pools)
+    invariant every pool in pools { pool.depression < id }
+    invariant every each in 0..id {
+      wet_counts[each] == 0
+        or leaders[each] != each
+        or pools.map(pool => Int(pool.depression)).has(each)
+    }
+
+    invariant pools.sum(pool => pool.volume.units) + unlisted.sum() == total_held(layers)
+    invariant unlisted.size == layers.size and every each, water in unlisted {
+      water
+        == if each < id and leaders[each] == each {
+          0
+        } else {
+          pool_volume(depressions, layers, each)
+        }
+    }
+
     if cell_count == 0 or leaders[id] != id { continue }
+    spec unlisted = unlisted.with_item_at(id, 0)
     pools.push(Pool {
       depression: Id(id),
       level: surfaces[id].level,
@@ -292,12 +339,46 @@ fn list_pools(
     })
   }
 
+  spec listed = pools.map(pool => Int(pool.depression))
   for id, leader in leaders {
+    invariant are_gathered(depressions, layers, surfaces, leaders, id, pools)
+    invariant pools.size == listed.size
+      and every at, pool in pools { pool.depression == listed[at] }
+    invariant every pool in pools {
+      every each in 0..id {
+        leaders[each] != pool.depression
+          or each == pool.depression
+          or pool.joined_with.has(Id(each))
+      }
+    }
+
+    invariant pools.sum(pool => pool.volume.units) + unlisted.sum() == total_held(layers)
+    invariant unlisted.size == layers.size and every each, water in unlisted {
+      water
+        == if each < id or leaders[each] == each {
+          0
+        } else {
+          pool_volume(depressions, layers, each)
+        }
+    }
+
     if leader == id { continue }
     at = pools.partition_point(pool => pool.depression < leader)
+    prove listed.has(leader)
+    prove at < pools.size and pools[at].depression == leader
+    spec before = pools[at]
+    spec unlisted = unlisted.with_item_at(id, 0)
     pools[at].joined_with.push(Id(id))
     pools[at].volume += volume_in(depressions[id], layers[id])
     pools[at].cell_count += wet_counts[id]
+    prove pools[at].parts() == before.parts() + [Id(id)]
+    prove is_gathered(depressions, layers, surfaces, leaders, id + 1, pools[at])
+  }
+
+  prove every id in 0..layers.size {
+    if pool_volume(depressions, layers, id) > 0 { is_listed(pools, id) }
+  } by {
+    prove listed.has(leaders[id])
   }
 
   pools

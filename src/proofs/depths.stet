@@ -139,7 +139,21 @@ spec fn is_from_surface(
     and (depth == Length(0) or (given.get(id) else 0) > 0)
 }
 
-proof fn pool_is_level(
+// A depression's water is level with its surface, and its depths add up to what it holds.
+spec fn has_level_water(
+  terrain: Terrain,
+  layers: [Layer],
+  surfaces: [Surface],
+  depths: [Length?],
+  id: Int,
+) -> Bool {
+  0 <= id < layers.size
+    and id < surfaces.size
+    and is_level_in(terrain, depths, id, surfaces[id].level, layers[id].is_full)
+    and depth_in(terrain, depths, id) == water_in(terrain.depressions, layers, id)
+}
+
+proof fn water_is_level(
   terrain: Terrain,
   layers: [Layer],
   pool_of: [Id],
@@ -147,20 +161,19 @@ proof fn pool_is_level(
   given: [Int],
   depths: [Length?],
   surface: Surface,
-  pool: Pool,
+  id: Int,
 ) {
-  spec id = pool.depression
+  spec water = water_in(terrain.depressions, layers, id)
 
   require are_layers(terrain.depressions, layers),
     assigns_pools(terrain.depressions, layers, pool_of)
-  require is_pool(terrain.depressions, layers, id), settled.size == layers.size
-  require pool.volume.units == water_in(terrain.depressions, layers, id) > 0
-  require pool.level == settled[id].level, pool.is_full == layers[id].is_full
-  require is_settled(terrain, id, pool.volume.units, settled[id])
-  require has_given(terrain, depths, id, pool.volume.units, settled[id], surface)
+  require is_pool(terrain.depressions, layers, id), settled.size == layers.size, water > 0
+  require is_settled(terrain, id, water, settled[id])
+  require has_given(terrain, depths, id, water, settled[id], surface)
   require every cell, depth in depths {
     is_from_surface(terrain, pool_of, settled, given, cell, depth)
   }
 
-  claim is_level(terrain, depths, pool)
+  claim is_level_in(terrain, depths, id, surface.level, layers[id].is_full)
+  claim depth_in(terrain, depths, id) == water
 }

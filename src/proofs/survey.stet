@@ -14,7 +14,7 @@ spec fn largest_around(depressions: [Depression], layers: [Layer], id: Int) -> I
 }
 
 // `pool_of` gives each pit the one pool that it's within.
-spec fn assigns_pools(depressions: [Depression], layers: [Layer], pool_of: [Id]) -> Bool {
+pub spec fn assigns_pools(depressions: [Depression], layers: [Layer], pool_of: [Id]) -> Bool {
   pool_of.size == depressions.size and every pit, depression in depressions {
     depression.children is not none
       or (is_pool(depressions, layers, pool_of[pit]) and every id in 0..depressions.size {
