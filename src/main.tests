@@ -202,3 +202,19 @@ test "full pools stay apart if a ridge is between them, or their levels differ" 
       == "{pools_header}0,1,1,5,true,1,4,4,\n1,1,3,5,true,1,4,4,\n2,1,5,4,true,1,2,2,\n"
   })
 }
+
+test "a grid that's placed too far away to be written out is refused" with scenarios {
+  with_tool(() => {
+    write_file(
+      "g.asc",
+      "ncols 3\nnrows 3\nxllcorner 0\nyllcenter -1.7e308\ncellsize 1\n5 5 5\n5 1 5\n5 5 5\n",
+    )
+    expect run_command("fill g.asc --rain 1")
+      == refused(1, "g.asc:6:1: yllcenter must be within 1,000,000,000,000 of 0")
+
+    write_file("g.asc", "ncols 1 nrows 1 xllcorner 0 yllcenter -1.7e308 cellsize 1e308 5")
+    expect run_command("fill g.asc --rain 1 --depths d")
+      == refused(1, "g.asc:1:63: cellsize must be within 1,000,000,000,000 of 0")
+    expect read_file("d") is none
+  })
+}
