@@ -6,6 +6,11 @@ import ./units { Length }
 // Where a grid lies on the map: its lower left corner, and the side of one square cell.
 pub data Placement { west: F64, south: F64, cell_size: F64 }
 
+// A corner may be half a cell further out than the center that a header gives.
+spec fn Placement.is_in_range(self) -> Bool {
+  @west.abs() <= 2e12 and @south.abs() <= 2e12 and 0.0 < @cell_size <= 1e12
+}
+
 pub data Raster { placement: Placement, grid: Grid }
 
 // The format's value for a missing cell, unless the header gives another.
@@ -22,6 +27,9 @@ type Header { numbers: Map<Key, F64> }
 
 // Values are rounded to six decimal places.
 pub fn parse(text: Str) -> Raster fails scan.ParseError {
+  // The corner can be written out, and any volume can be given in cubic units.
+  claim if succeeds { result.placement.is_in_range() }
+
   var input = scan.new(text.trim_prefix("\u{feff}"))
   header = read_header(edit input)
   columns = header.count(:ncols, input)

@@ -99,3 +99,23 @@ test lines_up {
   "xllcorner 0 yllcorner 1 cellsize 1"     => false
   "xllcorner 0 yllcorner 0 cellsize 1.06"  => false
 }
+
+// Floats of every size, and those on each side of a trillion.
+fn far_numbers(bits: u64) -> List<F64> {
+  [F64.from_bits(bits), 1e12, F64(1e12).nextafter(F64.max_value()), F64.max_value()]
+}
+
+test "a corner, center or cell size is refused by name just when it's beyond a trillion" (
+  bits: u64,
+) {
+  (x_key, y_key) = each(("xllcorner", "yllcenter"), ("xllcenter", "yllcorner"))
+  key = each(x_key, y_key, "cellsize")
+  number = far_numbers(bits)[each(0..4)] * each(1.0, -1.0)
+  lines = [x_key, y_key, "cellsize"].map(name => "{name} {if name == key { number } else { 1.0 }}")
+  problem = problem_with("ncols 1 nrows 1 {lines.join(" ")} 5")
+  if number.abs() <= 1e12 and (key != "cellsize" or number > 0.0) {
+    expect problem == "none"
+  } else {
+    expect problem.contains("{key} must be")
+  }
+}
