@@ -23,6 +23,9 @@ None.
   far one of the two would. If several neighbors would do, the tie rule picks one, whatever the slope.
 - A level patch with no way down is one pit, and its lowest cell is its first in reading order.
 - A grid file needs `ncols`, `nrows`, `cellsize` and its corner or center. Cells have to be square.
+- The corner or center, and the cell size, have to be within a trillion of 0, in a grid of rain too.
+  That's tested on the header's own numbers. So a center at the very limit is accepted, though the
+  depths are then saved with a corner beyond it, and can't be read back.
 - A value is missing if it's `nan` or the header's `NODATA_value`, which is -9999 unless given. The
   two are compared as 32-bit floats, or to five digits if the value is beyond a billion.
 - Heights, and any values in a file, have to be within a billion of 0. A depression's capacity and the

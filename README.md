@@ -105,6 +105,8 @@ These are proved of the library, for every grid and every series of calls:
   size or has a negative depth over a height. Adding water always ends, and never panics.
 - **A terrain is refused** if a height is beyond a billion. Otherwise it's only refused if the number
   of cells times the range of the heights is too large to count.
+- **A grid that's read has a finite place on the map.** Its cell size is at most a trillion, and its
+  corner is within two trillion of 0. Which headers are refused is only tested.
 
 Of the command, it's proved only that no file is written if it refuses a grid or some water as
 unusable, which is exit code 1.

@@ -19,6 +19,9 @@ const default_no_data = -9999
 // Numbers are read as floats. Up to this size, a float still has all six decimal places right.
 const largest_value = 1_000_000_000
 
+// A corner, a center or a cell size. Nothing that's worked out from these can reach infinity.
+const largest_distance = 1_000_000_000_000
+
 const spaces = ascii_set(" \t\r\n")
 
 type Key = ncols | nrows | xllcorner | xllcenter | yllcorner | yllcenter | cellsize | nodata_value
@@ -91,8 +94,14 @@ fn Header.count(self, key: Key, input: scan.Scanner) -> Size {
   fail input.error("{key.name} must be a whole number above 0")
 }
 
+fn Header.distance(self, key: Key, input: scan.Scanner) -> F64 {
+  number = @finite(key, input)
+  if number.abs() <= F64(largest_distance) { return number }
+  fail input.error("{key.name} must be within {largest_distance.with_commas()} of 0")
+}
+
 fn Header.placement(self, input: scan.Scanner) -> Placement {
-  cell_size = @finite(:cellsize, input)
+  cell_size = @distance(:cellsize, input)
   if cell_size <= 0.0 { fail input.error("cellsize must be above 0") }
   Placement {
     west: @corner(:xllcorner, :xllcenter, cell_size, input),
@@ -103,12 +112,12 @@ fn Header.placement(self, input: scan.Scanner) -> Placement {
 
 // A header places the lower left cell by either its corner or its center.
 fn Header.corner(self, corner: Key, center: Key, cell_size: F64, input: scan.Scanner) -> F64 {
-  if not @numbers.has(center) { return @finite(corner, input) }
+  if not @numbers.has(center) { return @distance(corner, input) }
   if @numbers.has(corner) {
     fail input.error("the header has {corner.name} and {center.name}")
   }
 
-  @finite(center, input) - cell_size / 2.0
+  @distance(center, input) - cell_size / 2.0
 }
 
 fn read_number(edit input: scan.Scanner) -> F64 {
