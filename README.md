@@ -55,6 +55,9 @@ test "a bowl keeps the water that reaches it" {
 }
 ```
 
+A terrain takes its grid as it is, so every gap in it drains. To patch the enclosed ones first, write
+`Terrain.new(basins.patch_gaps(ground))`.
+
 ## The rules
 
 - **Numbers** are exact decimals with six places, and a file's values are rounded to that. A *volume*
@@ -67,6 +70,10 @@ test "a bowl keeps the water that reaches it" {
 - **Water runs** down the steepest slope, and across a flat toward the nearest way down.
 - **It leaves the map** from any cell that's on the border or next to a missing height. No rain falls
   on a cell whose height is missing.
+- **A gap** is a group of missing heights that are joined as neighbors. It's off the map if it has a
+  cell on the border, and otherwise it's *enclosed*. *Patching* gives all the cells of an enclosed gap
+  the lowest height that's next to that gap, and they're then ground like any other. A patch is a
+  guess: where a gap lies across a ridge, it can cut a notch that lets a lake out.
 - **Ties** go to the first cell in reading order. Among equally low outlets, though, one into a
   depression that can fill to the same height comes before one that leads down and away.
 - **Pools are level** to a millionth. The millionths that don't divide evenly go one each to a pool's

@@ -10,6 +10,7 @@ pub module
 import scan
 import ./src/ascii_grid
 import ./src/flood
+import ./src/gaps
 import ./src/grid
 import ./src/hierarchy
 import ./src/survey
@@ -36,6 +37,10 @@ pub type Pool = survey.Pool
 
 pub type Raster = ascii_grid.Raster
 pub type Placement = ascii_grid.Placement
+
+// Gives each group of missing heights that doesn't reach the grid's border the lowest height that's
+// next to it. `Terrain.new` doesn't do this, and lets water leave the map at any missing height.
+pub fn patch_gaps(take ground: Grid) -> Grid { gaps.patch_gaps(ground) }
 
 // Reads a file in the ESRI ASCII grid format.
 pub fn parse_grid(text: Str) -> Raster fails scan.ParseError { ascii_grid.parse(text) }

@@ -32,7 +32,8 @@ pub type Direction = u8 where it < 8
 
 const is_diagonal = [true, false, true, false, false, true, false, true]
 
-// The indexes of a cell's neighbors, in reading order. The cell mustn't be on the grid's border.
+// The indexes of a cell's neighbors, in reading order. For a cell on the grid's border, some are
+// outside the grid or on the opposite border.
 pub inline fn neighbors(ground: Grid, index: Int) -> [Int; 8] {
   above = index - ground.columns
   below = index + ground.columns

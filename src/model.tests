@@ -233,3 +233,29 @@ pub fn Model.pools(self) -> List<(Int, Int, Int, Int, Bool)> {
 
   pools.sorted()
 }
+
+// Works out each missing cell's gap afresh, and patches that cell if the gap is enclosed.
+pub fn patched_heights(columns: Size, heights: [Int?]) -> List<Int?> {
+  cells = List<Int>.filled_by(heights.size, cell => cell)
+  cells.map(cell => {
+    if heights[cell] is not none { return heights[cell] }
+    var gap: List<Int> = [cell]
+    loop {
+      near = cells.filter(other => gap.any(each => is_within_a_step(columns, each, other)))
+      missing = near.filter(other => heights[other] is none)
+      if missing == gap {
+        is_enclosed = gap.all(each => {
+          0 < each / columns < heights.size / columns - 1 and 0 < each % columns < columns - 1
+        })
+
+        return if is_enclosed { near.filter_map(other => heights[other]).min() } else { none }
+      }
+
+      gap = missing
+    }
+  })
+}
+
+fn is_within_a_step(columns: Size, cell: Int, other: Int) -> Bool {
+  (cell / columns - other / columns).abs() <= 1 and (cell % columns - other % columns).abs() <= 1
+}

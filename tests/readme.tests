@@ -25,3 +25,9 @@ test "a grid file is read, and its depths are written" {
   basins.write_grid(raster.placement, flood.survey().depths, line => written.extend(line))
   expect written.utf8() == "{header}0 0 0\n0 4 0\n0 0 0\n"
 }
+
+test "a missing height drains a bowl, unless it's patched first" {
+  ground = Grid { rows: 3, columns: 4, values: [9, 9, 9, 9, 9, none, 2, 4, 9, 9, 9, 9] }
+  expect Terrain.new(ground).depressions.is_empty()
+  expect Terrain.new(basins.patch_gaps(ground)).depressions[0].capacity == 4
+}
