@@ -28,6 +28,10 @@ map. A depression's cells and capacity include its children's.
 each by a grid of depths. All three can be repeated. If the depths or the pools are sent to standard
 output, as by `--pools /dev/stdout`, the balance goes to standard error.
 
+Both commands first patch the ground's enclosed gaps, as the rules below say, so that one missing
+height doesn't drain a lake. With `--open-gaps` they patch nothing, and every gap drains. A grid of
+rain is never patched.
+
 The exit code is 1 for a grid or water that can't be used, 2 for a wrong argument or a file that
 can't be read, and 3 if output couldn't be saved. A grid of 4,000 by 4,000 cells takes 2 to 15
 seconds, and 0.4 to 2 GB.

@@ -5,6 +5,7 @@ import io
 import system
 import ./ascii_grid { Placement, Raster }
 import ./flood { Flood }
+import ./gaps { patch_gaps }
 import ./grid { Cell }
 import ./report
 import ./terrain { Terrain }
@@ -12,10 +13,15 @@ import ./units { Depth, Length }
 
 // Finds where water ponds on a grid of heights, in the ESRI ASCII format.
 type Command =
-  | depressions(ground: cli.File)  // list the depressions, as CSV
-  | fill(ground: cli.File, Fill)   // add water, and print how much is stored and how much ran off
+  | depressions(ground: cli.File, Depressions)  // list the depressions, as CSV
+  | fill(ground: cli.File, Fill)  // add water, and print how much is stored and how much ran off
+
+data Depressions {
+  open_gaps: Bool,  // patch no missing heights, so that every gap drains
+}
 
 data Fill {
+  open_gaps: Bool,            // patch no missing heights, so that every gap drains
   rain: List<Depth>,          // add this depth to every cell
   rain_grid: List<cli.File>,  // add a grid of depths, cell by cell
   pour: List<Pour>,           // add a depth to one cell, counting from 0,0 at the top left
@@ -75,13 +81,13 @@ fn run(command: Command) fails Failure {
   claim never uses files except [files.read, save_survey]
 
   match command {
-    :depressions(ground) => list_depressions(ground)
+    :depressions(ground, options) => list_depressions(ground, options)
     :fill(ground, options) => fill(ground, options)
   }
 }
 
-fn list_depressions(ground: cli.File) fails Failure {
-  (terrain, placement) = read_terrain(ground)
+fn list_depressions(ground: cli.File, options: Depressions) fails Failure {
+  (terrain, placement) = read_terrain(ground, options.open_gaps)
   io.with_stdout(add => report.write_depressions(terrain, placement.cell_size, add)) catch e {
     fail :write_failed("{e}")
   }
@@ -98,7 +104,7 @@ fn fill(ground: cli.File, options: Fill) fails Failure {
   // This has to be asked before saving, which replaces a file that the shell has opened.
   is_stdout_taken = is_stdout(options.depths) or is_stdout(options.pools)
 
-  (terrain, placement) = read_terrain(ground)
+  (terrain, placement) = read_terrain(ground, options.open_gaps)
   var flood = Flood.new(terrain)
   add_water(edit flood, placement, options)
   if options.depths is not none or options.pools is not none {
@@ -170,9 +176,10 @@ fn would_overwrite(output: cli.File, other: cli.File) -> Failure {
   :bad_argument("saving {output.text()} would overwrite {other.text()}")
 }
 
-fn read_terrain(file: cli.File) -> (Terrain, Placement) fails Failure {
+fn read_terrain(file: cli.File, open_gaps: Bool) -> (Terrain, Placement) fails Failure {
   Raster { placement, grid } = read_raster(file)
-  terrain = Terrain.new(grid) catch e { fail :bad_data("{file.text()}: {e}") }
+  ground = if open_gaps { grid } else { patch_gaps(grid) }
+  terrain = Terrain.new(ground) catch e { fail :bad_data("{file.text()}: {e}") }
   (terrain, placement)
 }
 

@@ -14,11 +14,13 @@ fn refused(exit_code: Int, message: Str) -> CommandResult {
   CommandResult { exit_code, stderr: "basins: {message}\n" }
 }
 
+const depressions_header = "id,parent,first_child,second_child,lowest_row,lowest_column,"
+  + "lowest_height,outlet_row,outlet_column,rim,spills_into,cells,capacity,cubic_capacity\n"
+
 test "depressions lists the hierarchy" with scenarios {
   with_tool(() => {
     expect run_command("depressions valley.asc") == CommandResult {
-      stdout: "id,parent,first_child,second_child,lowest_row,lowest_column,lowest_height,"
-        + "outlet_row,outlet_column,rim,spills_into,cells,capacity,cubic_capacity\n"
+      stdout: depressions_header
         + "0,3,,,1,1,2,1,2,5,1,1,3,300\n"
         + "1,3,,,1,3,1,1,2,5,0,2,6,600\n"
         + "2,,,,1,6,2,1,7,4,,1,2,200\n"
@@ -216,5 +218,55 @@ test "a grid that's placed too far away to be written out is refused" with scena
     expect run_command("fill g.asc --rain 1 --depths d")
       == refused(1, "g.asc:1:63: cellsize must be within 1,000,000,000,000 of 0")
     expect read_file("d") is none
+  })
+}
+
+fn write_lake_with_a_gap() {
+  write_ground(10, ["5 5 5 5 5", "5 3 2 3 5", "5 3 -9999 3 5", "5 3 3 3 5", "5 5 5 5 5"])
+}
+
+test "a lake with a missing height holds water, and can be poured on there" with scenarios {
+  with_tool(() => {
+    write_lake_with_a_gap()
+    expect output_of("fill g.asc --pour 2,2,30")
+      == "water,volume,cubic_volume\nadded,30,3000\nstored,20,2000\nran_off,10,1000\n"
+  })
+}
+
+test "with --open-gaps, either command lets every gap drain" with scenarios {
+  with_tool(() => {
+    write_lake_with_a_gap()
+    expect output_of("fill g.asc --open-gaps --rain 2")
+      == "water,volume,cubic_volume\nadded,48,4800\nstored,0,0\nran_off,48,4800\n"
+    expect run_command("fill g.asc --open-gaps --pour 2,2,30")
+      == refused(1, "--pour: row 2, column 2 has no height")
+    expect output_of("depressions g.asc --open-gaps") == depressions_header
+  })
+}
+
+test "both commands patch an enclosed gap, and not one that reaches the border" with scenarios {
+  with_tool(() => {
+    write_ground(1, [
+      "-9999 8 8 8 8 8 8 8",
+      "8 -9999 8 8 6 5 6 8",
+      "8 2 8 8 -9999 7 4 8",
+      "8 8 8 8 6 -9999 6 8",
+      "8 8 8 8 8 8 8 8",
+    ])
+
+    expect output_of("fill g.asc --rain 10 --depths /dev/stdout")
+      == "ncols 8\nnrows 5\nxllcorner 0\nyllcorner 0\ncellsize 1\nNODATA_value -9999\n"
+        + "-9999 0 0 0 0 0 0 0\n0 -9999 0 0 2 3 2 0\n0 0 0 0 4 1 4 0\n0 0 0 0 2 4 2 0\n{dry_row}"
+    expect output_of("depressions g.asc") == "{depressions_header}0,,,,2,4,4,0,2,8,,9,24,24\n"
+  })
+}
+
+test "a grid of rain isn't patched, and its depth over a patched cell counts" with scenarios {
+  with_tool(() => {
+    write_lake_with_a_gap()
+    (center, added) = each(("-9999", "24,2400"), ("3", "27,2700"))
+    ones = "1 ".repeat(12)
+    write_file("r", "ncols 5 nrows 5 xllcorner 0 yllcorner 0 cellsize 10 {ones}{center} {ones}")
+    expect output_of("fill g.asc --rain-grid r").lines()[1] == "added,{added}"
   })
 }

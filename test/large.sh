@@ -46,6 +46,15 @@ expect_same "$(tail -n +2 pools | cut -d, -f2-8)" "1,1,1,true,999999,999999,9999
 grid 'x == 0 && y == 7 ? 0 : x % 2000 && y % 2000 ? 1 : 5' > plain.asc
 expect_same "$(fill plain.asc --rain 1)" "4004001 0 4004001"
 
+# One gap fills a wall, and takes the height of the wall's lowest cell.
+grid 'x == 0 && y == 7 ? 2 : x % 2000 && y % 2000 ? -9999 : 5' > hole.asc
+expect_same "$(fill hole.asc --rain 1)" "4004001 0 4004001"
+expect_same "$(fill hole.asc --rain 1 --open-gaps)" "8000 0 8000"
+
+# A million gaps in a walled plain are each patched.
+grid 'x % 2 && y % 2 ? -9999 : x % 2000 && y % 2000 ? 1 : 5' > sieve.asc
+expect_same "$(fill sieve.asc --rain 4)" "16016004 15984004 32000"
+
 # On rough ground, rain in portions and cell by cell leaves the same pools as rain all at once.
 grid 'int(rand() * 100000) / 1000' > rough.asc
 grid 1.25 > rain.asc
