@@ -116,13 +116,15 @@ These are proved of the library, for every grid and every series of calls:
   size or has a negative depth over a height. Adding water always ends, and never panics.
 - **A terrain is refused** if a height is beyond a billion. Otherwise it's only refused if the number
   of cells times the range of the heights is too large to count.
+- **Patching leaves no enclosed gap, and changes no other cell.** Each patched cell has the lowest
+  height that's next to its gap ([patches.stet](src/patches.stet)).
 - **A grid that's read has a finite place on the map.** Its cell size is at most a trillion, and its
   corner is within two trillion of 0. Which headers are refused is only tested.
 
 Of the command, it's proved only that no file is written if it refuses a grid or some water as
 unusable, which is exit code 1.
 
-**Where the proofs stop.** Making a terrain and taking a survey are proved to end. They and starting a
+**Where the proofs stop.** Patching, making a terrain and taking a survey are proved to end. They and starting a
 flood aren't proved never to panic: some indexes, sums and lookups of heights are checked as they run,
 and what's proved is about the calls that return. The proofs assume the claims of Stet's own
 libraries, and that memory doesn't run out.
