@@ -46,10 +46,10 @@ expect_same "$(tail -n +2 pools | cut -d, -f2-8)" "1,1,1,true,999999,999999,9999
 grid 'x == 0 && y == 7 ? 0 : x % 2000 && y % 2000 ? 1 : 5' > plain.asc
 expect_same "$(fill plain.asc --rain 1)" "4004001 0 4004001"
 
-# One gap fills a wall, and takes the height of the wall's lowest cell.
-grid 'x == 0 && y == 7 ? 2 : x % 2000 && y % 2000 ? -9999 : 5' > hole.asc
-expect_same "$(fill hole.asc --rain 1)" "4004001 0 4004001"
-expect_same "$(fill hole.asc --rain 1 --open-gaps)" "8000 0 8000"
+# One gap fills a walled plain, and takes the height of its one island.
+grid 'x == 1500 && y == 1500 ? 2 : x % 2000 && y % 2000 ? -9999 : 5' > hole.asc
+expect_same "$(fill hole.asc --rain 4)" "16016004 11988003 4028001"
+expect_same "$(fill hole.asc --rain 1 --open-gaps)" "8001 0 8001"
 
 # A million gaps in a walled plain are each patched.
 grid 'x % 2 && y % 2 ? -9999 : x % 2000 && y % 2000 ? 1 : 5' > sieve.asc
