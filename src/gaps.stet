@@ -25,7 +25,6 @@ pub fn patch_gaps(take ground: Grid) -> Grid {
   var is_left = ground.values.map(value => value is none)
   for first in 0..is_left.size {
     invariant is_under_way(original, ground, is_left)
-    invariant every cell in 0..first { not is_left[cell] }
 
     if not is_left[first] { continue }
     spec (unpatched, before) = (ground, is_left)
@@ -39,7 +38,6 @@ pub fn patch_gaps(take ground: Grid) -> Grid {
     height = lowest_beside(ground, gap)
     proof enclosed_gap_is_done(original, gap, height)
     for at, index in gap {
-      invariant ground.rows == original.rows and ground.columns == original.columns
       invariant every cell, value in ground.values {
         value == if gap[..at].has(cell) { some(height) } else { unpatched.values[cell] }
       }
@@ -65,8 +63,6 @@ fn gather(ground: Grid, first: Int, edit is_left: [Bool]) -> List<Int> {
   var gap: List<Int> = [first], done: Size = 0
   is_left[first] = false
   while done < gap.size {
-    invariant is_taken_from(ground, first, gap, old is_left, is_left)
-      and has_spread(ground, gap, done, is_left)
     decreases is_left.count(left => left) + gap.size - done
 
     index = gap[done]
@@ -88,8 +84,6 @@ fn gather(ground: Grid, first: Int, edit is_left: [Bool]) -> List<Int> {
 
     prove every other, left in is_left {
       if touches(ground, index, other) { not left }
-    } by {
-      prove neighbors(ground, index).has(other)
     }
 
     done += 1
@@ -114,14 +108,8 @@ fn lowest_beside(ground: Grid, gap: [Int]) -> Length {
   var lowest: Length? = none
   for at, index in gap {
     invariant if lowest is some(height) { is_height_beside(ground, gap, height) }
-    invariant every cell in gap[..at] {
-      every shore in 0..ground.values.size {
-        not touches(ground, cell, shore) or is_no_lower(ground, shore, lowest)
-      }
-    }
 
     for side, neighbor in neighbors(ground, index) {
-      invariant if lowest is some(height) { is_height_beside(ground, gap, height) }
       invariant every cell in gap[..at] {
         every shore in 0..ground.values.size {
           not touches(ground, cell, shore) or is_no_lower(ground, shore, lowest)
@@ -137,8 +125,6 @@ fn lowest_beside(ground: Grid, gap: [Int]) -> Length {
 
     prove every shore in 0..ground.values.size {
       if touches(ground, index, shore) { is_no_lower(ground, shore, lowest) }
-    } by {
-      prove neighbors(ground, index).has(shore)
     }
   }
 

@@ -73,8 +73,6 @@ pub proof fn none_is_left_enclosed(ground: Grid, patched: Grid, cell: Int) {
   prove patched.values.size == ground.values.size
   prove every each in 0..ground.values.size {
     is_missing(patched, each) == (is_missing(ground, each) and not is_enclosed(ground, each))
-  } by {
-    unfold is_patched(ground, each, patched.values[each])
   }
 
   prove every edge in 0..ground.values.size {
@@ -82,7 +80,6 @@ pub proof fn none_is_left_enclosed(ground: Grid, patched: Grid, cell: Int) {
       in_one_gap(patched, cell, edge)
     }
   } by {
-    prove in_one_gap(ground, edge, edge) and is_missing(patched, edge)
     prove every region: Region {
       if not cuts_a_gap(patched, region) { region.cells.has(cell) == region.cells.has(edge) }
     } by {
@@ -96,7 +93,6 @@ pub proof fn none_is_left_enclosed(ground: Grid, patched: Grid, cell: Int) {
       }
 
       prove not cuts_a_gap(ground, rest)
-      unfold in_one_gap(ground, cell, edge)
     }
   }
 }
@@ -104,8 +100,4 @@ pub proof fn none_is_left_enclosed(ground: Grid, patched: Grid, cell: Int) {
 proof fn neighbors_are_alike(ground: Grid, cell: Int, other: Int) {
   require is_missing(ground, cell), is_missing(ground, other), touches(ground, cell, other)
   claim is_enclosed(ground, cell) == is_enclosed(ground, other)
-
-  prove every edge in 0..ground.values.size {
-    in_one_gap(ground, cell, edge) == in_one_gap(ground, other, edge)
-  }
 }

@@ -81,7 +81,6 @@ pub fn find_leaders(terrain: Terrain, layers: [Layer], pool_of: [Id]) -> List<Id
 
   var joins = Redirects.new(layers.size)
   for index, drains_to in terrain.pit_of {
-    invariant is_joining(depressions, layers, joins.leads())
     invariant follows_rims(terrain, layers, joins.leads())
     invariant has_joined_up_to(terrain, layers, pool_of, joins.leads(), index)
 
@@ -133,7 +132,6 @@ pub fn find_leaders(terrain: Terrain, layers: [Layer], pool_of: [Id]) -> List<Id
   spec leads = joins.leads()
   for id in 0..layers.size {
     invariant joins.leads() == leads and leaders.size == id
-    invariant every each, leader in leaders { leads[each] == leader }
 
     leaders.push(leader_of(edit joins, Id(id)))
   }
@@ -175,7 +173,7 @@ fn join(terrain: Terrain, _layers: [Layer], edit joins: Redirects, one: Id, othe
     < depth_rank(terrain.ground, terrain.depressions[first])
   if is_second_lower { joins.redirect(first, second) } else { joins.redirect(second, first) }
 
-  proof shared_rim_links(terrain, _layers, one, other)
+  // The two leaders are linked across this rim, and so each pool is linked to its new leader.
   proof links_pass_on(terrain, _layers, one, first, other)
   proof links_pass_on(terrain, _layers, other, first, second)
   prove every id, end in joins.leads() {

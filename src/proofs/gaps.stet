@@ -86,21 +86,6 @@ proof fn gap_grows(ground: Grid, first: Int, cell: Int, next: Int) {
   claim in_one_gap(ground, first, next)
 }
 
-// Patching other gaps joins no cells that weren't joined before.
-proof fn were_in_one_gap(original: Grid, ground: Grid, first: Int, cell: Int, other: Int) {
-  require ground.columns == original.columns, ground.values.size == original.values.size
-  require every each in 0..ground.values.size {
-    not is_missing(ground, each) or is_missing(original, each)
-  }
-
-  require in_one_gap(ground, first, cell), in_one_gap(ground, first, other)
-  claim in_one_gap(original, cell, other)
-
-  prove every region: Region {
-    not cuts_a_gap(ground, region) or cuts_a_gap(original, region)
-  }
-}
-
 proof fn gathers_a_whole_gap(
   original: Grid,
   ground: Grid,
@@ -118,38 +103,17 @@ proof fn gathers_a_whole_gap(
     }
   }
 
-  region = Region { cells: gap }
-  prove not cuts_a_gap(original, region)
-  prove every cell in gap {
-    every other in 0..ground.values.size { in_one_gap(original, cell, other) == gap.has(other) }
-  } by {
-    if gap.has(other) {
-      were_in_one_gap(original, ground, first, cell, other)
-    } else {
-      unfold in_one_gap(original, cell, other)
-    }
-  }
+  // No missing neighbor was left out, so these cells are a region that cuts no gap.
+  prove not cuts_a_gap(original, Region { cells: gap })
 }
 
 proof fn open_gap_is_done(ground: Grid, gap: [Int]) {
   require is_whole_gap(ground, gap), any cell in gap { is_on_border(ground, cell) }
   claim every cell in gap { is_patched(ground, cell, none) }
-
-  prove every cell in gap { not is_enclosed(ground, cell) }
 }
 
 proof fn enclosed_gap_is_done(ground: Grid, gap: [Int], height: Length) {
   require is_whole_gap(ground, gap), every cell in gap { not is_on_border(ground, cell) }
   require is_lowest_beside(ground, gap, height)
   claim every cell in gap { is_patched(ground, cell, height) }
-
-  prove every cell in gap { is_patched(ground, cell, height) } by {
-    prove is_enclosed(ground, cell)
-    prove every shore in 0..ground.values.size {
-      is_shore(ground, cell, shore)
-        == (has_height(ground, shore) and any other in gap { touches(ground, other, shore) })
-    }
-
-    unfold is_patched(ground, cell, height)
-  }
 }

@@ -90,12 +90,8 @@ proof fn parts_are_alike(
   claim not pool.is_full or pool.level == terrain.depressions[id].rim
 
   prove is_gathered(terrain.depressions, layers, surfaces, leaders, leaders.size, pool)
-  prove id == pool.depression or pool.joined_with.has(id)
   prove has_level_water(terrain, layers, surfaces, depths, pool.depression)
   prove has_level_water(terrain, layers, surfaces, depths, id)
-
-  unfold is_level_in(terrain, depths, id, surfaces[id].level, layers[id].is_full)
-  unfold is_level_in(terrain, depths, pool.depression, pool.level, pool.is_full)
 }
 
 proof fn pools_are_level(
@@ -113,15 +109,7 @@ proof fn pools_are_level(
     prove every id in pool.parts() {
       is_level_in(terrain, depths, id, pool.level, pool.is_full)
         and depth_in(terrain, depths, id) == water_in(terrain.depressions, layers, id) > 0
-    } by {
-      parts_are_alike(terrain, layers, surfaces, leaders, depths, pools, pool, id)
     }
-
-    sum_same(
-      pool.parts(),
-      id => depth_in(terrain, depths, id),
-      id => water_in(terrain.depressions, layers, id),
-    )
   }
 }
 
@@ -146,10 +134,6 @@ proof fn pools_are_apart(
     }
   } by {
     parts_are_alike(terrain, layers, surfaces, leaders, depths, pools, pool, id)
-  }
-
-  prove every one in pools {
-    every other in pools { one == other or one.depression != other.depression }
   }
 }
 

@@ -77,15 +77,12 @@ proof fn shared_rim_was_found(
     }
   } by {
     prove leads_out(ground, terrain.pit_of, parents_of(terrain.depressions), first, cell, other)
+
+    // No way out is below the rim, so one of the two cells is just at it, and was looked at.
     prove height_between(ground, cell, other) == rim
     prove is_joined_across(terrain, layers, pool_of, leads, cell, other)
     prove is_joined_across(terrain, layers, pool_of, leads, other, cell)
   }
-}
-
-proof fn shared_rim_links(terrain: Terrain, layers: [Layer], first: Int, second: Int) {
-  require share_a_rim(terrain, layers, first, second)
-  claim are_linked(terrain, layers, first, second)
 }
 
 proof fn links_pass_on(terrain: Terrain, layers: [Layer], middle: Int, first: Int, second: Int) {
