@@ -21,7 +21,7 @@ None.
   B are listed under their parent, with nothing in `joined_with`, and a full B and C as two parts.
 - Overflow crosses between its outlet and a neighbor that's no higher, and then goes where rain on the
   far one of the two would. If several neighbors would do, the tie rule picks one, whatever the slope.
-- A level patch with no way down is one pit, and its lowest cell is its first in reading order.
+- A level area with no way down is one pit, and its lowest cell is its first in reading order.
 - A grid file needs `ncols`, `nrows`, `cellsize` and its corner or center. Cells have to be square.
 - The corner or center, and the cell size, have to be within a trillion of 0, in a grid of rain too.
   That's tested on the header's own numbers. So a center at the very limit is accepted, though the

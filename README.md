@@ -124,15 +124,15 @@ These are proved of the library, for every grid and every series of calls:
 Of the command, it's proved only that no file is written if it refuses a grid or some water as
 unusable, which is exit code 1.
 
-**Where the proofs stop.** Patching, making a terrain and taking a survey are proved to end. They and starting a
-flood aren't proved never to panic: some indexes, sums and lookups of heights are checked as they run,
-and what's proved is about the calls that return. The proofs assume the claims of Stet's own
-libraries, and that memory doesn't run out.
+**Where the proofs stop.** Patching, making a terrain and taking a survey are proved to end. They and
+starting a flood aren't proved never to panic: some indexes, sums and lookups of heights are checked
+as they run, and what's proved is about the calls that return. The proofs assume the claims of Stet's
+own libraries, and that memory doesn't run out.
 
 **Only tested:**
 - which way water takes when it has a choice: the steepest slope, the nearest way off a flat, and the
   tie rule, including which cells get a pool's spare millionths
-- that two level patches at one height which don't touch are separate pits
+- that two level areas at one height which don't touch are separate pits
 - which cells are reported as a depression's outlet and its lowest, a pool's count of cells, and which
   of its parts it's listed under
 - whether a terrain with such a vast range is refused, and which reason refused water is given
@@ -141,4 +141,5 @@ libraries, and that memory doesn't run out.
 
 Random landscapes are compared with a separate model that has no hierarchy. They range from a few
 millionths high, full of ties and flats, to the whole range of heights. One script runs the command on
-four million cells, and others on outputs that are links to each other or to standard output.
+four million cells, and others on outputs that are links to each other or to standard output. Patching
+is compared with a model of its own.
