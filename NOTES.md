@@ -11,9 +11,13 @@ None.
 3. Water never circles forever, and is never stranded on a slope, on a flat that has a way down, or
    above a lower neighbor. Every pool is level.
 4. One rule settles every flat and every tie, so the same ground always gives the same answer.
-5. Adding water in portions, in any order, gives the same pools as adding it all at once.
+5. Adding water in portions, in any order, gives the same pools, flows and catchments as adding it all
+   at once.
 6. Input that can't be used is refused with a reason, and a refusal changes nothing.
 7. Patching leaves no enclosed gap, and changes no other cell.
+8. The flows into a pool less the flows out of it are exactly its volume. The flows from `added` sum to
+   what was added, and those to `off_map` to what ran off.
+9. No flow is negative, none leaves a pool that isn't full, and flows never lead in a circle.
 
 ## Other rules that a user would notice
 - Where three or more depressions meet at one height, they merge two at a time in the tie rule's
@@ -37,6 +41,8 @@ None.
 - Pouring on a cell that has no height is refused.
 - Both commands patch the ground's enclosed gaps, unless they're given `--open-gaps`. A patched cell
   has a height, so it can be poured on, and a grid of rain's depth over it counts.
-- An output file may not be an input, or the other output. If the two are different spellings of a
-  name that doesn't exist yet, that's found by saving the depths, which are then removed again.
-- Each output is saved whole or not at all, the depths first. They stay if the pools can't be saved.
+- A dry pit has no row from `added`, so its cells are in no such row's count.
+- An output file may not be an input, or another output, however they're spelled. That's refused with
+  exit code 2, and every file is left as it was.
+- Each output is saved whole or not at all, in the order depths, pools, flows, catchments. If one can't
+  be saved, those before it stay.
