@@ -93,16 +93,18 @@ fn list_depressions(ground: cli.File, options: Depressions) fails Failure {
   }
 }
 
+// The files to save, in the order that they're saved.
+fn Fill.outputs(self) -> List<cli.File> { [@depths, @pools].filter_map(file => file) }
+
 fn fill(ground: cli.File, options: Fill) fails Failure {
-  for input in [ground] + options.rain_grid {
-    check_apart(options.depths, input)
-    check_apart(options.pools, input)
+  (inputs, outputs) = ([ground] + options.rain_grid, options.outputs())
+  for at, output in outputs {
+    for input in inputs { check_apart(output, input) }
+    for earlier in outputs[..at] { check_apart(output, earlier) }
   }
 
-  if options.depths is some(file) { check_apart(options.pools, file) }
-
   // This has to be asked before saving, which replaces a file that the shell has opened.
-  is_stdout_taken = is_stdout(options.depths) or is_stdout(options.pools)
+  is_stdout_taken = outputs.any(is_stdout)
 
   (terrain, placement) = read_terrain(ground, options.open_gaps)
   var flood = Flood.new(terrain)
@@ -138,38 +140,58 @@ fn add_water(edit flood: Flood, placement: Placement, options: Fill) fails Failu
 fn save_survey(flood: Flood, placement: Placement, options: Fill) fails Failure {
   survey = flood.survey()
   if options.depths is some(file) {
-    io.save_or_print(file.path(), add => ascii_grid.write(placement, survey.depths, add)) catch e {
-      fail :write_failed("{e}")
-    }
-
-    // Two spellings of a new name can only be found to be one file once it exists. `fill` has
-    // refused any that existed before, so removing this one leaves things as they were.
-    if options.pools is some(pools)
-        and (io.is_same_file(pools.path(), file.path()) catch e { fail :write_failed("{e}") }) {
-      io.remove(file_details.resolve_link(file.path())) catch e { fail :write_failed("{e}") }
-      fail would_overwrite(pools, file)
-    }
+    save(file, options, add => ascii_grid.write(placement, survey.depths, add))
   }
 
   if options.pools is some(file) {
-    io.save_or_print(file.path(), add => {
+    save(file, options, add => {
       report.write_pools(flood.terrain, survey.pools, placement.cell_size, add)
-    }) catch e {
-      fail :write_failed("{e}")
+    })
+  }
+}
+
+fn save(file: cli.File, options: Fill, write: fn(fn([u8]) fails io.Error) fails io.Error)
+    fails Failure {
+  io.save_or_print(file.path(), write) catch e { fail :write_failed("{e}") }
+
+  // On a disk that ignores case, say, two new names can only be found to be one file once it
+  // exists. `fill` has refused any that existed before, so removing this one loses nothing.
+  for later in reverse options.outputs() {
+    if later.text() == file.text() { break }
+    if io.is_same_file(later.path(), file.path()) catch e { fail :write_failed("{e}") } {
+      io.remove(file_details.resolve_link(file.path())) catch e { fail :write_failed("{e}") }
+      fail would_overwrite(later, file)
     }
   }
 }
 
-fn check_apart(output: cli.File?, other: cli.File) fails Failure {
-  file = output else return
-  is_same = io.is_same_file(file.path(), other.path()) catch e { fail :bad_argument("{e}") }
-  if is_same or file.text() == other.text() { fail would_overwrite(file, other) }
+fn check_apart(output: cli.File, other: cli.File) fails Failure {
+  is_same = output.text() == other.text()
+    or (is_one_file(output.path(), other.path()) catch e { fail :bad_argument("{e}") })
+  if is_same { fail would_overwrite(output, other) }
 }
 
-fn is_stdout(output: cli.File?) -> Bool fails Failure {
-  file = output else return false
-  file.text() == "/dev/stdout"
-    or (io.is_same_file(file.path(), "/dev/stdout") catch e { fail :bad_argument("{e}") })
+// Neither has to exist yet.
+fn is_one_file(first: Path, second: Path) -> Bool fails io.Error {
+  if io.stat(first) is not none or io.stat(second) is not none {
+    return io.is_same_file(first, second)
+  }
+
+  lead_to_one_name(first, second) catch e {
+    // No file can be made at such a path, and saving it will say so.
+    if e.reason is :not_folder | :invalid | :denied { false } else { fail e }
+  }
+}
+
+// Paths can't be compared, but two that are each within the other are the same.
+fn lead_to_one_name(first: Path, second: Path) -> Bool fails io.Error {
+  (one, other) = (file_details.resolve_link(first), file_details.resolve_link(second))
+  io.is_within(one, other) and io.is_within(other, one)
+}
+
+fn is_stdout(output: cli.File) -> Bool fails Failure {
+  output.text() == "/dev/stdout"
+    or (io.is_same_file(output.path(), "/dev/stdout") catch e { fail :bad_argument("{e}") })
 }
 
 fn would_overwrite(output: cli.File, other: cli.File) -> Failure {

@@ -110,10 +110,23 @@ test "two outputs that are one file are refused, and it's left as it was" with s
   })
 }
 
+test "two new names that only the disk takes for one are refused too" with scenarios {
+  with_tool(() => {
+    laptop = scenarios.host("laptop")
+    laptop.edit_disk(disk => { disk.ignores_case = true })
+    laptop.write_file("valley.asc", valley)
+    expect laptop.run_command("fill valley.asc --depths x --pools X")
+      == refused(2, "saving X would overwrite x")
+    expect laptop.read_file("x") is none
+  })
+}
+
 test "an output that can't be saved is reported" with scenarios {
   with_tool(() => {
     expect run_command("fill valley.asc --pools nowhere/p")
       == refused(3, `"nowhere/p": no such file or folder`)
+    expect run_command("fill valley.asc --depths d --pools valley.asc/p")
+      == refused(3, `"valley.asc/p": it isn't a folder`)
   })
 }
 
@@ -135,7 +148,7 @@ test "the depths stay if the disk fails when the pools' file is looked at" with 
   with_tool(() => {
     write_file("d", "old")
     write_file("p", "old")
-    ended = simulate(replay: "error(FileInfo.stat, 11, failed(other))", () => {
+    ended = simulate(replay: "error(FileInfo.stat, 14, failed(other))", () => {
       run_command("fill valley.asc --rain 1 --depths d --pools p")
     })
 

@@ -8,9 +8,10 @@ echo 'ncols 1 nrows 1 xllcorner 0 yllcorner 0 cellsize 1 5' > ground.asc
 ln -s x link
 ln -s ../x below/link
 
-# Prints every name in the folder, and what x holds.
+# Prints every name in the folder, when a name was last added or removed, and what x holds.
 state() {
   ls -AFR
+  stat -c %y .
   [ ! -e x ] || cat x
 }
 
