@@ -45,7 +45,7 @@ pub fn patch_gaps(take ground: Grid) -> Grid { gaps.patch_gaps(ground) }
 // Reads a file in the ESRI ASCII grid format.
 pub fn parse_grid(text: Str) -> Raster fails scan.ParseError { ascii_grid.parse(text) }
 
-// Passes a grid of depths to `add` in that format, a line at a time.
+// Passes a grid of depths or catchments to `add` in that format, a line at a time.
 pub fn write_grid<E>(placement: Placement, depths: Grid, add: fn([u8]) fails E) fails E {
   ascii_grid.write(placement, depths, add)
 }

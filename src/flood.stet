@@ -3,6 +3,7 @@ part proofs/flood
 
 import ./drainage { PitId }
 import ./grid { Cell, Grid }
+import ./places { find_places, map_catchments }
 import ./portions { Amounts }
 import ./storage { Storage, Water, total_held }
 import ./survey { Survey, are_apart, are_pools_of, are_whole, is_survey_of, take_survey }
@@ -83,6 +84,12 @@ pub fn Flood.survey(self) -> Survey {
   claim terminates
 
   take_survey(@terrain, @storage.layers)
+}
+
+// For each cell, the place that rain on it reaches first, before any overflow. That's a pool's
+// `depression`, or else a dry pit's id, or -1 if it's off the map. A missing height stays missing.
+pub fn Flood.catchments(self) -> Grid {
+  map_catchments(@terrain, find_places(@terrain, @storage.layers))
 }
 
 // Adds water to one cell.

@@ -65,12 +65,30 @@ fn expect_same(flood: Flood, model: Model) {
   expect flood.balance().ran_off.units == model.ran_off
 
   pools = survey.pools.map(pool => {
-    cell = flood.terrain.depressions[pool.depression].lowest_cell
-    lowest = cell.row * flood.terrain.ground.columns + cell.column
+    lowest = bottom_of(flood, pool.depression)
     (lowest, pool.level.units, pool.volume.units, Int(pool.cell_count), pool.is_full)
   })
 
   expect pools.sorted() == model.pools()
+
+  // The model knows a place by its lowest cell. Of the depressions that share that cell, a pool
+  // goes by the one in the survey, and a dry pit by the first.
+  var names = Map<Int, Length>()
+  for id, _ in reverse flood.terrain.depressions { names[bottom_of(flood, id)] = Length(id) }
+  for pool in survey.pools {
+    names[bottom_of(flood, pool.depression)] = Length(pool.depression)
+  }
+
+  catchments = flood.catchments()
+  for cell, place in model.places() {
+    name = if place is some(bottom) { names[bottom] } else { Length(-1) }
+    expect catchments.values[cell] == flood.terrain.ground.values[cell].map(_ => name)
+  }
+}
+
+fn bottom_of(flood: Flood, id: Int) -> Int {
+  cell = flood.terrain.depressions[id].lowest_cell
+  cell.row * flood.terrain.ground.columns + cell.column
 }
 
 test "depths and pools match a model that moves one drop at a time" (seed: u64) {
@@ -251,4 +269,5 @@ test "water added in portions, in any order, ends up as it does all at once" (se
   }
 
   expect in_portions.survey() == at_once.survey() and in_portions.balance() == at_once.balance()
+  expect in_portions.catchments() == at_once.catchments()
 }

@@ -205,9 +205,8 @@ fn Model.full_level(self, cell: Int) -> Int? {
   if @is_full(lake) { @outlet(lake).0.height } else { none }
 }
 
-// The lowest cell, level, volume, wet cells and fullness of each pool, sorted. A pool is a lake
-// that has water, along with any that it shares a rim with.
-pub fn Model.pools(self) -> List<(Int, Int, Int, Int, Bool)> {
+// A copy in which full lakes that share a rim are one.
+fn Model.joined_at_rims(self) -> Model {
   full_levels = List.filled_by(@heights.size, cell => @full_level(cell))
   var joined = copy self
   for cell, full_level in full_levels {
@@ -219,6 +218,24 @@ pub fn Model.pools(self) -> List<(Int, Int, Int, Int, Bool)> {
     }
   }
 
+  joined
+}
+
+// The lowest cell of the lake that this one drains to, or none if it drains off the map.
+fn Model.bottom(self, cell: Int) -> Int? {
+  @cells_of(try @lake_of[cell]).min_by(each => (@height(each), each))
+}
+
+// For each cell, the lowest cell of the pool or the dry pit that it drains to.
+pub fn Model.places(self) -> List<Int?> {
+  joined = @joined_at_rims()
+  List.filled_by(@heights.size, cell => joined.bottom(cell))
+}
+
+// The lowest cell, level, volume, wet cells and fullness of each pool, sorted. A pool is a lake
+// that has water, along with any that it shares a rim with.
+pub fn Model.pools(self) -> List<(Int, Int, Int, Int, Bool)> {
+  joined = @joined_at_rims()
   var pools = List<(Int, Int, Int, Int, Bool)>()
   for lake in Set.of(joined.lake_of.filter_map(each => each)) {
     cells = joined.cells_of(lake)
@@ -227,7 +244,7 @@ pub fn Model.pools(self) -> List<(Int, Int, Int, Int, Bool)> {
     volume = cells.sum(cell => @depths[cell])
     wet_count = cells.count(cell => @depths[cell] > 0)
     if volume > 0 {
-      pools.push((lowest, level, volume, wet_count, full_levels[lowest] is not none))
+      pools.push((lowest, level, volume, wet_count, @full_level(lowest) is not none))
     }
   }
 

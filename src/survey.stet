@@ -440,7 +440,7 @@ fn find_surfaces(terrain: Terrain, layers: [Layer], pool_of: [Id]) -> List<Surfa
 }
 
 // For each depression, the largest one that it has merged into, which may be itself.
-fn merged_into(depressions: [Depression], layers: [Layer]) -> List<Id> {
+pub fn merged_into(depressions: [Depression], layers: [Layer]) -> List<Id> {
   proved require are_layers(depressions, layers)
   claim assigns_pools(depressions, layers, result)
 
