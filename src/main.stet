@@ -27,6 +27,7 @@ data Fill {
   pour: List<Pour>,           // add a depth to one cell, counting from 0,0 at the top left
   depths: cli.File?,          // save each cell's depth, as a grid
   pools: cli.File?,           // save the pools, as CSV
+  catchments: cli.File?,      // save the place that each cell drains to first, as a grid
 }
 
 Command is cli.Cli
@@ -36,7 +37,8 @@ Fill is cli.Cli {
   rain_grid as "--rain-grid FILE",
   pour as "--pour ROW,COLUMN,DEPTH",
   depths as "--depths FILE",
-  pools as "--pools FILE"
+  pools as "--pools FILE",
+  catchments as "--catchments FILE"
 }
 
 data Pour { cell: Cell, depth: Depth }
@@ -77,8 +79,8 @@ fn main() -> u8 {
 
 fn run(command: Command) fails Failure {
   // If a grid or some water can't be used, no file is written.
-  claim if fails :bad_data(_) { save_survey never called }
-  claim never uses files except [files.read, save_survey]
+  claim if fails :bad_data(_) { save never called }
+  claim never uses files except [files.read, save]
 
   match command {
     :depressions(ground, options) => list_depressions(ground, options)
@@ -94,7 +96,7 @@ fn list_depressions(ground: cli.File, options: Depressions) fails Failure {
 }
 
 // The files to save, in the order that they're saved.
-fn Fill.outputs(self) -> List<cli.File> { [@depths, @pools].filter_map(file => file) }
+fn Fill.outputs(self) -> List<cli.File> { [@depths, @pools, @catchments].filter_map(file => file) }
 
 fn fill(ground: cli.File, options: Fill) fails Failure {
   (inputs, outputs) = ([ground] + options.rain_grid, options.outputs())
@@ -111,6 +113,11 @@ fn fill(ground: cli.File, options: Fill) fails Failure {
   add_water(edit flood, placement, options)
   if options.depths is not none or options.pools is not none {
     save_survey(flood, placement, options)
+  }
+
+  if options.catchments is some(file) {
+    catchments = flood.catchments()
+    save(file, options, add => ascii_grid.write(placement, catchments, add))
   }
 
   balance = report.balance_table(flood.balance(), placement.cell_size)

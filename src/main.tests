@@ -283,3 +283,23 @@ test "a grid of rain isn't patched, and its depth over a patched cell counts" wi
     expect output_of("fill g.asc --rain-grid r").lines()[1] == "added,{added}"
   })
 }
+
+const strip_header = "ncols 9\nnrows 3\nxllcorner 0\nyllcorner 0\ncellsize 1\nNODATA_value -9999\n"
+const wall = "9 9 9 9 9 9 9 9 9"
+const off_map_row = "-1 -1 -1 -1 -1 -1 -1 -1 -1\n"
+
+test "the catchments name each cell's pool, or else its dry pit" with scenarios {
+  with_tool(() => {
+    write_ground(1, [wall, "9 1 5 1 5 1 7 3 4", wall])
+    expect output_of("fill g.asc --pour 1,5,10 --catchments /dev/stdout")
+      == "{strip_header}{off_map_row}-1 0 0 1 1 1 1 3 -1\n{off_map_row}"
+  })
+}
+
+test "in the catchments, a patched cell is ground and a missing one stays missing" with scenarios {
+  with_tool(() => {
+    write_ground(1, [wall, "9 2 -9999 6 1 7 8 3 -9999", wall])
+    expect output_of("fill g.asc --pour 1,2,14 --catchments /dev/stdout")
+      == "{strip_header}{off_map_row}-1 2 2 2 2 2 -1 -1 -9999\n{off_map_row}"
+  })
+}
