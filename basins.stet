@@ -10,6 +10,7 @@ pub module
 import scan
 import ./src/ascii_grid
 import ./src/flood
+import ./src/flows
 import ./src/gaps
 import ./src/grid
 import ./src/hierarchy
@@ -34,6 +35,9 @@ pub type FloodError = flood.FloodError
 pub type Balance = flood.Balance
 pub type Survey = survey.Survey
 pub type Pool = survey.Pool
+pub type Flows = flows.Flows
+pub type Addition = flows.Addition
+pub type Overflow = flows.Overflow
 
 pub type Raster = ascii_grid.Raster
 pub type Placement = ascii_grid.Placement

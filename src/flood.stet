@@ -2,10 +2,11 @@
 part proofs/flood
 
 import ./drainage { PitId }
+import ./flows { Flows, trace_flows }
 import ./grid { Cell, Grid }
 import ./places { find_places, map_catchments }
 import ./portions { Amounts }
-import ./storage { Storage, Water, total_held }
+import ./storage { Storage, Water, amounts_of, total_held }
 import ./survey { Survey, are_apart, are_pools_of, are_whole, is_survey_of, take_survey }
 import ./terrain { Terrain, cells_with_height }
 import ./units { Depth, Length, Volume, volume_of }
@@ -37,12 +38,11 @@ pub type Flood {
   // For proofs: all the water that has been added to each cell.
   fallen: ProofOnly<Amounts>,
 }
-  claim @storage.depressions == @terrain.depressions
-    and @storage.inflows.each.size == @terrain.pits.size
+  claim @storage.depressions == @terrain.depressions and @storage.inflows.size == @terrain.pits.size
 
   // What has fallen on each cell has gone into the pit that it drains to, if there is one.
   claim @storage.added.units == @fallen.each.sum()
-  claim has_run_into(@terrain.pit_of, @fallen.each, @storage.inflows.each)
+  claim has_run_into(@terrain.pit_of, @fallen.each, amounts_of(@storage.inflows).each)
   claim every method { identical(@terrain, old @terrain) }
 
 // Water that's added in portions, in any order and by any of the methods, leaves the same pools and
@@ -52,7 +52,7 @@ pub proof fn only_the_totals_matter(one: Flood, other: Flood) {
   claim one.balance() == other.balance()
   claim if one.survey() returns first and other.survey() returns second { first == second }
 
-  prove one.storage.inflows.each == other.storage.inflows.each
+  prove amounts_of(one.storage.inflows) == amounts_of(other.storage.inflows)
   prove one.storage.layers == other.storage.layers
 }
 
@@ -92,6 +92,11 @@ pub fn Flood.catchments(self) -> Grid {
   map_catchments(@terrain, find_places(@terrain, @storage.layers))
 }
 
+// Where each pool's water came from, and where it went. Places are named as in the catchments.
+pub fn Flood.flows(self) -> Flows {
+  trace_flows(@terrain, @storage, find_places(@terrain, @storage.layers))
+}
+
 // Adds water to one cell.
 pub fn Flood.pour(edit self, cell: Cell, depth: Depth) fails FloodError {
   claim fails == (@terrain.ground.get(cell) is none or not fits(old @storage, depth.units))
@@ -110,7 +115,13 @@ pub fn Flood.pour(edit self, cell: Cell, depth: Depth) fails FloodError {
   water = Volume.units(depth.units)
   if not @storage.can_take(water) { fail :too_much_water }
   @storage.pour(@terrain.depressions, @terrain.pit_of[index], water)
-  proof more_on_one_cell(@terrain.pit_of, @fallen, (old @storage).inflows, index, water.units)
+  proof more_on_one_cell(
+    @terrain.pit_of,
+    @fallen,
+    amounts_of((old @storage).inflows),
+    index,
+    water.units,
+  )
   @fallen = proof_only(@fallen.plus(index, water.units))
 }
 
@@ -138,10 +149,10 @@ pub fn Flood.rain(edit self, depth: Depth) fails FloodError {
   for pit, size in catchments.of_pits {
     invariant @storage.added.units
       == old @storage.added.units + depth.units * catchments.of_pits[..pit].sum()
-    invariant @storage.inflows.each.size == catchments.of_pits.size
-    invariant every each, inflow in @storage.inflows.each {
+    invariant @storage.inflows.size == catchments.of_pits.size
+    invariant every each, inflow in amounts_of(@storage.inflows).each {
       inflow
-        == (old @storage).inflows.each[each]
+        == amounts_of((old @storage).inflows).each[each]
           + if each < pit { depth.units * catchments.of_pits[each] } else { 0 }
     }
 
@@ -198,7 +209,7 @@ pub fn Flood.rain_by_cell(edit self, depths: Grid) fails FloodError {
     invariant @storage.added.units
       == old @storage.added.units + total_rain(ground.values, depths.values, index)
     invariant @storage.added.units == @fallen.each.sum()
-    invariant has_run_into(@terrain.pit_of, @fallen.each, @storage.inflows.each)
+    invariant has_run_into(@terrain.pit_of, @fallen.each, amounts_of(@storage.inflows).each)
     invariant every cell, so_far in @fallen.each {
       so_far
         == (old @fallen).each[cell]
@@ -207,7 +218,13 @@ pub fn Flood.rain_by_cell(edit self, depths: Grid) fails FloodError {
 
     water = rain_on(ground.values[index], depths.values[index])
     proof rain_only_grows(ground.values, depths.values, index + 1, depths.values.size)
-    proof more_on_one_cell(@terrain.pit_of, @fallen, @storage.inflows, index, water.units)
+    proof more_on_one_cell(
+      @terrain.pit_of,
+      @fallen,
+      amounts_of(@storage.inflows),
+      index,
+      water.units,
+    )
     @storage.pour(@terrain.depressions, @terrain.pit_of[index], water)
     @fallen = proof_only(@fallen.plus(index, water.units))
   }

@@ -153,6 +153,36 @@ test "the depths and the pools each add up to what didn't run off" (seed: u64) {
   expect survey.pools.sum(pool => pool.volume.units) == kept
 }
 
+test "the flows balance, only leave full pools, and never lead in a circle" (seed: u64) {
+  var rng = random.new(seed)
+  relief = each(Relief.all)
+  ground = random_ground(edit rng, relief, 24)
+  var flood = Flood.new(Terrain.new(ground))
+  flood.rain_by_cell(random_rain(edit rng, relief, ground))
+
+  (flows, pools) = (flood.flows(), flood.survey().pools)
+  var kept = Map<u32?, Int>()
+  for addition in flows.additions { kept[addition.to] = addition.volume.units }
+  expect kept.values().sum() == flood.balance().added.units and kept.all((_, water) => water >= 0)
+  for overflow in flows.overflows {
+    expect overflow.volume >= 0
+    expect pools.any(pool => pool.depression == overflow.from and pool.is_full)
+    kept.get_or_insert(overflow.to, 0) += overflow.volume.units
+    kept.get_or_insert(overflow.from, 0) -= overflow.volume.units
+  }
+
+  expect kept[none] == flood.balance().ran_off.units
+  for pool in pools { expect kept[pool.depression] == pool.volume.units }
+
+  // Taking away the overflows that nothing spills into, over and over, would leave a circle behind.
+  var left = copy flows.overflows
+  while not left.is_empty() {
+    fed = left.filter(overflow => left.any(other => other.to == overflow.from))
+    expect fed.size < left.size
+    left = fed
+  }
+}
+
 test "no water stands above a lower neighbor, or at an edge" (seed: u64) {
   var rng = random.new(seed)
   relief = each(Relief.all)
@@ -270,4 +300,5 @@ test "water added in portions, in any order, ends up as it does all at once" (se
 
   expect in_portions.survey() == at_once.survey() and in_portions.balance() == at_once.balance()
   expect in_portions.catchments() == at_once.catchments()
+  expect in_portions.flows() == at_once.flows()
 }

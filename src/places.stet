@@ -14,21 +14,22 @@ const off_map: Length = -1
 // Both lists have an item for each depression. A *part* is a depression whose water has merged, and
 // isn't inside a larger such one. It's a pool, one of a joined pool's parts, or a dry pit.
 pub data Places {
-  // The part that each pit is inside.
+  // The part that it's inside, or else itself.
   part_of: List<Id>,
-  // The id that each part's pool or dry pit goes by.
-  leaders: List<Id>,
+  // The id that that part's pool or dry pit goes by.
+  place_of: List<Id>,
 }
 
 pub fn find_places(terrain: Terrain, layers: [Layer]) -> Places {
   proved require are_layers(terrain.depressions, layers)
 
   part_of = merged_into(terrain.depressions, layers)
-  Places { leaders: find_leaders(terrain, layers, part_of), part_of }
+  leaders = find_leaders(terrain, layers, part_of)
+  Places { place_of: part_of.map(part => leaders[part]), part_of }
 }
 
 // The pool or the dry pit that water is in once it has run to a pit. None is off the map.
-pub fn Places.around(self, pit: PitId?) -> Id? { @leaders[@part_of[try pit]] }
+pub fn Places.around(self, pit: PitId?) -> Id? { @place_of[try pit] }
 
 pub fn map_catchments(terrain: Terrain, places: Places) -> Grid {
   ground = terrain.ground

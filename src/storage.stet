@@ -25,15 +25,18 @@ pub type Storage {
   pub readonly layers: List<Layer>,
   pub readonly added: Water = 0,
   pub readonly ran_off: Water = 0,
+  // All that has been poured into each pit.
+  pub readonly inflows: List<Water>,
   // Leads from each full layer to the one that takes its overflow now.
   overflow: Redirects,
   // The list that this was made from.
   pub readonly depressions: ProofOnly<List<Depression>>,
-  // All that has been poured into each pit.
-  pub readonly inflows: ProofOnly<Amounts>,
 }
   // No water is lost or invented.
   claim @added.units == total_held(@layers) + @ran_off.units
+
+  // What wasn't poured into a pit was poured off the map.
+  claim amounts_of(@inflows).each.sum() <= @added.units
 
   // No layer holds more than it has room for, and none counts as full while it still has room.
   claim every layer in @layers {
@@ -50,8 +53,8 @@ pub type Storage {
   claim every id in 0..@layers.size { not is_brimming(@depressions, @layers, id) }
 
   // However the water was added, it's where it would be if each pit had got its own in one dose.
-  claim has_pits(@depressions, @inflows.each.size) and can_pour(@depressions, @inflows.each)
-  claim filling_of(@layers) == all_at_once(@depressions, @inflows.each)
+  claim has_pits(@depressions, @inflows.size) and can_pour(@depressions, amounts_of(@inflows).each)
+  claim filling_of(@layers) == all_at_once(@depressions, amounts_of(@inflows).each)
   claim every id, layer in @layers { layer.room.units == room_in(@depressions, id) }
 
   // The shortcuts lead where the overflow would have gone, one step at a time.
@@ -71,6 +74,15 @@ pub spec fn filling_of(layers: [Layer]) -> Filling {
   }
 }
 
+pub spec fn amounts_of(inflows: [Water]) -> Amounts {
+  opaque
+
+  claim result.each.size == inflows.size
+  claim every pit, water in inflows { result.each[pit] == water.units }
+
+  Amounts { each: inflows.map(water => water.units) }
+}
+
 // Whether a depression is filled to its rim, but doesn't yet count as full.
 pub spec fn is_brimming(depressions: [Depression], layers: [Layer], id: Int) -> Bool {
   layers.get(id) is some(layer)
@@ -87,22 +99,22 @@ spec fn are_shortcuts(depressions: [Depression], is_full: [Bool], leads: [u32?])
 
 pub spec fn total_held(layers: [Layer]) -> Int { layers.sum(layer => layer.held.units) }
 
-pub fn Storage.new(depressions: [Depression], _pit_count: Size) -> Storage {
+pub fn Storage.new(depressions: [Depression], pit_count: Size) -> Storage {
   proved require is_hierarchy(depressions)
     and every depression in depressions { depression.capacity > 0 }
-  proved require has_pits(depressions, _pit_count)
-  claim result.inflows.each.size == _pit_count and every water in result.inflows.each { water == 0 }
+  proved require has_pits(depressions, pit_count)
+  claim result.inflows.size == pit_count and every water in result.inflows { water == 0 }
   claim result.added == 0 and result.ran_off == 0 and result.depressions == depressions
 
   layers = depressions.map(depression => Layer { room: own_room(depressions, depression) })
-  spec nothing = range_list(0, _pit_count).map(_ => 0)
+  inflows = List<Water>.filled(pit_count, 0)
   prove filling_of(layers) == when_dry(depressions)
-  proof no_water_leaves_it_dry(depressions, nothing)
+  proof no_water_leaves_it_dry(depressions, amounts_of(inflows).each)
   Storage {
     layers,
+    inflows,
     overflow: Redirects.new(layers.size),
     depressions: proof_only(depressions),
-    inflows: proof_only(Amounts { each: nothing }),
   }
 }
 
@@ -128,8 +140,9 @@ pub fn Storage.pour(edit self, depressions: [Depression], pit: Id?, water: Water
   require @can_take(water)
   proved require depressions == @depressions and is_pit_or_off_map(depressions, pit)
   claim @added == old @added + water
-  claim @inflows
-    == if pit is some(id) { (old @inflows).plus(id, water.units) } else { old @inflows }
+  spec earlier = amounts_of(old @inflows)
+  claim amounts_of(@inflows)
+    == if pit is some(id) { earlier.plus(id, water.units) } else { earlier }
   claim filling_of(@layers) == poured(depressions, filling_of(old @layers), pit, water.units)
   claim terminates
   claim never panics
@@ -150,13 +163,13 @@ pub fn Storage.pour(edit self, depressions: [Depression], pit: Id?, water: Water
 
   proof {
     if pit is some(id) {
-      portion_joins_its_dose(depressions, @inflows.each, id, water.units)
+      portion_joins_its_dose(depressions, earlier.each, id, water.units)
     } else {
       unfold poured(depressions, filling_of(@layers), none, water.units)
     }
   }
 
-  @inflows = proof_only(if pit is some(id) { @inflows.plus(id, water.units) } else { @inflows })
+  if pit is some(id) { @inflows[id] += water }
   @added += water
   var left: Water = water, from = pit
 

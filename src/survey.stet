@@ -460,7 +460,7 @@ pub fn merged_into(depressions: [Depression], layers: [Layer]) -> List<Id> {
 }
 
 // The water in a depression that has merged, whose children are therefore full.
-fn volume_in(depression: Depression, layer: Layer) -> Volume {
+pub fn volume_in(depression: Depression, layer: Layer) -> Volume {
   depression.capacity - layer.room + layer.held
 }
 
