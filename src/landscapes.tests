@@ -79,11 +79,31 @@ fn expect_same(flood: Flood, model: Model) {
     names[bottom_of(flood, pool.depression)] = Length(pool.depression)
   }
 
-  catchments = flood.catchments()
-  for cell, place in model.places() {
+  (catchments, places) = (flood.catchments(), model.places())
+  for cell, place in places {
     name = if place is some(bottom) { names[bottom] } else { Length(-1) }
     expect catchments.values[cell] == flood.terrain.ground.values[cell].map(_ => name)
   }
+
+  flows = flood.flows()
+  expect flows.additions.map(each => each.to)
+    == survey.pools.map(pool => some(pool.depression)) + [none]
+  for addition in flows.additions {
+    expect (Int(addition.cell_count), addition.volume.units)
+      == model.addition(places, addition.to.map(id => bottom_of(flood, id)))
+  }
+
+  expect flows.overflows.map(each => (each.from, each.part)).is_sorted()
+  overflows = flows.overflows.map(each => {
+    (from, part) = (bottom_of(flood, each.from), bottom_of(flood, each.part))
+    to = each.to.map(id => bottom_of(flood, id))
+    expect Length(each.from) == names[from]
+      and each.to.map(id => Length(id)) == to.map(cell => names[cell])
+    outlet = each.outlet.row * flood.terrain.ground.columns + each.outlet.column
+    (some(from), to, part, outlet, Int(each.cell_count), each.volume.units)
+  })
+
+  expect overflows.sorted_by(each => each.2) == model.overflows()
 }
 
 fn bottom_of(flood: Flood, id: Int) -> Int {
@@ -91,7 +111,7 @@ fn bottom_of(flood: Flood, id: Int) -> Int {
   cell.row * flood.terrain.ground.columns + cell.column
 }
 
-test "depths and pools match a model that moves one drop at a time" (seed: u64) {
+test "depths, pools, catchments and flows match a model that moves one drop at a time" (seed: u64) {
   var rng = random.new(seed)
   relief = each(Relief.all)
   ground = random_ground(edit rng, relief, 9)
@@ -127,7 +147,7 @@ fn random_paddies(edit rng: random.Rng) -> Grid {
   Grid { rows, columns, values }
 }
 
-test "pools match the model where many hollows share a rim" (seed: u64) {
+test "they match the model where many hollows share a rim" (seed: u64) {
   var rng = random.new(seed)
   ground = random_paddies(edit rng)
   var flood = Flood.new(Terrain.new(ground)), model = model_of(ground)

@@ -16,10 +16,17 @@ pub type Model {
   lake_of: List<Int?> = [],
   pub readonly depths: List<Int>,
   pub readonly ran_off: Int = 0,
+  // The drops that have been added on each cell.
+  added: List<Int>,
+  spills: List<Spill> = [],
 }
 
+// Some drops that left the lake around one cell for the cell beyond its outlet.
+data Spill { from: Int, beyond: Int, count: Int }
+
 pub fn Model.new(columns: Size, heights: [Int?]) -> Model {
-  var model = Model { columns, heights, depths: List.filled(heights.size, 0) }
+  nothing = List<Int>.filled(heights.size, 0)
+  var model = Model { columns, heights, depths: nothing, added: nothing }
   model.brims = model.find_brims()
   steps = model.steps_to_a_way_down()
   model.lake_of = List.filled_by(heights.size, cell => model.resting_place(steps, cell))
@@ -152,12 +159,28 @@ fn Model.is_full(self, lake: Int) -> Bool {
 }
 
 pub fn Model.add_drop(edit self, cell: Int) {
+  @added[cell] += 1
+  @move_drop(cell)
+}
+
+// Notes that some drops overflow a lake, and returns the cell that they come to.
+fn Model.spill(edit self, lake: Int, count: Int) -> Int {
+  beyond = @outlet(lake).1
+  @spills.push(Spill { from: lake, beyond, count })
+  beyond
+}
+
+fn Model.move_drop(edit self, cell: Int) {
   lake = @lake_of[cell] else {
     @ran_off += 1
     return
   }
 
-  if @is_full(lake) { return @add_drop(@outlet(lake).1) }
+  if @is_full(lake) {
+    beyond = @spill(lake, 1)
+    return @move_drop(beyond)
+  }
+
   lowest = @cells_of(lake).min_by(each => @surface(each)) else panic("a lake has a cell")
   @depths[lowest] += 1
   @merge_if_full(lake)
@@ -165,6 +188,11 @@ pub fn Model.add_drop(edit self, cell: Int) {
 
 // Adds more drops than could be moved one by one, by raising a lake's lowest cells together.
 pub fn Model.add_drops(edit self, cell: Int, count: Int) {
+  @added[cell] += count
+  @move_drops(cell, count)
+}
+
+fn Model.move_drops(edit self, cell: Int, count: Int) {
   var left = count
   while left > 0 {
     lake = @lake_of[cell] else {
@@ -172,15 +200,19 @@ pub fn Model.add_drops(edit self, cell: Int, count: Int) {
       return
     }
 
-    (outlet, beyond) = @outlet(lake)
-    if @is_full(lake) { return @add_drops(beyond, left) }
+    if @is_full(lake) {
+      beyond = @spill(lake, left)
+      return @move_drops(beyond, left)
+    }
+
+    outlet = @outlet(lake).0
     surfaces = @cells_of(lake).map(each => @surface(each))
     level = surfaces.min() else panic("a lake has a cell")
     lowest = @cells_of(lake).filter(each => @surface(each) == level)
     next_level = min(outlet.height, surfaces.filter(each => each > level).min() else outlet.height)
     rise = min(next_level - level, left / lowest.size)
     if rise == 0 {
-      @add_drop(cell)
+      @move_drop(cell)
       left -= 1
     } else {
       for each in lowest { @depths[each] += rise }
@@ -249,6 +281,46 @@ pub fn Model.pools(self) -> List<(Int, Int, Int, Int, Bool)> {
   }
 
   pools.sorted()
+}
+
+// How many cells drain straight to a place, and the drops that were added on them.
+pub fn Model.addition(self, places: [Int?], place: Int?) -> (Int, Int) {
+  cells = List<Int>
+    .filled_by(@heights.size, cell => cell)
+    .filter(cell => @heights[cell] is not none and places[cell] == place)
+  (cells.size, cells.sum(cell => @added[cell]))
+}
+
+// All the drops that have left what's now this lake.
+fn Model.spilled_from(self, lake: Int) -> Int {
+  @spills
+    .filter(spill => @lake_of[spill.from] == lake and @lake_of[spill.beyond] != lake)
+    .sum(spill => spill.count)
+}
+
+// For each full lake that spills out of its pool: the lowest cells of that pool, of the place that
+// it spills into and of the lake, then its outlet, the number of cells from which one more drop
+// would spill from it, and all that it has spilled. They're in order of the lakes' lowest cells.
+pub fn Model.overflows(self) -> List<(Int?, Int?, Int, Int, Int, Int)> {
+  var fed_by = Map<Int?, Int>()
+  for cell in 0..@heights.size {
+    var trial = Model { ..self, spills: [] }
+    trial.add_drop(cell)
+    for spill in trial.spills { fed_by.increment(@lake_of[spill.from]) }
+  }
+
+  places = @places()
+  var overflows = List<(Int?, Int?, Int, Int, Int, Int)>()
+  for lake in Set.of(@lake_of.filter_map(each => each)) {
+    (outlet, beyond) = @outlet(lake)
+    if @is_full(lake) and places[beyond] != places[lake] {
+      bottom = @bottom(lake) else panic("a lake has a cell")
+      (cells, volume) = (fed_by[lake], @spilled_from(lake))
+      overflows.push((places[lake], places[beyond], bottom, outlet.over, cells, volume))
+    }
+  }
+
+  overflows.sorted_by(each => each.2)
 }
 
 // Works out each missing cell's gap afresh, and patches that cell if the gap is enclosed.
