@@ -1,6 +1,6 @@
 // Reads and writes the ESRI ASCII grid format (.asc), which most GIS programs can export.
 import scan
-import ./grid { Grid }
+import ./grid { Cell, Grid }
 import ./units { Length }
 
 // Where a grid lies on the map: its lower left corner, and the side of one square cell.
@@ -163,6 +163,14 @@ pub fn write<E>(placement: Placement, grid: Grid, add: fn([u8]) fails E) fails E
     line.push('\n')
     add(line)
   }
+}
+
+// The map's x and y at the center of a cell, in a grid that has `rows` rows.
+pub fn Placement.center_of(self, cell: Cell, rows: Size) -> (F64, F64) {
+  (
+    @west + (F64(cell.column) + 0.5) * @cell_size,
+    @south + (F64(rows - cell.row) - 0.5) * @cell_size,
+  )
 }
 
 // Whether a grid would cover the same cells with either placement. Programs round a header's

@@ -27,6 +27,7 @@ data Fill {
   pour: List<Pour>,           // add a depth to one cell, counting from 0,0 at the top left
   depths: cli.File?,          // save each cell's depth, as a grid
   pools: cli.File?,           // save the pools, as CSV
+  flows: cli.File?,           // save where each pool's water came from and went, as CSV
   catchments: cli.File?,      // save the place that each cell drains to first, as a grid
 }
 
@@ -38,6 +39,7 @@ Fill is cli.Cli {
   pour as "--pour ROW,COLUMN,DEPTH",
   depths as "--depths FILE",
   pools as "--pools FILE",
+  flows as "--flows FILE",
   catchments as "--catchments FILE"
 }
 
@@ -96,7 +98,9 @@ fn list_depressions(ground: cli.File, options: Depressions) fails Failure {
 }
 
 // The files to save, in the order that they're saved.
-fn Fill.outputs(self) -> List<cli.File> { [@depths, @pools, @catchments].filter_map(file => file) }
+fn Fill.outputs(self) -> List<cli.File> {
+  [@depths, @pools, @flows, @catchments].filter_map(file => file)
+}
 
 fn fill(ground: cli.File, options: Fill) fails Failure {
   (inputs, outputs) = ([ground] + options.rain_grid, options.outputs())
@@ -113,6 +117,11 @@ fn fill(ground: cli.File, options: Fill) fails Failure {
   add_water(edit flood, placement, options)
   if options.depths is not none or options.pools is not none {
     save_survey(flood, placement, options)
+  }
+
+  if options.flows is some(file) {
+    flows = flood.flows()
+    save(file, options, add => report.write_flows(flows, placement, flood.terrain.ground.rows, add))
   }
 
   if options.catchments is some(file) {

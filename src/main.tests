@@ -303,3 +303,91 @@ test "in the catchments, a patched cell is ground and a missing one stays missin
       == "{strip_header}{off_map_row}-1 2 2 2 2 2 -1 -1 -9999\n{off_map_row}"
   })
 }
+
+const flows_header = "from,to,part,outlet_x,outlet_y,cells,volume,cubic_volume\n"
+
+test "the flows lead from pool to pool and off the map, with each outlet's place" with scenarios {
+  with_tool(() => {
+    write_file(
+      "g.asc",
+      valley.replace("xllcorner 0\nyllcorner 0", "xllcorner 500000\nyllcorner 5200000"),
+    )
+    expect output_of("fill g.asc --rain 1 --pour 1,1,12 --flows /dev/stdout")
+      == "{flows_header}added,2,,,,2,2,200\nadded,3,,,,4,16,1600\nadded,off_map,,,,18,18,1800\n"
+        + "2,off_map,2,500075,5200015,6,3,300\n3,2,3,500055,5200015,4,3,300\n"
+  })
+}
+
+test "water that moved between a joined pool's parts has no row" with scenarios {
+  with_tool(() => {
+    write_ground(1, ["9 9 9 9 9 9 9", "9 1 5 1 5 1 9", "9 9 9 9 9 9 9"])
+    expect output_of("fill g.asc --pour 1,5,10 --flows /dev/stdout")
+      == "{flows_header}added,0,,,,2,0,0\nadded,1,,,,3,10,10\nadded,off_map,,,,16,0,0\n"
+        + "1,0,1,2.5,1.5,3,2,2\n"
+  })
+}
+
+test "a pool that has spilled nothing yet has a row, and row 0 has the largest y" with scenarios {
+  with_tool(() => {
+    write_file(
+      "g.asc",
+      "ncols 7\nnrows 4\nxllcenter 100\nyllcenter -50\ncellsize 0.5\n"
+        + "9 9 9 9 9 9 9\n9 1 6 1 5 2 4\n9 9 9 9 9 9 9\n9 9 9 9 9 9 9\n",
+    )
+    expect output_of("fill g.asc --pour 1,1,2 --pour 1,2,3 --flows /dev/stdout")
+      == "{flows_header}added,0,,,,4,5,1.25\nadded,off_map,,,,18,0,0\n0,1,0,101,-49,4,0,0\n"
+  })
+}
+
+test "a joined pool has a row for each part that spills out of it" with scenarios {
+  with_tool(() => {
+    write_ground(2, [
+      "9 9 9 9 9 9 9", "9 1 1 9 9 2 9", "9 5 9 5 1 5 9", "9 1 5 5 5 1 9", "9 9 9 9 9 9 9",
+    ])
+    rain = "1.5 {"0 ".repeat(17)}12 {"0 ".repeat(16)}"
+    write_file("r.asc", "ncols 7 nrows 5 xllcorner 0 yllcorner 0 cellsize 2 {rain}")
+    expect output_of("fill g.asc --pour 3,1,5 --rain-grid r.asc --flows /dev/stdout")
+      == "{flows_header}added,0,,,,5,0,0\nadded,1,,,,10,17,68\nadded,off_map,,,,20,1.5,6\n"
+        + "1,0,1,7,5,8,1,4\n1,0,2,3,5,2,1,4\n"
+  })
+}
+
+test "an earlier output is left as it was if two later ones are one file" with scenarios {
+  with_tool(() => {
+    write_file("old.asc", "old")
+    expect run_command("fill valley.asc --rain 1 --depths old.asc --flows out --catchments ./out")
+      == refused(2, "saving ./out would overwrite out")
+    expect read_file("old.asc") == "old" and read_file("out") is none
+  })
+}
+
+test "neither the flows nor the catchments replace an input" with scenarios {
+  with_tool(() => {
+    write_file("r.asc", valley)
+    (option, input) = (each("--flows", "--catchments"), each("valley.asc", "r.asc"))
+    expect run_command("fill valley.asc --rain-grid r.asc --depths d {option} ./{input}")
+      == refused(2, "saving ./{input} would overwrite {input}")
+    expect read_file(input) == valley.utf8() and read_file("d") is none
+  })
+}
+
+test "whatever fails, the four outputs are saved whole and in order" with scenarios {
+  with_tool(() => {
+    names = ["d", "p", "f", "c"]
+    fill = "fill valley.asc --rain 4"
+    _ = run_command("{fill} --depths new_d --pools new_p --flows new_f --catchments new_c")
+    before: Text? = each(none, "old")
+    if before is some(text) {
+      for name in names { write_file(name, text) }
+    }
+
+    ended = simulate(() => run_command("{fill} --catchments c --flows f --pools p --depths d"))
+    saved = names.count(name => read_file(name) != before)
+    for at, name in names {
+      expect read_file(name) == if at < saved { read_file("new_{name}") } else { before }
+    }
+
+    if ended.exit_code == 0 { expect saved == 4 }
+    if ended.exit_code is 1 | 2 { expect saved == 0 }
+  })
+}

@@ -1,7 +1,9 @@
 // The command's tables, as CSV. Each volume is given twice: exactly, as a depth on one cell, and in
 // cubic units, to 12 digits.
 import printf
+import ./ascii_grid { Placement }
 import ./flood { Balance }
+import ./flows { Flows }
 import ./hierarchy { Id }
 import ./survey { Pool }
 import ./terrain { Terrain }
@@ -33,6 +35,22 @@ pub fn write_pools<E>(terrain: Terrain, pools: [Pool], cell_size: F64, add: fn([
   }
 }
 
+pub fn write_flows<E>(flows: Flows, placement: Placement, rows: Size, add: fn([u8]) fails E)
+    fails E {
+  add("from,to,part,outlet_x,outlet_y,cells,volume,cubic_volume\n")
+  for addition in flows.additions {
+    add("added,{place_field(addition.to)},,,,{addition.cell_count},")
+    add("{volume_fields(addition.volume, placement.cell_size)}\n")
+  }
+
+  for overflow in flows.overflows {
+    (x, y) = placement.center_of(overflow.outlet, rows)
+    add("{overflow.from},{place_field(overflow.to)},{overflow.part},")
+    add("{float_field(x)},{float_field(y)},{overflow.cell_count},")
+    add("{volume_fields(overflow.volume, placement.cell_size)}\n")
+  }
+}
+
 pub fn balance_table(balance: Balance, cell_size: F64) -> Text {
   "water,volume,cubic_volume\n"
     + "added,{volume_fields(balance.added, cell_size)}\n"
@@ -42,10 +60,14 @@ pub fn balance_table(balance: Balance, cell_size: F64) -> Text {
 
 fn id_field(id: Id?) -> Text { id.map(number => "{number}") else "" }
 
+fn place_field(place: Id?) -> Text { place.map(id => "{id}") else "off_map" }
+
+fn float_field(number: F64) -> Text { printf.format_double(number, 'g', 12) }
+
 fn length_field(length: Length) -> Text { length.text().without_trailing_zeros() }
 
 fn volume_fields(volume: Volume, cell_size: F64) -> Text {
-  cubic = printf.format_double(F64(volume) * cell_size * cell_size, 'g', 12)
+  cubic = float_field(F64(volume) * cell_size * cell_size)
   "{volume.text().without_trailing_zeros()},{cubic}"
 }
 

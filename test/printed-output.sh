@@ -18,7 +18,7 @@ expect_apart() {
   fi
 }
 
-for option in --depths --pools --catchments; do
+for option in --depths --pools --flows --catchments; do
   fill $option alone > balance
   for name in /dev/stdout /dev/fd/1 link; do
     fill $option $name 2> errors | cat > printed
