@@ -2,7 +2,7 @@
 part proofs/flood
 
 import ./drainage { PitId }
-import ./flows { Flows, trace_flows }
+import ./flows { Flows, runs_down, trace_flows }
 import ./grid { Cell, Grid }
 import ./places { find_places, map_catchments }
 import ./portions { Amounts }
@@ -45,12 +45,14 @@ pub type Flood {
   claim has_run_into(@terrain.pit_of, @fallen.each, amounts_of(@storage.inflows).each)
   claim every method { identical(@terrain, old @terrain) }
 
-// Water that's added in portions, in any order and by any of the methods, leaves the same pools and
-// depths as adding it all at once.
+// Water that's added in portions, in any order and by any of the methods, leaves the same pools,
+// depths, flows and catchments as adding it all at once.
 pub proof fn only_the_totals_matter(one: Flood, other: Flood) {
   require identical(one.terrain, other.terrain), one.fallen == other.fallen
   claim one.balance() == other.balance()
   claim if one.survey() returns first and other.survey() returns second { first == second }
+  claim if one.flows() returns first and other.flows() returns second { first == second }
+  claim if one.catchments() returns first and other.catchments() returns second { first == second }
 
   prove amounts_of(one.storage.inflows) == amounts_of(other.storage.inflows)
   prove one.storage.layers == other.storage.layers
@@ -89,11 +91,16 @@ pub fn Flood.survey(self) -> Survey {
 // For each cell, the place that rain on it reaches first, before any overflow. That's a pool's
 // `depression`, or else a dry pit's id, or -1 if it's off the map. A missing height stays missing.
 pub fn Flood.catchments(self) -> Grid {
+  claim terminates
+
   map_catchments(@terrain, find_places(@terrain, @storage.layers))
 }
 
 // Where each pool's water came from, and where it went. Places are named as in the catchments.
 pub fn Flood.flows(self) -> Flows {
+  claim every each in result.overflows { runs_down(@terrain.depressions, @storage.layers, each) }
+  claim terminates
+
   trace_flows(@terrain, @storage, find_places(@terrain, @storage.layers))
 }
 

@@ -3,9 +3,9 @@
 import graph
 import ./grid { Cell }
 import ./hierarchy { Depression, Id }
-import ./places { Places }
+import ./places { Places, are_places, overflow_runs_down, parts_are_pools }
 import ./storage { Layer, Storage, has_merged }
-import ./survey { volume_in }
+import ./survey { is_pool, volume_in }
 import ./terrain { Terrain }
 import ./units { Volume }
 
@@ -33,6 +33,16 @@ pub data Overflow {
   volume: Volume,
 }
 
+// Whether an overflow leaves a full pool, for a place that's lower or that nothing leaves. Flows
+// that all do can't lead in a circle.
+pub spec fn runs_down(depressions: [Depression], layers: [Layer], overflow: Overflow) -> Bool {
+  from = depressions.get(overflow.from) else return false
+  layers.get(overflow.from)?.is_full == true
+    and if overflow.to is some(id) {
+      depressions.get(id) is some(to) and (layers.get(id)?.is_full == false or to.rim < from.rim)
+    }
+}
+
 // Some ground, and the water that comes from it.
 data Supply { cell_count: Size = 0, volume: Volume = 0 }
 
@@ -41,6 +51,9 @@ fn Supply.plus(self, other: Supply) -> Supply {
 }
 
 pub fn trace_flows(terrain: Terrain, storage: Storage, places: Places) -> Flows {
+  proved require are_places(terrain, storage.layers, places)
+  claim every each in result.overflows { runs_down(terrain.depressions, storage.layers, each) }
+
   Flows {
     additions: list_additions(terrain, storage, places),
     overflows: list_overflows(terrain, storage, places),
@@ -61,11 +74,18 @@ fn list_additions(terrain: Terrain, storage: Storage, places: Places) -> List<Ad
 }
 
 fn list_overflows(terrain: Terrain, storage: Storage, places: Places) -> List<Overflow> {
+  proved require are_places(terrain, storage.layers, places)
+  claim every each in result { runs_down(terrain.depressions, storage.layers, each) }
+
+  proof parts_are_pools(terrain, storage.layers, places)
   var overflows = List<Overflow>()
   for id, spill in find_spills(terrain, storage, places.part_of) {
+    invariant every each in overflows { runs_down(terrain.depressions, storage.layers, each) }
+
     depression = terrain.depressions[id]
     (from, to) = (places.place_of[id], places.around(depression.spills_into))
     if is_full_part(storage.layers, places.part_of, id) and to != from {
+      proof overflow_runs_down(terrain, storage.layers, places, id)
       overflows.push(Overflow {
         from,
         to,

@@ -1,10 +1,18 @@
 // Names the places that water runs to: each pool, each dry pit, and the outside of the map.
+part proofs/places
+
 import ./drainage { PitId }
 import ./grid { Grid }
 import ./hierarchy { Id }
-import ./rims { find_leaders }
+import ./nesting { parents_of, spills_rightly }
+import ./outlets { has_lowest_outlet, leads_out }
+import ./rims { are_full_at_one_level, are_leaders, find_leaders, leads_shared_rims, share_a_rim }
+import ./routes { height_between }
 import ./storage { Layer }
-import ./survey { are_layers, merged_into }
+import ./survey {
+  are_layers, assigns_pools, is_one_pool, is_pool, largest_around, largest_is_the_pool, meet_at,
+  merged_into,
+}
 import ./terrain { Terrain }
 import ./units { Length }
 
@@ -18,14 +26,30 @@ pub data Places {
   part_of: List<Id>,
   // The id that that part's pool or dry pit goes by.
   place_of: List<Id>,
+  leaders: ProofOnly<List<Id>>,
+}
+
+pub spec fn are_places(terrain: Terrain, layers: [Layer], places: Places) -> Bool {
+  depressions = terrain.depressions
+  are_layers(depressions, layers)
+    and assigns_pools(depressions, layers, places.part_of)
+    and are_leaders(depressions, layers, places.leaders)
+    and leads_shared_rims(terrain, layers, places.leaders)
+    and places.place_of.size == layers.size
+    and every id, part in places.part_of {
+      part == largest_around(depressions, layers, id)
+        and part < layers.size
+        and places.place_of[id] == places.leaders[part]
+    }
 }
 
 pub fn find_places(terrain: Terrain, layers: [Layer]) -> Places {
   proved require are_layers(terrain.depressions, layers)
+  claim are_places(terrain, layers, result)
 
   part_of = merged_into(terrain.depressions, layers)
   leaders = find_leaders(terrain, layers, part_of)
-  Places { place_of: part_of.map(part => leaders[part]), part_of }
+  Places { place_of: part_of.map(part => leaders[part]), part_of, leaders: proof_only(leaders) }
 }
 
 // The pool or the dry pit that water is in once it has run to a pit. None is off the map.

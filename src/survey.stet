@@ -152,7 +152,7 @@ pub spec fn are_pools_of(depressions: [Depression], layers: [Layer], pools: [Poo
     }
 }
 
-spec fn is_one_pool(depressions: [Depression], layers: [Layer], id: Int) -> Bool {
+pub spec fn is_one_pool(depressions: [Depression], layers: [Layer], id: Int) -> Bool {
   0 <= id < depressions.size and has_full_children(depressions, filling_of(layers).is_full, id)
 }
 
@@ -443,6 +443,7 @@ fn find_surfaces(terrain: Terrain, layers: [Layer], pool_of: [Id]) -> List<Surfa
 pub fn merged_into(depressions: [Depression], layers: [Layer]) -> List<Id> {
   proved require are_layers(depressions, layers)
   claim assigns_pools(depressions, layers, result)
+  claim every id, largest in result { largest == largest_around(depressions, layers, id) }
 
   var largest = List.filled_by(depressions.size, id => Id(id))
   for id, depression in reverse depressions {

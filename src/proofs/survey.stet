@@ -1,7 +1,7 @@
 // How the water in the layers is shared among the pools, and each pool's among its cells.
 part of survey
 
-spec fn largest_around(depressions: [Depression], layers: [Layer], id: Int) -> Int {
+pub spec fn largest_around(depressions: [Depression], layers: [Layer], id: Int) -> Int {
   decreases depressions.size - id
 
   if depressions.get(id)?.parent is some(parent)
@@ -24,7 +24,12 @@ pub spec fn assigns_pools(depressions: [Depression], layers: [Layer], pool_of: [
   }
 }
 
-proof fn largest_is_the_pool(depressions: [Depression], layers: [Layer], inner: Int, outer: Int) {
+pub proof fn largest_is_the_pool(
+  depressions: [Depression],
+  layers: [Layer],
+  inner: Int,
+  outer: Int,
+) {
   require are_layers(depressions, layers), 0 <= inner < depressions.size
   decreases depressions.size - inner
 
