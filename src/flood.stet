@@ -4,7 +4,7 @@ part proofs/flood
 import ./drainage { PitId }
 import ./flows { Flows, runs_down, trace_flows }
 import ./grid { Cell, Grid }
-import ./places { find_places, map_catchments }
+import ./places { are_catchments, find_places, map_catchments, places_are_the_pools, shows_places }
 import ./portions { Amounts }
 import ./storage { Storage, Water, amounts_of, total_held }
 import ./survey { Survey, are_apart, are_pools_of, are_whole, is_survey_of, take_survey }
@@ -58,6 +58,24 @@ pub proof fn only_the_totals_matter(one: Flood, other: Flood) {
   prove one.storage.layers == other.storage.layers
 }
 
+// The catchments name the pools as the survey does.
+pub proof fn catchments_match_the_pools(flood: Flood) {
+  spec (terrain, layers) = (flood.terrain, flood.storage.layers)
+  claim if flood.survey() returns found and flood.catchments() returns catchments {
+    are_catchments(terrain, found.pools, catchments.values)
+  }
+
+  if flood.survey() returns found and flood.catchments() returns catchments {
+    places_are_the_pools(
+      terrain,
+      layers,
+      find_places(terrain, layers),
+      found.pools,
+      catchments.values,
+    )
+  }
+}
+
 // Starts with dry ground.
 pub fn Flood.new(take terrain: Terrain) -> Flood {
   claim result.storage.added == 0 and every water in result.fallen.each { water == 0 }
@@ -91,6 +109,8 @@ pub fn Flood.survey(self) -> Survey {
 // For each cell, the place that rain on it reaches first, before any overflow. That's a pool's
 // `depression`, or else a dry pit's id, or -1 if it's off the map. A missing height stays missing.
 pub fn Flood.catchments(self) -> Grid {
+  claim shows_places(@terrain, find_places(@terrain, @storage.layers), result.values)
+  claim result.rows == @terrain.ground.rows and result.columns == @terrain.ground.columns
   claim terminates
 
   map_catchments(@terrain, find_places(@terrain, @storage.layers))

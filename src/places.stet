@@ -4,14 +4,14 @@ part proofs/places
 import ./drainage { PitId }
 import ./grid { Grid }
 import ./hierarchy { Id }
-import ./nesting { parents_of, spills_rightly }
+import ./nesting { parents_of, spills_rightly, within_a_child }
 import ./outlets { has_lowest_outlet, leads_out }
 import ./rims { are_full_at_one_level, are_leaders, find_leaders, leads_shared_rims, share_a_rim }
 import ./routes { height_between }
 import ./storage { Layer }
 import ./survey {
-  are_layers, assigns_pools, is_one_pool, is_pool, largest_around, largest_is_the_pool, meet_at,
-  merged_into,
+  Pool, are_led_by, are_pools_of, drains_into, pool_volume, are_layers, assigns_pools, is_one_pool,
+  is_pool, largest_around, largest_is_the_pool, meet_at, merged_into,
 }
 import ./terrain { Terrain }
 import ./units { Length }
@@ -46,6 +46,7 @@ pub spec fn are_places(terrain: Terrain, layers: [Layer], places: Places) -> Boo
 pub fn find_places(terrain: Terrain, layers: [Layer]) -> Places {
   proved require are_layers(terrain.depressions, layers)
   claim are_places(terrain, layers, result)
+  claim result.leaders == find_leaders(terrain, layers, merged_into(terrain.depressions, layers))
 
   part_of = merged_into(terrain.depressions, layers)
   leaders = find_leaders(terrain, layers, part_of)
@@ -55,7 +56,29 @@ pub fn find_places(terrain: Terrain, layers: [Layer]) -> Places {
 // The pool or the dry pit that water is in once it has run to a pit. None is off the map.
 pub fn Places.around(self, pit: PitId?) -> Id? { @place_of[try pit] }
 
+// Whether each cell holds the pool that it drains into, or else its dry pit, or -1 if it has no
+// pit.
+pub spec fn are_catchments(terrain: Terrain, pools: [Pool], values: [Length?]) -> Bool {
+  values.size == terrain.pit_of.size
+    and every cell, value in values { is_place_of(terrain, pools, cell, value) }
+}
+
+spec fn is_place_of(terrain: Terrain, pools: [Pool], cell: Int, value: Length?) -> Bool {
+  some(some(_)) = terrain.ground.values.get(cell) else return value is none
+  some(some(pit)) = terrain.pit_of.get(cell) else return value == Length(-1)
+  (every pool in pools {
+    not feeds(terrain, cell, pool) or value == Length(pool.depression)
+  }) and (value == Length(pit) or any pool in pools { feeds(terrain, cell, pool) })
+}
+
+spec fn feeds(terrain: Terrain, cell: Int, pool: Pool) -> Bool {
+  any id in pool.parts() { drains_into(terrain, cell, id) }
+}
+
 pub fn map_catchments(terrain: Terrain, places: Places) -> Grid {
+  claim result.rows == terrain.ground.rows and result.columns == terrain.ground.columns
+  claim shows_places(terrain, places, result.values)
+
   ground = terrain.ground
   values = List<Length?>.filled_by(ground.values.size, cell => {
     if ground.values[cell] is none { return none }

@@ -30,7 +30,7 @@ pub data Pool {
   joined_with: List<Id> = [],
 }
 
-spec fn Pool.parts(self) -> [Id] { [@depression] + @joined_with }
+pub spec fn Pool.parts(self) -> [Id] { [@depression] + @joined_with }
 
 pub data Survey {
   // In order of their depressions' ids. A dry depression has no pool.
@@ -152,6 +152,26 @@ pub spec fn are_pools_of(depressions: [Depression], layers: [Layer], pools: [Poo
     }
 }
 
+// Whether each pool is made of just the depressions that have it as their leader, and no depression
+// that has water is left out.
+pub spec fn are_led_by(
+  depressions: [Depression],
+  layers: [Layer],
+  leaders: [Id],
+  pools: [Pool],
+) -> Bool {
+  (every pool in pools {
+    leaders.get(pool.depression) == pool.depression
+      and pool_volume(depressions, layers, pool.depression) > 0
+      and layers.get(pool.depression)?.is_full == pool.is_full
+      and (every id in pool.parts() { leaders.get(id) == pool.depression })
+      and every id, leader in leaders { leader != pool.depression or pool.parts().has(Id(id)) }
+  })
+    and every id in 0..layers.size {
+      pool_volume(depressions, layers, id) == 0 or is_listed(pools, id)
+    }
+}
+
 pub spec fn is_one_pool(depressions: [Depression], layers: [Layer], id: Int) -> Bool {
   0 <= id < depressions.size and has_full_children(depressions, filling_of(layers).is_full, id)
 }
@@ -196,6 +216,12 @@ pub fn take_survey(terrain: Terrain, layers: [Layer]) -> Survey {
   claim is_survey_of(terrain, result, total_held(layers))
   claim are_pools_of(terrain.depressions, layers, result.pools)
   claim are_apart(terrain, result.pools) and are_whole(terrain, layers, result.pools)
+  claim are_led_by(
+    terrain.depressions,
+    layers,
+    find_leaders(terrain, layers, merged_into(terrain.depressions, layers)),
+    result.pools,
+  )
 
   pool_of = merged_into(terrain.depressions, layers)
   var surfaces = find_surfaces(terrain, layers, pool_of)
@@ -282,6 +308,7 @@ pub fn take_survey(terrain: Terrain, layers: [Layer]) -> Survey {
   proof pools_are_level(terrain, layers, surfaces, leaders, depths, pools)
   proof pools_are_apart(terrain, layers, surfaces, leaders, depths, pools)
   proof pools_are_listed_once(depressions, layers, surfaces, leaders, pools)
+  proof pools_follow_leaders(depressions, layers, surfaces, leaders, pools)
   proof wet_cells_are_in_pools(terrain, layers, pool_of, settled, given, depths, pools)
   Survey {
     pools,

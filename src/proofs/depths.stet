@@ -1,7 +1,7 @@
 // Why the depths and the pools each add up to what the layers hold.
 part of survey
 
-spec fn pool_volume(depressions: [Depression], layers: [Layer], id: Int) -> Int {
+pub spec fn pool_volume(depressions: [Depression], layers: [Layer], id: Int) -> Int {
   if is_pool(depressions, layers, id) { water_in(depressions, layers, id) } else { 0 }
 }
 

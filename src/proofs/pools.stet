@@ -157,6 +157,32 @@ proof fn pools_are_listed_once(
   }
 }
 
+proof fn pools_follow_leaders(
+  depressions: [Depression],
+  layers: [Layer],
+  surfaces: [Surface],
+  leaders: [Id],
+  pools: [Pool],
+) {
+  require are_layers(depressions, layers), are_leaders(depressions, layers, leaders)
+  require are_gathered(depressions, layers, surfaces, leaders, leaders.size, pools)
+  require every id in 0..layers.size {
+    pool_volume(depressions, layers, id) == 0 or is_listed(pools, id)
+  }
+
+  claim are_led_by(depressions, layers, leaders, pools)
+
+  prove every pool in pools {
+    every id in pool.parts() { leaders.get(id) == pool.depression }
+  }
+
+  prove every one in pools {
+    every other in pools { one == other or one.depression != other.depression }
+  }
+
+  prove every id, leader in leaders { leader == id or is_listed(pools, id) }
+}
+
 proof fn wet_cells_are_in_pools(
   terrain: Terrain,
   layers: [Layer],
