@@ -25,7 +25,7 @@ spec fn terrace(depressions: [Depression], place: Int?) -> Int {
 }
 
 // Each step of overflow goes down a terrace, or in under a lower ceiling, or up toward the ceiling.
-spec fn way_to_go(depressions: [Depression], is_full: [Bool], place: Int?) -> Int {
+pub spec fn way_to_go(depressions: [Depression], is_full: [Bool], place: Int?) -> Int {
   claim result >= 0
 
   id = place else return 0
@@ -53,7 +53,7 @@ proof fn within_stays_under(parents: [u32?], is_full: [Bool], inner: Int, outer:
   }
 }
 
-proof fn overflow_gets_on(depressions: [Depression], is_full: [Bool], id: Int) {
+pub proof fn overflow_gets_on(depressions: [Depression], is_full: [Bool], id: Int) {
   require is_stacked(depressions, is_full), 0 <= id < is_full.size, is_full[id]
 
   spec next = next_from(depressions, is_full, id)
