@@ -183,7 +183,7 @@ pub spec fn is_pool(depressions: [Depression], layers: [Layer], id: Int) -> Bool
 }
 
 // The water in such a depression: its children's capacity, and what its own layer holds.
-spec fn water_in(depressions: [Depression], layers: [Layer], id: Int) -> Int {
+pub spec fn water_in(depressions: [Depression], layers: [Layer], id: Int) -> Int {
   depression = depressions.get(id) else return 0
   layer = layers.get(id) else return 0
   depression.capacity.units - layer.room.units + layer.held.units

@@ -43,7 +43,7 @@ proof fn pooled_is_held(depressions: [Depression], layers: [Layer], count: Int) 
   }
 }
 
-proof fn pools_hold_it_all(depressions: [Depression], layers: [Layer], volumes: [Int]) {
+pub proof fn pools_hold_it_all(depressions: [Depression], layers: [Layer], volumes: [Int]) {
   require are_layers(depressions, layers), volumes.size == layers.size
   require every id, volume in volumes { volume == pool_volume(depressions, layers, id) }
   claim volumes.sum() == total_held(layers)
