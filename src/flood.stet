@@ -2,7 +2,7 @@
 part proofs/flood
 
 import ./drainage { PitId }
-import ./flows { Flows, runs_down, trace_flows }
+import ./flows { Flows, balance_places, places_hold_the_pools, runs_down, trace_flows }
 import ./grid { Cell, Grid }
 import ./places { are_catchments, find_places, map_catchments, places_are_the_pools, shows_places }
 import ./portions { Amounts }
@@ -76,6 +76,18 @@ pub proof fn catchments_match_the_pools(flood: Flood) {
   }
 }
 
+// The flows into each pool less the flows out of it are exactly its volume.
+pub proof fn flows_match_the_pools(flood: Flood) {
+  spec (terrain, layers) = (flood.terrain, flood.storage.layers)
+  claim if flood.survey() returns found and flood.flows() returns traced {
+    every pool in found.pools { traced.left_in(pool.depression) == pool.volume.units }
+  }
+
+  if flood.survey() returns found and flood.flows() returns traced {
+    places_hold_the_pools(terrain, layers, find_places(terrain, layers), found.pools, traced)
+  }
+}
+
 // Starts with dry ground.
 pub fn Flood.new(take terrain: Terrain) -> Flood {
   claim result.storage.added == 0 and every water in result.fallen.each { water == 0 }
@@ -119,6 +131,7 @@ pub fn Flood.catchments(self) -> Grid {
 // Where each pool's water came from, and where it went. Places are named as in the catchments.
 pub fn Flood.flows(self) -> Flows {
   claim every each in result.overflows { runs_down(@terrain.depressions, @storage.layers, each) }
+  claim result.account_for(@balance().added, @balance().ran_off)
   claim terminates
 
   trace_flows(@terrain, @storage, find_places(@terrain, @storage.layers))

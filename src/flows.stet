@@ -1,11 +1,21 @@
 // Works out where each pool's water came from, and where it went. This is found from the totals,
 // since following each pour down a long chain of full pools would take too long.
+part proofs/flows
+
 import graph
 import ./grid { Cell }
 import ./hierarchy { Depression, Id }
+import ./ledger {
+  is_filled_by, keeps_pools_whole, label_of, owned, owned_changes, owns_nothing, pool_spills,
+  pool_volumes, pools_balance, received, received_changes, the_rest_runs_off,
+}
+import ./nesting { has_pits, parents_of, sibling_of, spills_rightly, within_is_transitive }
 import ./places { Places, are_places, overflow_runs_down, parts_are_pools }
-import ./storage { Layer, Storage, has_merged }
-import ./survey { is_pool, volume_in }
+import ./storage { Layer, Storage, amounts_of, filling_of, has_merged }
+import ./survey {
+  Pool, are_led_by, are_pools_of, is_one_pool, is_pool, largest_is_the_pool, pool_volume, volume_in,
+  water_in,
+}
 import ./terrain { Terrain }
 import ./units { Volume }
 
@@ -33,6 +43,31 @@ pub data Overflow {
   volume: Volume,
 }
 
+// The flows into a place less the flows out of it, in millionths.
+pub spec fn Flows.left_in(self, place: Int?) -> Int {
+  added_at(@additions, place) + moved_to(@overflows, place)
+}
+
+spec fn added_at(additions: [Addition], place: Int?) -> Int {
+  additions.sum(addition => if addition.to == place { addition.volume.units } else { 0 })
+}
+
+spec fn moved_to(overflows: [Overflow], place: Int?) -> Int {
+  overflows.sum(overflow => overflow.change_at(place))
+}
+
+spec fn Overflow.change_at(self, place: Int?) -> Int {
+  (if @to == place { @volume.units } else { 0 }) - (if place == @from { @volume.units } else { 0 })
+}
+
+// Whether no flow is negative, and they sum to what was added and to what ran off.
+pub spec fn Flows.account_for(self, added: Volume, ran_off: Volume) -> Bool {
+  (every addition in @additions { addition.volume >= 0 })
+    and (every overflow in @overflows { overflow.volume >= 0 })
+    and @additions.sum(addition => addition.volume.units) == added.units
+    and @left_in(none) == ran_off.units
+}
+
 // Whether an overflow leaves a full pool, for a place that's lower or that nothing leaves. Flows
 // that all do can't lead in a circle.
 pub spec fn runs_down(depressions: [Depression], layers: [Layer], overflow: Overflow) -> Bool {
@@ -51,21 +86,57 @@ fn Supply.plus(self, other: Supply) -> Supply {
 }
 
 pub fn trace_flows(terrain: Terrain, storage: Storage, places: Places) -> Flows {
-  proved require are_places(terrain, storage.layers, places)
+  proved require can_trace(terrain, storage, places)
   claim every each in result.overflows { runs_down(terrain.depressions, storage.layers, each) }
+  claim result.account_for(storage.added, storage.ran_off)
+  claim balance_places(result, terrain.depressions, storage.layers, places.place_of)
 
-  Flows {
+  spec (depressions, layers, inflows) = (terrain.depressions, storage.layers, inflows_of(storage))
+  proof the_rest_runs_off(depressions, layers, inflows, places.place_of)
+  proof places_keep_pools_whole(terrain, layers, places)
+  flows = Flows {
     additions: list_additions(terrain, storage, places),
     overflows: list_overflows(terrain, storage, places),
   }
+
+  prove every id in 0..layers.size {
+    flows.left_in(id) == owned(places.place_of, pool_volumes(depressions, layers), id, layers.size)
+  } by {
+    pools_balance(depressions, layers, inflows, places.place_of, id)
+  }
+
+  flows
 }
 
 fn list_additions(terrain: Terrain, storage: Storage, places: Places) -> List<Addition> {
+  proved require can_trace(terrain, storage, places)
+  claim every addition in result { addition.volume >= 0 }
+  claim result.sum(addition => addition.volume.units) == storage.added.units
+  claim added_at(result, none) == storage.added.units - inflows_of(storage).sum()
+  claim every id in 0..storage.layers.size {
+    added_at(result, id) == added_under(storage, places.place_of, id)
+  }
+
+  proof parts_are_pools(terrain, storage.layers, places)
+  supplies = added_to(terrain, storage, places.place_of)
   var additions = List<Addition>()
-  for id, supply in added_to(terrain, storage, places.place_of) {
+  for id, supply in supplies {
+    invariant every addition in additions { addition.volume >= 0 }
+    invariant additions.sum(addition => addition.volume.units)
+      == supplies[..id].sum(each => each.volume.units)
+    invariant added_at(additions, none) == 0
+    invariant every each in 0..supplies.size {
+      added_at(additions, each) == if each < id { supplies[each].volume.units } else { 0 }
+    }
+
+    proof nothing_is_added_elsewhere(terrain, storage, places, id)
     if places.place_of[id] == id and has_water(terrain.depressions, storage.layers, id) {
       additions.push(Addition { to: Id(id), cell_count: supply.cell_count, volume: supply.volume })
     }
+  }
+
+  prove storage.inflows.sum(water => water.units) == inflows_of(storage).sum() by {
+    unfold amounts_of(storage.inflows)
   }
 
   off_map = storage.added - Volume.units(storage.inflows.sum(water => water.units))
@@ -74,13 +145,18 @@ fn list_additions(terrain: Terrain, storage: Storage, places: Places) -> List<Ad
 }
 
 fn list_overflows(terrain: Terrain, storage: Storage, places: Places) -> List<Overflow> {
-  proved require are_places(terrain, storage.layers, places)
+  proved require can_trace(terrain, storage, places)
   claim every each in result { runs_down(terrain.depressions, storage.layers, each) }
+  claim every each in result { each.volume >= 0 }
+  spec spills = pool_spills(terrain.depressions, storage.layers, inflows_of(storage))
+  claim are_spills_of(result, terrain.depressions, places.place_of, spills, spills.size)
 
   proof parts_are_pools(terrain, storage.layers, places)
   var overflows = List<Overflow>()
-  for id, spill in find_spills(terrain, storage, places.part_of) {
+  for id, spill in find_spills(terrain, storage, places) {
     invariant every each in overflows { runs_down(terrain.depressions, storage.layers, each) }
+    invariant every each in overflows { each.volume >= 0 }
+    invariant are_spills_of(overflows, terrain.depressions, places.place_of, spills, id)
 
     depression = terrain.depressions[id]
     (from, to) = (places.place_of[id], places.around(depression.spills_into))
@@ -98,14 +174,30 @@ fn list_overflows(terrain: Terrain, storage: Storage, places: Places) -> List<Ov
   }
 
   // The sort is stable, so each pool's parts stay in order.
+  spec unsorted = overflows
   overflows.sort_by_int(overflow => overflow.from)
+  prove every place: Int? { moved_to(overflows, place) == moved_to(unsorted, place) } by {
+    permutation_sum(overflows, unsorted, overflow => overflow.change_at(place))
+  }
+
   overflows
 }
 
 // Adds up the pits' catchments and the water that was added on them, under the ids in `owner_of`.
 fn added_to(terrain: Terrain, storage: Storage, owner_of: [Id]) -> List<Supply> {
+  claim result.size == owner_of.size
+  claim every id, supply in result { supply.volume.units == added_under(storage, owner_of, id) }
+  claim result.sum(supply => supply.volume.units) == inflows_of(storage).sum()
+
   var supplies = List.filled(owner_of.size, Supply {})
   for pit, volume in storage.inflows {
+    invariant supplies.size == owner_of.size
+    invariant every id, supply in supplies {
+      supply.volume.units == owned(owner_of, inflows_of(storage), id, pit)
+    }
+
+    invariant supplies.sum(supply => supply.volume.units) == inflows_of(storage)[..pit].sum()
+
     own = Supply { cell_count: terrain.catchments.of_pits[pit], volume }
     supplies[owner_of[pit]] = supplies[owner_of[pit]].plus(own)
   }
@@ -115,13 +207,64 @@ fn added_to(terrain: Terrain, storage: Storage, owner_of: [Id]) -> List<Supply> 
 
 // Returns what each full part spills, which is all that reaches it less what it holds. The items
 // for other depressions are of no use.
-fn find_spills(terrain: Terrain, storage: Storage, part_of: [Id]) -> List<Supply> {
+fn find_spills(terrain: Terrain, storage: Storage, places: Places) -> List<Supply> {
+  proved require can_trace(terrain, storage, places)
+  spec depressions = terrain.depressions
+  spec layers = storage.layers
+  spec spills = pool_spills(depressions, layers, inflows_of(storage))
+  claim result.size == layers.size
+  claim every id, supply in result {
+    not (layers[id].is_full and is_pool(depressions, layers, id))
+      or supply.volume.units == spills[id]
+  }
+
+  part_of = places.part_of
+  order = upstream_first(terrain.depressions, storage.layers, part_of)
   var supplies = added_to(terrain, storage, part_of)
-  for id in upstream_first(terrain.depressions, storage.layers, part_of) {
+  proof parts_are_pools(terrain, layers, places)
+  spec var sent = layers.map(_ => 0)
+  prove every id in 0..layers.size {
+    every count in 0..=layers.size { received(depressions, part_of, sent, id, count) == 0 }
+  }
+
+  for done, id in order {
+    invariant supplies.size == layers.size and sent.size == layers.size
+    invariant every each, water in sent {
+      water == if comes_before(order, each, done) { spills[each] } else { 0 }
+    }
+
+    invariant every each, supply in supplies {
+      if layers[each].is_full and part_of[each] == each {
+        supply.volume.units
+          == if comes_before(order, each, done) {
+            spills[each]
+          } else {
+            added_under(storage, part_of, each)
+              + received(depressions, part_of, sent, each, layers.size)
+          }
+      }
+    }
+
+    prove not comes_before(order, id, done)
     if not is_full_part(storage.layers, part_of, id) { continue }
     depression = terrain.depressions[id]
+    proof receives_the_same(depressions, part_of, sent, spills, id, layers.size)
+    proof part_balances(terrain, storage, places, id)
     supplies[id].volume -= depression.capacity
+    prove supplies[id].volume.units == spills[id]
+    spec earlier = sent
+    spec sent = sent.with_item_at(id, spills[id])
+    prove every each in 0..layers.size {
+      received(depressions, part_of, sent, each, layers.size)
+        == received(depressions, part_of, earlier, each, layers.size)
+          + if label_of(part_of, depression.spills_into) == each { spills[id] } else { 0 }
+    } by {
+      received_changes(depressions, part_of, earlier, each, layers.size, id, spills[id])
+    }
+
     pit = depression.spills_into else continue
+    prove spills_to(depressions, layers, part_of, id, part_of[pit])
+    prove not comes_before(order, part_of[pit], done + 1)
     supplies[part_of[pit]] = supplies[part_of[pit]].plus(supplies[id])
   }
 
@@ -130,15 +273,25 @@ fn find_spills(terrain: Terrain, storage: Storage, part_of: [Id]) -> List<Supply
 
 // All the ids, with each part after those that spill into it.
 fn upstream_first(depressions: [Depression], layers: [Layer], part_of: [Id]) -> List<u32> {
+  claim is_upstream_first(depressions, layers, part_of, result)
+
   var fed_by = List<(Int, Int)>()
   for id, depression in depressions {
+    invariant every each in 0..id {
+      every part in 0..depressions.size {
+        not spills_to(depressions, layers, part_of, each, part) or fed_by.has((part, each))
+      }
+    }
+
     if is_full_part(layers, part_of, id) and depression.spills_into is some(pit) {
       fed_by.push((part_of[pit], id))
     }
   }
 
   sources = graph.Graph.from_edges(depressions.size, fed_by) else panic("too many depressions")
-  sources.reverse_toposort() catch _ { panic("overflow never circles") }
+  order = sources.reverse_toposort() catch _ { panic("overflow never circles") }
+  proof pigeonhole(range_list(0, depressions.size), id => u32.wrap(id), order)
+  order
 }
 
 fn is_full_part(layers: [Layer], part_of: [Id], id: Size) -> Bool {
