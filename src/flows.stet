@@ -155,7 +155,6 @@ fn list_overflows(terrain: Terrain, storage: Storage, places: Places) -> List<Ov
   var overflows = List<Overflow>()
   for id, spill in find_spills(terrain, storage, places) {
     invariant every each in overflows { runs_down(terrain.depressions, storage.layers, each) }
-    invariant every each in overflows { each.volume >= 0 }
     invariant are_spills_of(overflows, terrain.depressions, places.place_of, spills, id)
 
     depression = terrain.depressions[id]
@@ -176,9 +175,7 @@ fn list_overflows(terrain: Terrain, storage: Storage, places: Places) -> List<Ov
   // The sort is stable, so each pool's parts stay in order.
   spec unsorted = overflows
   overflows.sort_by_int(overflow => overflow.from)
-  prove every place: Int? { moved_to(overflows, place) == moved_to(unsorted, place) } by {
-    permutation_sum(overflows, unsorted, overflow => overflow.change_at(place))
-  }
+  prove every place: Int? { moved_to(overflows, place) == moved_to(unsorted, place) }
 
   overflows
 }
@@ -191,12 +188,9 @@ fn added_to(terrain: Terrain, storage: Storage, owner_of: [Id]) -> List<Supply> 
 
   var supplies = List.filled(owner_of.size, Supply {})
   for pit, volume in storage.inflows {
-    invariant supplies.size == owner_of.size
     invariant every id, supply in supplies {
       supply.volume.units == owned(owner_of, inflows_of(storage), id, pit)
     }
-
-    invariant supplies.sum(supply => supply.volume.units) == inflows_of(storage)[..pit].sum()
 
     own = Supply { cell_count: terrain.catchments.of_pits[pit], volume }
     supplies[owner_of[pit]] = supplies[owner_of[pit]].plus(own)

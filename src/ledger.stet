@@ -188,9 +188,8 @@ proof fn carrying_balances(
     == gained(depressions, labels, spilled, label)
       + if_in(labels, landing(depressions, is_full, from), label, water)
 
-  unfold carried(depressions, is_full, from, water, spilled)
-  unfold landing(depressions, is_full, from)
   if from is some(id) and is_full.get(id) == true {
+    // Water that rises into a parent stays in the group that it would have spilled into.
     next = next_from(depressions, is_full, id)
     prove label_of(labels, next) == label_of(labels, depressions[id].spills_into)
     owned_changes(labels, spilled, label, spilled.size, id, spilled[id] + water)
@@ -206,12 +205,6 @@ proof fn carrying_balances(
       label,
     )
   }
-}
-
-proof fn were_whole_before(depressions: [Depression], before: [Bool], after: [Bool], labels: [Id]) {
-  require keeps_pools_whole(depressions, after, labels), before.size == after.size
-  require every id, full in before { not full or after[id] }
-  claim keeps_pools_whole(depressions, before, labels)
 }
 
 // A group's empty space, and the water that has spilled into it and not out again.
@@ -251,10 +244,7 @@ proof fn pouring_balances(
     label,
   ) == account(depressions, filling, spilled, labels, label) - if_in(labels, from, label, water)
 
-  were_whole_before(depressions, filling.is_full, after.is_full, labels)
   carrying_balances(depressions, filling.is_full, from, water, spilled, labels, label)
-  unfold poured(depressions, filling, from, water)
-  unfold spilled_by(depressions, filling, from, water, spilled)
   if landing(depressions, filling.is_full, from) is some(id) {
     space = filling.space[id]
     owned_changes(labels, filling.space, label, filling.space.size, id, max(space - water, 0))
@@ -287,20 +277,11 @@ pub proof fn every_group_balances(
     == owned(labels, inflows, label, count)
       + gained(depressions, labels, all_spilled(depressions, inflows[..count]), label)
 
-  unfold all_at_once(depressions, inflows[..count])
-  unfold all_spilled(depressions, inflows[..count])
   if count > 0 {
     pit = count - 1
-    prove inflows[..count][..pit] == inflows[..pit]
     (before, spilled) =
       (all_at_once(depressions, inflows[..pit]), all_spilled(depressions, inflows[..pit]))
-    were_whole_before(depressions, before.is_full, filling.is_full, labels)
     every_group_balances(depressions, inflows, pit, labels, label)
     pouring_balances(depressions, before, pit, inflows[pit], spilled, labels, label)
-  } else {
-    prove every done in 0..=depressions.size {
-      owned(labels, depressions.map(_ => 0), label, done) == 0
-        and received(depressions, labels, depressions.map(_ => 0), label, done) == 0
-    }
   }
 }

@@ -28,7 +28,6 @@ proof fn places_keep_pools_whole(terrain: Terrain, layers: [Layer], places: Plac
     }
   } by {
     if depression.parent is some(parent) and is_one_pool(depressions, layers, parent) {
-      prove spills_rightly(depressions, id)
       largest_is_the_pool(depressions, layers, parent, parent)
       if depression.spills_into is some(pit) and sibling_of(depressions, id) is some(sibling) {
         within_is_transitive(parents_of(depressions), pit, sibling, parent)
@@ -53,9 +52,6 @@ proof fn owned_by_just(labels: [Id], amounts: [Int], label: Int, ids: [Id]) {
     (earlier, rest) = (ids[..ids.size - 1], amounts.with_item_at(last, 0))
     owned_changes(labels, amounts, label, amounts.size, last, 0)
     owned_by_just(labels, rest, label, earlier)
-    sum_same(earlier, id => rest.get(id) else 0, id => amounts.get(id) else 0)
-  } else {
-    owns_nothing(labels, amounts, label, amounts.size)
   }
 }
 
@@ -89,10 +85,6 @@ proof fn nothing_is_added_elsewhere(terrain: Terrain, storage: Storage, places: 
   }
 
   spills = pool_spills(depressions, layers, inflows_of(storage))
-  prove every count in 0..=storage.inflows.size {
-    owned(labels, inflows_of(storage), id, count) >= 0
-  }
-
   if labels[id] != id or pool_volume(depressions, layers, id) <= 0 {
     parts_are_pools(terrain, layers, places)
     prove every each in 0..layers.size {

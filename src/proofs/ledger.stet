@@ -77,9 +77,7 @@ proof fn pools_hold_their_layers(
       - owned(labels, filling.space, label, limit)
 
   after = volumes_before(depressions, layers, limit)
-  if limit == 0 {
-    owns_nothing(labels, after, label, layers.size)
-  } else {
+  if limit > 0 {
     id = limit - 1
     pools_hold_their_layers(depressions, layers, labels, label, id)
     before = volumes_before(depressions, layers, id)
@@ -117,7 +115,6 @@ proof fn inner_spills_cancel(
   claim received(depressions, labels, all, label, count) - owned(labels, all, label, count)
     == received(depressions, labels, outer, label, count) - owned(labels, outer, label, count)
 
-  unfold pool_spills(depressions, layers, inflows)
   if count > 0 {
     inner_spills_cancel(depressions, layers, inflows, labels, label, count - 1)
   }
@@ -137,7 +134,6 @@ pub proof fn pools_balance(
     == owned(labels, inflows, label, inflows.size)
       + gained(depressions, labels, pool_spills(depressions, layers, inflows), label)
 
-  prove inflows[..inflows.size] == inflows
   prove pool_volumes(depressions, layers) == volumes_before(depressions, layers, layers.size)
 
   every_group_balances(depressions, inflows, inflows.size, labels, label)
@@ -161,7 +157,6 @@ pub proof fn the_rest_runs_off(
   // The whole map is taken as one group.
   one = labels.map(_ => Id(0))
   volumes = pool_volumes(depressions, layers)
-  prove every id in 0..layers.size { spills_rightly(depressions, id) }
   pools_balance(depressions, layers, inflows, one, 0)
   pools_hold_it_all(depressions, layers, volumes)
   prove every count in 0..=inflows.size { owned(one, inflows, 0, count) == inflows[..count].sum() }

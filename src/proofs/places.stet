@@ -14,7 +14,7 @@ pub proof fn parts_are_pools(terrain: Terrain, layers: [Layer], places: Places) 
   }
 }
 
-// The pass that a part spills over also leads out of the part beyond, whose rim is so no higher. If
+// The pass that a part spills over also leads out of the part beyond, so its rim is no higher. If
 // that's full to the same level, the two are joined.
 pub proof fn overflow_runs_down(terrain: Terrain, layers: [Layer], places: Places, id: Int) {
   spec depressions = terrain.depressions
@@ -82,11 +82,6 @@ pub proof fn places_are_the_pools(
     if terrain.pit_of[cell] is some(pit) {
       part = places.part_of[pit]
       prove is_pool(depressions, layers, part) and drains_into(terrain, cell, part)
-      prove every pool in pools { feeds(terrain, cell, pool) == pool.parts().has(part) }
-      if pool_volume(depressions, layers, part) == 0 {
-        within_a_child(depressions, pit, part)
-        prove part == pit and places.leaders[part] == part
-      }
     }
   }
 }

@@ -171,16 +171,6 @@ proof fn pools_follow_leaders(
   }
 
   claim are_led_by(depressions, layers, leaders, pools)
-
-  prove every pool in pools {
-    every id in pool.parts() { leaders.get(id) == pool.depression }
-  }
-
-  prove every one in pools {
-    every other in pools { one == other or one.depression != other.depression }
-  }
-
-  prove every id, leader in leaders { leader == id or is_listed(pools, id) }
 }
 
 proof fn wet_cells_are_in_pools(
