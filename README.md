@@ -25,8 +25,36 @@ map. A depression's cells and capacity include its children's.
     ran_off,9,900
 
 `--rain DEPTH` adds water to every cell, `--pour ROW,COLUMN,DEPTH` to one, and `--rain-grid FILE` to
-each by a grid of depths. All three can be repeated. If the depths or the pools are sent to standard
-output, as by `--pools /dev/stdout`, the balance goes to standard error.
+each by a grid of depths. All three can be repeated. If any output is sent to standard output, as by
+`--pools /dev/stdout`, the balance goes to standard error.
+
+Two more outputs show where each pool's water came from, and where it went.
+
+    $ tmp/basins fill examples/valley.asc --rain 1 --pour 1,1,12 --flows tmp/flows.csv --catchments tmp/catchments.asc
+    ...
+    $ cat tmp/flows.csv
+    from,to,part,outlet_x,outlet_y,cells,volume,cubic_volume
+    added,2,,,,2,2,200
+    added,3,,,,4,16,1600
+    added,off_map,,,,18,18,1800
+    2,off_map,2,75,15,6,3,300
+    3,2,3,55,15,4,3,300
+
+The **catchments** are a grid with the same header as the depths. Each cell holds the *place* that rain
+on it reaches first, before any overflow: a pool's `depression`, or else a dry pit's id, or -1 if it
+drains straight off the map. A missing height stays missing.
+
+The **flows** name the same places, with `off_map` for -1. First comes a row from `added` to each pool
+and one to `off_map`, with the cells that have that place and all the water that was added on them.
+Then come the overflows, in order of `from` and then of `part`. A full pool has one for each of its
+parts that spills out of the pool, even if it has spilled nothing yet.
+
+- `part` is the pool's `depression` or one in its `joined_with`, and `to` is the place that it spills
+  into, which can be a dry pit.
+- `outlet_x` and `outlet_y` are the map coordinates of the center of its outlet cell, to 12 digits.
+- `cells` is the area that now feeds it: the cells from which one more millionth would spill from this
+  part, through however many full pools on its way.
+- `volume` is all that it has spilled, including water that came from further up.
 
 Both commands first patch the ground's enclosed gaps, as the rules below say, so that one missing
 height doesn't drain a lake. With `--open-gaps` they patch nothing, and every gap drains. A grid of
@@ -34,7 +62,7 @@ rain is never patched.
 
 The exit code is 1 for a grid or water that can't be used, 2 for a wrong argument or a file that
 can't be read, and 3 if output couldn't be saved. A grid of 4,000 by 4,000 cells takes 2 to 15
-seconds, and 0.4 to 2 GB.
+seconds, and 0.4 to 2 GB. Where millions of pools spill, the flows take up to 6 seconds more.
 
 ## The library
 
@@ -56,8 +84,14 @@ test "a bowl keeps the water that reaches it" {
   survey = flood.survey()
   expect survey.pools[0].level == 3
   expect survey.depths.get(Cell { row: 1, column: 1 }) == 2
+
+  expect flood.catchments().get(Cell { row: 1, column: 2 }) == 0
+  expect flood.flows().additions[0] == basins.Addition { to: 0, cell_count: 2, volume: 3 }
 }
 ```
+
+`flood.flows()` and `flood.catchments()` give the other two outputs, at any point in a flood. In the
+flows, a place that's `none` is off the map. `basins.write_grid` writes the catchments as a file.
 
 A terrain takes its grid as it is, so every gap in it drains. To patch the enclosed ones first, write
 `Terrain.new(basins.patch_gaps(ground))`.
@@ -108,9 +142,15 @@ These are proved of the library, for every grid and every series of calls:
   its rim. It has its own depressions' water, and its depths add up to that. Other cells are dry.
 - **Full pools that share a rim are never listed apart,** and no others are joined. No depression is
   part of two pools ([rims.stet](src/rims.stet)).
+- **The flows balance.** The flows into a pool less the flows out of it are exactly its volume. Those
+  from `added` sum to what was added, and those to `off_map` to what ran off. None is negative, and
+  none leaves a pool that isn't full. Each overflow leads off the map, to a place that isn't full or to
+  a lower pool, so they never lead in a circle ([flows.stet](src/flows.stet)).
+- **The catchments name the pool that each cell drains into,** as the survey does, or else its dry pit,
+  or -1 if it drains off the map ([places.stet](src/places.stet)).
 - **Portions give the same result as one dose.** Two floods of a terrain that have had the same total
-  on each cell have the same balance, pools and depths, in whatever order and by whichever calls it
-  was added ([portions.stet](src/portions.stet)).
+  on each cell have the same balance, pools, depths, flows and catchments, in whatever order and by
+  whichever calls it was added ([portions.stet](src/portions.stet)).
 - **Water is added exactly, or refused with no change.** It's refused just when the total would be too
   large to count, a pour's cell has no height or is outside the grid, or a grid of rain is the wrong
   size or has a negative depth over a height. Adding water always ends, and never panics.
@@ -124,10 +164,11 @@ These are proved of the library, for every grid and every series of calls:
 Of the command, it's proved only that no file is written if it refuses a grid or some water as
 unusable, which is exit code 1.
 
-**Where the proofs stop.** Patching, making a terrain and taking a survey are proved to end. They and
-starting a flood aren't proved never to panic: some indexes, sums and lookups of heights are checked
-as they run, and what's proved is about the calls that return. The proofs assume the claims of Stet's
-own libraries, and that memory doesn't run out.
+**Where the proofs stop.** Patching, making a terrain, taking a survey and finding the flows or the
+catchments are proved to end. They and starting a flood aren't proved never to panic: some indexes,
+sums and lookups of heights are checked as they run, as is that the parts of pools can be put in order
+from upstream down. What's proved is about the calls that return. The proofs assume the claims of
+Stet's own libraries, and that memory doesn't run out.
 
 **Only tested:**
 - which way water takes when it has a choice: the steepest slope, the nearest way off a flat, and the
@@ -135,11 +176,14 @@ own libraries, and that memory doesn't run out.
 - that two level areas at one height which don't touch are separate pits
 - which cells are reported as a depression's outlet and its lowest, a pool's count of cells, and which
   of its parts it's listed under
+- which rows the flows have and their order, and each row's own places, part, outlet, cells and volume,
+  beyond the balance above
 - whether a terrain with such a vast range is refused, and which reason refused water is given
 - the file formats, the tables, and the rest of the command, including that two outputs which are one
   file are refused and leave it as it was, and that each output is saved whole or not at all
 
 Random landscapes are compared with a separate model that has no hierarchy. They range from a few
-millionths high, full of ties and flats, to the whole range of heights. One script runs the command on
-four million cells, and others on outputs that are links to each other or to standard output. Patching
-is compared with a model of its own.
+millionths high, full of ties and flats, to the whole range of heights. The model notes every spill, and
+finds what feeds an overflow by trying one more drop on each cell. Scripts run the command on four
+million cells, on a million pools in one chain, and on outputs that are links to each other or to
+standard output. Patching is compared with a model of its own.

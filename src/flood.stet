@@ -2,7 +2,7 @@
 part proofs/flood
 
 import ./drainage { PitId }
-import ./flows { Flows, balance_places, places_hold_the_pools, runs_down, trace_flows }
+import ./flows { Flows, places_hold_the_pools, runs_down, trace_flows }
 import ./grid { Cell, Grid }
 import ./places { are_catchments, find_places, map_catchments, places_are_the_pools, shows_places }
 import ./portions { Amounts }

@@ -9,7 +9,7 @@ import ./ledger {
   is_filled_by, keeps_pools_whole, label_of, owned, owned_changes, owns_nothing, pool_spills,
   pool_volumes, pools_balance, received, received_changes, the_rest_runs_off,
 }
-import ./nesting { has_pits, parents_of, sibling_of, spills_rightly, within_is_transitive }
+import ./nesting { has_pits, parents_of, sibling_of, within_is_transitive }
 import ./places { Places, are_places, overflow_runs_down, parts_are_pools }
 import ./storage { Layer, Storage, amounts_of, filling_of, has_merged }
 import ./survey {
@@ -37,7 +37,7 @@ pub data Overflow {
   // The pool's `depression`, or one in its `joined_with`.
   part: Id,
   outlet: Cell,
-  // How many cells any more water would spill from this part from, through any full pools between.
+  // The cells from which one more millionth would spill from this part, through any full pools.
   cell_count: Size,
   // All that the part has spilled, including water that came from further up.
   volume: Volume,

@@ -3,7 +3,6 @@
 part proofs/ledger
 
 import ./hierarchy { Depression, Id }
-import ./nesting { spills_rightly }
 import ./portions { all_at_once, can_pour, when_dry }
 import ./spilling {
   Filling, can_fill, has_full_children, is_open, is_stacked, landing, lands_above_full_children,

@@ -4,14 +4,14 @@ part proofs/places
 import ./drainage { PitId }
 import ./grid { Grid }
 import ./hierarchy { Id }
-import ./nesting { parents_of, spills_rightly, within_a_child }
+import ./nesting { parents_of, spills_rightly }
 import ./outlets { has_lowest_outlet, leads_out }
 import ./rims { are_full_at_one_level, are_leaders, find_leaders, leads_shared_rims, share_a_rim }
 import ./routes { height_between }
 import ./storage { Layer }
 import ./survey {
-  Pool, are_led_by, are_pools_of, drains_into, pool_volume, are_layers, assigns_pools, is_one_pool,
-  is_pool, largest_around, largest_is_the_pool, meet_at, merged_into,
+  Pool, are_layers, are_led_by, are_pools_of, assigns_pools, drains_into, is_one_pool, is_pool,
+  largest_around, largest_is_the_pool, meet_at, merged_into,
 }
 import ./terrain { Terrain }
 import ./units { Length }
@@ -19,12 +19,12 @@ import ./units { Length }
 // What a grid of catchments holds for a cell that drains straight off the map.
 const off_map: Length = -1
 
-// Both lists have an item for each depression. A *part* is a depression whose water has merged, and
-// isn't inside a larger such one. It's a pool, one of a joined pool's parts, or a dry pit.
+// The lists have an item for each depression. A *part* is a depression whose water has merged, and
+// isn't inside a larger one that has. It's a pool, one of a joined pool's parts, or a dry pit.
 pub data Places {
   // The part that it's inside, or else itself.
   part_of: List<Id>,
-  // The id that that part's pool or dry pit goes by.
+  // The id that its part's pool or dry pit goes by.
   place_of: List<Id>,
   leaders: ProofOnly<List<Id>>,
 }

@@ -13,6 +13,9 @@ test "a bowl keeps the water that reaches it" {
   survey = flood.survey()
   expect survey.pools[0].level == 3
   expect survey.depths.get(Cell { row: 1, column: 1 }) == 2
+
+  expect flood.catchments().get(Cell { row: 1, column: 2 }) == 0
+  expect flood.flows().additions[0] == basins.Addition { to: 0, cell_count: 2, volume: 3 }
 }
 
 test "a grid file is read, and its depths are written" {
