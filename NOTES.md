@@ -1,23 +1,28 @@
 # Notes
 
 ## Open questions about the spec
-None.
+- Does the soil take `--soak`'s depth once, or again from each rain, pour and grid? The ticket's "when
+  water is added to a cell" could mean either. But if it took it again, `--rain 1 --rain 1` would leave
+  less water than `--rain 2`, which breaks rule 5. So each cell takes that depth once in all, and never
+  dries out.
 
 ## Rules that must always hold
-1. No water is lost or invented: what I added equals what is stored plus what left the map.
+1. No water is lost or invented: what fell equals what soaked in plus what was added, and what was added
+   equals what is stored plus what left the map.
 2. A depression fills to its lowest outlet and no higher. It then spills into its neighbor, and the
    two become one pool once both have reached their shared rim. Full pools that share a rim are
    never listed apart, and the pools' volumes add up to what's stored.
 3. Water never circles forever, and is never stranded on a slope, on a flat that has a way down, or
    above a lower neighbor. Every pool is level.
 4. One rule settles every flat and every tie, so the same ground always gives the same answer.
-5. Adding water in portions, in any order, gives the same pools, flows and catchments as adding it all
-   at once.
+5. Adding water in portions, in any order, gives the same balance, pools, flows and catchments as adding
+   it all at once.
 6. Input that can't be used is refused with a reason, and a refusal changes nothing.
 7. Patching leaves no enclosed gap, and changes no other cell.
 8. The flows into a pool less the flows out of it are exactly its volume. The flows from `added` sum to
    what was added, and those to `off_map` to what ran off.
 9. No flow is negative, none leaves a pool that isn't full, and flows never lead in a circle.
+10. No cell soaks up more than fell on it.
 
 ## Other rules that a user would notice
 - Where three or more depressions meet at one height, they merge two at a time in the tie rule's
@@ -33,9 +38,10 @@ None.
 - A value is missing if it's `nan` or the header's `NODATA_value`, which is -9999 unless given. The
   two are compared as 32-bit floats, or to five digits if the value is beyond a billion.
 - Heights, and any values in a file, have to be within a billion of 0. A depression's capacity and the
-  total water added have to be under about 9.2 trillion. Anything larger is refused.
+  total water that fell have to be under about 9.2 trillion. Anything larger is refused.
 - Water is never taken away: a negative depth is refused. On the command line, so is a depth with more
   than six decimal places.
+- If `--soak` is given twice, the last one counts, as it does for an output.
 - A grid of rain has to be the size of the ground's and, as a file, line up with it to a tenth of a
   cell. A missing depth adds nothing, and a depth over a missing height is ignored.
 - Pouring on a cell that has no height is refused.
