@@ -6,6 +6,7 @@ import ./flows { Flows, places_hold_the_pools, runs_down, trace_flows }
 import ./grid { Cell, Grid }
 import ./places { are_catchments, find_places, map_catchments, places_are_the_pools, shows_places }
 import ./portions { Amounts }
+import ./soil { Soil }
 import ./storage { Storage, Water, amounts_of, total_held }
 import ./survey { Survey, are_apart, are_pools_of, are_whole, is_survey_of, take_survey }
 import ./terrain { Terrain, cells_with_height }
@@ -30,10 +31,14 @@ FloodError is Shown {
   }
 }
 
-pub data Balance { added: Volume, stored: Volume, ran_off: Volume }
+// `added` is what the soil left of the water that fell.
+pub data Balance { soaked: Volume = 0, added: Volume, stored: Volume, ran_off: Volume }
+
+pub fn Balance.fell(self) -> Volume { @soaked + @added }
 
 pub type Flood {
   pub readonly terrain: Terrain,
+  soil: Soil,
   storage: Storage,
   // For proofs: all the water that has been added to each cell.
   fallen: ProofOnly<Amounts>,
@@ -88,12 +93,13 @@ pub proof fn flows_match_the_pools(flood: Flood) {
   }
 }
 
-// Starts with dry ground.
-pub fn Flood.new(take terrain: Terrain) -> Flood {
+// Starts with dry ground. The first `soak` of all the water that falls on a cell soaks in there.
+pub fn Flood.new(take terrain: Terrain, soak: Depth = 0) -> Flood {
   claim result.storage.added == 0 and every water in result.fallen.each { water == 0 }
   claim identical(result.terrain, terrain)
 
   Flood {
+    soil: Soil.new(terrain.ground, soak),
     storage: Storage.new(terrain.depressions, terrain.catchments.of_pits.size),
     fallen: proof_only(Amounts { each: terrain.pit_of.map(_ => 0) }),
     terrain,
@@ -105,7 +111,12 @@ pub fn Flood.balance(self) -> Balance {
   claim result.added == @storage.added and result.stored.units == total_held(@storage.layers)
   claim result.stored >= 0 and result.ran_off >= 0
 
-  Balance { added: @storage.added, stored: @storage.stored(), ran_off: @storage.ran_off }
+  Balance {
+    soaked: @soil.soaked,
+    added: @storage.added,
+    stored: @storage.stored(),
+    ran_off: @storage.ran_off,
+  }
 }
 
 // Works out the pools and each cell's depth. This goes over the whole grid, and `balance` doesn't.
@@ -153,8 +164,16 @@ pub fn Flood.pour(edit self, cell: Cell, depth: Depth) fails FloodError {
   index = @terrain.ground.index_of(cell) else fail :outside_grid(cell)
   if @terrain.ground.values[index] is none { fail :no_height(cell) }
   water = Volume.units(depth.units)
-  if not @storage.can_take(water) { fail :too_much_water }
-  @storage.pour(@terrain.depressions, @terrain.pit_of[index], water)
+  if not @can_take(water) { fail :too_much_water }
+  @fall_on(index, water)
+}
+
+fn Flood.can_take(self, water: Water) -> Bool { @balance().fell().checked_add(water) is not none }
+
+// The soil takes what it can, and the rest runs to the cell's pit.
+fn Flood.fall_on(edit self, index: Size, water: Water) {
+  left = @soil.soak(index, water)
+  @storage.pour(@terrain.depressions, @terrain.pit_of[index], left)
   proof more_on_one_cell(
     @terrain.pit_of,
     @fallen,
@@ -184,7 +203,16 @@ pub fn Flood.rain(edit self, depth: Depth) fails FloodError {
   }
 
   water = volume_of(depth, catchments.of_pits.sum() + catchments.off_map) else fail :too_much_water
-  if not @storage.can_take(water) { fail :too_much_water }
+  if not @can_take(water) { fail :too_much_water }
+
+  // Until the soil is saturated, the cells of a catchment may each leave a different amount.
+  if not @soil.is_saturated() {
+    for index in 0..@terrain.ground.values.size {
+      @fall_on(index, rain_on(@terrain.ground.values[index], depth))
+    }
+
+    return
+  }
 
   for pit, size in catchments.of_pits {
     invariant @storage.added.units
@@ -243,30 +271,21 @@ pub fn Flood.rain_by_cell(edit self, depths: Grid) fails FloodError {
     total = total.checked_add(water) else fail :too_much_water
   }
 
-  if not @storage.can_take(total) { fail :too_much_water }
+  if not @can_take(total) { fail :too_much_water }
 
   for index in 0..depths.values.size {
     invariant @storage.added.units
-      == old @storage.added.units + total_rain(ground.values, depths.values, index)
+      == old @storage.added.units + total_rain(under.values, depths.values, index)
     invariant @storage.added.units == @fallen.each.sum()
     invariant has_run_into(@terrain.pit_of, @fallen.each, amounts_of(@storage.inflows).each)
     invariant every cell, so_far in @fallen.each {
       so_far
         == (old @fallen).each[cell]
-          + if cell < index { rain_on(ground.values[cell], depths.values[cell]).units } else { 0 }
+          + if cell < index { rain_on(under.values[cell], depths.values[cell]).units } else { 0 }
     }
 
-    water = rain_on(ground.values[index], depths.values[index])
-    proof rain_only_grows(ground.values, depths.values, index + 1, depths.values.size)
-    proof more_on_one_cell(
-      @terrain.pit_of,
-      @fallen,
-      amounts_of(@storage.inflows),
-      index,
-      water.units,
-    )
-    @storage.pour(@terrain.depressions, @terrain.pit_of[index], water)
-    @fallen = proof_only(@fallen.plus(index, water.units))
+    proof rain_only_grows(under.values, depths.values, index + 1, depths.values.size)
+    @fall_on(index, rain_on(@terrain.ground.values[index], depths.values[index]))
   }
 }
 

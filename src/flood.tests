@@ -44,3 +44,43 @@ test "water that can't be added is refused, and none of it is kept" {
 
   expect flood.balance() == Balance { added: 1, stored: 1, ran_off: 0 }
 }
+
+fn with_soil(heights: Str, soak: Depth) -> Flood { Flood.new(Terrain.new(trench(heights)), soak) }
+
+test "every cell that has a height soaks up the depth once, however the water comes" {
+  var flood = with_soil("825136.", 2)
+  flood.rain(0.5)
+  expect flood.balance() == Balance { soaked: 10, added: 0, stored: 0, ran_off: 0 }
+  flood.pour(Cell { row: 1, column: 1 }, 2)
+  expect flood.balance() == Balance { soaked: 11.5, added: 0.5, stored: 0.5, ran_off: 0 }
+  flood.rain_by_cell(sketch(["3000000", "01.1009", "......."]))
+  expect flood.balance() == Balance { soaked: 14, added: 3, stored: 1.5, ran_off: 1.5 }
+  flood.rain(1.5)
+  expect flood.balance() == Balance { soaked: 40, added: 7, stored: 4, ran_off: 3 }
+  flood.rain(1)
+  expect flood.balance() == Balance { soaked: 40, added: 27, stored: 8, ran_off: 19 }
+  expect flood.balance().fell() == 67
+}
+
+test "water that runs onto a cell doesn't soak in, but what falls on it under a pool does" {
+  var flood = with_soil("825136", 1)
+  flood.pour(Cell { row: 1, column: 4 }, 5)
+  expect flood.balance() == Balance { soaked: 1, added: 4, stored: 4, ran_off: 0 }
+  flood.pour(Cell { row: 1, column: 3 }, 1)
+  expect flood.balance() == Balance { soaked: 2, added: 4, stored: 4, ran_off: 0 }
+}
+
+test "the limit on water counts what soaked in, and refused water doesn't wet the soil" {
+  most = Length.units(Int.max_value())
+  var flood = with_soil("825136", each(Length(5), most))
+  flood.pour(Cell { row: 1, column: 1 }, most - 1)
+  (before, other) = (flood.balance(), Cell { row: 1, column: 3 })
+
+  expect flood.pour(other, 1.000001) fails :too_much_water
+  expect flood.rain(0.1) fails :too_much_water
+  expect flood.rain_by_cell(sketch(["......", "...11.", "......"])) fails :too_much_water
+  expect flood.balance() == before
+
+  flood.pour(other, 1)
+  expect flood.balance().fell().units == most.units and flood.balance().added == before.added
+}
