@@ -39,8 +39,8 @@ fn random_ground(edit rng: random.Rng, relief: Relief, largest_side: Int) -> Gri
   Grid { rows, columns, values }
 }
 
-fn model_of(ground: Grid) -> Model {
-  Model.new(ground.columns, ground.values.map(value => value.map(height => height.units)))
+fn model_of(ground: Grid, soak: Int = 0) -> Model {
+  Model.new(ground.columns, ground.values.map(value => value.map(height => height.units)), soak)
 }
 
 // A depth for each cell. Most are 0, so that full depressions often stand next to dry ones.
@@ -129,6 +129,49 @@ test "depths, pools, catchments and flows match a model that moves one drop at a
 
     expect_same(flood, model)
   }
+}
+
+test "they match the model when some of each rain, pour and grid soaks in" (seed: u64) {
+  var rng = random.new(seed)
+  relief = each(Relief.all)
+  ground = random_ground(edit rng, relief, 7)
+  soak = relief.steps(edit rng, rng.below(4))
+  var flood = Flood.new(Terrain.new(ground), Length.units(soak)), model = model_of(ground, soak)
+  var fell = 0
+  for _ in 0..5 {
+    for cell, count in add_random_water(edit rng, relief, edit flood) {
+      fell += count
+      if relief is :tiny {
+        for _ in 0..count { model.add_drop(cell) }
+      } else {
+        model.add_drops(cell, count)
+      }
+    }
+
+    expect flood.balance().fell().units == fell
+    expect flood.balance().soaked.units == model.soaked.sum()
+    expect_same(flood, model)
+  }
+}
+
+// Adds an even rain, a grid of rain or some pours, and returns the drops that fell on each cell.
+fn add_random_water(edit rng: random.Rng, relief: Relief, edit flood: Flood) -> List<Int> {
+  if rng.below(3) == 0 {
+    count = relief.steps(edit rng, rng.below(3))
+    flood.rain(Length.units(count))
+    return flood.terrain.ground.values.map(height => if height is none { 0 } else { count })
+  }
+
+  rain = random_rain(edit rng, relief, flood.terrain.ground)
+  if rng.below(2) == 0 {
+    flood.rain_by_cell(rain)
+  } else {
+    for cell, value in rain.values {
+      if value is some(depth) { flood.pour(rain.cell_at(cell), depth) }
+    }
+  }
+
+  drops(rain)
 }
 
 // Hollows of any depth, with low and mostly equal banks between them, inside a wall.
@@ -295,11 +338,12 @@ test "water added in portions, in any order, ends up as it does all at once" (se
   ground = random_ground(edit rng, relief, 24)
   rain = random_rain(edit rng, relief, ground)
   even_drops = relief.steps(edit rng, rng.below(3))
+  soak = Length.units(each(0, relief.steps(edit rng, 1 + rng.below(3))))
   terrain = Terrain.new(ground)
 
   var total = copy rain
   for edit value in total.values { value = value.map(depth => depth + Length.units(even_drops)) }
-  var at_once = Flood.new(terrain)
+  var at_once = Flood.new(terrain, soak)
   at_once.rain_by_cell(total)
 
   // Each portion falls on one cell, or on all of them if that's none.
@@ -310,7 +354,7 @@ test "water added in portions, in any order, ends up as it does all at once" (se
   }
 
   rng.shuffle(edit portions)
-  var in_portions = Flood.new(terrain)
+  var in_portions = Flood.new(terrain, soak)
   for (place, depth) in portions {
     match place {
       some(cell) => in_portions.pour(ground.cell_at(cell), depth)

@@ -16,7 +16,10 @@ pub type Model {
   lake_of: List<Int?> = [],
   pub readonly depths: List<Int>,
   pub readonly ran_off: Int = 0,
-  // The drops that have been added on each cell.
+  // How many drops a cell's soil can take, and how many each has taken.
+  soak: Int,
+  pub readonly soaked: List<Int>,
+  // The drops that have been added on each cell, and didn't soak in.
   added: List<Int>,
   spills: List<Spill> = [],
 }
@@ -24,9 +27,9 @@ pub type Model {
 // Some drops that left the lake around one cell for the cell beyond its outlet.
 data Spill { from: Int, beyond: Int, count: Int }
 
-pub fn Model.new(columns: Size, heights: [Int?]) -> Model {
+pub fn Model.new(columns: Size, heights: [Int?], soak: Int) -> Model {
   nothing = List<Int>.filled(heights.size, 0)
-  var model = Model { columns, heights, depths: nothing, added: nothing }
+  var model = Model { columns, heights, depths: nothing, soak, soaked: nothing, added: nothing }
   model.brims = model.find_brims()
   steps = model.steps_to_a_way_down()
   model.lake_of = List.filled_by(heights.size, cell => model.resting_place(steps, cell))
@@ -159,8 +162,12 @@ fn Model.is_full(self, lake: Int) -> Bool {
 }
 
 pub fn Model.add_drop(edit self, cell: Int) {
-  @added[cell] += 1
-  @move_drop(cell)
+  if @soaked[cell] < @soak {
+    @soaked[cell] += 1
+  } else {
+    @added[cell] += 1
+    @move_drop(cell)
+  }
 }
 
 // Notes that some drops overflow a lake, and returns the cell that they come to.
@@ -188,8 +195,10 @@ fn Model.move_drop(edit self, cell: Int) {
 
 // Adds more drops than could be moved one by one, by raising a lake's lowest cells together.
 pub fn Model.add_drops(edit self, cell: Int, count: Int) {
-  @added[cell] += count
-  @move_drops(cell, count)
+  left = max(@soaked[cell] + count - @soak, 0)
+  @soaked[cell] += count - left
+  @added[cell] += left
+  @move_drops(cell, left)
 }
 
 fn Model.move_drops(edit self, cell: Int, count: Int) {
@@ -305,7 +314,7 @@ pub fn Model.overflows(self) -> List<(Int?, Int?, Int, Int, Int, Int)> {
   var fed_by = Map<Int?, Int>()
   for cell in 0..@heights.size {
     var trial = Model { ..self, spills: [] }
-    trial.add_drop(cell)
+    trial.move_drop(cell)  // A cell counts whether or not its soil could take more.
     for spill in trial.spills { fed_by.increment(@lake_of[spill.from]) }
   }
 
