@@ -25,6 +25,7 @@ data Fill {
   rain: List<Depth>,          // add this depth to every cell
   rain_grid: List<cli.File>,  // add a grid of depths, cell by cell
   pour: List<Pour>,           // add a depth to one cell, counting from 0,0 at the top left
+  soak: Depth?,               // let each cell soak up this depth, in all, of what falls on it
   depths: cli.File?,          // save each cell's depth, as a grid
   pools: cli.File?,           // save the pools, as CSV
   flows: cli.File?,           // save where each pool's water came from and went, as CSV
@@ -37,6 +38,7 @@ Fill is cli.Cli {
   rain as "--rain DEPTH",
   rain_grid as "--rain-grid FILE",
   pour as "--pour ROW,COLUMN,DEPTH",
+  soak as "--soak DEPTH",
   depths as "--depths FILE",
   pools as "--pools FILE",
   flows as "--flows FILE",
@@ -113,7 +115,7 @@ fn fill(ground: cli.File, options: Fill) fails Failure {
   is_stdout_taken = outputs.any(is_stdout)
 
   (terrain, placement) = read_terrain(ground, options.open_gaps)
-  var flood = Flood.new(terrain)
+  var flood = Flood.new(terrain, options.soak else 0)
   add_water(edit flood, placement, options)
   if options.depths is not none or options.pools is not none {
     save_survey(flood, placement, options)
@@ -129,7 +131,7 @@ fn fill(ground: cli.File, options: Fill) fails Failure {
     save(file, options, add => ascii_grid.write(placement, catchments, add))
   }
 
-  balance = report.balance_table(flood.balance(), placement.cell_size)
+  balance = report.balance_table(flood.balance(), placement.cell_size, options.soak is not none)
   if is_stdout_taken { return io.print_error(balance.trim_end()) }
   io.with_stdout(add => add(balance)) catch e { fail :write_failed("{e}") }
 }

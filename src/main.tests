@@ -391,3 +391,73 @@ test "whatever fails, the four outputs are saved whole and in order" with scenar
     if ended.exit_code is 1 | 2 { expect saved == 0 }
   })
 }
+
+// A balance with all five rows, for cells of size 10.
+fn soaked_balance(fell: F64, soaked: F64, added: F64, stored: F64, ran_off: F64) -> Text {
+  "water,volume,cubic_volume\nfell,{fell},{fell * 100.0}\nsoaked,{soaked},{soaked * 100.0}\n"
+    + "added,{added},{added * 100.0}\nstored,{stored},{stored * 100.0}\n"
+    + "ran_off,{ran_off},{ran_off * 100.0}\n"
+}
+
+test "with --soak, even of 0, the balance begins with what fell and what soaked in" with scenarios {
+  with_tool(() => {
+    expect output_of("fill valley.asc --rain 3 --soak 0.5") == soaked_balance(72, 12, 60, 12, 48)
+    expect output_of("fill valley.asc --soak 2 --rain 0.5") == soaked_balance(12, 12, 0, 0, 0)
+    expect output_of("fill valley.asc --pour 1,3,2 --soak 0") == soaked_balance(2, 0, 2, 2, 0)
+  })
+}
+
+test "the soil takes the last --soak's depth once, from all the options together" with scenarios {
+  with_tool(() => {
+    write_file("r.asc", "{header}{"0.25 ".repeat(24)}")
+    options = each("--rain 1 --rain 2", "--rain-grid r.asc --rain 2.75", "--soak 2 --rain 3")
+    expect output_of("fill valley.asc {options} --soak 0.5") == soaked_balance(72, 12, 60, 12, 48)
+  })
+}
+
+test "the flows leave out what soaked in, but still count its cells" with scenarios {
+  with_tool(() => {
+    expect run_command("fill valley.asc --pour 1,1,17 --pour 1,6,0.5 --soak 1 --flows /dev/stdout")
+      == CommandResult {
+        stdout: "{flows_header}added,2,,,,2,0,0\nadded,3,,,,4,16,1600\nadded,off_map,,,,18,0,0\n"
+          + "2,off_map,2,75,15,6,1,100\n3,2,3,55,15,4,3,300\n",
+        stderr: soaked_balance(17.5, 1.5, 16, 15, 1),
+      }
+  })
+}
+
+test "a grid of rain soaks in cell by cell" with scenarios {
+  with_tool(() => {
+    write_file("r.asc", "{header}0.5 0 0 0 0 0 0 3\n0 0.4 1 2.5 -9999 4 1.000001 0\n{dry_row}")
+    expect run_command("fill valley.asc --rain-grid r.asc --soak 1 --depths /dev/stdout")
+      == CommandResult {
+        stdout: "{header}NODATA_value -9999\n{dry_row}0 0 0 1.5 0 0 2 0\n{dry_row}",
+        stderr: "water,volume,cubic_volume\nfell,12.400001,1240.0001\nsoaked,5.9,590\n"
+          + "added,6.500001,650.0001\nstored,3.5,350\nran_off,3.000001,300.0001\n",
+      }
+  })
+}
+
+test "a patched cell soaks like any other, and a missing one doesn't" with scenarios {
+  with_tool(() => {
+    write_ground(2, [
+      "5 5 5 5 5 5 -9999", "5 3 2 3 5 5 5", "5 3 -9999 3 5 5 5", "5 3 3 3 5 5 5", "5 5 5 5 5 5 5",
+    ])
+    expect output_of("fill g.asc --rain 1 --soak 0.25")
+      == "water,volume,cubic_volume\nfell,34,136\nsoaked,8.5,34\n"
+        + "added,25.5,102\nstored,10.5,42\nran_off,15,60\n"
+  })
+}
+
+test "a wrong --soak is refused, and so is too much water that would all soak in" with scenarios {
+  with_tool(() => {
+    for depth in ["-0.5", "0.0000001", "wet"] {
+      ended = run_command("fill valley.asc --depths d --rain 1 --soak {depth}")
+      expect ended.exit_code == 2 and ended.stdout == "" and ended.stderr.contains("--soak")
+    }
+
+    expect run_command("fill valley.asc --depths d --rain 1e12 --soak 1e12")
+      == refused(1, "--rain: that's more water than can be counted")
+    expect read_file("d") is none
+  })
+}

@@ -51,8 +51,11 @@ pub fn write_flows<E>(flows: Flows, placement: Placement, rows: Size, add: fn([u
   }
 }
 
-pub fn balance_table(balance: Balance, cell_size: F64) -> Text {
+pub fn balance_table(balance: Balance, cell_size: F64, shows_soil: Bool) -> Text {
+  soil_rows = "fell,{volume_fields(balance.fell(), cell_size)}\n"
+    + "soaked,{volume_fields(balance.soaked, cell_size)}\n"
   "water,volume,cubic_volume\n"
+    + (if shows_soil { soil_rows } else { "" })
     + "added,{volume_fields(balance.added, cell_size)}\n"
     + "stored,{volume_fields(balance.stored, cell_size)}\n"
     + "ran_off,{volume_fields(balance.ran_off, cell_size)}\n"

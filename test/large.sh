@@ -68,3 +68,10 @@ cmp pools pools2
 stored=$((12012003000000 - $(echo "$at_once" | cut -d ' ' -f3 | millionths)))
 expect_same "$(tail -n +7 depths | millionths)" "$stored"
 expect_same "$(tail -n +2 pools | cut -d, -f7 | millionths)" "$stored"
+
+# Soil that takes 1.5 of a rain of 4.5, in whatever portions, leaves the same as that rain of 3.
+soaked=$(fill rough.asc --rain 0.5 --rain 0.25 --soak 1.5 --rain-grid rain.asc --rain-grid rain.asc \
+  --rain-grid rain.asc --depths depths2 --pools pools2)
+expect_same "$soaked" "18018004.5 6006001.5 $at_once"
+cmp depths depths2
+cmp pools pools2
