@@ -40,20 +40,36 @@ pub type Flood {
   pub readonly terrain: Terrain,
   soil: Soil,
   storage: Storage,
-  // For proofs: all the water that has been added to each cell.
+  // For proofs: the depth that a cell can soak up, and all the water that has fallen on each.
+  soak: ProofOnly<Depth>,
   fallen: ProofOnly<Amounts>,
 }
   claim @storage.depressions == @terrain.depressions and @storage.inflows.size == @terrain.pits.size
 
-  // What has fallen on each cell has gone into the pit that it drains to, if there is one.
-  claim @storage.added.units == @fallen.each.sum()
-  claim has_run_into(@terrain.pit_of, @fallen.each, amounts_of(@storage.inflows).each)
-  claim every method { identical(@terrain, old @terrain) }
+  // Each cell's soil has taken the first of what has fallen on it.
+  claim @fallen.each.size == @terrain.ground.values.size
+  claim every cell, water in @fallen.each {
+    if @terrain.ground.values[cell] is none {
+      water == 0
+    } else {
+      water >= 0 and @soil.room_at(cell) == max(@soak.units - water, 0)
+    }
+  }
+
+  // The rest has gone into the pit that the cell drains to, if there is one.
+  claim @soil.soaked.units + @storage.added.units == @fallen.each.sum() <= Int.max_value()
+  claim @storage.added.units == left_of(@fallen.each, @soak).each.sum()
+  claim has_run_into(
+    @terrain.pit_of,
+    left_of(@fallen.each, @soak).each,
+    amounts_of(@storage.inflows).each,
+  )
+  claim every method { identical(@terrain, old @terrain) and @soak == old @soak }
 
 // Water that's added in portions, in any order and by any of the methods, leaves the same pools,
 // depths, flows and catchments as adding it all at once.
 pub proof fn only_the_totals_matter(one: Flood, other: Flood) {
-  require identical(one.terrain, other.terrain), one.fallen == other.fallen
+  require identical(one.terrain, other.terrain), one.soak == other.soak, one.fallen == other.fallen
   claim one.balance() == other.balance()
   claim if one.survey() returns first and other.survey() returns second { first == second }
   claim if one.flows() returns first and other.flows() returns second { first == second }
@@ -96,11 +112,12 @@ pub proof fn flows_match_the_pools(flood: Flood) {
 // Starts with dry ground. The first `soak` of all the water that falls on a cell soaks in there.
 pub fn Flood.new(take terrain: Terrain, soak: Depth = 0) -> Flood {
   claim result.storage.added == 0 and every water in result.fallen.each { water == 0 }
-  claim identical(result.terrain, terrain)
+  claim identical(result.terrain, terrain) and result.soak == soak
 
   Flood {
     soil: Soil.new(terrain.ground, soak),
     storage: Storage.new(terrain.depressions, terrain.catchments.of_pits.size),
+    soak: proof_only(soak),
     fallen: proof_only(Amounts { each: terrain.pit_of.map(_ => 0) }),
     terrain,
   }
@@ -110,6 +127,11 @@ pub fn Flood.balance(self) -> Balance {
   claim result.added == result.stored + result.ran_off
   claim result.added == @storage.added and result.stored.units == total_held(@storage.layers)
   claim result.stored >= 0 and result.ran_off >= 0
+  claim result.fell().units == @fallen.each.sum() == result.soaked.units + result.added.units
+
+  // Each cell has soaked up its depth, or all that fell on it if that's less.
+  claim result.soaked.units == @fallen.each.sum(water => min(water, @soak.units))
+  claim 0 <= result.soaked <= result.fell()
 
   Balance {
     soaked: @soil.soaked,
@@ -150,9 +172,9 @@ pub fn Flood.flows(self) -> Flows {
 
 // Adds water to one cell.
 pub fn Flood.pour(edit self, cell: Cell, depth: Depth) fails FloodError {
-  claim fails == (@terrain.ground.get(cell) is none or not fits(old @storage, depth.units))
+  claim fails == (@terrain.ground.get(cell) is none or not fits(old @fallen, depth.units))
   claim if succeeds {
-    @storage.added.units == old @storage.added.units + depth.units
+    @fallen.each.sum() == (old @fallen).each.sum() + depth.units
       and @fallen
         == (old @fallen).plus(cell.row * @terrain.ground.columns + cell.column, depth.units)
   }
@@ -168,27 +190,38 @@ pub fn Flood.pour(edit self, cell: Cell, depth: Depth) fails FloodError {
   @fall_on(index, water)
 }
 
-fn Flood.can_take(self, water: Water) -> Bool { @balance().fell().checked_add(water) is not none }
+fn Flood.can_take(self, water: Water) -> Bool {
+  claim result == fits(@fallen, water.units)
+
+  @balance().fell().checked_add(water) is not none
+}
 
 // The soil takes what it can, and the rest runs to the cell's pit.
 fn Flood.fall_on(edit self, index: Size, water: Water) {
+  proved require index < @terrain.ground.values.size and fits(@fallen, water.units)
+  proved require water == 0 or @terrain.ground.values[index] is not none
+  claim @fallen == (old @fallen).plus(index, water.units)
+  claim @fallen.each.sum() == (old @fallen).each.sum() + water.units
+
+  // No cell soaks up more than falls on it, and the soil never takes from a pool.
+  claim 0 <= @soil.soaked.units - old @soil.soaked.units <= water.units
+  claim every id, layer in (old @storage).layers { @storage.layers[id].held >= layer.held }
+  claim terminates
+  claim never panics
+
   left = @soil.soak(index, water)
+  spec earlier = left_of(@fallen.each, @soak)
+  proof more_on_one_cell(@terrain.pit_of, earlier, amounts_of(@storage.inflows), index, left.units)
   @storage.pour(@terrain.depressions, @terrain.pit_of[index], left)
-  proof more_on_one_cell(
-    @terrain.pit_of,
-    @fallen,
-    amounts_of((old @storage).inflows),
-    index,
-    water.units,
-  )
   @fallen = proof_only(@fallen.plus(index, water.units))
+  prove left_of(@fallen.each, @soak) == earlier.plus(index, left.units)
 }
 
 // Adds the same depth of water to every cell that has a height.
 pub fn Flood.rain(edit self, depth: Depth) fails FloodError {
   spec total = depth.units * cells_with_height((old @terrain).ground)
-  claim fails == not fits(old @storage, total)
-  claim if succeeds { @storage.added.units == old @storage.added.units + total }
+  claim fails == not fits(old @fallen, total)
+  claim if succeeds { @fallen.each.sum() == (old @fallen).each.sum() + total }
   claim if succeeds {
     @fallen.each == with_rain(@terrain.ground.values, (old @fallen).each, depth)
   }
@@ -207,7 +240,20 @@ pub fn Flood.rain(edit self, depth: Depth) fails FloodError {
 
   // Until the soil is saturated, the cells of a catchment may each leave a different amount.
   if not @soil.is_saturated() {
+    spec heights = (old @terrain).ground.values
     for index in 0..@terrain.ground.values.size {
+      invariant @fallen.each.sum()
+        == (old @fallen).each.sum()
+          + depth.units * heights[..index].count(height => height is not none)
+      invariant every cell, so_far in @fallen.each {
+        so_far
+          == (old @fallen).each[cell]
+            + if cell < index { rain_on(heights[cell], depth).units } else { 0 }
+      }
+
+      prove heights[..index + 1].count(height => height is not none)
+        <= cells_with_height(@terrain.ground)
+      prove depth.units * heights[..index + 1].count(height => height is not none) <= total
       @fall_on(index, rain_on(@terrain.ground.values[index], depth))
     }
 
@@ -230,8 +276,11 @@ pub fn Flood.rain(edit self, depth: Depth) fails FloodError {
   }
 
   @storage.pour(@terrain.depressions, none, Volume.units(depth.units * catchments.off_map))
+  spec earlier = left_of(@fallen.each, @soak).each
+  proof more_on_every_cell(@terrain.ground.values, @terrain.pit_of, earlier, depth)
   proof more_on_every_cell(@terrain.ground.values, @terrain.pit_of, @fallen.each, depth)
   @fallen = proof_only(Amounts { each: with_rain(@terrain.ground.values, @fallen.each, depth) })
+  prove left_of(@fallen.each, @soak).each == with_rain(@terrain.ground.values, earlier, depth)
 }
 
 // Adds a depth of its own to every cell that has a height. A missing depth adds nothing.
@@ -242,8 +291,8 @@ pub fn Flood.rain_by_cell(edit self, depths: Grid) fails FloodError {
     == (depths.rows == under.rows
       and depths.columns == under.columns
       and is_never_negative(under.values, depths.values, depths.values.size)
-      and fits(old @storage, all))
-  claim if succeeds { @storage.added.units == old @storage.added.units + all }
+      and fits(old @fallen, all))
+  claim if succeeds { @fallen.each.sum() == (old @fallen).each.sum() + all }
   claim if succeeds {
     every cell, water in @fallen.each {
       water
@@ -274,10 +323,8 @@ pub fn Flood.rain_by_cell(edit self, depths: Grid) fails FloodError {
   if not @can_take(total) { fail :too_much_water }
 
   for index in 0..depths.values.size {
-    invariant @storage.added.units
-      == old @storage.added.units + total_rain(under.values, depths.values, index)
-    invariant @storage.added.units == @fallen.each.sum()
-    invariant has_run_into(@terrain.pit_of, @fallen.each, amounts_of(@storage.inflows).each)
+    invariant @fallen.each.sum()
+      == (old @fallen).each.sum() + total_rain(under.values, depths.values, index)
     invariant every cell, so_far in @fallen.each {
       so_far
         == (old @fallen).each[cell]
@@ -318,6 +365,17 @@ spec fn with_rain(heights: [Length?], fallen: [Int], depth: Length) -> [Int] {
     .map(cell => fallen[cell] + if heights[cell] is none { 0 } else { depth.units })
 }
 
+// What the soil leaves of all that has fallen on each cell.
+spec fn left_of(fallen: [Int], soak: Length) -> Amounts {
+  opaque
+
+  claim result.each.size == fallen.size
+  claim every cell, water in fallen { result.each[cell] == max(water - soak.units, 0) }
+  claim result.each.sum() + fallen.sum(water => min(water, soak.units)) == fallen.sum()
+
+  Amounts { each: fallen.map(water => max(water - soak.units, 0)) }
+}
+
 // What has fallen on those of the first `count` cells that drain to a pit.
 spec fn share_of(pit_of: [PitId?], fallen: [Int], pit: Int, count: Int) -> Int {
   if count <= 0 or count > pit_of.size or count > fallen.size { return 0 }
@@ -330,6 +388,6 @@ spec fn has_run_into(pit_of: [PitId?], fallen: [Int], inflows: [Int]) -> Bool {
     and every pit, inflow in inflows { inflow == share_of(pit_of, fallen, pit, pit_of.size) }
 }
 
-spec fn fits(storage: Storage, millionths: Int) -> Bool {
-  storage.added.units + millionths <= Int.max_value()
+spec fn fits(fallen: Amounts, millionths: Int) -> Bool {
+  fallen.each.sum() + millionths <= Int.max_value()
 }
