@@ -28,6 +28,18 @@ map. A depression's cells and capacity include its children's.
 each by a grid of depths. All three can be repeated. If any output is sent to standard output, as by
 `--pools /dev/stdout`, the balance goes to standard error.
 
+With `--soak DEPTH`, the soil takes the first of the water that falls on each cell, up to that depth.
+The balance then begins with all that `fell` and what `soaked` in. `added` is the rest, and the other
+outputs are those of that water alone.
+
+    $ tmp/basins fill examples/valley.asc --rain 3 --soak 0.5
+    water,volume,cubic_volume
+    fell,72,7200
+    soaked,12,1200
+    added,60,6000
+    stored,12,1200
+    ran_off,48,4800
+
 Two more outputs show where each pool's water came from, and where it went.
 
     $ tmp/basins fill examples/valley.asc --rain 1 --pour 1,1,12 --flows tmp/flows.csv --catchments tmp/catchments.asc
@@ -53,7 +65,7 @@ parts that spills out of the pool, even if it has spilled nothing yet.
   into, which can be a dry pit.
 - `outlet_x` and `outlet_y` are the map coordinates of the center of its outlet cell, to 12 digits.
 - `cells` is the area that now feeds it: the cells from which one more millionth would spill from this
-  part, through however many full pools on its way.
+  part, through however many full pools on its way. A cell counts even if its soil could take more.
 - `volume` is all that it has spilled, including water that came from further up.
 
 Both commands first patch the ground's enclosed gaps, as the rules below say, so that one missing
@@ -93,6 +105,10 @@ test "a bowl keeps the water that reaches it" {
 `flood.flows()` and `flood.catchments()` give the other two outputs, at any point in a flood. In the
 flows, a place that's `none` is off the map. `basins.write_grid` writes the catchments as a file.
 
+`Flood.new(terrain, soak: 0.02)` gives the ground a soil that takes that depth. The balance's `soaked`
+is what it has taken, and its `fell()` is that plus `added`. Until every cell's soil is full, each
+`rain` goes over the whole grid.
+
 A terrain takes its grid as it is, so every gap in it drains. To patch the enclosed ones first, write
 `Terrain.new(basins.patch_gaps(ground))`.
 
@@ -105,6 +121,9 @@ A terrain takes its grid as it is, so every gap in it drains. To patch the enclo
   more coarsely than a 32-bit float does, such as -9999999 written as -1e+07, is still read as ground.
 - **Cells** count from row 0, column 0 at the top left, and have eight neighbors. *Reading order* is
   the top row first, and each row from left to right.
+- **Water soaks in** only where it falls, and alike on every cell that has a height, even one that's on
+  the border, patched or under a pool. A cell takes the depth once, from all rains, pours and grids
+  together, so `--rain 1 --rain 2` is still the same as `--rain 3`. Pools lose nothing.
 - **Water runs** down the steepest slope, and across a flat toward the nearest way down.
 - **It leaves the map** from any cell that's on the border or next to a missing height. No rain falls
   on a cell whose height is missing.
@@ -125,8 +144,11 @@ A terrain takes its grid as it is, so every gap in it drains. To patch the enclo
 
 These are proved of the library, for every grid and every series of calls:
 
-- **No water is lost or invented.** What was added equals what's stored plus what ran off. A survey's
-  depths add up to what's stored, and so do its pools' volumes.
+- **No water is lost or invented.** What fell equals what soaked in plus what was added, and what was
+  added equals what's stored plus what ran off. A survey's depths add up to what's stored, and so do
+  its pools' volumes.
+- **No cell soaks up more than fell on it.** Each takes the soak's depth, or all that fell on it if
+  that's less, and just the rest goes where the cell drains. The soil takes nothing from a pool.
 - **Water finds an end.** From each cell it steps from neighbor to neighbor, never uphill and never in
   a circle, until it leaves the map at an edge or reaches a pit. It never stops on a slope, or on a
   flat that has a way down ([routes.stet](src/routes.stet)).
@@ -148,12 +170,12 @@ These are proved of the library, for every grid and every series of calls:
   a lower pool, so they never lead in a circle ([flows.stet](src/flows.stet)).
 - **The catchments name the pool that each cell drains into,** as the survey does, or else its dry pit,
   or -1 if it drains off the map ([places.stet](src/places.stet)).
-- **Portions give the same result as one dose.** Two floods of a terrain that have had the same total
-  on each cell have the same balance, pools, depths, flows and catchments, in whatever order and by
-  whichever calls it was added ([portions.stet](src/portions.stet)).
-- **Water is added exactly, or refused with no change.** It's refused just when the total would be too
-  large to count, a pour's cell has no height or is outside the grid, or a grid of rain is the wrong
-  size or has a negative depth over a height. Adding water always ends, and never panics.
+- **Portions give the same result as one dose.** Two floods with the same terrain and soak that have
+  had the same total on each cell have the same balance, pools, depths, flows and catchments, in
+  whatever order and by whichever calls it was added ([portions.stet](src/portions.stet)).
+- **Water is added exactly, or refused with no change.** It's refused just when the total that fell
+  would be too large to count, a pour's cell has no height or is outside the grid, or a grid of rain is
+  the wrong size or has a negative depth over a height. Adding water always ends, and never panics.
 - **A terrain is refused** if a height is beyond a billion. Otherwise it's only refused if the number
   of cells times the range of the heights is too large to count.
 - **Patching leaves no enclosed gap, and changes no other cell.** Each patched cell has the lowest

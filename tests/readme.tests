@@ -18,6 +18,14 @@ test "a bowl keeps the water that reaches it" {
   expect flood.flows().additions[0] == basins.Addition { to: 0, cell_count: 2, volume: 3 }
 }
 
+test "the soil takes the first of the rain" {
+  ground = Grid { rows: 3, columns: 4, values: [9, 9, 9, 9, 9, 1, 2, 4, 9, 9, 9, 9] }
+  var flood = Flood.new(Terrain.new(ground), soak: 0.02)
+  flood.rain(0.05)
+  expect flood.balance() == Balance { soaked: 0.24, added: 0.36, stored: 0.06, ran_off: 0.3 }
+  expect flood.balance().fell() == 0.6
+}
+
 test "a grid file is read, and its depths are written" {
   header = "ncols 3\nnrows 3\nxllcorner 0\nyllcorner 0\ncellsize 1\nNODATA_value -9999\n"
   raster = basins.parse_grid("{header}5 5 5\n5 1 5\n5 5 5\n")
