@@ -196,10 +196,12 @@ fn Flood.can_take(self, water: Water) -> Bool {
   @balance().fell().checked_add(water) is not none
 }
 
-// The soil takes what it can, and the rest runs to the cell's pit.
-fn Flood.fall_on(edit self, index: Size, water: Water) {
+// The soil takes what it can, and the rest runs to the cell's pit. A caller that knows the soil is
+// saturated can say so, to save looking at it.
+fn Flood.fall_on(edit self, index: Size, water: Water, is_saturated: Bool = false) {
   proved require index < @terrain.ground.values.size and fits(@fallen, water.units)
   proved require water == 0 or @terrain.ground.values[index] is not none
+  proved require not is_saturated or @soil.room_at(index) == 0
   claim @fallen == (old @fallen).plus(index, water.units)
   claim @fallen.each.sum() == (old @fallen).each.sum() + water.units
 
@@ -209,7 +211,7 @@ fn Flood.fall_on(edit self, index: Size, water: Water) {
   claim terminates
   claim never panics
 
-  left = @soil.soak(index, water)
+  left = if is_saturated { water } else { @soil.soak(index, water) }
   spec earlier = left_of(@fallen.each, @soak)
   proof more_on_one_cell(@terrain.pit_of, earlier, amounts_of(@storage.inflows), index, left.units)
   @storage.pour(@terrain.depressions, @terrain.pit_of[index], left)
@@ -322,17 +324,38 @@ pub fn Flood.rain_by_cell(edit self, depths: Grid) fails FloodError {
 
   if not @can_take(total) { fail :too_much_water }
 
-  for index in 0..depths.values.size {
-    invariant @fallen.each.sum()
-      == (old @fallen).each.sum() + total_rain(under.values, depths.values, index)
+  // Each call gets its own copy of the loop, so paved ground spends no time on soil.
+  if @soil.is_saturated() {
+    @fall_on_each(depths.values, is_saturated: true)
+  } else {
+    @fall_on_each(depths.values, is_saturated: false)
+  }
+}
+
+inline fn Flood.fall_on_each(edit self, depths: [Length?], is_saturated: Bool) {
+  spec heights = (old @terrain).ground.values
+  spec all = total_rain(heights, depths, depths.size)
+  proved require depths.size == heights.size and is_never_negative(heights, depths, depths.size)
+  proved require fits(@fallen, all)
+  proved require not is_saturated or every cell: Int { @soil.room_at(cell) == 0 }
+  claim @fallen.each.sum() == (old @fallen).each.sum() + all
+  claim every cell, water in @fallen.each {
+    water == (old @fallen).each[cell] + rain_on(heights[cell], depths[cell]).units
+  }
+
+  claim terminates
+  claim never panics
+
+  for index in 0..depths.size {
+    invariant @fallen.each.sum() == (old @fallen).each.sum() + total_rain(heights, depths, index)
     invariant every cell, so_far in @fallen.each {
       so_far
         == (old @fallen).each[cell]
-          + if cell < index { rain_on(under.values[cell], depths.values[cell]).units } else { 0 }
+          + if cell < index { rain_on(heights[cell], depths[cell]).units } else { 0 }
     }
 
-    proof rain_only_grows(under.values, depths.values, index + 1, depths.values.size)
-    @fall_on(index, rain_on(@terrain.ground.values[index], depths.values[index]))
+    proof rain_only_grows(heights, depths, index + 1, depths.size)
+    @fall_on(index, rain_on(@terrain.ground.values[index], depths[index]), is_saturated)
   }
 }
 
