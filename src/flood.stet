@@ -347,6 +347,7 @@ inline fn Flood.fall_on_each(edit self, depths: [Length?], is_saturated: Bool) {
   claim never panics
 
   for index in 0..depths.size {
+    // What has fallen so far is a part of `all`, so the next cell's water fits too.
     invariant @fallen.each.sum() == (old @fallen).each.sum() + total_rain(heights, depths, index)
     invariant every cell, so_far in @fallen.each {
       so_far
