@@ -142,26 +142,29 @@ A terrain takes its grid as it is, so every gap in it drains. To patch the enclo
 
 ## What's proved and what's tested
 
-These are proved of the library, for every grid and every series of calls:
+These are proved of the library, for every grid and every series of calls. A *pit* is a cell or a level
+area with no way down, and a *survey* is the pools and the depths.
 
 - **No water is lost or invented.** What fell equals what soaked in plus what was added, and what was
   added equals what's stored plus what ran off. A survey's depths add up to what's stored, and so do
   its pools' volumes.
-- **No cell soaks up more than fell on it.** Each takes the soak's depth, or all that fell on it if
-  that's less, and just the rest goes where the cell drains. The soil takes nothing from a pool.
+- **No cell soaks up more than fell on it.** Each takes the `soak` depth, or all that fell on it if
+  that's less, and the rest runs to where the cell drains. The soil takes nothing from a pool.
 - **Water finds an end.** From each cell it steps from neighbor to neighbor, never uphill and never in
   a circle, until it leaves the map at an edge or reaches a pit. It never stops on a slope, or on a
   flat that has a way down ([routes.stet](src/routes.stet)).
-- **A depression's rim is the lowest way out of its catchment,** and it spills where such a way leads.
-  That's into the one that it merges with, which has the same rim, or else into one that can't fill as
-  high, or off the map. Its capacity and cell count are those of the ground below its rim
+- **A depression's rim is the lowest way out** of the ground that drains into it, and it spills over
+  such a way. If it merges, it spills into the depression that it merges with, which has the same rim.
+  If not, it spills into one that can't fill as high, or off the map. Its capacity and cell count are
+  those of the ground below its rim
   ([nesting.stet](src/nesting.stet), [outlets.stet](src/outlets.stet), [volumes.stet](src/volumes.stet)).
 - **Water fills, then spills, then merges,** just as in the plain model in
   [spilling.stet](src/spilling.stet). None leaves a depression that still has room, a parent holds none
   until both its children are full, and they're then one pool. Overflow never circles, and adding
   water never takes any from a depression.
-- **Every pool is level** to a millionth, no higher than its rim, and marked full just when it's at
-  its rim. It has its own depressions' water, and its depths add up to that. Other cells are dry.
+- **Every pool is level** to a millionth, no higher than its rim, and marked full exactly when it's at
+  its rim. Its volume is the water in its own depressions, and its depths add up to that. Cells outside
+  the pools are dry.
 - **Full pools that share a rim are never listed apart,** and no others are joined. No depression is
   part of two pools ([rims.stet](src/rims.stet)).
 - **The flows balance.** The flows into a pool less the flows out of it are exactly its volume. Those
@@ -173,11 +176,13 @@ These are proved of the library, for every grid and every series of calls:
 - **Portions give the same result as one dose.** Two floods with the same terrain and soak that have
   had the same total on each cell have the same balance, pools, depths, flows and catchments, in
   whatever order and by whichever calls it was added ([portions.stet](src/portions.stet)).
-- **Water is added exactly, or refused with no change.** It's refused just when the total that fell
-  would be too large to count, a pour's cell has no height or is outside the grid, or a grid of rain is
-  the wrong size or has a negative depth over a height. Adding water always ends, and never panics.
-- **A terrain is refused** if a height is beyond a billion. Otherwise it's only refused if the number
-  of cells times the range of the heights is too large to count.
+- **Water is added exactly, or refused with no change.** Adding it always ends, and never panics. It's
+  refused in these cases and no others:
+  - the total that fell would pass about 9.2 trillion, which is the most that can be counted
+  - a pour's cell has no height, or is outside the grid
+  - a grid of rain is the wrong size, or has a negative depth on a cell that has a height
+- **A terrain is refused** if a height is more than a billion from 0. Otherwise it can only be refused
+  if the number of cells times the range of the heights is over about 9.2 trillion.
 - **Patching leaves no enclosed gap, and changes no other cell.** Each patched cell has the lowest
   height that's next to its gap ([patches.stet](src/patches.stet)).
 - **A grid that's read has a finite place on the map.** Its cell size is at most a trillion, and its
@@ -186,23 +191,26 @@ These are proved of the library, for every grid and every series of calls:
 Of the command, it's proved only that no file is written if it refuses a grid or some water as
 unusable, which is exit code 1.
 
-**Where the proofs stop.** Patching, making a terrain, taking a survey and finding the flows or the
-catchments are proved to end. They and starting a flood aren't proved never to panic: some indexes,
-sums and lookups of heights are checked as they run, as is that the parts of pools can be put in order
-from upstream down. What's proved is about the calls that return. The proofs assume the claims of
-Stet's own libraries, and that memory doesn't run out.
+**Where the proofs stop.**
+- Only adding water is proved never to panic. The other calls make some checks as they run, and what's
+  proved of them holds when they return. Patching, making a terrain, taking a survey and finding the
+  flows or the catchments are proved to end.
+- The proofs start from valid arguments. A negative depth for `rain`, `pour` or `soak`, or a `Grid` with
+  the wrong number of values, panics in your own code, where `catch` doesn't see it. So check those first.
+- The proofs assume the claims of Stet's own libraries, and that memory doesn't run out.
 
 **Only tested:**
-- which way water takes when it has a choice: the steepest slope, the nearest way off a flat, and the
-  tie rule, including which cells get a pool's spare millionths
+- which way water takes when it has a choice, and so which pit it reaches: the steepest slope, the
+  nearest way off a flat, and the tie rule, including which cells get a pool's spare millionths
 - that two level areas at one height which don't touch are separate pits
 - which cells are reported as a depression's outlet and its lowest, a pool's count of cells, and which
   of its parts it's listed under
 - which rows the flows have and their order, and each row's own places, part, outlet, cells and volume,
   beyond the balance above
-- whether a terrain with such a vast range is refused, and which reason refused water is given
-- the file formats, the tables, and the rest of the command, including that two outputs which are one
-  file are refused and leave it as it was, and that each output is saved whole or not at all
+- whether a terrain beyond that 9.2 trillion is refused, and which reason is given for refusing water
+- that a grid file's values are read and written correctly, including which of them are missing
+- the rest of the command: its options, its tables and their cubic volumes, that two outputs which are
+  one file are refused and leave it as it was, and that each output is saved whole or not at all
 
 Random landscapes are compared with a separate model that has no hierarchy. They range from a few
 millionths high, full of ties and flats, to the whole range of heights. The model notes every spill, and
