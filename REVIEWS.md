@@ -43,3 +43,61 @@ These gaps were tried too, and are as README.md and NOTES.md say. Earlier ticket
 three: a patch can cut a notch that drains a lake, a marker of -9999999 written as -1e+07 is a deep pit,
 and new depths stay if the pools can't be saved. The depths of a grid whose center is at the very limit
 can't be read back.
+
+## 2027-01-07, a second look at the same code (6cb75c8)
+
+**One small bug: a usable grid is refused.** No wrong answer, lost file or panic was found.
+
+### Bug: a grid is refused if its marker for gaps is the lowest 64-bit float, to 15 or 16 digits
+The input is `basins fill g.asc --rain 1`, with this as g.asc:
+
+    ncols 4
+    nrows 3
+    xllcorner 0
+    yllcorner 0
+    cellsize 1
+    NODATA_value -1.79769313486232e+308
+    9 9 9 9
+    9 1 9 9
+    9 9 9 -1.79769313486232e+308
+
+- **The right answer** is 11 added, 1 stored and 10 run off. README.md says that a value is missing if
+  it's the header's `NODATA_value`, and no rule limits that marker's size. This one is the lowest 64-bit
+  float as `%.15g` prints it. The same marker written as `-1.79769313486e+308` gives the right answer.
+- **The program** says `g.asc:6:14: expected a number`, with exit code 1. So does `depressions`, and
+  such a header is refused even if no cell is missing.
+- With `-1.7976931348623157e+308` in the header, the last cell is refused instead, at 9:7. NOTES.md says
+  that the two only have to agree to five digits. `-1.797693134862316e+308` is refused there too.
+
+### What was tried
+- 44 pairs of a header's marker and a cell's value, odd encodings and line ends, and extreme cell sizes.
+- 300 random grids of up to 130 by 130. Each was moved to both ends of the range of heights, framed
+  with gaps, set beside a copy of itself, and given its own depths as rain, with no change in its depths.
+  When full, each matched a separate priority-flood fill.
+- Numbers of 20 digits and more, grids of one to three rows or columns, and millions of pits in a
+  crater, on a dome and in nested rows. None took over 16 s. A 4.9 GB file of 196 million cells took 61 s
+  and 7 GB, and its pools added up to what was stored.
+- 60,000 each of `--pour`, `--rain` and `--rain-grid` on a small grid, in under a second. Full and closed
+  standard streams, names that aren't UTF-8, chains of links, and four runs saving to one file at once.
+- From another project: `stet prove deps`, copies of a flood, 32 floods in tasks on one terrain, and all
+  the outputs after each of 50 rains.
+- Without `--soak`, 16 million cells give the same four outputs as before it was added, in about the
+  same time.
+
+### For the owner to decide
+These follow on from the five above, and aren't counted as bugs.
+
+6. **Should the command warn of a marker that the header doesn't give?** In a walled row of
+   `9 1 -32768 1 9` with no `NODATA_value`, the gap is read as a pit. It stores 300 of `--rain 100`,
+   where the same row with -9999 stores 24.
+7. **Should it warn of cells that are measured in degrees?** With `cellsize 0.000277777777778` and
+   heights in meters, examples/valley.asc stores a `cubic_volume` of 4.6e-07 of `--rain 1`. README.md says
+   that the units have to match, but the command says nothing.
+8. **Should a grid of rain with more than six decimal places be rounded in silence?** 288 grids of
+   0.0000004 add nothing, though they come to 0.000115 on each cell. `--rain` refuses such a depth.
+9. **Should an output that's given twice be refused?** `--pools a.csv --pools b.csv` ends with exit
+   code 0, and leaves an old a.csv as it was, where it could be taken for this run's.
+10. **Should a lost balance always give exit code 3?** It does with `> /dev/full`. But with
+    `--pools /dev/stdout 2> /dev/full`, the balance is lost and the exit code is 0.
+11. **Should the library be able to save heights?** `write_grid` is meant for depths and catchments, but
+    it's the only way to save patched ground. It writes a real height of -9999 just as it does a missing one.
