@@ -461,3 +461,17 @@ test "a wrong --soak is refused, and so is too much water that would all soak in
     expect read_file("d") is none
   })
 }
+
+test "a grid whose header has its two sizes swapped is refused" with scenarios {
+  with_tool(() => {
+    swapped = "ncols and nrows look swapped: the values are on"
+    write_file("g.asc", valley.replace("ncols 8\nnrows 3", "ncols 3\nnrows 8"))
+    expect run_command(each("fill g.asc --rain 5", "depressions g.asc"))
+      == refused(1, "g.asc:6:1: {swapped} 3 lines of 8, not 8 lines of 3")
+
+    rain = "{header}{"0 1 0\n".repeat(4)}\n{"0 2 0\n".repeat(4)}\n"
+    write_file("r.asc", rain.replace("\n", "\r\n"))
+    expect run_command("fill valley.asc --rain-grid r.asc")
+      == refused(1, "r.asc:6:1: {swapped} 8 lines of 3, not 3 lines of 8")
+  })
+}
