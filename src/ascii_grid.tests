@@ -119,3 +119,36 @@ test "a corner, center or cell size is refused by name just when it's beyond a t
     expect problem.contains("{key} must be")
   }
 }
+
+// Every way to put `count` values on lines, as the number that's on each line.
+fn layouts(count: Size) -> List<List<Size>> {
+  if count == 0 { return [[]] }
+  var all = List<List<Size>>()
+  for first in 1..=count {
+    for rest in layouts(count - first) { all.push([first] + rest) }
+  }
+
+  all
+}
+
+test "any layout is read in order, unless it has the shape of the header's sizes swapped" {
+  (rows, columns) = each((1, 1), (1, 3), (3, 1), (2, 2), (2, 3), (3, 2), (2, 4), (4, 2), (3, 3))
+  line_end = each("\n", "\r\n", "\r", " \n\t\n\n ")
+  (after_header, last_end) = (each(" ", line_end), each("", line_end))
+  header = "ncols {columns} nrows {rows} xllcorner 0 yllcorner 0 cellsize 1{after_header}"
+  values = List<Length?>.filled_by(rows * columns, index => Length(index))
+  for layout in layouts(values.size) {
+    var next = 0, lines = List<Text>()
+    for count in layout {
+      lines.push(List.filled_by(count, at => "{next + at}").join(" "))
+      next += count
+    }
+
+    text = "{header}{lines.join(line_end)}{last_end}"
+    if rows != columns and layout.size == columns and layout.all(count => count == rows) {
+      expect problem_with(text).contains("ncols and nrows")
+    } else {
+      expect parse(text).grid == Grid { rows, columns, values }
+    }
+  }
+}
