@@ -32,6 +32,7 @@
   far one of the two would. If several neighbors would do, the tie rule picks one, whatever the slope.
 - A level area with no way down is one pit, and its lowest cell is its first in reading order.
 - A grid file needs `ncols`, `nrows`, `cellsize` and its corner or center. Cells have to be square.
+  Its lines may end in LF, CR LF or CR.
 - The corner or center, and the cell size, have to be within a trillion of 0, in a grid of rain too.
   That's tested on the header's own numbers. So a center at the very limit is accepted, though the
   depths are then saved with a corner beyond it, and can't be read back.

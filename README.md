@@ -117,6 +117,10 @@ A terrain takes its grid as it is, so every gap in it drains. To patch the enclo
 - **Numbers** are exact decimals with six places, and a file's values are rounded to that. A *volume*
   is a depth on one cell. The command also multiplies it by a cell's area, to 12 digits, which gives
   cubic units if the cell size is in the same unit as the heights.
+- **A file's rows may be wrapped** over lines in any way but one. If `ncols` and `nrows` differ, and the
+  values stand on exactly `ncols` lines with `nrows` on each, the two are taken to be swapped and the
+  grid is refused. Blank lines don't count. So rows that are wrapped to just that shape are refused too.
+  A file that's cut inside its last number isn't noticed.
 - **A value is missing** if it's `nan` or the header's `NODATA_value`. A marker that the cells round
   more coarsely than a 32-bit float does, such as -9999999 written as -1e+07, is still read as ground.
 - **Cells** count from row 0, column 0 at the top left, and have eight neighbors. *Reading order* is
@@ -208,7 +212,8 @@ unusable, which is exit code 1.
 - which rows the flows have and their order, and each row's own places, part, outlet, cells and volume,
   beyond the balance above
 - whether a terrain beyond that 9.2 trillion is refused, and which reason is given for refusing water
-- that a grid file's values are read and written correctly, including which of them are missing
+- that a grid file's values are read and written correctly, including which of them are missing, and
+  that swapped sizes are refused
 - the rest of the command: its options, its tables and their cubic volumes, that two outputs which are
   one file are refused and leave it as it was, and that each output is saved whole or not at all
 

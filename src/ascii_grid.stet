@@ -23,6 +23,7 @@ const largest_value = 1_000_000_000
 const largest_distance = 1_000_000_000_000
 
 const spaces = ascii_set(" \t\r\n")
+const line_ends = ascii_set("\r\n")
 
 type Key = ncols | nrows | xllcorner | xllcenter | yllcorner | yllcenter | cellsize | nodata_value
 
@@ -39,6 +40,7 @@ pub fn parse(text: Str) -> Raster fails scan.ParseError {
   rows = header.count(:nrows, input)
   placement = header.placement(input)
   no_data = header.numbers.get(:nodata_value) else F64(default_no_data)
+  at_values = copy input
 
   // The list grows as it's read, so that a wrong header can't use up the memory.
   var values = List<Length?>()
@@ -56,7 +58,30 @@ pub fn parse(text: Str) -> Raster fails scan.ParseError {
     fail input.error("expected {rows} by {columns} values, but found more")
   }
 
+  // Rows may be wrapped in any other way, but this shape is more likely a mistake in the header.
+  if rows != columns and has_on_each_line(at_values, rows) {
+    shapes = "{columns.with_noun("line", "lines")} of {rows}, "
+      + "not {rows.with_noun("line", "lines")} of {columns}"
+    fail at_values.error("ncols and nrows look swapped: the values are on {shapes}")
+  }
+
   Raster { placement, grid: Grid { rows, columns, values } }
+}
+
+// Whether each line that isn't blank has `count` words, from the word that `input` is at. It stops
+// at the first word that shows otherwise, so it reads little of a usual file.
+fn has_on_each_line(take input: scan.Scanner, count: Size) -> Bool {
+  while not input.is_at_end() {
+    for word in 1..=count {
+      _ = input.eat_until_one_of(spaces)
+      end = input.offset()
+      ends_line =
+        input.skip_to_token() is none or input.text_since(end).find_in(line_ends) is not none
+      if ends_line != (word == count) { return false }
+    }
+  }
+
+  true
 }
 
 fn read_header(edit input: scan.Scanner) -> Header {
