@@ -475,3 +475,30 @@ test "a grid whose header has its two sizes swapped is refused" with scenarios {
       == refused(1, "r.asc:6:1: {swapped} 8 lines of 3, not 3 lines of 8")
   })
 }
+
+test "the lowest and highest 64-bit floats mark gaps, even when rounded outward" with scenarios {
+  with_tool(() => {
+    lowest = "-1.79769313486232e+308"
+    bowl = "ncols 4 nrows 3 xllcorner 0 yllcorner 0 cellsize 1\nNODATA_value"
+    heights = "9 9 9 9\n9 1 9 9\n9 9 9 {lowest}\n"
+    write_file("g.asc", "{bowl} {each(lowest, "-1.7976931348623157e+308")}\n{heights}")
+    expect output_of("fill g.asc --rain 1")
+      == "water,volume,cubic_volume\nadded,11,11\nstored,1,1\nran_off,10,10\n"
+
+    write_file("g.asc", "{bowl} -9999\n{heights}")
+    expect run_command("depressions g.asc")
+      == refused(1, "g.asc:5:7: a value must be within 1,000,000,000 of 0")
+
+    strip = "ncols 5 nrows 3 xllcorner 0 yllcorner 0 cellsize 2\nNODATA_value"
+    write_file(
+      "g.asc",
+      "{strip} -1.7976931348623157e+308\n6 6 6 6 6\n6 2 -1.797693134862316e+308 3 6\n6 6 6 6 6\n",
+    )
+    write_file(
+      "r.asc",
+      "{strip} 1.79769313486232e+308\n1 0 0 0 1.7977e+308\n0 1.7977e+308 3 1.5 0\n0 0 0 0 0\n",
+    )
+    expect output_of("fill g.asc --rain-grid r.asc")
+      == "water,volume,cubic_volume\nadded,5.5,22\nstored,4.5,18\nran_off,1,4\n"
+  })
+}
