@@ -152,3 +152,40 @@ test "any layout is read in order, unless it has the shape of the header's sizes
     }
   }
 }
+
+// Exponents that reach past both ends of the range of floats.
+type Exponent = Int where -400 <= it <= 400
+
+test "a cell that holds the header's marker is missing, however large that is" (
+  digits: Int,
+  exponent: Exponent,
+) {
+  marker = "{digits}{each("e{exponent}", "E+99999999999999999999", "0".repeat(400))}"
+  expect values_of("{two_cells}nodata_value {marker}\n{marker} {marker}") == [none, none]
+}
+
+type Beyond = Int where 309 <= it
+
+test "a number beyond the range of floats is read as the nearest one, wherever it is" (
+  exponent: Beyond,
+) {
+  sign = each("", "+", "-")
+  beyond = "{sign}{each("1e{exponent}", "1.797693134862316e308")}"
+  file = "ncols 3 nrows 1 xllcorner 0 yllcenter 0 cellsize 1 nodata_value {sign}1.79769e308 "
+    + "1 2 {each("3", "1.7977e308", "-1.7977e308", "1.7976e308", "inf")}"
+
+  // With a word on each line, a problem is at the same position however long a number is.
+  var words = file.words().map(word => "{word}")
+  at = each(1, 3, 5, 7, 9, 11, 12)
+  words[at] = "{sign}{F64.max_value()}"
+  nearest = words.join("\n")
+  words[at] = beyond
+  expect problem_with(words.join("\n")) == problem_with(nearest)
+  if problem_with(nearest) == "none" { expect parse(words.join("\n")) == parse(nearest) }
+}
+
+test "a number is still refused if it only begins like one that's beyond the range" {
+  for word in ["1e999x", "-1e999.5", "0x1p9999"] {
+    expect problem_with("{two_cells}1 {word}") == "2:3 expected a number"
+  }
+}
