@@ -23,6 +23,7 @@
    what was added, and those to `off_map` to what ran off.
 9. No flow is negative, none leaves a pool that isn't full, and flows never lead in a circle.
 10. No cell soaks up more than fell on it.
+11. A cell that holds the header's marker is missing, however large that marker is.
 
 ## Other rules that a user would notice
 - Where three or more depressions meet at one height, they merge two at a time in the tie rule's
@@ -38,6 +39,7 @@
   depths are then saved with a corner beyond it, and can't be read back.
 - A value is missing if it's `nan` or the header's `NODATA_value`, which is -9999 unless given. The
   two are compared as 32-bit floats, or to five digits if the value is beyond a billion.
+- In a grid file, a number beyond the range of 64-bit floats counts as the nearest one in that range.
 - Heights, and any values in a file, have to be within a billion of 0. A depression's capacity and the
   total water that fell have to be under about 9.2 trillion. Anything larger is refused.
 - Water is never taken away: a negative depth is refused. On the command line, so is a depth with more

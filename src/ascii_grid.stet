@@ -149,9 +149,13 @@ fn read_number(edit input: scan.Scanner) -> F64 {
   _ = input.skip_to_token()
   start = input.offset()
   word = input.eat_until_one_of(spaces)
-  word.to_float()
-    else word.bytes.to_inf_or_nan()
-    else fail input.error_at(start, "expected a number")
+  word.parse_float() catch e {
+    match e {
+      // The lowest float is a common marker, and rounding it to 15 digits takes it out of range.
+      :too_large => if word.starts_with("-") { -F64.max_value() } else { F64.max_value() }
+      :malformed => word.bytes.to_inf_or_nan() else fail input.error_at(start, "expected a number")
+    }
+  }
 }
 
 fn read_value(edit input: scan.Scanner, no_data: F64) -> Length? {
