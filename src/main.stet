@@ -137,6 +137,9 @@ fn fill(ground: cli.File, options: Fill) fails Failure {
 }
 
 fn add_water(edit flood: Flood, placement: Placement, options: Fill) fails Failure {
+  // A rain may go over the whole grid, so the time mustn't grow with the number of --rain options.
+  claim Flood.rain.calls.size <= 1
+
   for depth in options.rain {
     flood.rain(depth) catch e { fail :bad_data("--rain: {e}") }
   }

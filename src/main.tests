@@ -502,3 +502,49 @@ test "the lowest and highest 64-bit floats mark gaps, even when rounded outward"
       == "water,volume,cubic_volume\nadded,5.5,22\nstored,4.5,18\nran_off,1,4\n"
   })
 }
+
+test "rains add up, whatever comes between them and however the rows are wrapped" with scenarios {
+  with_tool(() => {
+    write_file("g.asc", "{header}9 9 9\n9 9 9\n9 9\n8 2 5\n1 3 6\n2 4\n9 9 9\n9 9 9\n9 9\n")
+    water = "--rain 0 --rain 0.2 --rain 0 --pour 1,1,4 --rain 0.4 --rain 0.4"
+    expect output_of("fill g.asc {water} --soak 0.5") == soaked_balance(28, 12, 16, 7, 9)
+  })
+}
+
+// Two or three of the large depths come to just what can be counted, or just more, on some grid.
+table Shower | depth: Depth {
+  dry        | 0
+  drop       | 0.000001
+  storm      | 3
+  third      | 1_024_819_115_206.086200
+  half       | 4_611_686_018_427.387903
+  everything | 9_223_372_036_854.775807
+}
+
+type Showers = List<Shower> where it.size <= 5
+
+test "rains give the balance or the refusal that they would one at a time" (showers: Showers)
+    with scenarios {
+  with_tool(() => {
+    heights = each(
+      "nan nan nan nan nan nan nan nan nan",
+      "nan nan nan nan nan nan nan nan 1",
+      "5 5 5 5 1 5 5 5 5",
+    )
+    ground = "ncols 3 nrows 3 xllcorner 0 yllcorner 0 cellsize 1 {heights}"
+    write_file("g.asc", ground)
+    soak: Depth = each(0, 4)
+    rains = showers.map(shower => "--rain {shower.depth}").join(" ")
+    ended = run_command("fill g.asc --soak {soak} {rains}")
+
+    var flood = Flood.new(Terrain.new(ascii_grid.parse(ground).grid), soak)
+    for shower in showers {
+      flood.rain(shower.depth) catch e {
+        expect ended == refused(1, "--rain: {e}")
+        return
+      }
+    }
+
+    expect ended == CommandResult { stdout: report.balance_table(flood.balance(), 1.0, true) }
+  })
+}
