@@ -75,6 +75,7 @@ rain is never patched.
 The exit code is 1 for a grid or water that can't be used, 2 for a wrong argument or a file that
 can't be read, and 3 if output couldn't be saved. A grid of 4,000 by 4,000 cells takes 2 to 15
 seconds, and 0.4 to 2 GB. With four million pools and all four outputs, it takes 20 to 30 seconds.
+Any number of `--rain` options take about as long as one.
 
 ## The library
 

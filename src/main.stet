@@ -4,11 +4,11 @@ import file_details
 import io
 import system
 import ./ascii_grid { Placement, Raster }
-import ./flood { Flood }
+import ./flood { Flood, FloodError }
 import ./gaps { patch_gaps }
 import ./grid { Cell }
 import ./report
-import ./terrain { Terrain }
+import ./terrain { Terrain, cells_with_height }
 import ./units { Depth, Length }
 
 // Finds where water ponds on a grid of heights, in the ESRI ASCII format.
@@ -140,10 +140,7 @@ fn add_water(edit flood: Flood, placement: Placement, options: Fill) fails Failu
   // A rain may go over the whole grid, so the time mustn't grow with the number of --rain options.
   claim Flood.rain.calls.size <= 1
 
-  for depth in options.rain {
-    flood.rain(depth) catch e { fail :bad_data("--rain: {e}") }
-  }
-
+  rain_all_at_once(edit flood, options.rain) catch e { fail :bad_data("--rain: {e}") }
   for pour in options.pour {
     flood.pour(pour.cell, pour.depth) catch e { fail :bad_data("--pour: {e}") }
   }
@@ -156,6 +153,21 @@ fn add_water(edit flood: Flood, placement: Placement, options: Fill) fails Failu
 
     flood.rain_by_cell(rain.grid) catch e { fail :bad_data("{file.text()}: {e}") }
   }
+}
+
+// Portions give the same result as one dose, so this is the same as each rain in turn.
+fn rain_all_at_once(edit flood: Flood, depths: [Depth]) fails FloodError {
+  spec water = depths.sum(depth => depth.units) * cells_with_height((old flood).terrain.ground)
+  spec fell = (old flood).balance().fell().units + water
+  claim fails == (fell > Int.max_value())
+  claim if succeeds { flood.balance().fell().units == fell }
+
+  // Where no cell has a height, no water falls, even if the depths are too large to add up.
+  if flood.terrain.ground.values.all(height => height is none) { return }
+
+  var total: Depth = 0
+  for depth in depths { total = total.checked_add(depth) else fail :too_much_water }
+  if total > 0 { flood.rain(total) }
 }
 
 fn save_survey(flood: Flood, placement: Placement, options: Fill) fails Failure {
