@@ -548,3 +548,13 @@ test "rains give the balance or the refusal that they would one at a time" (show
     expect ended == CommandResult { stdout: report.balance_table(flood.balance(), 1.0, true) }
   })
 }
+
+test "outputs on both standard streams are refused, as the balance would spoil one" with scenarios {
+  with_tool(() => {
+    nowhere = "/dev/stdout is standard output and /dev/stderr is standard error"
+    expect run_command(
+      "fill valley.asc --rain 5 --depths d --pools /dev/stdout --flows /dev/stderr"
+    ) == refused(2, "the balance has nowhere to go: {nowhere}")
+    expect read_file("d") is none
+  })
+}

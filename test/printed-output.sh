@@ -30,3 +30,7 @@ for option in --depths --pools --flows --catchments; do
     expect_apart "$option $name, into a file,"
   done
 done
+
+code=0
+fill --pools /dev/stdout > printed 2> /dev/full || code=$?
+[ $code = 3 ] || { echo "the balance was lost, with exit code $code"; exit 1; }
