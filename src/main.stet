@@ -3,6 +3,7 @@ import cli
 import file_details
 import io
 import system
+import unix { Stderr }
 import ./ascii_grid { Placement, Raster }
 import ./flood { Flood, FloodError }
 import ./gaps { patch_gaps }
@@ -105,6 +106,8 @@ fn Fill.outputs(self) -> List<cli.File> {
 }
 
 fn fill(ground: cli.File, options: Fill) fails Failure {
+  claim if succeeds { print_balance returned _ }
+
   (inputs, outputs) = ([ground] + options.rain_grid, options.outputs())
   for at, output in outputs {
     for input in inputs { check_apart(output, input) }
@@ -132,7 +135,15 @@ fn fill(ground: cli.File, options: Fill) fails Failure {
   }
 
   balance = report.balance_table(flood.balance(), placement.cell_size, options.soak is not none)
-  if is_stdout_taken { return io.print_error(balance.trim_end()) }
+  print_balance(balance, is_stdout_taken)
+}
+
+fn print_balance(balance: Str, to_stderr: Bool) fails Failure {
+  // It only succeeds once the stream has taken the whole balance.
+  claim if succeeds and to_stderr { Stderr.write(balance.bytes) returned :done }
+  claim if succeeds and not to_stderr { io.printed() == balance.bytes }
+
+  if to_stderr { return io.print_error(balance.trim_end()) }
   io.with_stdout(add => add(balance)) catch e { fail :write_failed("{e}") }
 }
 
