@@ -24,6 +24,7 @@
 9. No flow is negative, none leaves a pool that isn't full, and flows never lead in a circle.
 10. No cell soaks up more than fell on it.
 11. A cell that holds the header's marker is missing, however large that marker is.
+12. If `fill` ends with exit code 0, its balance was written.
 
 ## Other rules that a user would notice
 - Where three or more depressions meet at one height, they merge two at a time in the tie rule's
@@ -59,3 +60,7 @@
   removed again, and any outputs before it stay saved.
 - Each output is saved whole or not at all, in the order depths, pools, flows, catchments. If one can't
   be saved, those before it stay.
+- An output goes to a standard stream if it's the same file, however it's spelled. Outputs on both streams
+  are refused with exit code 2, before anything is written. But `/dev/null` never counts as standard error.
+- If the two streams are one, as on a terminal or after `2>&1`, the balance follows a printed output. If
+  saving replaces their file, as in `--pools out > out 2>&1`, the balance is lost and the exit code is 3.

@@ -26,7 +26,8 @@ map. A depression's cells and capacity include its children's.
 
 `--rain DEPTH` adds water to every cell, `--pour ROW,COLUMN,DEPTH` to one, and `--rain-grid FILE` to
 each by a grid of depths. All three can be repeated. If any output is sent to standard output, as by
-`--pools /dev/stdout`, the balance goes to standard error.
+`--pools /dev/stdout`, the balance goes to standard error. If another is sent to standard error, the
+balance has nowhere to go, and the command is refused.
 
 With `--soak DEPTH`, the soil takes the first of the water that falls on each cell, up to that depth.
 The balance then begins with all that `fell` and what `soaked` in. `added` is the rest, and the other
@@ -73,9 +74,9 @@ height doesn't drain a lake. With `--open-gaps` they patch nothing, and every ga
 rain is never patched.
 
 The exit code is 1 for a grid or water that can't be used, 2 for a wrong argument or a file that
-can't be read, and 3 if output couldn't be saved. A grid of 4,000 by 4,000 cells takes 2 to 15
-seconds, and 0.4 to 2 GB. With four million pools and all four outputs, it takes 20 to 30 seconds.
-Any number of `--rain` options take about as long as one.
+can't be read, and 3 if an output or the balance couldn't be written. A grid of 4,000 by 4,000 cells
+takes 2 to 15 seconds, and 0.4 to 2 GB. With four million pools and all four outputs, it takes 20 to
+30 seconds. Any number of `--rain` options take about as long as one.
 
 ## The library
 

@@ -109,13 +109,15 @@ fn fill(ground: cli.File, options: Fill) fails Failure {
   claim if succeeds { print_balance returned _ }
 
   (inputs, outputs) = ([ground] + options.rain_grid, options.outputs())
+
+  // These have to be asked before saving, which replaces a file that the shell has opened.
+  printed = printed_output(outputs)
+  is_also_stderr = printed is some(file) and is_stderr(file)
+
   for at, output in outputs {
     for input in inputs { check_apart(output, input) }
     for earlier in outputs[..at] { check_apart(output, earlier) }
   }
-
-  // This has to be asked before saving, which replaces a file that the shell has opened.
-  is_stdout_taken = outputs.any(is_stdout)
 
   (terrain, placement) = read_terrain(ground, options.open_gaps)
   var flood = Flood.new(terrain, options.soak else 0)
@@ -134,8 +136,26 @@ fn fill(ground: cli.File, options: Fill) fails Failure {
     save(file, options, add => ascii_grid.write(placement, catchments, add))
   }
 
+  // After `--pools out > out 2>&1`, the balance would go into a file that no longer has a name.
+  if is_also_stderr and printed is some(file) and not is_stderr(file) {
+    fail :write_failed("the balance was lost: saving {file.text()} replaced standard error")
+  }
+
   balance = report.balance_table(flood.balance(), placement.cell_size, options.soak is not none)
-  print_balance(balance, is_stdout_taken)
+  print_balance(balance, to_stderr: printed is not none)
+}
+
+// The output that goes to standard output, if any. The balance then needs standard error.
+fn printed_output(outputs: [cli.File]) -> cli.File? fails Failure {
+  printed = try outputs.first_where(is_stdout)
+  for other in outputs {
+    if other.text() != printed.text() and is_stderr(other) {
+      taken = "{printed.text()} is standard output and {other.text()} is standard error"
+      fail :bad_argument("the balance has nowhere to go: {taken}")
+    }
+  }
+
+  printed
 }
 
 fn print_balance(balance: Str, to_stderr: Bool) fails Failure {
@@ -143,8 +163,11 @@ fn print_balance(balance: Str, to_stderr: Bool) fails Failure {
   claim if succeeds and to_stderr { Stderr.write(balance.bytes) returned :done }
   claim if succeeds and not to_stderr { io.printed() == balance.bytes }
 
-  if to_stderr { return io.print_error(balance.trim_end()) }
-  io.with_stdout(add => add(balance)) catch e { fail :write_failed("{e}") }
+  if not to_stderr {
+    io.with_stdout(add => add(balance)) catch e { fail :write_failed("{e}") }
+  } else if Stderr.write(balance) is :failed(reason) {
+    fail :write_failed("{io.Error { path: "standard error", reason }}")
+  }
 }
 
 fn add_water(edit flood: Flood, placement: Placement, options: Fill) fails Failure {
@@ -236,6 +259,13 @@ fn lead_to_one_name(first: Path, second: Path) -> Bool fails io.Error {
 fn is_stdout(output: cli.File) -> Bool fails Failure {
   output.text() == "/dev/stdout"
     or (io.is_same_file(output.path(), "/dev/stdout") catch e { fail :bad_argument("{e}") })
+}
+
+fn is_stderr(output: cli.File) -> Bool fails Failure {
+  // The balance can't spoil an output that's thrown away, even after `2> /dev/null`.
+  if output.text() == "/dev/null" { return false }
+  output.text() == "/dev/stderr"
+    or (io.is_same_file(output.path(), "/dev/stderr") catch e { fail :bad_argument("{e}") })
 }
 
 fn would_overwrite(output: cli.File, other: cli.File) -> Failure {
