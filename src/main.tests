@@ -558,3 +558,16 @@ test "outputs on both standard streams are refused, as the balance would spoil o
     expect read_file("d") is none
   })
 }
+
+test "an outlet's coordinates have no digits that only a float's error gave them" with scenarios {
+  with_tool(() => {
+    write_file(
+      "g.asc",
+      "ncols 5\nnrows 3\nxllcorner -0.15\nyllcorner -0.15\ncellsize 0.1\n"
+        + "9 4 9 9 9\n9 1 9 2 3\n9 9 9 9 9\n",
+    )
+    expect output_of("fill g.asc --rain 5 --flows /dev/stdout")
+      == "{flows_header}added,0,,,,2,10,0.1\nadded,1,,,,1,5,0.05\nadded,off_map,,,,12,60,0.6\n"
+        + "0,off_map,0,0,0.1,2,7,0.07\n1,off_map,1,0.3,0,1,4,0.04\n"
+  })
+}
