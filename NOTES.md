@@ -52,8 +52,8 @@
 - Both commands patch the ground's enclosed gaps, unless they're given `--open-gaps`. A patched cell
   has a height, so it can be poured on, and a grid of rain's depth over it counts.
 - A dry pit has no row from `added`, so its cells are in no such row's count.
-- An outlet's coordinates are worked out as floats, so one that should be 0 can be written as a tiny
-  number such as 5.55111512313e-17.
+- An outlet's coordinates are never written as -0. They're worked out as floats, so one that's halfway
+  between two roundings may go either way.
 - An output file may not be an input, or another output, however they're spelled. That's refused with
   exit code 2, and every file is left as it was. But if two new names are one file only because the
   disk ignores case, or a folder is mounted twice, that's found by saving the first of them. It's

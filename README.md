@@ -64,7 +64,8 @@ parts that spills out of the pool, even if it has spilled nothing yet.
 
 - `part` is the pool's `depression` or one in its `joined_with`, and `to` is the place that it spills
   into, which can be a dry pit.
-- `outlet_x` and `outlet_y` are the map coordinates of the center of its outlet cell, to 12 digits.
+- `outlet_x` and `outlet_y` are the map coordinates of the center of its outlet cell. Each is rounded at
+  the twelfth digit of itself or of the grid's corner on that axis, whichever is further from 0.
 - `cells` is the area that now feeds it: the cells from which one more millionth would spill from this
   part, through however many full pools on its way. A cell counts even if its soil could take more.
 - `volume` is all that it has spilled, including water that came from further up.

@@ -43,10 +43,11 @@ pub fn write_flows<E>(flows: Flows, placement: Placement, rows: Size, add: fn([u
     add("{volume_fields(addition.volume, placement.cell_size)}\n")
   }
 
+  (x_power, y_power) = (leading_power(placement.west), leading_power(placement.south))
   for overflow in flows.overflows {
     (x, y) = placement.center_of(overflow.outlet, rows)
     add("{overflow.from},{place_field(overflow.to)},{overflow.part},")
-    add("{float_field(x)},{float_field(y)},{overflow.cell_count},")
+    add("{coordinate_field(x, x_power)},{coordinate_field(y, y_power)},{overflow.cell_count},")
     add("{volume_fields(overflow.volume, placement.cell_size)}\n")
   }
 }
@@ -66,6 +67,30 @@ fn id_field(id: Id?) -> Text { id.map(number => "{number}") else "" }
 fn place_field(place: Id?) -> Text { place.map(id => "{id}") else "off_map" }
 
 fn float_field(number: F64) -> Text { printf.format_double(number, 'g', 12) }
+
+// The power of ten that a number's first digit stands for, as 3 for -1000.05. It's none for 0.
+fn leading_power(number: F64) -> Int? {
+  (digits, exponent) = number.decimal_digits() else panic("a corner is finite")
+  if digits == 0 { none } else { digits.abs().ilog10() + exponent }
+}
+
+// A coordinate is a sum that starts from the corner, so it's no more precise than the corner is. If
+// its own first digit comes later than the corner's, it's rounded at the corner's twelfth.
+fn coordinate_field(coordinate: F64, corner_power: Int?) -> Text {
+  power = corner_power else return float_field(coordinate)
+  if coordinate.abs() >= F64.from_decimal(1, power) { return float_field(coordinate) }
+  float_field(round_at_power(coordinate, power - 11))
+}
+
+// Rounds to a multiple of ten to the `power`. It goes by way of an Int, so it never gives -0.
+fn round_at_power(number: F64, power: Int) -> F64 {
+  (digits, exponent) = number.decimal_digits() else panic("a coordinate is finite")
+  if exponent >= power { return F64.from_decimal(digits, exponent) }
+
+  // A float has at most 17 digits, so a step that's too large for an Int leaves none.
+  step = Int(10).checked_pow(power - exponent) else return 0.0
+  F64.from_decimal(digits.mul_div(1, step, :half_even) else panic("it only shrinks"), power)
+}
 
 fn length_field(length: Length) -> Text { length.text().without_trailing_zeros() }
 
