@@ -106,7 +106,12 @@ fn Fill.outputs(self) -> List<cli.File> {
 }
 
 fn fill(ground: cli.File, options: Fill) fails Failure {
-  claim if succeeds { print_balance returned _ }
+  claim if succeeds {
+    any report.balance_table(_, _, _) returned table { print_balance(table, _) returned _ }
+  }
+
+  // A rain may go over the whole grid, so the time mustn't grow with the number of --rain options.
+  claim Flood.rain.calls.size <= 1
 
   (inputs, outputs) = ([ground] + options.rain_grid, options.outputs())
 
@@ -171,9 +176,6 @@ fn print_balance(balance: Str, to_stderr: Bool) fails Failure {
 }
 
 fn add_water(edit flood: Flood, placement: Placement, options: Fill) fails Failure {
-  // A rain may go over the whole grid, so the time mustn't grow with the number of --rain options.
-  claim Flood.rain.calls.size <= 1
-
   rain_all_at_once(edit flood, options.rain) catch e { fail :bad_data("--rain: {e}") }
   for pour in options.pour {
     flood.pour(pour.cell, pour.depth) catch e { fail :bad_data("--pour: {e}") }
