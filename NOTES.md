@@ -1,11 +1,5 @@
 # Notes
 
-## Open questions about the spec
-- Does the soil take `--soak`'s depth once, or again from each rain, pour and grid? The ticket's "when
-  water is added to a cell" could mean either. But if it took it again, `--rain 1 --rain 1` would leave
-  less water than `--rain 2`, which breaks rule 5. So each cell takes that depth once in all, and never
-  dries out.
-
 ## Rules that must always hold
 1. No water is lost or invented: what fell equals what soaked in plus what was added, and what was added
    equals what is stored plus what left the map.

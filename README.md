@@ -119,13 +119,16 @@ A terrain takes its grid as it is, so every gap in it drains. To patch the enclo
 
 - **Numbers** are exact decimals with six places, and a file's values are rounded to that. A *volume*
   is a depth on one cell. The command also multiplies it by a cell's area, to 12 digits, which gives
-  cubic units if the cell size is in the same unit as the heights.
+  cubic units if the cell size is in the same unit as the heights. Cells that are measured in degrees
+  give meaningless cubic volumes, with no warning.
 - **A file's rows may be wrapped** over lines in any way but one. If `ncols` and `nrows` differ, and the
   values stand on exactly `ncols` lines with `nrows` on each, the two are taken to be swapped and the
   grid is refused. Blank lines don't count. So rows that are wrapped to just that shape are refused too.
   A file that's cut inside its last number isn't noticed.
 - **A value is missing** if it's `nan` or the header's `NODATA_value`. A marker that the cells round
   more coarsely than a 32-bit float does, such as -9999999 written as -1e+07, is still read as ground.
+  So is a marker that the header doesn't give, such as -32768, unless it's -9999 and the header gives
+  none. In a grid of rain, a missing depth counts as dry, so a radar outage looks like dry weather.
 - **Cells** count from row 0, column 0 at the top left, and have eight neighbors. *Reading order* is
   the top row first, and each row from left to right.
 - **Water soaks in** only where it falls, and alike on every cell that has a height, even one that's on
@@ -195,8 +198,11 @@ area with no way down, and a *survey* is the pools and the depths.
 - **A grid that's read has a finite place on the map.** Its cell size is at most a trillion, and its
   corner is within two trillion of 0. Which headers are refused is only tested.
 
-Of the command, it's proved only that no file is written if it refuses a grid or some water as
-unusable, which is exit code 1.
+Of the command, only these are proved:
+- No file is written if it refuses a grid or some water as unusable, which is exit code 1.
+- `fill` succeeds only if a standard stream has taken the whole table that it made of the balance.
+- It rains at most once, however many `--rain` options it has. Adding up the rains loses no water, and
+  refuses only what can't be counted. That the options reach that sum is only tested.
 
 **Where the proofs stop.**
 - Only adding water is proved never to panic. The other calls make some checks as they run, and what's
@@ -217,11 +223,12 @@ unusable, which is exit code 1.
 - whether a terrain beyond that 9.2 trillion is refused, and which reason is given for refusing water
 - that a grid file's values are read and written correctly, including which of them are missing, and
   that swapped sizes are refused
-- the rest of the command: its options, its tables and their cubic volumes, that two outputs which are
-  one file are refused and leave it as it was, and that each output is saved whole or not at all
+- the rest of the command: its options, its tables with their cubic volumes and coordinates, that two
+  outputs which are one file are refused and leave it as it was, that each output is saved whole or not
+  at all, and that the balance goes to a stream that's free and hasn't been replaced
 
 Random landscapes are compared with a separate model that has no hierarchy. They range from a few
 millionths high, full of ties and flats, to the whole range of heights. The model notes every spill, and
 finds what feeds an overflow by trying one more drop on each cell. Scripts run the command on four
-million cells, on a million pools in one chain, and on outputs that are links to each other or to
-standard output. Patching is compared with a model of its own.
+million cells, on a million pools in one chain, on years of hourly rains, and on outputs that are links
+to each other or to the standard streams. Patching is compared with a model of its own.

@@ -101,3 +101,9 @@ These follow on from the five above, and aren't counted as bugs.
     `--pools /dev/stdout 2> /dev/full`, the balance is lost and the exit code is 0.
 11. **Should the library be able to save heights?** `write_grid` is meant for depths and catchments, but
     it's the only way to save patched ground. It writes a real height of -9999 just as it does a missing one.
+
+## The owner's answers to both reviews
+
+The bug is fixed. Questions 1, 5 and 10 are fixed too, and so are the swapped sizes in question 2.
+README.md says that a file which is cut inside its last number isn't noticed. Questions 3, 4, 6 to 9
+and 11 stay as built.
