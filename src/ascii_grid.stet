@@ -60,8 +60,8 @@ pub fn parse(text: Str) -> Raster fails scan.ParseError {
 
   // Rows may be wrapped in any other way, but this shape is more likely a mistake in the header.
   if rows != columns and has_on_each_line(at_values, rows) {
-    shapes = "{columns.with_noun("line", "lines")} of {rows}, "
-      + "not {rows.with_noun("line", "lines")} of {columns}"
+    shapes = "{columns.with_noun("line", "lines")} of {rows.with_commas()}, "
+      + "not {rows.with_noun("line", "lines")} of {columns.with_commas()}"
     fail at_values.error("ncols and nrows look swapped: the values are on {shapes}")
   }
 
