@@ -171,7 +171,7 @@ test "a number beyond the range of floats is read as the nearest one, wherever i
 ) {
   sign = each("", "+", "-")
   beyond = "{sign}{each("1e{exponent}", "1.797693134862316e308")}"
-  file = "ncols 3 nrows 1 xllcorner 0 yllcenter 0 cellsize 1 nodata_value {sign}1.79769e308 "
+  file = "ncols 1 nrows 3 xllcorner 0 yllcenter 0 cellsize 1 nodata_value {sign}1.79769e308 "
     + "1 2 {each("3", "1.7977e308", "-1.7977e308", "1.7976e308", "inf")}"
 
   // With a word on each line, a problem is at the same position however long a number is.
