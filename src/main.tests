@@ -571,3 +571,79 @@ test "an outlet's coordinates have no digits that only a float's error gave them
         + "0,off_map,0,0,0.1,2,7,0.07\n1,off_map,1,0.3,0,1,4,0.04\n"
   })
 }
+
+test "three hollows at one height merge two at a time" with scenarios {
+  with_tool(() => {
+    write_ground(2, ["9 9 9 9 9 9 9", "5 1 5 2 5 3 5", "9 9 9 9 9 9 9"])
+    expect output_of("depressions g.asc")
+      == depressions_header
+        + "0,3,,,1,1,1,1,2,5,1,1,4,16\n"
+        + "1,3,,,1,3,2,1,2,5,0,1,3,12\n"
+        + "2,4,,,1,5,3,1,4,5,1,1,2,8\n"
+        + "3,4,0,1,1,1,1,1,4,5,2,2,7,28\n"
+        + "4,,2,3,1,1,1,1,0,5,,3,9,36\n"
+  })
+}
+
+test "what the soil leaves is spread evenly, with the spare millionth first" with scenarios {
+  with_tool(() => {
+    write_ground(1, ["9 9 9 9 9", "9 1 1 1 9", "9 9 9 9 9"])
+    expect run_command("fill g.asc --pour 1,3,1.5 --soak 3 --soak 0.5 --depths /dev/stdout")
+      == CommandResult {
+        stdout: "ncols 5\nnrows 3\nxllcorner 0\nyllcorner 0\ncellsize 1\nNODATA_value -9999\n"
+          + "0 0 0 0 0\n0 0.333334 0.333333 0.333333 0\n0 0 0 0 0\n",
+        stderr: "water,volume,cubic_volume\nfell,1.5,1.5\nsoaked,0.5,0.5\n"
+          + "added,1,1\nstored,1,1\nran_off,0,0\n",
+      }
+  })
+}
+
+test "with no water, the catchments follow each slope and flat to a dry pit" with scenarios {
+  with_tool(() => {
+    high = "9 9 9 9 9 9 9 9 9 9 9 9"
+    write_ground(1, [high, "9 2 9 9 9 9 9 9 9 9 9 9", "9 9 6 3 5 5 5 5 5 1 9 9", high])
+    edge = "-1 -1 -1 -1 -1 -1 -1 -1 -1 -1 -1 -1\n"
+    expect run_command("fill g.asc --catchments /dev/stdout") == CommandResult {
+      stdout: "ncols 12\nnrows 4\nxllcorner 0\nyllcorner 0\ncellsize 1\nNODATA_value -9999\n"
+        + "{edge}-1 0 0 1 1 1 1 2 2 2 2 -1\n-1 0 1 1 1 1 1 2 2 2 2 -1\n{edge}",
+      stderr: "water,volume,cubic_volume\nadded,0,0\nstored,0,0\nran_off,0,0\n",
+    }
+  })
+}
+
+test "a cell that holds the marker as a 32-bit float is missing" with scenarios {
+  with_tool(() => {
+    write_ground(3, ["9 9 9 9", "9 1 9 9", "9 9 9 -999.9000244140625"])
+    ground = read_file("g.asc") else panic("it was just written")
+    write_file("g.asc", ground.replace("cellsize 3\n", "cellsize 3\nNODATA_value -999.9\n"))
+    expect output_of("fill g.asc --rain 1")
+      == "water,volume,cubic_volume\nadded,11,99\nstored,1,9\nran_off,10,90\n"
+  })
+}
+
+test "a grid of rain that's a fifth of a cell away from the ground is refused" with scenarios {
+  with_tool(() => {
+    write_file(
+      "r.asc",
+      header.replace("xllcorner 0", "xllcorner 2") + "1 1 1 1 1 1 1 1\n".repeat(3),
+    )
+    expect run_command("fill valley.asc --rain-grid r.asc")
+      == refused(1, "r.asc: its corner or its cell size differs from the ground's")
+  })
+}
+
+test "the flows don't replace the ground" with scenarios {
+  with_tool(() => {
+    expect run_command("fill valley.asc --rain 1 --flows ./valley.asc")
+      == refused(2, "saving ./valley.asc would overwrite valley.asc")
+  })
+}
+
+test "the depths stay if the pools can't be saved, and can be read back as rain" with scenarios {
+  with_tool(() => {
+    expect run_command("fill valley.asc --rain 5 --depths d.asc --pools nowhere/p.csv")
+      == refused(3, `"nowhere/p.csv": no such file or folder`)
+    expect output_of("fill valley.asc --rain-grid d.asc")
+      == "water,volume,cubic_volume\nadded,15,1500\nstored,15,1500\nran_off,0,0\n"
+  })
+}
