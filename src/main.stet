@@ -1,14 +1,15 @@
 // The `basins` command, which runs the library on grid files.
 import cli
-import file_details
 import io
-import system
-import unix { Stderr }
 import ./ascii_grid { Placement, Raster }
+import ./failure { Failure }
 import ./flood { Flood, FloodError }
 import ./gaps { patch_gaps }
 import ./grid { Cell }
+import ./outputs { Content, Output, refuse_overwrites, save }
 import ./report
+import ./streams { choose_stream, print_balance }
+import ./survey { Pool }
 import ./terrain { Terrain, cells_with_height }
 import ./units { Depth, Length }
 
@@ -46,6 +47,18 @@ Fill is cli.Cli {
   catchments as "--catchments FILE"
 }
 
+// The outputs that were asked for, in the order that they're saved.
+fn Fill.outputs(self) -> List<Output> {
+  options: List<(Content, cli.File?)> = [
+    (:depths, @depths),
+    (:pools, @pools),
+    (:flows, @flows),
+    (:catchments, @catchments),
+  ]
+
+  options.filter_map(((content, file)) => Output { content, file: try file })
+}
+
 data Pour { cell: Cell, depth: Depth }
 
 Pour is Shown {
@@ -64,21 +77,9 @@ Pour is FromText {
   }
 }
 
-// Each case holds the message for the user.
-type Failure = bad_data(Text) | bad_argument(Text) | write_failed(Text)
-
 fn main() -> u8 {
   command = cli.read<Command>("basins") catch e { return cli.report(e) }
-  run(command) catch failure {
-    (exit_code, message) = match failure {
-      :bad_data(message) => (u8(1), message)
-      :bad_argument(message) => (u8(2), message)
-      :write_failed(message) => (u8(3), message)
-    }
-
-    return io.report(exit_code, "basins: {system.unquoted_line(message)}")
-  }
-
+  run(command) catch failure { return failure.report() }
   0
 }
 
@@ -100,11 +101,6 @@ fn list_depressions(ground: cli.File, options: Depressions) fails Failure {
   }
 }
 
-// The files to save, in the order that they're saved.
-fn Fill.outputs(self) -> List<cli.File> {
-  [@depths, @pools, @flows, @catchments].filter_map(file => file)
-}
-
 fn fill(ground: cli.File, options: Fill) fails Failure {
   claim if succeeds {
     any report.balance_table(_, _, _) returned table { print_balance(table, _) returned _ }
@@ -113,66 +109,17 @@ fn fill(ground: cli.File, options: Fill) fails Failure {
   // A rain may go over the whole grid, so the time mustn't grow with the number of --rain options.
   claim Flood.rain.calls.size <= 1
 
-  (inputs, outputs) = ([ground] + options.rain_grid, options.outputs())
-
-  // These have to be asked before saving, which replaces a file that the shell has opened.
-  printed = printed_output(outputs)
-  is_also_stderr = printed is some(file) and is_stderr(file)
-
-  for at, output in outputs {
-    for input in inputs { check_apart(output, input) }
-    for earlier in outputs[..at] { check_apart(output, earlier) }
-  }
+  outputs = options.outputs()
+  stream = choose_stream(outputs)
+  refuse_overwrites(outputs, [ground] + options.rain_grid)
 
   (terrain, placement) = read_terrain(ground, options.open_gaps)
   var flood = Flood.new(terrain, options.soak else 0)
   add_water(edit flood, placement, options)
-  if options.depths is not none or options.pools is not none {
-    save_survey(flood, placement, options)
-  }
 
-  if options.flows is some(file) {
-    flows = flood.flows()
-    save(file, options, add => report.write_flows(flows, placement, flood.terrain.ground.rows, add))
-  }
-
-  if options.catchments is some(file) {
-    catchments = flood.catchments()
-    save(file, options, add => ascii_grid.write(placement, catchments, add))
-  }
-
-  // After `--pools out > out 2>&1`, the balance would go into a file that no longer has a name.
-  if is_also_stderr and printed is some(file) and not is_stderr(file) {
-    fail :write_failed("the balance was lost: saving {file.text()} replaced standard error")
-  }
-
+  save_outputs(flood, placement, outputs)
   balance = report.balance_table(flood.balance(), placement.cell_size, options.soak is not none)
-  print_balance(balance, to_stderr: printed is not none)
-}
-
-// The output that goes to standard output, if any. The balance then needs standard error.
-fn printed_output(outputs: [cli.File]) -> cli.File? fails Failure {
-  printed = try outputs.first_where(is_stdout)
-  for other in outputs {
-    if other.text() != printed.text() and is_stderr(other) {
-      taken = "{printed.text()} is standard output and {other.text()} is standard error"
-      fail :bad_argument("the balance has nowhere to go: {taken}")
-    }
-  }
-
-  printed
-}
-
-fn print_balance(balance: Str, to_stderr: Bool) fails Failure {
-  // It only succeeds once the stream has taken the whole balance.
-  claim if succeeds and to_stderr { Stderr.write(balance.bytes) returned :done }
-  claim if succeeds and not to_stderr { io.printed() == balance.bytes }
-
-  if not to_stderr {
-    io.with_stdout(add => add(balance)) catch e { fail :write_failed("{e}") }
-  } else if Stderr.write(balance) is :failed(reason) {
-    fail :write_failed("{io.Error { path: "standard error", reason }}")
-  }
+  print_balance(balance, stream)
 }
 
 fn add_water(edit flood: Flood, placement: Placement, options: Fill) fails Failure {
@@ -206,72 +153,31 @@ fn rain_all_at_once(edit flood: Flood, depths: [Depth]) fails FloodError {
   if total > 0 { flood.rain(total) }
 }
 
-fn save_survey(flood: Flood, placement: Placement, options: Fill) fails Failure {
-  survey = flood.survey()
-  if options.depths is some(file) {
-    save(file, options, add => ascii_grid.write(placement, survey.depths, add))
-  }
-
-  if options.pools is some(file) {
-    save(file, options, add => {
-      report.write_pools(flood.terrain, survey.pools, placement.cell_size, add)
-    })
-  }
-}
-
-fn save(file: cli.File, options: Fill, write: fn(fn([u8]) fails io.Error) fails io.Error)
-    fails Failure {
-  io.save_or_print(file.path(), write) catch e { fail :write_failed("{e}") }
-
-  // On a disk that ignores case, say, two new names can only be found to be one file once it
-  // exists. `fill` has refused any that existed before, so removing this one loses nothing.
-  for later in reverse options.outputs() {
-    if later.text() == file.text() { break }
-    if io.is_same_file(later.path(), file.path()) catch e { fail :write_failed("{e}") } {
-      io.remove(file_details.resolve_link(file.path())) catch e { fail :write_failed("{e}") }
-      fail would_overwrite(later, file)
+fn save_outputs(flood: Flood, placement: Placement, outputs: [Output]) fails Failure {
+  // A survey goes over the whole grid, so the one for the depths is used for the pools too.
+  var surveyed: List<Pool>? = none
+  for at, output in outputs {
+    (file, later) = (output.file, outputs[at + 1..])
+    match output.content {
+      :depths => {
+        survey = flood.survey()
+        save(file, later, add => ascii_grid.write(placement, survey.depths, add))
+        if later.any(other => other.content is :pools) { surveyed = take survey.pools }
+      }
+      :pools => {
+        pools = surveyed.take() else flood.survey().pools
+        save(file, later, add => report.write_pools(flood.terrain, pools, placement.cell_size, add))
+      }
+      :flows => {
+        (flows, rows) = (flood.flows(), flood.terrain.ground.rows)
+        save(file, later, add => report.write_flows(flows, placement, rows, add))
+      }
+      :catchments => {
+        catchments = flood.catchments()
+        save(file, later, add => ascii_grid.write(placement, catchments, add))
+      }
     }
   }
-}
-
-fn check_apart(output: cli.File, other: cli.File) fails Failure {
-  is_same = output.text() == other.text()
-    or (is_one_file(output.path(), other.path()) catch e { fail :bad_argument("{e}") })
-  if is_same { fail would_overwrite(output, other) }
-}
-
-// Neither has to exist yet.
-fn is_one_file(first: Path, second: Path) -> Bool fails io.Error {
-  if io.stat(first) is not none or io.stat(second) is not none {
-    return io.is_same_file(first, second)
-  }
-
-  lead_to_one_name(first, second) catch e {
-    // No file can be made at such a path, and saving it will say so.
-    if e.reason is :not_folder | :invalid | :denied { false } else { fail e }
-  }
-}
-
-// Paths can't be compared, but two that are each within the other are the same.
-fn lead_to_one_name(first: Path, second: Path) -> Bool fails io.Error {
-  (one, other) = (file_details.resolve_link(first), file_details.resolve_link(second))
-  io.is_within(one, other) and io.is_within(other, one)
-}
-
-fn is_stdout(output: cli.File) -> Bool fails Failure {
-  output.text() == "/dev/stdout"
-    or (io.is_same_file(output.path(), "/dev/stdout") catch e { fail :bad_argument("{e}") })
-}
-
-fn is_stderr(output: cli.File) -> Bool fails Failure {
-  // The balance can't spoil an output that's thrown away, even after `2> /dev/null`.
-  if output.text() == "/dev/null" { return false }
-  output.text() == "/dev/stderr"
-    or (io.is_same_file(output.path(), "/dev/stderr") catch e { fail :bad_argument("{e}") })
-}
-
-fn would_overwrite(output: cli.File, other: cli.File) -> Failure {
-  :bad_argument("saving {output.text()} would overwrite {other.text()}")
 }
 
 fn read_terrain(file: cli.File, open_gaps: Bool) -> (Terrain, Placement) fails Failure {
