@@ -10,12 +10,10 @@ import ./ledger {
   pool_volumes, pools_balance, received, received_changes, the_rest_runs_off,
 }
 import ./nesting { has_pits, parents_of, sibling_of, within_is_transitive }
+import ./parts { is_one_pool, is_pool, largest_is_the_pool, pool_volume, volume_in, water_in }
 import ./places { Places, are_places, overflow_runs_down, parts_are_pools }
 import ./storage { Layer, Storage, amounts_of, filling_of, has_merged }
-import ./survey {
-  Pool, are_led_by, are_pools_of, is_one_pool, is_pool, largest_is_the_pool, pool_volume, volume_in,
-  water_in,
-}
+import ./survey { Pool, are_led_by, are_pools_of }
 import ./terrain { Terrain }
 import ./units { Volume }
 

@@ -3,13 +3,13 @@
 part proofs/ledger
 
 import ./hierarchy { Depression, Id }
+import ./parts { are_layers, is_one_pool, is_pool, pool_volume, pools_hold_it_all, water_in }
 import ./portions { all_at_once, can_pour, when_dry }
 import ./spilling {
   Filling, can_fill, has_full_children, is_open, is_stacked, landing, lands_above_full_children,
   next_from, overflow_gets_on, poured, way_to_go,
 }
 import ./storage { Layer, filling_of, total_held }
-import ./survey { are_layers, is_one_pool, is_pool, pool_volume, pools_hold_it_all, water_in }
 
 // Adds some water to what has spilled from each full layer between `from` and where it lands.
 spec fn carried(

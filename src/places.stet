@@ -6,13 +6,14 @@ import ./grid { Grid }
 import ./hierarchy { Id }
 import ./nesting { parents_of, spills_rightly }
 import ./outlets { has_lowest_outlet, leads_out }
+import ./parts {
+  are_layers, assigns_pools, drains_into, is_one_pool, is_pool, largest_around, largest_is_the_pool,
+  meet_at, merged_into,
+}
 import ./rims { are_full_at_one_level, are_leaders, find_leaders, leads_shared_rims, share_a_rim }
 import ./routes { height_between }
 import ./storage { Layer }
-import ./survey {
-  Pool, are_layers, are_led_by, are_pools_of, assigns_pools, drains_into, is_one_pool, is_pool,
-  largest_around, largest_is_the_pool, meet_at, merged_into,
-}
+import ./survey { Pool, are_led_by, are_pools_of }
 import ./terrain { Terrain }
 import ./units { Length }
 

@@ -6,10 +6,10 @@ import ./drainage { height_at, neighbors }
 import ./hierarchy { Depression, Id, depth_rank }
 import ./nesting { parents_of }
 import ./outlets { has_lowest_outlet, leads_out }
+import ./parts { assigns_pools, drains_into, is_pool, meet_at }
 import ./redirects { Redirects, lead }
 import ./routes { height_between, height_of, touches }
 import ./storage { Layer }
-import ./survey { assigns_pools, drains_into, is_pool, meet_at }
 import ./terrain { Terrain }
 
 pub spec fn are_full_at_one_level(

@@ -1,55 +1,5 @@
-// Why the depths and the pools each add up to what the layers hold.
+// Why the depths add up to what each pool holds.
 part of survey
-
-pub spec fn pool_volume(depressions: [Depression], layers: [Layer], id: Int) -> Int {
-  if is_pool(depressions, layers, id) { water_in(depressions, layers, id) } else { 0 }
-}
-
-// The water in the first `count` depressions' pools, if only those before `limit` existed.
-spec fn pooled(depressions: [Depression], layers: [Layer], limit: Int, count: Int) -> Int {
-  if count <= 0 { return 0 }
-  id = count - 1
-  is_largest = is_one_pool(depressions, layers, id)
-    and not (depressions[id].parent is some(parent)
-      and parent < limit
-      and is_one_pool(depressions, layers, parent))
-  pooled(depressions, layers, limit, id)
-    + if is_largest { water_in(depressions, layers, id) } else { 0 }
-}
-
-proof fn parent_takes_over(depressions: [Depression], layers: [Layer], parent: Int, count: Int) {
-  require are_layers(depressions, layers), 0 <= count <= parent < depressions.size
-  decreases count
-  claim pooled(depressions, layers, parent, count) - pooled(depressions, layers, parent + 1, count)
-    == if is_one_pool(depressions, layers, parent)
-        and depressions[parent].children is some((first, second)) {
-          (if first < count { depressions[first].capacity.units } else { 0 })
-            + (if second < count { depressions[second].capacity.units } else { 0 })
-        } else {
-          0
-        }
-
-  if count > 0 { parent_takes_over(depressions, layers, parent, count - 1) }
-}
-
-proof fn pooled_is_held(depressions: [Depression], layers: [Layer], count: Int) {
-  require are_layers(depressions, layers), 0 <= count <= depressions.size
-  decreases count
-  claim pooled(depressions, layers, count, count) == total_held(layers[..count])
-
-  if count > 0 {
-    pooled_is_held(depressions, layers, count - 1)
-    parent_takes_over(depressions, layers, count - 1, count - 1)
-  }
-}
-
-pub proof fn pools_hold_it_all(depressions: [Depression], layers: [Layer], volumes: [Int]) {
-  require are_layers(depressions, layers), volumes.size == layers.size
-  require every id, volume in volumes { volume == pool_volume(depressions, layers, id) }
-  claim volumes.sum() == total_held(layers)
-
-  pooled_is_held(depressions, layers, layers.size)
-}
 
 // A surface has given `water` to the cells that have their depths so far.
 spec fn has_given(

@@ -1,71 +1,5 @@
-// How the water in the layers is shared among the pools, and each pool's among its cells.
+// How a surface rises over its cells until it holds all its water.
 part of survey
-
-pub spec fn largest_around(depressions: [Depression], layers: [Layer], id: Int) -> Int {
-  decreases depressions.size - id
-
-  if depressions.get(id)?.parent is some(parent)
-      and parent > id
-      and is_one_pool(depressions, layers, parent) {
-    largest_around(depressions, layers, parent)
-  } else {
-    id
-  }
-}
-
-// `pool_of` gives each pit the one pool that it's within.
-pub spec fn assigns_pools(depressions: [Depression], layers: [Layer], pool_of: [Id]) -> Bool {
-  pool_of.size == depressions.size and every pit, depression in depressions {
-    depression.children is not none
-      or (is_pool(depressions, layers, pool_of[pit]) and every id in 0..depressions.size {
-        not is_pool(depressions, layers, id)
-          or is_within(parents_of(depressions), pit, id) == (pool_of[pit] == id)
-      })
-  }
-}
-
-pub proof fn largest_is_the_pool(
-  depressions: [Depression],
-  layers: [Layer],
-  inner: Int,
-  outer: Int,
-) {
-  require are_layers(depressions, layers), 0 <= inner < depressions.size
-  decreases depressions.size - inner
-
-  spec largest = largest_around(depressions, layers, inner)
-  claim is_within(parents_of(depressions), inner, largest)
-  claim not is_one_pool(depressions, layers, inner) or is_pool(depressions, layers, largest)
-  claim if is_pool(depressions, layers, outer)
-      and is_within(parents_of(depressions), inner, outer) {
-    largest == outer and is_one_pool(depressions, layers, inner)
-  }
-
-  if depressions[inner].parent is some(parent) {
-    largest_is_the_pool(depressions, layers, parent, outer)
-  }
-}
-
-proof fn largest_are_pools(depressions: [Depression], layers: [Layer], largest: [Id]) {
-  require are_layers(depressions, layers), largest.size == depressions.size
-  require every id, pool in largest { pool == largest_around(depressions, layers, id) }
-  claim assigns_pools(depressions, layers, largest)
-
-  prove every pit in 0..depressions.size {
-    depressions[pit].children is not none or is_pool(depressions, layers, largest[pit])
-  } by {
-    largest_is_the_pool(depressions, layers, pit, pit)
-  }
-
-  prove every pit in 0..depressions.size {
-    every id in 0..depressions.size {
-      not is_pool(depressions, layers, id)
-        or is_within(parents_of(depressions), pit, id) == (largest[pit] == id)
-    }
-  } by {
-    largest_is_the_pool(depressions, layers, pit, id)
-  }
-}
 
 proof fn bed_is_in_pits(terrain: Terrain) {
   claim every cell in terrain.bed { cell.pit < terrain.pits.size }
