@@ -6,12 +6,12 @@ import graph
 import ./grid { Cell }
 import ./hierarchy { Depression, Id }
 import ./ledger {
-  is_filled_by, keeps_pools_whole, label_of, owned, owned_changes, owns_nothing, pool_spills,
-  pool_volumes, pools_balance, received, received_changes, the_rest_runs_off,
+  is_filled_by, keeps_parts_whole, label_of, owned, owned_changes, owns_nothing, part_spills,
+  part_volumes, parts_balance, received, received_changes, the_rest_runs_off,
 }
 import ./nesting { has_pits, parents_of, sibling_of, within_is_transitive }
-import ./parts { is_one_pool, is_pool, largest_is_the_pool, pool_volume, volume_in, water_in }
-import ./places { Places, are_places, overflow_runs_down, parts_are_pools }
+import ./parts { is_merged, is_part, largest_is_the_part, part_volume, volume_in, water_in }
+import ./places { Places, are_places, overflow_runs_down, parts_name_themselves }
 import ./storage { Layer, Storage, amounts_of, filling_of, has_merged }
 import ./survey { Pool, are_led_by, are_pools_of }
 import ./terrain { Terrain }
@@ -91,16 +91,16 @@ pub fn trace_flows(terrain: Terrain, storage: Storage, places: Places) -> Flows 
 
   spec (depressions, layers, inflows) = (terrain.depressions, storage.layers, inflows_of(storage))
   proof the_rest_runs_off(depressions, layers, inflows, places.place_of)
-  proof places_keep_pools_whole(terrain, layers, places)
+  proof places_keep_parts_whole(terrain, layers, places)
   flows = Flows {
     additions: list_additions(terrain, storage, places),
     overflows: list_overflows(terrain, storage, places),
   }
 
   prove every id in 0..layers.size {
-    flows.left_in(id) == owned(places.place_of, pool_volumes(depressions, layers), id, layers.size)
+    flows.left_in(id) == owned(places.place_of, part_volumes(depressions, layers), id, layers.size)
   } by {
-    pools_balance(depressions, layers, inflows, places.place_of, id)
+    parts_balance(depressions, layers, inflows, places.place_of, id)
   }
 
   flows
@@ -115,7 +115,7 @@ fn list_additions(terrain: Terrain, storage: Storage, places: Places) -> List<Ad
     added_at(result, id) == added_under(storage, places.place_of, id)
   }
 
-  proof parts_are_pools(terrain, storage.layers, places)
+  proof parts_name_themselves(terrain, storage.layers, places)
   supplies = added_to(terrain, storage, places.place_of)
   var additions = List<Addition>()
   for id, supply in supplies {
@@ -146,10 +146,10 @@ fn list_overflows(terrain: Terrain, storage: Storage, places: Places) -> List<Ov
   proved require can_trace(terrain, storage, places)
   claim every each in result { runs_down(terrain.depressions, storage.layers, each) }
   claim every each in result { each.volume >= 0 }
-  spec spills = pool_spills(terrain.depressions, storage.layers, inflows_of(storage))
+  spec spills = part_spills(terrain.depressions, storage.layers, inflows_of(storage))
   claim are_spills_of(result, terrain.depressions, places.place_of, spills, spills.size)
 
-  proof parts_are_pools(terrain, storage.layers, places)
+  proof parts_name_themselves(terrain, storage.layers, places)
   var overflows = List<Overflow>()
   for id, spill in find_spills(terrain, storage, places) {
     invariant every each in overflows { runs_down(terrain.depressions, storage.layers, each) }
@@ -203,17 +203,17 @@ fn find_spills(terrain: Terrain, storage: Storage, places: Places) -> List<Suppl
   proved require can_trace(terrain, storage, places)
   spec depressions = terrain.depressions
   spec layers = storage.layers
-  spec spills = pool_spills(depressions, layers, inflows_of(storage))
+  spec spills = part_spills(depressions, layers, inflows_of(storage))
   claim result.size == layers.size
   claim every id, supply in result {
-    not (layers[id].is_full and is_pool(depressions, layers, id))
+    not (layers[id].is_full and is_part(depressions, layers, id))
       or supply.volume.units == spills[id]
   }
 
   part_of = places.part_of
   order = upstream_first(terrain.depressions, storage.layers, part_of)
   var supplies = added_to(terrain, storage, part_of)
-  proof parts_are_pools(terrain, layers, places)
+  proof parts_name_themselves(terrain, layers, places)
   spec var sent = layers.map(_ => 0)
   prove every id in 0..layers.size {
     every count in 0..=layers.size { received(depressions, part_of, sent, id, count) == 0 }

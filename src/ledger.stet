@@ -3,7 +3,7 @@
 part proofs/ledger
 
 import ./hierarchy { Depression, Id }
-import ./parts { are_layers, is_one_pool, is_pool, pool_volume, pools_hold_it_all, water_in }
+import ./parts { are_layers, is_merged, is_part, part_volume, parts_hold_it_all, water_in }
 import ./portions { all_at_once, can_pour, when_dry }
 import ./spilling {
   Filling, can_fill, has_full_children, is_open, is_stacked, landing, lands_above_full_children,
@@ -88,7 +88,7 @@ pub spec fn label_of(labels: [Id], place: Int?) -> Int? {
 
 // Whether two children that have merged are in their parent's group, as is the pit that each spills
 // into.
-pub spec fn keeps_pools_whole(depressions: [Depression], is_full: [Bool], labels: [Id]) -> Bool {
+pub spec fn keeps_parts_whole(depressions: [Depression], is_full: [Bool], labels: [Id]) -> Bool {
   labels.size == depressions.size and every id, depression in depressions {
     if depression.parent is some(parent) and has_full_children(depressions, is_full, parent) {
       label_of(labels, parent) == labels[id]
@@ -180,7 +180,7 @@ proof fn carrying_balances(
   label: Int,
 ) {
   require is_stacked(depressions, is_full), are_spills(is_full, spilled), water >= 0
-  require keeps_pools_whole(depressions, is_full, labels)
+  require keeps_parts_whole(depressions, is_full, labels)
   decreases way_to_go(depressions, is_full, from)
   claim gained(depressions, labels, carried(depressions, is_full, from, water, spilled), label)
       + if_in(labels, from, label, water)
@@ -232,7 +232,7 @@ proof fn pouring_balances(
 
   spec after = poured(depressions, filling, from, water)
 
-  require keeps_pools_whole(depressions, after.is_full, labels)
+  require keeps_parts_whole(depressions, after.is_full, labels)
   decreases filling.is_full.count(full => not full)
 
   claim account(
@@ -268,7 +268,7 @@ pub proof fn every_group_balances(
 
   spec filling = all_at_once(depressions, inflows[..count])
 
-  require keeps_pools_whole(depressions, filling.is_full, labels)
+  require keeps_parts_whole(depressions, filling.is_full, labels)
   decreases count
 
   claim owned(labels, when_dry(depressions).space, label, depressions.size)

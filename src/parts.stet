@@ -1,5 +1,8 @@
-// Finds which depressions have merged, and defines the terms that rims, places, survey, flows and
-// ledger share.
+// Finds the parts that pools are made of, and defines the terms that claims use for them.
+//
+// A depression has *merged* once both its children are full, and a pit's always has. A *part* is
+// one that has merged, and isn't inside a larger one that has. It's a pool, one of a joined pool's
+// parts, or a dry pit.
 part proofs/parts
 
 import ./hierarchy { Depression, Id }
@@ -24,48 +27,49 @@ pub spec fn are_layers(depressions: [Depression], layers: [Layer]) -> Bool {
   }
 }
 
-pub spec fn is_one_pool(depressions: [Depression], layers: [Layer], id: Int) -> Bool {
+pub spec fn is_merged(depressions: [Depression], layers: [Layer], id: Int) -> Bool {
   0 <= id < depressions.size and has_full_children(depressions, filling_of(layers).is_full, id)
 }
 
-// Whether a depression's water is one pool, which may be dry, and isn't part of a larger one.
-pub spec fn is_pool(depressions: [Depression], layers: [Layer], id: Int) -> Bool {
-  is_one_pool(depressions, layers, id)
-    and not (depressions[id].parent is some(parent) and is_one_pool(depressions, layers, parent))
+pub spec fn is_part(depressions: [Depression], layers: [Layer], id: Int) -> Bool {
+  is_merged(depressions, layers, id)
+    and not (depressions[id].parent is some(parent) and is_merged(depressions, layers, parent))
 }
 
+// The largest depression that this one has merged into, which may be itself.
 pub spec fn largest_around(depressions: [Depression], layers: [Layer], id: Int) -> Int {
   decreases depressions.size - id
 
   if depressions.get(id)?.parent is some(parent)
       and parent > id
-      and is_one_pool(depressions, layers, parent) {
+      and is_merged(depressions, layers, parent) {
     largest_around(depressions, layers, parent)
   } else {
     id
   }
 }
 
-// `pool_of` gives each pit the one pool that it's within.
-pub spec fn assigns_pools(depressions: [Depression], layers: [Layer], pool_of: [Id]) -> Bool {
-  pool_of.size == depressions.size and every pit, depression in depressions {
+// `part_of` gives each pit the one part that it's within.
+pub spec fn assigns_parts(depressions: [Depression], layers: [Layer], part_of: [Id]) -> Bool {
+  part_of.size == depressions.size and every pit, depression in depressions {
     depression.children is not none
-      or (is_pool(depressions, layers, pool_of[pit]) and every id in 0..depressions.size {
-        not is_pool(depressions, layers, id)
-          or is_within(parents_of(depressions), pit, id) == (pool_of[pit] == id)
+      or (is_part(depressions, layers, part_of[pit]) and every id in 0..depressions.size {
+        not is_part(depressions, layers, id)
+          or is_within(parents_of(depressions), pit, id) == (part_of[pit] == id)
       })
   }
 }
 
-// The water in such a depression: its children's capacity, and what its own layer holds.
+// The water in a depression that has merged: its children's capacity, and what its own layer holds.
 pub spec fn water_in(depressions: [Depression], layers: [Layer], id: Int) -> Int {
   depression = depressions.get(id) else return 0
   layer = layers.get(id) else return 0
   depression.capacity.units - layer.room.units + layer.held.units
 }
 
-pub spec fn pool_volume(depressions: [Depression], layers: [Layer], id: Int) -> Int {
-  if is_pool(depressions, layers, id) { water_in(depressions, layers, id) } else { 0 }
+// It's 0 for a depression that isn't a part.
+pub spec fn part_volume(depressions: [Depression], layers: [Layer], id: Int) -> Int {
+  if is_part(depressions, layers, id) { water_in(depressions, layers, id) } else { 0 }
 }
 
 pub spec fn drains_into(terrain: Terrain, cell: Int, id: Int) -> Bool {
@@ -84,16 +88,16 @@ pub spec fn meet_at(terrain: Terrain, first: Int, second: Int, level: Length) ->
   }
 }
 
-// For each depression, the largest one that it has merged into, which may be itself.
-pub fn merged_into(depressions: [Depression], layers: [Layer]) -> List<Id> {
+// For each depression, the part that it's inside, or else itself.
+pub fn find_parts(depressions: [Depression], layers: [Layer]) -> List<Id> {
   proved require are_layers(depressions, layers)
-  claim assigns_pools(depressions, layers, result)
+  claim assigns_parts(depressions, layers, result)
   claim every id, largest in result { largest == largest_around(depressions, layers, id) }
 
   var largest = List.filled_by(depressions.size, id => Id(id))
   for id, depression in reverse depressions {
-    invariant every each, pool in largest {
-      pool == if each < id { each } else { largest_around(depressions, layers, each) }
+    invariant every each, part in largest {
+      part == if each < id { each } else { largest_around(depressions, layers, each) }
     }
 
     if depression.parent is some(parent) and has_merged(depressions[parent], layers) {
@@ -101,7 +105,7 @@ pub fn merged_into(depressions: [Depression], layers: [Layer]) -> List<Id> {
     }
   }
 
-  proof largest_are_pools(depressions, layers, largest)
+  proof largest_are_parts(depressions, layers, largest)
   largest
 }
 

@@ -7,8 +7,8 @@ import ./hierarchy { Id }
 import ./nesting { parents_of, spills_rightly }
 import ./outlets { has_lowest_outlet, leads_out }
 import ./parts {
-  are_layers, assigns_pools, drains_into, is_one_pool, is_pool, largest_around, largest_is_the_pool,
-  meet_at, merged_into,
+  are_layers, assigns_parts, drains_into, find_parts, is_merged, is_part, largest_around,
+  largest_is_the_part, meet_at,
 }
 import ./rims { are_full_at_one_level, are_leaders, find_leaders, leads_shared_rims, share_a_rim }
 import ./routes { height_between }
@@ -20,8 +20,7 @@ import ./units { Length }
 // What a grid of catchments holds for a cell that drains straight off the map.
 const off_map: Length = -1
 
-// The lists have an item for each depression. A *part* is a depression whose water has merged, and
-// isn't inside a larger one that has. It's a pool, one of a joined pool's parts, or a dry pit.
+// The lists have an item for each depression.
 pub data Places {
   // The part that it's inside, or else itself.
   part_of: List<Id>,
@@ -33,7 +32,7 @@ pub data Places {
 pub spec fn are_places(terrain: Terrain, layers: [Layer], places: Places) -> Bool {
   depressions = terrain.depressions
   are_layers(depressions, layers)
-    and assigns_pools(depressions, layers, places.part_of)
+    and assigns_parts(depressions, layers, places.part_of)
     and are_leaders(depressions, layers, places.leaders)
     and leads_shared_rims(terrain, layers, places.leaders)
     and places.place_of.size == layers.size
@@ -47,9 +46,9 @@ pub spec fn are_places(terrain: Terrain, layers: [Layer], places: Places) -> Boo
 pub fn find_places(terrain: Terrain, layers: [Layer]) -> Places {
   proved require are_layers(terrain.depressions, layers)
   claim are_places(terrain, layers, result)
-  claim result.leaders == find_leaders(terrain, layers, merged_into(terrain.depressions, layers))
+  claim result.leaders == find_leaders(terrain, layers, find_parts(terrain.depressions, layers))
 
-  part_of = merged_into(terrain.depressions, layers)
+  part_of = find_parts(terrain.depressions, layers)
   leaders = find_leaders(terrain, layers, part_of)
   Places { place_of: part_of.map(part => leaders[part]), part_of, leaders: proof_only(leaders) }
 }

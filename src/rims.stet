@@ -1,4 +1,4 @@
-// Finds the full pools that share a rim. The hierarchy merges depressions two at a time, so where
+// Finds the full parts that share a rim. The hierarchy merges depressions two at a time, so where
 // three or more meet at one height, two can be full and touch while their parents still have room.
 part proofs/rims
 
@@ -6,7 +6,7 @@ import ./drainage { height_at, neighbors }
 import ./hierarchy { Depression, Id, depth_rank }
 import ./nesting { parents_of }
 import ./outlets { has_lowest_outlet, leads_out }
-import ./parts { assigns_pools, drains_into, is_pool, meet_at }
+import ./parts { assigns_parts, drains_into, is_part, meet_at }
 import ./redirects { Redirects, lead }
 import ./routes { height_between, height_of, touches }
 import ./storage { Layer }
@@ -18,8 +18,8 @@ pub spec fn are_full_at_one_level(
   first: Int,
   second: Int,
 ) -> Bool {
-  is_pool(depressions, layers, first)
-    and is_pool(depressions, layers, second)
+  is_part(depressions, layers, first)
+    and is_part(depressions, layers, second)
     and layers.get(first)?.is_full == true
     and layers.get(second)?.is_full == true
     and depressions[first].rim == depressions[second].rim
@@ -33,7 +33,7 @@ pub spec fn share_a_rim(terrain: Terrain, layers: [Layer], first: Int, second: I
 // Some of the depressions, by their ids.
 spec data Group { ids: List<Int> }
 
-// Whether two pools share a rim, directly or through others. That's so if every group that has one
+// Whether two parts share a rim, directly or through others. That's so if every group that has one
 // and not the other is crossed by a shared rim.
 pub spec fn are_linked(terrain: Terrain, layers: [Layer], one: Int, other: Int) -> Bool {
   opaque
@@ -53,7 +53,7 @@ spec fn is_crossed(terrain: Terrain, layers: [Layer], group: Group) -> Bool {
   }
 }
 
-// A leader leads itself, and otherwise only pools that are full at its own level.
+// A leader leads itself, and otherwise only parts that are full at its own level.
 pub spec fn are_leaders(depressions: [Depression], layers: [Layer], leaders: [Id]) -> Bool {
   leaders.size == depressions.size and every id, leader in leaders {
     leader < leaders.size
@@ -70,22 +70,21 @@ pub spec fn leads_shared_rims(terrain: Terrain, layers: [Layer], leaders: [Id]) 
   }
 }
 
-// Returns each depression's leader. Of full pools that share a rim, directly or through others,
+// Returns each depression's leader. Of full parts that share a rim, directly or through others,
 // that's the one with the lowest ground. Any other depression is its own leader.
-// `pool_of` gives the largest depression that each pit has merged into.
-pub fn find_leaders(terrain: Terrain, layers: [Layer], pool_of: [Id]) -> List<Id> {
+pub fn find_leaders(terrain: Terrain, layers: [Layer], part_of: [Id]) -> List<Id> {
   spec depressions = terrain.depressions
-  proved require layers.size == depressions.size and assigns_pools(depressions, layers, pool_of)
+  proved require layers.size == depressions.size and assigns_parts(depressions, layers, part_of)
   claim are_leaders(depressions, layers, result) and leads_shared_rims(terrain, layers, result)
   claim every id, leader in result { are_linked(terrain, layers, id, leader) }
 
   var joins = Redirects.new(layers.size)
   for index, drains_to in terrain.pit_of {
     invariant follows_rims(terrain, layers, joins.leads())
-    invariant has_joined_up_to(terrain, layers, pool_of, joins.leads(), index)
+    invariant has_joined_up_to(terrain, layers, part_of, joins.leads(), index)
 
     pit = drains_to else continue
-    id = pool_of[pit]
+    id = part_of[pit]
     rim = terrain.depressions[id].rim
 
     // No way out is below the rim, so of two cells that share one, the higher is just at it.
@@ -94,12 +93,12 @@ pub fn find_leaders(terrain: Terrain, layers: [Layer], pool_of: [Id]) -> List<Id
     for side, neighbor in neighbors(terrain.ground, index) {
       invariant is_joining(depressions, layers, joins.leads())
       invariant follows_rims(terrain, layers, joins.leads())
-      invariant has_joined_up_to(terrain, layers, pool_of, joins.leads(), index)
+      invariant has_joined_up_to(terrain, layers, part_of, joins.leads(), index)
       invariant every earlier in 0..side {
         is_joined_across(
           terrain,
           layers,
-          pool_of,
+          part_of,
           joins.leads(),
           index,
           neighbors(terrain.ground, index)[earlier],
@@ -107,7 +106,7 @@ pub fn find_leaders(terrain: Terrain, layers: [Layer], pool_of: [Id]) -> List<Id
       }
 
       other_pit = terrain.pit_of[neighbor] else continue
-      other = pool_of[other_pit]
+      other = part_of[other_pit]
       if other != id
           and layers[other].is_full
           and terrain.depressions[other].rim == rim
@@ -121,7 +120,7 @@ pub fn find_leaders(terrain: Terrain, layers: [Layer], pool_of: [Id]) -> List<Id
 
     prove every other in 0..terrain.pit_of.size {
       if touches(terrain.ground, index, other) {
-        is_joined_across(terrain, layers, pool_of, joins.leads(), index, other)
+        is_joined_across(terrain, layers, part_of, joins.leads(), index, other)
       }
     } by {
       prove neighbors(terrain.ground, index).has(other)
@@ -143,7 +142,7 @@ pub fn find_leaders(terrain: Terrain, layers: [Layer], pool_of: [Id]) -> List<Id
       }
     }
   } by {
-    shared_rim_was_found(terrain, layers, pool_of, leads, first, second)
+    shared_rim_was_found(terrain, layers, part_of, leads, first, second)
   }
 
   leaders
@@ -173,7 +172,7 @@ fn join(terrain: Terrain, _layers: [Layer], edit joins: Redirects, one: Id, othe
     < depth_rank(terrain.ground, terrain.depressions[first])
   if is_second_lower { joins.redirect(first, second) } else { joins.redirect(second, first) }
 
-  // The two leaders are linked across this rim, and so each pool is linked to its new leader.
+  // The two leaders are linked across this rim, and so each part is linked to its new leader.
   proof links_pass_on(terrain, _layers, one, first, other)
   proof links_pass_on(terrain, _layers, other, first, second)
   prove every id, end in joins.leads() {
@@ -189,5 +188,5 @@ fn join(terrain: Terrain, _layers: [Layer], edit joins: Redirects, one: Id, othe
 fn leader_of(edit joins: Redirects, id: Id) -> Id {
   claim lead(joins.leads(), id) == result and joins.leads() == (old joins).leads()
 
-  joins.follow(id) else panic("a pool is only ever joined to another pool")
+  joins.follow(id) else panic("a part is only ever joined to another part")
 }

@@ -261,7 +261,8 @@ fn overflow_target(depressions: [Depression], layers: [Layer], id: Id) -> Id? {
   depression.spills_into
 }
 
-// Whether a depression's water is one pool, as a pit's always is.
+// Whether a depression's children are both full, so that their water is one. A pit has none to
+// fill.
 pub fn has_merged(depression: Depression, layers: [Layer]) -> Bool {
   (first, second) = depression.children else return true
   layers[first].is_full and layers[second].is_full

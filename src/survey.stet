@@ -5,8 +5,8 @@ import ./grid { Grid }
 import ./hierarchy { BedCell, Depression, Id }
 import ./nesting { is_within, parents_of }
 import ./parts {
-  are_layers, assigns_pools, drains_into, is_pool, meet_at, merged_into, pool_volume,
-  pools_hold_it_all, volume_in, water_in,
+  are_layers, assigns_parts, drains_into, find_parts, is_part, meet_at, part_volume,
+  parts_hold_it_all, volume_in, water_in,
 }
 import ./rims { are_leaders, are_linked, find_leaders, leads_shared_rims }
 import ./routes { height_of }
@@ -133,7 +133,7 @@ pub spec fn are_pools_of(depressions: [Depression], layers: [Layer], pools: [Poo
       (every at in 1..pool.joined_with.size { pool.joined_with[at - 1] < pool.joined_with[at] })
         and not pool.joined_with.has(pool.depression)
         and (pool.is_full or pool.joined_with.is_empty())
-        and (every id in pool.parts() { is_pool(depressions, layers, id) })
+        and (every id in pool.parts() { is_part(depressions, layers, id) })
         and pool.volume.units == pool.parts().sum(id => water_in(depressions, layers, id))
     }
 }
@@ -148,17 +148,17 @@ pub spec fn are_led_by(
 ) -> Bool {
   (every pool in pools {
     leaders.get(pool.depression) == pool.depression
-      and pool_volume(depressions, layers, pool.depression) > 0
+      and part_volume(depressions, layers, pool.depression) > 0
       and layers.get(pool.depression)?.is_full == pool.is_full
       and (every id in pool.parts() { leaders.get(id) == pool.depression })
       and every id, leader in leaders { leader != pool.depression or pool.parts().has(Id(id)) }
   })
     and every id in 0..layers.size {
-      pool_volume(depressions, layers, id) == 0 or is_listed(pools, id)
+      part_volume(depressions, layers, id) == 0 or is_listed(pools, id)
     }
 }
 
-// A pool's water as it's being spread over its cells, from the lowest one up.
+// A part's water as it's being spread over its cells, from the lowest one up.
 type Surface {
   level: Length,
   // How many cells are at or below the level.
@@ -175,12 +175,12 @@ pub fn take_survey(terrain: Terrain, layers: [Layer]) -> Survey {
   claim are_led_by(
     terrain.depressions,
     layers,
-    find_leaders(terrain, layers, merged_into(terrain.depressions, layers)),
+    find_leaders(terrain, layers, find_parts(terrain.depressions, layers)),
     result.pools,
   )
 
-  pool_of = merged_into(terrain.depressions, layers)
-  var surfaces = find_surfaces(terrain, layers, pool_of)
+  part_of = find_parts(terrain.depressions, layers)
+  var surfaces = find_surfaces(terrain, layers, part_of)
   spec (depressions, settled) = (terrain.depressions, surfaces)
 
   var depths = List<Length?>(), wet_counts = List<Size>.filled(layers.size, 0)
@@ -193,7 +193,7 @@ pub fn take_survey(terrain: Terrain, layers: [Layer]) -> Survey {
     invariant total_depth(depths) == given.sum()
     invariant every id, water in given { water >= 0 and (wet_counts[id] > 0) == (water > 0) }
     invariant every id, water in given {
-      if is_pool(depressions, layers, id) {
+      if is_part(depressions, layers, id) {
         has_given(terrain, depths, id, water, settled[id], surfaces[id])
       } else {
         water == 0
@@ -201,28 +201,28 @@ pub fn take_survey(terrain: Terrain, layers: [Layer]) -> Survey {
     }
 
     invariant every cell, depth in depths {
-      is_from_surface(terrain, pool_of, settled, given, cell, depth)
+      is_from_surface(terrain, part_of, settled, given, cell, depth)
     }
 
     spec (earlier, before, given_before) = (depths, surfaces, given)
     if value is some(height) and terrain.pit_of[index] is some(pit) {
-      prove is_pool(depressions, layers, pool_of[pit])
-      prove surfaces[pool_of[pit]].level == settled[pool_of[pit]].level
-        and 0 <= surfaces[pool_of[pit]].left <= settled[pool_of[pit]].left
-      depth = surfaces[pool_of[pit]].take_depth(height)
-      if depth > 0 { wet_counts[pool_of[pit]] += 1 }
+      prove is_part(depressions, layers, part_of[pit])
+      prove surfaces[part_of[pit]].level == settled[part_of[pit]].level
+        and 0 <= surfaces[part_of[pit]].left <= settled[part_of[pit]].left
+      depth = surfaces[part_of[pit]].take_depth(height)
+      if depth > 0 { wet_counts[part_of[pit]] += 1 }
       depths.push(depth)
-      spec given = given.with_item_at(pool_of[pit], given[pool_of[pit]] + depth.units)
+      spec given = given.with_item_at(part_of[pit], given[part_of[pit]] + depth.units)
     } else {
       depths.push(value.map(_ => Length(0)))
     }
 
     prove every id, water in given {
-      if is_pool(depressions, layers, id) {
+      if is_part(depressions, layers, id) {
         has_given(terrain, depths, id, water, settled[id], surfaces[id])
       }
     } by {
-      if is_pool(depressions, layers, id) {
+      if is_part(depressions, layers, id) {
         gives_one_more(
           terrain,
           earlier,
@@ -238,8 +238,8 @@ pub fn take_survey(terrain: Terrain, layers: [Layer]) -> Survey {
     }
   }
 
-  prove every id, water in given { water == pool_volume(depressions, layers, id) } by {
-    if is_pool(depressions, layers, id) {
+  prove every id, water in given { water == part_volume(depressions, layers, id) } by {
+    if is_part(depressions, layers, id) {
       gives_it_all(
         terrain,
         depths,
@@ -252,20 +252,20 @@ pub fn take_survey(terrain: Terrain, layers: [Layer]) -> Survey {
     }
   }
 
-  proof pools_hold_it_all(depressions, layers, given)
+  proof parts_hold_it_all(depressions, layers, given)
   prove every id, water in given {
     if water > 0 { has_level_water(terrain, layers, surfaces, depths, id) }
   } by {
-    water_is_level(terrain, layers, pool_of, settled, given, depths, surfaces[id], id)
+    water_is_level(terrain, layers, part_of, settled, given, depths, surfaces[id], id)
   }
 
-  leaders = find_leaders(terrain, layers, pool_of)
+  leaders = find_leaders(terrain, layers, part_of)
   pools = list_pools(terrain.depressions, layers, surfaces, wet_counts, leaders)
   proof pools_are_level(terrain, layers, surfaces, leaders, depths, pools)
   proof pools_are_apart(terrain, layers, surfaces, leaders, depths, pools)
   proof pools_are_listed_once(depressions, layers, surfaces, leaders, pools)
   proof pools_follow_leaders(depressions, layers, surfaces, leaders, pools)
-  proof wet_cells_are_in_pools(terrain, layers, pool_of, settled, given, depths, pools)
+  proof wet_cells_are_in_pools(terrain, layers, part_of, settled, given, depths, pools)
   Survey {
     pools,
     depths: Grid { rows: terrain.ground.rows, columns: terrain.ground.columns, values: depths },
@@ -284,14 +284,14 @@ fn list_pools(
   proved require counts_the_wet(depressions, layers, wet_counts)
   claim are_gathered(depressions, layers, surfaces, leaders, leaders.size, result)
   claim every id in 0..layers.size {
-    pool_volume(depressions, layers, id) == 0 or is_listed(result, id)
+    part_volume(depressions, layers, id) == 0 or is_listed(result, id)
   }
 
   claim result.sum(pool => pool.volume.units) == total_held(layers)
 
   var pools = List<Pool>()
-  spec var unlisted = range_list(0, layers.size).map(id => pool_volume(depressions, layers, id))
-  proof pools_hold_it_all(depressions, layers, unlisted)
+  spec var unlisted = range_list(0, layers.size).map(id => part_volume(depressions, layers, id))
+  proof parts_hold_it_all(depressions, layers, unlisted)
   for id, cell_count in wet_counts {
     invariant are_gathered(depressions, layers, surfaces, leaders, 0, pools)
     invariant every pool in pools { pool.depression < id }
@@ -307,7 +307,7 @@ fn list_pools(
         == if each < id and leaders[each] == each {
           0
         } else {
-          pool_volume(depressions, layers, each)
+          part_volume(depressions, layers, each)
         }
     }
 
@@ -341,7 +341,7 @@ fn list_pools(
         == if each < id or leaders[each] == each {
           0
         } else {
-          pool_volume(depressions, layers, each)
+          part_volume(depressions, layers, each)
         }
     }
 
@@ -359,7 +359,7 @@ fn list_pools(
   }
 
   prove every id in 0..layers.size {
-    if pool_volume(depressions, layers, id) > 0 { is_listed(pools, id) }
+    if part_volume(depressions, layers, id) > 0 { is_listed(pools, id) }
   } by {
     prove listed.has(leaders[id])
   }
@@ -367,14 +367,14 @@ fn list_pools(
   pools
 }
 
-// Raises each pool's surface until it has used up the pool's water.
-fn find_surfaces(terrain: Terrain, layers: [Layer], pool_of: [Id]) -> List<Surface> {
+// Raises each part's surface until it has used up the part's water.
+fn find_surfaces(terrain: Terrain, layers: [Layer], part_of: [Id]) -> List<Surface> {
   spec depressions = terrain.depressions
   spec parents = parents_of(depressions)
-  proved require are_layers(depressions, layers) and assigns_pools(depressions, layers, pool_of)
+  proved require are_layers(depressions, layers) and assigns_parts(depressions, layers, part_of)
   claim result.size == layers.size
   claim every id, surface in result {
-    not is_pool(depressions, layers, id)
+    not is_part(depressions, layers, id)
       or is_settled(terrain, id, water_in(depressions, layers, id), surface)
   }
 
@@ -386,18 +386,18 @@ fn find_surfaces(terrain: Terrain, layers: [Layer], pool_of: [Id]) -> List<Surfa
   proof bed_is_in_pits(terrain)
   for done, cell in terrain.bed {
     invariant every id, surface in surfaces {
-      not is_pool(depressions, layers, id)
+      not is_part(depressions, layers, id)
         or has_reached(parents, terrain.bed, done, id, water_in(depressions, layers, id), surface)
     }
 
     spec before = surfaces
-    surfaces[pool_of[cell.pit]].try_to_reach(cell.height)
+    surfaces[part_of[cell.pit]].try_to_reach(cell.height)
     prove every id, surface in surfaces {
-      if is_pool(depressions, layers, id) {
+      if is_part(depressions, layers, id) {
         has_reached(parents, terrain.bed, done + 1, id, water_in(depressions, layers, id), surface)
       }
     } by {
-      if is_pool(depressions, layers, id) {
+      if is_part(depressions, layers, id) {
         reaches_one_more(
           parents,
           terrain.bed,
@@ -414,7 +414,7 @@ fn find_surfaces(terrain: Terrain, layers: [Layer], pool_of: [Id]) -> List<Surfa
   spec reached = surfaces
   for id in 0..surfaces.size {
     surfaces[id].spread_evenly()
-    proof if is_pool(depressions, layers, id) {
+    proof if is_part(depressions, layers, id) {
       spreading_settles(terrain, id, water_in(depressions, layers, id), reached[id], surfaces[id])
     }
   }

@@ -1,4 +1,4 @@
-// Why the depths add up to what each pool holds.
+// Why the depths add up to what each part holds.
 part of survey
 
 // A surface has given `water` to the cells that have their depths so far.
@@ -69,11 +69,11 @@ proof fn gives_it_all(
   claim water == volume
 }
 
-// A cell's depth comes from the surface of the pool that it drains to, and is part of what that
+// A cell's depth comes from the surface of the part that it drains to, and is part of what that
 // gave.
 spec fn is_from_surface(
   terrain: Terrain,
-  pool_of: [Id],
+  part_of: [Id],
   settled: [Surface],
   given: [Int],
   cell: Int,
@@ -82,7 +82,7 @@ spec fn is_from_surface(
   value = terrain.ground.values.get(cell) else return false
   height = value else return depth is none
   some(some(pit)) = terrain.pit_of.get(cell) else return depth == Length(0)
-  id = pool_of.get(pit) else return false
+  id = part_of.get(pit) else return false
   surface = settled.get(id) else return false
   below = surface.level.units - height.units
   (depth?.units == max(below, 0) or (depth?.units == below + 1 and below >= 0 and surface.left > 0))
@@ -106,7 +106,7 @@ spec fn has_level_water(
 proof fn water_is_level(
   terrain: Terrain,
   layers: [Layer],
-  pool_of: [Id],
+  part_of: [Id],
   settled: [Surface],
   given: [Int],
   depths: [Length?],
@@ -116,12 +116,12 @@ proof fn water_is_level(
   spec water = water_in(terrain.depressions, layers, id)
 
   require are_layers(terrain.depressions, layers),
-    assigns_pools(terrain.depressions, layers, pool_of)
-  require is_pool(terrain.depressions, layers, id), settled.size == layers.size, water > 0
+    assigns_parts(terrain.depressions, layers, part_of)
+  require is_part(terrain.depressions, layers, id), settled.size == layers.size, water > 0
   require is_settled(terrain, id, water, settled[id])
   require has_given(terrain, depths, id, water, settled[id], surface)
   require every cell, depth in depths {
-    is_from_surface(terrain, pool_of, settled, given, cell, depth)
+    is_from_surface(terrain, part_of, settled, given, cell, depth)
   }
 
   claim is_level_in(terrain, depths, id, surface.level, layers[id].is_full)

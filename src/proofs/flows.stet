@@ -14,21 +14,21 @@ spec fn added_under(storage: Storage, labels: [Id], label: Int) -> Int {
   owned(labels, inflows_of(storage), label, storage.inflows.size)
 }
 
-proof fn places_keep_pools_whole(terrain: Terrain, layers: [Layer], places: Places) {
+proof fn places_keep_parts_whole(terrain: Terrain, layers: [Layer], places: Places) {
   require are_places(terrain, layers, places)
 
   spec (depressions, is_full) = (terrain.depressions, filling_of(layers).is_full)
-  claim keeps_pools_whole(depressions, is_full, places.part_of)
-  claim keeps_pools_whole(depressions, is_full, places.place_of)
+  claim keeps_parts_whole(depressions, is_full, places.part_of)
+  claim keeps_parts_whole(depressions, is_full, places.place_of)
 
   prove every id, depression in depressions {
-    if depression.parent is some(parent) and is_one_pool(depressions, layers, parent) {
+    if depression.parent is some(parent) and is_merged(depressions, layers, parent) {
       places.part_of[parent] == places.part_of[id]
         and label_of(places.part_of, depression.spills_into) == places.part_of[id]
     }
   } by {
-    if depression.parent is some(parent) and is_one_pool(depressions, layers, parent) {
-      largest_is_the_pool(depressions, layers, parent, parent)
+    if depression.parent is some(parent) and is_merged(depressions, layers, parent) {
+      largest_is_the_part(depressions, layers, parent, parent)
       if depression.spills_into is some(pit) and sibling_of(depressions, id) is some(sibling) {
         within_is_transitive(parents_of(depressions), pit, sibling, parent)
         within_is_transitive(parents_of(depressions), pit, parent, places.part_of[parent])
@@ -59,18 +59,18 @@ proof fn owned_by_just(labels: [Id], amounts: [Int], label: Int, ids: [Id]) {
 proof fn part_balances(terrain: Terrain, storage: Storage, places: Places, id: Id) {
   spec (depressions, layers) = (terrain.depressions, storage.layers)
 
-  require can_trace(terrain, storage, places), is_pool(depressions, layers, id), layers[id].is_full
+  require can_trace(terrain, storage, places), is_part(depressions, layers, id), layers[id].is_full
 
-  spec spills = pool_spills(depressions, layers, inflows_of(storage))
+  spec spills = part_spills(depressions, layers, inflows_of(storage))
   claim added_under(storage, places.part_of, id)
       + received(depressions, places.part_of, spills, id, layers.size)
     == spills[id] + depressions[id].capacity.units
 
-  parts_are_pools(terrain, layers, places)
-  places_keep_pools_whole(terrain, layers, places)
-  pools_balance(depressions, layers, inflows_of(storage), places.part_of, id)
+  parts_name_themselves(terrain, layers, places)
+  places_keep_parts_whole(terrain, layers, places)
+  parts_balance(depressions, layers, inflows_of(storage), places.part_of, id)
   owned_by_just(places.part_of, spills, id, [id])
-  owned_by_just(places.part_of, pool_volumes(depressions, layers), id, [id])
+  owned_by_just(places.part_of, part_volumes(depressions, layers), id, [id])
 }
 
 // No water has been added under an id that isn't a pool's.
@@ -80,23 +80,23 @@ proof fn nothing_is_added_elsewhere(terrain: Terrain, storage: Storage, places: 
   require can_trace(terrain, storage, places), 0 <= id < layers.size
 
   claim added_under(storage, labels, id) >= 0
-  claim if labels[id] != id or pool_volume(depressions, layers, id) <= 0 {
+  claim if labels[id] != id or part_volume(depressions, layers, id) <= 0 {
     added_under(storage, labels, id) == 0
   }
 
-  spills = pool_spills(depressions, layers, inflows_of(storage))
-  if labels[id] != id or pool_volume(depressions, layers, id) <= 0 {
-    parts_are_pools(terrain, layers, places)
+  spills = part_spills(depressions, layers, inflows_of(storage))
+  if labels[id] != id or part_volume(depressions, layers, id) <= 0 {
+    parts_name_themselves(terrain, layers, places)
     prove every each in 0..layers.size {
-      if is_pool(depressions, layers, each) and labels[each] == id {
-        not layers[each].is_full and pool_volume(depressions, layers, each) == 0
+      if is_part(depressions, layers, each) and labels[each] == id {
+        not layers[each].is_full and part_volume(depressions, layers, each) == 0
       }
     }
 
-    places_keep_pools_whole(terrain, layers, places)
-    pools_balance(depressions, layers, inflows_of(storage), labels, id)
+    places_keep_parts_whole(terrain, layers, places)
+    parts_balance(depressions, layers, inflows_of(storage), labels, id)
     owns_nothing(labels, spills, id, layers.size)
-    owns_nothing(labels, pool_volumes(depressions, layers), id, layers.size)
+    owns_nothing(labels, part_volumes(depressions, layers), id, layers.size)
     prove every count in 0..=layers.size { received(depressions, labels, spills, id, count) >= 0 }
   }
 }
@@ -183,7 +183,7 @@ pub spec fn balance_places(
   place_of: [Id],
 ) -> Bool {
   every id in 0..layers.size {
-    flows.left_in(id) == owned(place_of, pool_volumes(depressions, layers), id, layers.size)
+    flows.left_in(id) == owned(place_of, part_volumes(depressions, layers), id, layers.size)
   }
 }
 
@@ -203,8 +203,8 @@ pub proof fn places_hold_the_pools(
 
   claim every pool in pools { flows.left_in(pool.depression) == pool.volume.units }
 
-  volumes = pool_volumes(depressions, layers)
-  parts_are_pools(terrain, layers, places)
+  volumes = part_volumes(depressions, layers)
+  parts_name_themselves(terrain, layers, places)
   prove every pool in pools { flows.left_in(pool.depression) == pool.volume.units } by {
     prove every j in 0..pool.joined_with.size {
       every i in 0..j { pool.joined_with[i] < pool.joined_with[j] }

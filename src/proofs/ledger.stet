@@ -1,4 +1,4 @@
-// The same balance in terms of whole pools, which hold their children's water and spill as one.
+// The same balance in terms of whole parts, which hold their children's water and spill as one.
 part of ledger
 
 // Whether these layers are what the inflows leave.
@@ -8,37 +8,37 @@ pub spec fn is_filled_by(depressions: [Depression], layers: [Layer], inflows: [I
     and filling_of(layers) == all_at_once(depressions, inflows)
 }
 
-// What has spilled from each depression that isn't part of a larger pool.
-pub spec fn pool_spills(depressions: [Depression], layers: [Layer], inflows: [Int]) -> [Int] {
+// What has spilled from each depression that's a part.
+pub spec fn part_spills(depressions: [Depression], layers: [Layer], inflows: [Int]) -> [Int] {
   opaque
 
   require is_filled_by(depressions, layers, inflows)
   claim result.size == layers.size
   claim every id, water in result {
-    water >= 0 and (water == 0 or (layers[id].is_full and is_pool(depressions, layers, id)))
+    water >= 0 and (water == 0 or (layers[id].is_full and is_part(depressions, layers, id)))
   }
 
   spilled = all_spilled(depressions, inflows)
   range_list(0, layers.size)
-    .map(id => if is_pool(depressions, layers, id) { spilled[id] } else { 0 })
+    .map(id => if is_part(depressions, layers, id) { spilled[id] } else { 0 })
 }
 
-pub spec fn pool_volumes(depressions: [Depression], layers: [Layer]) -> [Int] {
+pub spec fn part_volumes(depressions: [Depression], layers: [Layer]) -> [Int] {
   opaque
 
   claim result.size == layers.size
-  claim every id, water in result { water == pool_volume(depressions, layers, id) }
+  claim every id, water in result { water == part_volume(depressions, layers, id) }
 
-  range_list(0, layers.size).map(id => pool_volume(depressions, layers, id))
+  range_list(0, layers.size).map(id => part_volume(depressions, layers, id))
 }
 
-// The water in a depression's pool, if only those before `limit` existed.
+// The water in a part, if only the depressions before `limit` existed.
 spec fn volume_before(depressions: [Depression], layers: [Layer], limit: Int, id: Int) -> Int {
   is_largest = id < limit
-    and is_one_pool(depressions, layers, id)
+    and is_merged(depressions, layers, id)
     and not (depressions[id].parent is some(parent)
       and parent < limit
-      and is_one_pool(depressions, layers, parent))
+      and is_merged(depressions, layers, parent))
   if is_largest { water_in(depressions, layers, id) } else { 0 }
 }
 
@@ -59,7 +59,7 @@ pub proof fn owns_nothing(labels: [Id], amounts: [Int], label: Int, count: Int) 
   if count > 0 { owns_nothing(labels, amounts, label, count - 1) }
 }
 
-proof fn pools_hold_their_layers(
+proof fn parts_hold_their_layers(
   depressions: [Depression],
   layers: [Layer],
   labels: [Id],
@@ -68,7 +68,7 @@ proof fn pools_hold_their_layers(
 ) {
   spec filling = filling_of(layers)
 
-  require are_layers(depressions, layers), keeps_pools_whole(depressions, filling.is_full, labels)
+  require are_layers(depressions, layers), keeps_parts_whole(depressions, filling.is_full, labels)
   require 0 <= limit <= layers.size
   decreases limit
 
@@ -79,11 +79,11 @@ proof fn pools_hold_their_layers(
   after = volumes_before(depressions, layers, limit)
   if limit > 0 {
     id = limit - 1
-    pools_hold_their_layers(depressions, layers, labels, label, id)
+    parts_hold_their_layers(depressions, layers, labels, label, id)
     before = volumes_before(depressions, layers, id)
     with_own = before.with_item_at(id, after[id])
     owned_changes(labels, before, label, layers.size, id, after[id])
-    if is_one_pool(depressions, layers, id) and depressions[id].children is some((first, second)) {
+    if is_merged(depressions, layers, id) and depressions[id].children is some((first, second)) {
       // The parent takes over its children's water.
       prove before[first] == depressions[first].capacity.units and labels[first] == labels[id]
       prove before[second] == depressions[second].capacity.units and labels[second] == labels[id]
@@ -96,7 +96,7 @@ proof fn pools_hold_their_layers(
   }
 }
 
-// What spilled between the children of a pool stayed in its group.
+// What spilled between the children of a part stayed in its group.
 proof fn inner_spills_cancel(
   depressions: [Depression],
   layers: [Layer],
@@ -106,9 +106,9 @@ proof fn inner_spills_cancel(
   count: Int,
 ) {
   require is_filled_by(depressions, layers, inflows), 0 <= count <= layers.size
-  require keeps_pools_whole(depressions, filling_of(layers).is_full, labels)
+  require keeps_parts_whole(depressions, filling_of(layers).is_full, labels)
 
-  spec (all, outer) = (all_spilled(depressions, inflows), pool_spills(depressions, layers, inflows))
+  spec (all, outer) = (all_spilled(depressions, inflows), part_spills(depressions, layers, inflows))
 
   decreases count
 
@@ -120,8 +120,8 @@ proof fn inner_spills_cancel(
   }
 }
 
-// A group's pools hold what was added to them and spilled into them, less what they spilled.
-pub proof fn pools_balance(
+// A group's parts hold what was added to them and spilled into them, less what they spilled.
+pub proof fn parts_balance(
   depressions: [Depression],
   layers: [Layer],
   inflows: [Int],
@@ -129,15 +129,15 @@ pub proof fn pools_balance(
   label: Int,
 ) {
   require is_filled_by(depressions, layers, inflows)
-  require keeps_pools_whole(depressions, filling_of(layers).is_full, labels)
-  claim owned(labels, pool_volumes(depressions, layers), label, layers.size)
+  require keeps_parts_whole(depressions, filling_of(layers).is_full, labels)
+  claim owned(labels, part_volumes(depressions, layers), label, layers.size)
     == owned(labels, inflows, label, inflows.size)
-      + gained(depressions, labels, pool_spills(depressions, layers, inflows), label)
+      + gained(depressions, labels, part_spills(depressions, layers, inflows), label)
 
-  prove pool_volumes(depressions, layers) == volumes_before(depressions, layers, layers.size)
+  prove part_volumes(depressions, layers) == volumes_before(depressions, layers, layers.size)
 
   every_group_balances(depressions, inflows, inflows.size, labels, label)
-  pools_hold_their_layers(depressions, layers, labels, label, layers.size)
+  parts_hold_their_layers(depressions, layers, labels, label, layers.size)
   inner_spills_cancel(depressions, layers, inflows, labels, label, layers.size)
 }
 
@@ -150,15 +150,15 @@ pub proof fn the_rest_runs_off(
 ) {
   require is_filled_by(depressions, layers, inflows), labels.size == layers.size
 
-  spec spills = pool_spills(depressions, layers, inflows)
+  spec spills = part_spills(depressions, layers, inflows)
   claim received(depressions, labels, spills, none, layers.size)
     == inflows.sum() - total_held(layers)
 
   // The whole map is taken as one group.
   one = labels.map(_ => Id(0))
-  volumes = pool_volumes(depressions, layers)
-  pools_balance(depressions, layers, inflows, one, 0)
-  pools_hold_it_all(depressions, layers, volumes)
+  volumes = part_volumes(depressions, layers)
+  parts_balance(depressions, layers, inflows, one, 0)
+  parts_hold_it_all(depressions, layers, volumes)
   prove every count in 0..=inflows.size { owned(one, inflows, 0, count) == inflows[..count].sum() }
   prove every count in 0..=layers.size { owned(one, volumes, 0, count) == volumes[..count].sum() }
   prove every count in 0..=layers.size {

@@ -1,16 +1,16 @@
 // What follows from how the places are named.
 part of places
 
-pub proof fn parts_are_pools(terrain: Terrain, layers: [Layer], places: Places) {
+pub proof fn parts_name_themselves(terrain: Terrain, layers: [Layer], places: Places) {
   spec depressions = terrain.depressions
 
   require are_places(terrain, layers, places)
 
   claim every id, part in places.part_of {
-    (part == id or is_pool(depressions, layers, part))
-      and is_pool(depressions, layers, id) == (part == id and is_one_pool(depressions, layers, id))
+    (part == id or is_part(depressions, layers, part))
+      and is_part(depressions, layers, id) == (part == id and is_merged(depressions, layers, id))
   } by {
-    largest_is_the_pool(depressions, layers, id, id)
+    largest_is_the_part(depressions, layers, id, id)
   }
 }
 
@@ -19,7 +19,7 @@ pub proof fn parts_are_pools(terrain: Terrain, layers: [Layer], places: Places) 
 pub proof fn overflow_runs_down(terrain: Terrain, layers: [Layer], places: Places, id: Int) {
   spec depressions = terrain.depressions
 
-  require are_places(terrain, layers, places), is_pool(depressions, layers, id), layers[id].is_full
+  require are_places(terrain, layers, places), is_part(depressions, layers, id), layers[id].is_full
 
   spec from = places.place_of[id]
   claim layers[from].is_full
@@ -81,7 +81,7 @@ pub proof fn places_are_the_pools(
   prove every cell, value in values { is_place_of(terrain, pools, cell, value) } by {
     if terrain.pit_of[cell] is some(pit) {
       part = places.part_of[pit]
-      prove is_pool(depressions, layers, part) and drains_into(terrain, cell, part)
+      prove is_part(depressions, layers, part) and drains_into(terrain, cell, part)
     }
   }
 }

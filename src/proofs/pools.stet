@@ -1,11 +1,11 @@
 // What's known while the pools are being listed, and what follows for the survey.
 part of survey
 
-// The depressions that have water are pools, and the others hold none as pools.
+// Just the parts that have water have wet cells.
 spec fn counts_the_wet(depressions: [Depression], layers: [Layer], wet_counts: [Size]) -> Bool {
   wet_counts.size == layers.size and every id, count in wet_counts {
-    (count > 0) == (pool_volume(depressions, layers, id) > 0)
-      and pool_volume(depressions, layers, id) >= 0
+    (count > 0) == (part_volume(depressions, layers, id) > 0)
+      and part_volume(depressions, layers, id) >= 0
   }
 }
 
@@ -20,7 +20,7 @@ spec fn is_gathered(
 ) -> Bool {
   leader = pool.depression
   leaders.get(leader) == leader
-    and pool_volume(depressions, layers, leader) > 0
+    and part_volume(depressions, layers, leader) > 0
     and surfaces.get(leader)?.level == pool.level
     and layers.get(leader)?.is_full == pool.is_full
     and (every at in 1..pool.joined_with.size { pool.joined_with[at - 1] < pool.joined_with[at] })
@@ -64,7 +64,7 @@ spec fn is_surveyed(
     and are_leaders(depressions, layers, leaders)
     and are_gathered(depressions, layers, surfaces, leaders, leaders.size, pools)
     and every id in 0..layers.size {
-      pool_volume(depressions, layers, id) <= 0
+      part_volume(depressions, layers, id) <= 0
         or has_level_water(terrain, layers, surfaces, depths, id)
     }
 }
@@ -82,7 +82,7 @@ proof fn parts_are_alike(
   require is_surveyed(terrain, layers, surfaces, leaders, depths, pools),
     pools.has(pool),
     pool.parts().has(id)
-  claim is_pool(terrain.depressions, layers, id)
+  claim is_part(terrain.depressions, layers, id)
     and leaders[id] == pool.depression
     and layers[id].is_full == pool.is_full
   claim is_level_in(terrain, depths, id, pool.level, pool.is_full)
@@ -127,7 +127,7 @@ proof fn pools_are_apart(
 
   prove every pool in pools {
     every id in pool.parts() {
-      is_pool(terrain.depressions, layers, id)
+      is_part(terrain.depressions, layers, id)
         and leaders[id] == pool.depression
         and layers[id].is_full == pool.is_full
         and (not pool.is_full or pool.level == terrain.depressions[id].rim)
@@ -167,7 +167,7 @@ proof fn pools_follow_leaders(
   require are_layers(depressions, layers), are_leaders(depressions, layers, leaders)
   require are_gathered(depressions, layers, surfaces, leaders, leaders.size, pools)
   require every id in 0..layers.size {
-    pool_volume(depressions, layers, id) == 0 or is_listed(pools, id)
+    part_volume(depressions, layers, id) == 0 or is_listed(pools, id)
   }
 
   claim are_led_by(depressions, layers, leaders, pools)
@@ -176,16 +176,16 @@ proof fn pools_follow_leaders(
 proof fn wet_cells_are_in_pools(
   terrain: Terrain,
   layers: [Layer],
-  pool_of: [Id],
+  part_of: [Id],
   settled: [Surface],
   given: [Int],
   depths: [Length?],
   pools: [Pool],
 ) {
-  require assigns_pools(terrain.depressions, layers, pool_of)
+  require assigns_parts(terrain.depressions, layers, part_of)
   require every id, water in given { water == 0 or is_listed(pools, id) }
   require every cell, depth in depths {
-    is_from_surface(terrain, pool_of, settled, given, cell, depth)
+    is_from_surface(terrain, part_of, settled, given, cell, depth)
   }
 
   claim every cell, depth in depths {

@@ -1,4 +1,4 @@
-// What's known while the pools are being joined.
+// What's known while the parts are being joined.
 part of rims
 
 spec fn is_joining(depressions: [Depression], layers: [Layer], leads: [Id?]) -> Bool {
@@ -10,26 +10,26 @@ spec fn is_joining(depressions: [Depression], layers: [Layer], leads: [Id?]) -> 
   }
 }
 
-// Whether only pools that are linked by shared rims have been joined.
+// Whether only parts that are linked by shared rims have been joined.
 spec fn follows_rims(terrain: Terrain, layers: [Layer], leads: [Id?]) -> Bool {
   every id, end in leads {
     end is some(leader) and are_linked(terrain, layers, id, leader)
   }
 }
 
-// Whether two cells' pools have been joined, if the first is on a rim that they share.
+// Whether two cells' parts have been joined, if the first is on a rim that they share.
 spec fn is_joined_across(
   terrain: Terrain,
   layers: [Layer],
-  pool_of: [Id],
+  part_of: [Id],
   leads: [Id?],
   cell: Int,
   other: Int,
 ) -> Bool {
   some(some(pit)) = terrain.pit_of.get(cell) else return true
   some(some(other_pit)) = terrain.pit_of.get(other) else return true
-  first = pool_of.get(pit) else return true
-  second = pool_of.get(other_pit) else return true
+  first = part_of.get(pit) else return true
+  second = part_of.get(other_pit) else return true
   not are_full_at_one_level(terrain.depressions, layers, first, second)
     or height_of(terrain.ground, cell) != terrain.depressions[first].rim.units
     or height_of(terrain.ground, other) > height_of(terrain.ground, cell)
@@ -39,14 +39,14 @@ spec fn is_joined_across(
 spec fn has_joined_up_to(
   terrain: Terrain,
   layers: [Layer],
-  pool_of: [Id],
+  part_of: [Id],
   leads: [Id?],
   count: Int,
 ) -> Bool {
   every cell in 0..count {
     every other in 0..terrain.pit_of.size {
       not touches(terrain.ground, cell, other)
-        or is_joined_across(terrain, layers, pool_of, leads, cell, other)
+        or is_joined_across(terrain, layers, part_of, leads, cell, other)
     }
   }
 }
@@ -54,13 +54,13 @@ spec fn has_joined_up_to(
 proof fn shared_rim_was_found(
   terrain: Terrain,
   layers: [Layer],
-  pool_of: [Id],
+  part_of: [Id],
   leads: [Id?],
   first: Int,
   second: Int,
 ) {
-  require assigns_pools(terrain.depressions, layers, pool_of)
-  require has_joined_up_to(terrain, layers, pool_of, leads, terrain.pit_of.size)
+  require assigns_parts(terrain.depressions, layers, part_of)
+  require has_joined_up_to(terrain, layers, part_of, leads, terrain.pit_of.size)
   require share_a_rim(terrain, layers, first, second), first != second
   claim lead(leads, first) == lead(leads, second)
 
@@ -80,8 +80,8 @@ proof fn shared_rim_was_found(
 
     // No way out is below the rim, so one of the two cells is just at it, and was looked at.
     prove height_between(ground, cell, other) == rim
-    prove is_joined_across(terrain, layers, pool_of, leads, cell, other)
-    prove is_joined_across(terrain, layers, pool_of, leads, other, cell)
+    prove is_joined_across(terrain, layers, part_of, leads, cell, other)
+    prove is_joined_across(terrain, layers, part_of, leads, other, cell)
   }
 }
 
