@@ -1,10 +1,11 @@
 // Water on a terrain: adding it, and finding where it has gone.
 part proofs/flood
 
+import ./catchments { are_catchments, map_catchments, places_are_the_pools, shows_places }
 import ./drainage { PitId }
 import ./flows { Flows, places_hold_the_pools, runs_down, trace_flows }
 import ./grid { Cell, Grid }
-import ./places { are_catchments, find_places, map_catchments, places_are_the_pools, shows_places }
+import ./places { find_places }
 import ./portions { Amounts }
 import ./soil { Soil }
 import ./storage { Storage, Water, amounts_of, total_held }
@@ -148,7 +149,7 @@ pub fn Flood.survey(self) -> Survey {
   claim are_apart(@terrain, result.pools) and are_whole(@terrain, @storage.layers, result.pools)
   claim terminates
 
-  take_survey(@terrain, @storage.layers)
+  take_survey(@terrain, @storage.layers, find_places(@terrain, @storage.layers))
 }
 
 // For each cell, the place that rain on it reaches first, before any overflow. That's a pool's

@@ -5,10 +5,11 @@ import ./grid { Grid }
 import ./hierarchy { BedCell, Depression, Id }
 import ./nesting { is_within, parents_of }
 import ./parts {
-  are_layers, assigns_parts, drains_into, find_parts, is_part, meet_at, part_volume,
-  parts_hold_it_all, volume_in, water_in,
+  are_layers, assigns_parts, drains_into, is_part, meet_at, part_volume, parts_hold_it_all,
+  volume_in, water_in,
 }
-import ./rims { are_leaders, are_linked, find_leaders, leads_shared_rims }
+import ./places { Places, are_places }
+import ./rims { are_leaders, are_linked, leads_shared_rims }
 import ./routes { height_of }
 import ./storage { Layer, total_held }
 import ./terrain { Terrain }
@@ -167,19 +168,14 @@ type Surface {
   left: Volume,
 }
 
-pub fn take_survey(terrain: Terrain, layers: [Layer]) -> Survey {
-  proved require are_layers(terrain.depressions, layers)
+pub fn take_survey(terrain: Terrain, layers: [Layer], places: Places) -> Survey {
+  proved require are_places(terrain, layers, places)
   claim is_survey_of(terrain, result, total_held(layers))
   claim are_pools_of(terrain.depressions, layers, result.pools)
   claim are_apart(terrain, result.pools) and are_whole(terrain, layers, result.pools)
-  claim are_led_by(
-    terrain.depressions,
-    layers,
-    find_leaders(terrain, layers, find_parts(terrain.depressions, layers)),
-    result.pools,
-  )
+  claim are_led_by(terrain.depressions, layers, places.leaders, result.pools)
 
-  part_of = find_parts(terrain.depressions, layers)
+  part_of = places.part_of
   var surfaces = find_surfaces(terrain, layers, part_of)
   spec (depressions, settled) = (terrain.depressions, surfaces)
 
@@ -259,8 +255,8 @@ pub fn take_survey(terrain: Terrain, layers: [Layer]) -> Survey {
     water_is_level(terrain, layers, part_of, settled, given, depths, surfaces[id], id)
   }
 
-  leaders = find_leaders(terrain, layers, part_of)
-  pools = list_pools(terrain.depressions, layers, surfaces, wet_counts, leaders)
+  pools = list_pools(terrain.depressions, layers, surfaces, wet_counts, places)
+  spec leaders = places.leaders
   proof pools_are_level(terrain, layers, surfaces, leaders, depths, pools)
   proof pools_are_apart(terrain, layers, surfaces, leaders, depths, pools)
   proof pools_are_listed_once(depressions, layers, surfaces, leaders, pools)
@@ -278,8 +274,10 @@ fn list_pools(
   layers: [Layer],
   surfaces: [Surface],
   wet_counts: [Size],
-  leaders: [Id],
+  places: Places,
 ) -> List<Pool> {
+  spec leaders = places.leaders
+  proved require follows_leaders(depressions, layers, places)
   proved require are_layers(depressions, layers) and are_leaders(depressions, layers, leaders)
   proved require counts_the_wet(depressions, layers, wet_counts)
   claim are_gathered(depressions, layers, surfaces, leaders, leaders.size, result)
@@ -311,7 +309,7 @@ fn list_pools(
         }
     }
 
-    if cell_count == 0 or leaders[id] != id { continue }
+    if cell_count == 0 or places.place_of[id] != id { continue }
     spec unlisted = unlisted.with_item_at(id, 0)
     pools.push(Pool {
       depression: Id(id),
@@ -323,7 +321,7 @@ fn list_pools(
   }
 
   spec listed = pools.map(pool => Int(pool.depression))
-  for id, leader in leaders {
+  for id, leader in places.place_of {
     invariant are_gathered(depressions, layers, surfaces, leaders, id, pools)
     invariant pools.size == listed.size
       and every at, pool in pools { pool.depression == listed[at] }
@@ -345,7 +343,7 @@ fn list_pools(
         }
     }
 
-    if leader == id { continue }
+    if leader == id or places.part_of[id] != id { continue }
     at = pools.partition_point(pool => pool.depression < leader)
     prove listed.has(leader)
     prove at < pools.size and pools[at].depression == leader

@@ -9,6 +9,20 @@ spec fn counts_the_wet(depressions: [Depression], layers: [Layer], wet_counts: [
   }
 }
 
+// A part's place is its leader, and a depression that's inside a part has no water of its own.
+spec fn follows_leaders(depressions: [Depression], layers: [Layer], places: Places) -> Bool {
+  places.part_of.size == layers.size
+    and places.place_of.size == layers.size
+    and places.leaders.size == layers.size
+    and every id, part in places.part_of {
+      if part == id {
+        places.place_of[id] == places.leaders[id]
+      } else {
+        not is_part(depressions, layers, id)
+      }
+    }
+}
+
 // A pool is its leader's, and has been joined with those before `count` that have that leader.
 spec fn is_gathered(
   depressions: [Depression],
