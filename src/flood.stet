@@ -1,12 +1,13 @@
 // Water on a terrain: adding it, and finding where it has gone.
-part proofs/flood
-
 import ./catchments { are_catchments, map_catchments, places_are_the_pools, shows_places }
-import ./drainage { PitId }
 import ./flows { Flows, places_hold_the_pools, runs_down, trace_flows }
 import ./grid { Cell, Grid }
 import ./places { find_places }
 import ./portions { Amounts }
+import ./rainfall {
+  fits, has_run_into, is_never_negative, left_of, more_on_every_cell, more_on_one_cell,
+  rain_only_grows, total_rain, with_rain,
+}
 import ./soil { Soil }
 import ./storage { Storage, Water, amounts_of, total_held }
 import ./survey { Survey, are_apart, are_pools_of, are_whole, is_survey_of, take_survey }
@@ -66,49 +67,6 @@ pub type Flood {
     amounts_of(@storage.inflows).each,
   )
   claim every method { identical(@terrain, old @terrain) and @soak == old @soak }
-
-// Water that's added in portions, in any order and by any of the methods, leaves the same pools,
-// depths, flows and catchments as adding it all at once.
-pub proof fn only_the_totals_matter(one: Flood, other: Flood) {
-  require identical(one.terrain, other.terrain), one.soak == other.soak, one.fallen == other.fallen
-  claim one.balance() == other.balance()
-  claim if one.survey() returns first and other.survey() returns second { first == second }
-  claim if one.flows() returns first and other.flows() returns second { first == second }
-  claim if one.catchments() returns first and other.catchments() returns second { first == second }
-
-  prove amounts_of(one.storage.inflows) == amounts_of(other.storage.inflows)
-  prove one.storage.layers == other.storage.layers
-}
-
-// The catchments name the pools as the survey does.
-pub proof fn catchments_match_the_pools(flood: Flood) {
-  spec (terrain, layers) = (flood.terrain, flood.storage.layers)
-  claim if flood.survey() returns found and flood.catchments() returns catchments {
-    are_catchments(terrain, found.pools, catchments.values)
-  }
-
-  if flood.survey() returns found and flood.catchments() returns catchments {
-    places_are_the_pools(
-      terrain,
-      layers,
-      find_places(terrain, layers),
-      found.pools,
-      catchments.values,
-    )
-  }
-}
-
-// The flows into each pool less the flows out of it are exactly its volume.
-pub proof fn flows_match_the_pools(flood: Flood) {
-  spec (terrain, layers) = (flood.terrain, flood.storage.layers)
-  claim if flood.survey() returns found and flood.flows() returns traced {
-    every pool in found.pools { traced.left_in(pool.depression) == pool.volume.units }
-  }
-
-  if flood.survey() returns found and flood.flows() returns traced {
-    places_hold_the_pools(terrain, layers, find_places(terrain, layers), found.pools, traced)
-  }
-}
 
 // Starts with dry ground. The first `soak` of all the water that falls on a cell soaks in there.
 pub fn Flood.new(take terrain: Terrain, soak: Depth = 0) -> Flood {
@@ -365,54 +323,45 @@ fn rain_on(height: Length?, depth: Length?) -> Volume {
   if height is not none and depth is some(fallen) { Volume.units(fallen.units) } else { 0 }
 }
 
-// The sum of the depths on those of the first `count` cells that have a height, in millionths.
-spec fn total_rain(heights: [Length?], depths: [Length?], count: Int) -> Int {
-  if count <= 0 or count > heights.size or count > depths.size { return 0 }
-  last = if heights[count - 1] is not none and depths[count - 1] is some(depth) {
-    depth.units
-  } else {
-    0
+// Water that's added in portions, in any order and by any of the methods, leaves the same pools,
+// depths, flows and catchments as adding it all at once.
+pub proof fn only_the_totals_matter(one: Flood, other: Flood) {
+  require identical(one.terrain, other.terrain), one.soak == other.soak, one.fallen == other.fallen
+  claim one.balance() == other.balance()
+  claim if one.survey() returns first and other.survey() returns second { first == second }
+  claim if one.flows() returns first and other.flows() returns second { first == second }
+  claim if one.catchments() returns first and other.catchments() returns second { first == second }
+
+  prove amounts_of(one.storage.inflows) == amounts_of(other.storage.inflows)
+  prove one.storage.layers == other.storage.layers
+}
+
+// The catchments name the pools as the survey does.
+pub proof fn catchments_match_the_pools(flood: Flood) {
+  spec (terrain, layers) = (flood.terrain, flood.storage.layers)
+  claim if flood.survey() returns found and flood.catchments() returns catchments {
+    are_catchments(terrain, found.pools, catchments.values)
   }
 
-  total_rain(heights, depths, count - 1) + last
-}
-
-// Whether none of those depths is negative.
-spec fn is_never_negative(heights: [Length?], depths: [Length?], count: Int) -> Bool {
-  every index in 0..min(count, min(heights.size, depths.size)) {
-    if heights[index] is not none and depths[index] is some(depth) { depth >= 0 }
+  if flood.survey() returns found and flood.catchments() returns catchments {
+    places_are_the_pools(
+      terrain,
+      layers,
+      find_places(terrain, layers),
+      found.pools,
+      catchments.values,
+    )
   }
 }
 
-// What has fallen on each cell, after some more on all those that have a height.
-spec fn with_rain(heights: [Length?], fallen: [Int], depth: Length) -> [Int] {
-  range_list(0, min(heights.size, fallen.size))
-    .map(cell => fallen[cell] + if heights[cell] is none { 0 } else { depth.units })
-}
+// The flows into each pool less the flows out of it are exactly its volume.
+pub proof fn flows_match_the_pools(flood: Flood) {
+  spec (terrain, layers) = (flood.terrain, flood.storage.layers)
+  claim if flood.survey() returns found and flood.flows() returns traced {
+    every pool in found.pools { traced.left_in(pool.depression) == pool.volume.units }
+  }
 
-// What the soil leaves of all that has fallen on each cell.
-spec fn left_of(fallen: [Int], soak: Length) -> Amounts {
-  opaque
-
-  claim result.each.size == fallen.size
-  claim every cell, water in fallen { result.each[cell] == max(water - soak.units, 0) }
-  claim result.each.sum() + fallen.sum(water => min(water, soak.units)) == fallen.sum()
-
-  Amounts { each: fallen.map(water => max(water - soak.units, 0)) }
-}
-
-// What has fallen on those of the first `count` cells that drain to a pit.
-spec fn share_of(pit_of: [PitId?], fallen: [Int], pit: Int, count: Int) -> Int {
-  if count <= 0 or count > pit_of.size or count > fallen.size { return 0 }
-  share_of(pit_of, fallen, pit, count - 1)
-    + if pit_of[count - 1] == pit { fallen[count - 1] } else { 0 }
-}
-
-spec fn has_run_into(pit_of: [PitId?], fallen: [Int], inflows: [Int]) -> Bool {
-  fallen.size == pit_of.size
-    and every pit, inflow in inflows { inflow == share_of(pit_of, fallen, pit, pit_of.size) }
-}
-
-spec fn fits(fallen: Amounts, millionths: Int) -> Bool {
-  fallen.each.sum() + millionths <= Int.max_value()
+  if flood.survey() returns found and flood.flows() returns traced {
+    places_hold_the_pools(terrain, layers, find_places(terrain, layers), found.pools, traced)
+  }
 }

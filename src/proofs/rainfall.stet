@@ -1,7 +1,7 @@
 // How water that's added to cells adds up.
-part of flood
+part of rainfall
 
-proof fn rain_only_grows(heights: [Length?], depths: [Length?], fewer: Int, more: Int) {
+pub proof fn rain_only_grows(heights: [Length?], depths: [Length?], fewer: Int, more: Int) {
   require 0 <= fewer <= more <= heights.size, more <= depths.size
   claim if is_never_negative(heights, depths, more) {
     total_rain(heights, depths, fewer) <= total_rain(heights, depths, more)
@@ -10,7 +10,7 @@ proof fn rain_only_grows(heights: [Length?], depths: [Length?], fewer: Int, more
   if fewer < more { rain_only_grows(heights, depths, fewer, more - 1) }
 }
 
-proof fn more_on_one_cell(
+pub proof fn more_on_one_cell(
   pit_of: [PitId?],
   fallen: Amounts,
   inflows: Amounts,
@@ -23,7 +23,12 @@ proof fn more_on_one_cell(
   claim has_run_into(pit_of, fallen.plus(cell, water).each, more.each)
 }
 
-proof fn more_on_every_cell(heights: [Length?], pit_of: [PitId?], fallen: [Int], depth: Length) {
+pub proof fn more_on_every_cell(
+  heights: [Length?],
+  pit_of: [PitId?],
+  fallen: [Int],
+  depth: Length,
+) {
   require heights.size == pit_of.size == fallen.size
   require every cell, pit in pit_of { pit is none or heights[cell] is not none }
 
