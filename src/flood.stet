@@ -6,13 +6,14 @@ import ./places { find_places }
 import ./portions { Amounts }
 import ./rainfall {
   fits, has_run_into, is_never_negative, left_of, more_on_every_cell, more_on_one_cell,
-  rain_only_grows, total_rain, with_rain,
+  rain_only_grows, total_rain, with_more, with_rain,
 }
+import ./runoff { Rain, even_rain_adds_up, left_by, rain_by_cell_adds_up, rain_on, soak_rain }
 import ./soil { Soil }
 import ./storage { Storage, Water, amounts_of, total_held }
 import ./survey { Survey, are_apart, are_pools_of, are_whole, is_survey_of, take_survey }
 import ./terrain { Terrain, cells_with_height }
-import ./units { Depth, Length, Volume, volume_of }
+import ./units { Depth, Volume, volume_of }
 
 pub type FloodError =
   | outside_grid(Cell)
@@ -149,35 +150,6 @@ pub fn Flood.pour(edit self, cell: Cell, depth: Depth) fails FloodError {
   @fall_on(index, water)
 }
 
-fn Flood.can_take(self, water: Water) -> Bool {
-  claim result == fits(@fallen, water.units)
-
-  @balance().fell().checked_add(water) is not none
-}
-
-// The soil takes what it can, and the rest runs to the cell's pit. A caller that knows the soil is
-// saturated can say so, to save looking at it.
-fn Flood.fall_on(edit self, index: Size, water: Water, is_saturated: Bool = false) {
-  proved require index < @terrain.ground.values.size and fits(@fallen, water.units)
-  proved require water == 0 or @terrain.ground.values[index] is not none
-  proved require not is_saturated or @soil.room_at(index) == 0
-  claim @fallen == (old @fallen).plus(index, water.units)
-  claim @fallen.each.sum() == (old @fallen).each.sum() + water.units
-
-  // No cell soaks up more than falls on it, and the soil never takes from a pool.
-  claim 0 <= @soil.soaked.units - old @soil.soaked.units <= water.units
-  claim every id, layer in (old @storage).layers { @storage.layers[id].held >= layer.held }
-  claim terminates
-  claim never panics
-
-  left = if is_saturated { water } else { @soil.soak(index, water) }
-  spec earlier = left_of(@fallen.each, @soak)
-  proof more_on_one_cell(@terrain.pit_of, earlier, amounts_of(@storage.inflows), index, left.units)
-  @storage.pour(@terrain.depressions, @terrain.pit_of[index], left)
-  @fallen = proof_only(@fallen.plus(index, water.units))
-  prove left_of(@fallen.each, @soak) == earlier.plus(index, left.units)
-}
-
 // Adds the same depth of water to every cell that has a height.
 pub fn Flood.rain(edit self, depth: Depth) fails FloodError {
   spec total = depth.units * cells_with_height((old @terrain).ground)
@@ -191,57 +163,11 @@ pub fn Flood.rain(edit self, depth: Depth) fails FloodError {
   claim terminates
   claim never panics
 
-  catchments = @terrain.catchments
-  prove every count in 0..=catchments.of_pits.size {
-    0 <= catchments.of_pits[..count].sum() <= catchments.of_pits.sum()
-  }
+  proof even_rain_adds_up(@terrain.ground.values, depth)
 
-  water = volume_of(depth, catchments.of_pits.sum() + catchments.off_map) else fail :too_much_water
+  water = volume_of(depth, @terrain.cell_count) else fail :too_much_water
   if not @can_take(water) { fail :too_much_water }
-
-  // Until the soil is saturated, the cells of a catchment may each leave a different amount.
-  if not @soil.is_saturated() {
-    spec heights = (old @terrain).ground.values
-    for index in 0..@terrain.ground.values.size {
-      invariant @fallen.each.sum()
-        == (old @fallen).each.sum()
-          + depth.units * heights[..index].count(height => height is not none)
-      invariant every cell, so_far in @fallen.each {
-        so_far
-          == (old @fallen).each[cell]
-            + if cell < index { rain_on(heights[cell], depth).units } else { 0 }
-      }
-
-      prove heights[..index + 1].count(height => height is not none)
-        <= cells_with_height(@terrain.ground)
-      prove depth.units * heights[..index + 1].count(height => height is not none) <= total
-      @fall_on(index, rain_on(@terrain.ground.values[index], depth))
-    }
-
-    return
-  }
-
-  for pit, size in catchments.of_pits {
-    invariant @storage.added.units
-      == old @storage.added.units + depth.units * catchments.of_pits[..pit].sum()
-    invariant @storage.inflows.size == catchments.of_pits.size
-    invariant every each, inflow in amounts_of(@storage.inflows).each {
-      inflow
-        == amounts_of((old @storage).inflows).each[each]
-          + if each < pit { depth.units * catchments.of_pits[each] } else { 0 }
-    }
-
-    prove catchments.of_pits[..pit].sum() + size <= catchments.of_pits.sum()
-    prove depth.units * (catchments.of_pits[..pit].sum() + size) <= water.units
-    @storage.pour(@terrain.depressions, u32(pit), Volume.units(depth.units * size))
-  }
-
-  @storage.pour(@terrain.depressions, none, Volume.units(depth.units * catchments.off_map))
-  spec earlier = left_of(@fallen.each, @soak).each
-  proof more_on_every_cell(@terrain.ground.values, @terrain.pit_of, earlier, depth)
-  proof more_on_every_cell(@terrain.ground.values, @terrain.pit_of, @fallen.each, depth)
-  @fallen = proof_only(Amounts { each: with_rain(@terrain.ground.values, @fallen.each, depth) })
-  prove left_of(@fallen.each, @soak).each == with_rain(@terrain.ground.values, earlier, depth)
+  @fall(:even(depth))
 }
 
 // Adds a depth of its own to every cell that has a height. A missing depth adds nothing.
@@ -266,6 +192,8 @@ pub fn Flood.rain_by_cell(edit self, depths: Grid) fails FloodError {
   claim terminates
   claim never panics
 
+  proof rain_by_cell_adds_up(under.values, depths)
+
   ground = @terrain.ground
   if depths.rows != ground.rows or depths.columns != ground.columns { fail :different_size }
 
@@ -276,51 +204,62 @@ pub fn Flood.rain_by_cell(edit self, depths: Grid) fails FloodError {
     invariant is_never_negative(ground.values, depths.values, index)
 
     proof rain_only_grows(ground.values, depths.values, index + 1, depths.values.size)
+
     water = rain_on(ground.values[index], depths.values[index])
     if water < 0 { fail :negative_depth(ground.cell_at(index)) }
     total = total.checked_add(water) else fail :too_much_water
   }
 
   if not @can_take(total) { fail :too_much_water }
-
-  // Each call gets its own copy of the loop, so paved ground spends no time on soil.
-  if @soil.is_saturated() {
-    @fall_on_each(depths.values, is_saturated: true)
-  } else {
-    @fall_on_each(depths.values, is_saturated: false)
-  }
+  @fall(:by_cell(depths.values))
 }
 
-inline fn Flood.fall_on_each(edit self, depths: [Length?], is_saturated: Bool) {
-  spec heights = (old @terrain).ground.values
-  spec all = total_rain(heights, depths, depths.size)
-  proved require depths.size == heights.size and is_never_negative(heights, depths, depths.size)
-  proved require fits(@fallen, all)
-  proved require not is_saturated or every cell: Int { @soil.room_at(cell) == 0 }
-  claim @fallen.each.sum() == (old @fallen).each.sum() + all
-  claim every cell, water in @fallen.each {
-    water == (old @fallen).each[cell] + rain_on(heights[cell], depths[cell]).units
-  }
+fn Flood.can_take(self, water: Water) -> Bool {
+  claim result == fits(@fallen, water.units)
 
+  @balance().fell().checked_add(water) is not none
+}
+
+// The soil takes what it can, and the rest runs to the cell's pit.
+fn Flood.fall_on(edit self, index: Size, water: Water) {
+  proved require index < @terrain.ground.values.size and fits(@fallen, water.units)
+  proved require water == 0 or @terrain.ground.values[index] is not none
+  claim @fallen == (old @fallen).plus(index, water.units)
+  claim @fallen.each.sum() == (old @fallen).each.sum() + water.units
+
+  // No cell soaks up more than falls on it, and the soil never takes from a pool.
+  claim 0 <= @soil.soaked.units - old @soil.soaked.units <= water.units
+  claim every id, layer in (old @storage).layers { @storage.layers[id].held >= layer.held }
   claim terminates
   claim never panics
 
-  for index in 0..depths.size {
-    // What has fallen so far is a part of `all`, so the next cell's water fits too.
-    invariant @fallen.each.sum() == (old @fallen).each.sum() + total_rain(heights, depths, index)
-    invariant every cell, so_far in @fallen.each {
-      so_far
-        == (old @fallen).each[cell]
-          + if cell < index { rain_on(heights[cell], depths[cell]).units } else { 0 }
-    }
+  spec inflows = amounts_of(@storage.inflows)
+  proof more_on_one_cell(@terrain.pit_of, @fallen, @soak, inflows, index, water.units)
+  @fallen = proof_only(@fallen.plus(index, water.units))
 
-    proof rain_only_grows(heights, depths, index + 1, depths.size)
-    @fall_on(index, rain_on(@terrain.ground.values[index], depths[index]), is_saturated)
-  }
+  left = @soil.soak(index, water)
+  @storage.pour(@terrain.depressions, @terrain.pit_of[index], left)
 }
 
-fn rain_on(height: Length?, depth: Length?) -> Volume {
-  if height is not none and depth is some(fallen) { Volume.units(fallen.units) } else { 0 }
+// The same for every cell at once. Each catchment's runoff goes into its pit in one pour.
+inline fn Flood.fall(edit self, rain: Rain) {
+  spec amounts = rain.amounts((old @terrain).ground.values)
+  proved require rain.suits(@terrain.ground.values) and fits(@fallen, amounts.sum())
+  claim @fallen == with_more(old @fallen, amounts)
+  claim @fallen.each.sum() == (old @fallen).each.sum() + amounts.sum()
+
+  // The soil takes no more than falls, and never takes from a pool.
+  claim 0 <= @soil.soaked.units - old @soil.soaked.units <= amounts.sum()
+  claim every id, layer in (old @storage).layers { @storage.layers[id].held >= layer.held }
+  claim terminates
+  claim never panics
+
+  proof more_on_every_cell(@terrain.pit_of, @fallen, @soak, amounts, left_by(@soil, amounts))
+  @fallen = proof_only(with_more(@fallen, amounts))
+
+  runoff = soak_rain(edit @soil, @terrain, rain)
+  @storage.pour_into_each(@terrain.depressions, runoff.of_pits)
+  @storage.pour(@terrain.depressions, none, runoff.off_map)
 }
 
 // Water that's added in portions, in any order and by any of the methods, leaves the same pools,

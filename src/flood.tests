@@ -1,4 +1,5 @@
 import ./sketch { sketch, trench }
+import ./units { Length }
 
 fn dry(heights: Str) -> Flood { Flood.new(Terrain.new(trench(heights))) }
 

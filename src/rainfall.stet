@@ -36,6 +36,17 @@ pub spec fn with_rain(heights: [Length?], fallen: [Int], depth: Length) -> [Int]
     .map(cell => fallen[cell] + if heights[cell] is none { 0 } else { depth.units })
 }
 
+// The same, after an amount of its own on each cell.
+pub spec fn with_more(fallen: Amounts, amounts: [Int]) -> Amounts {
+  opaque
+
+  require amounts.size == fallen.each.size
+  claim result.each.size == amounts.size
+  claim every cell, water in amounts { result.each[cell] == fallen.each[cell] + water }
+
+  Amounts { each: range_list(0, amounts.size).map(cell => fallen.each[cell] + amounts[cell]) }
+}
+
 // What the soil leaves of all that has fallen on each cell.
 pub spec fn left_of(fallen: [Int], soak: Length) -> Amounts {
   opaque
@@ -48,7 +59,7 @@ pub spec fn left_of(fallen: [Int], soak: Length) -> Amounts {
 }
 
 // What has fallen on those of the first `count` cells that drain to a pit.
-spec fn share_of(pit_of: [PitId?], fallen: [Int], pit: Int, count: Int) -> Int {
+pub spec fn share_of(pit_of: [PitId?], fallen: [Int], pit: Int, count: Int) -> Int {
   if count <= 0 or count > pit_of.size or count > fallen.size { return 0 }
   share_of(pit_of, fallen, pit, count - 1)
     + if pit_of[count - 1] == pit { fallen[count - 1] } else { 0 }

@@ -137,7 +137,7 @@ pub fn Storage.can_take(self, water: Water) -> Bool {
 
 // Adds water to a pit, or to what has run off if `pit` is none.
 pub fn Storage.pour(edit self, depressions: [Depression], pit: Id?, water: Water) {
-  require @can_take(water)
+  proved require @can_take(water)
   proved require depressions == @depressions and is_pit_or_off_map(depressions, pit)
   claim @added == old @added + water
   spec earlier = amounts_of(old @inflows)
@@ -240,6 +240,29 @@ pub fn Storage.pour(edit self, depressions: [Depression], pit: Id?, water: Water
   proof unfold poured(depressions, filling_of(@layers), from, left.units)
   proof lands_within_all(depressions, filling_of(@layers).is_full, from)
   @ran_off += left
+}
+
+// Gives each pit its own amount.
+pub fn Storage.pour_into_each(edit self, depressions: [Depression], amounts: [Water]) {
+  spec total = amounts.sum(water => water.units)
+  proved require depressions == @depressions and amounts.size == @inflows.size <= 1 << 32
+  proved require @added.units + total <= Int.max_value()
+  claim @added.units == old @added.units + total and @inflows.size == amounts.size
+  claim every pit, water in amounts { @inflows[pit] == (old @inflows)[pit] + water }
+  claim every id, layer in old @layers { @layers[id].held >= layer.held }
+  claim terminates
+  claim never panics
+
+  prove every count in 0..=amounts.size { amounts[..count].sum(water => water.units) <= total }
+
+  for pit, water in amounts {
+    invariant @added.units == old @added.units + amounts[..pit].sum(each => each.units)
+    invariant @inflows.size == amounts.size and every each, inflow in amounts_of(@inflows).each {
+      inflow == (old @inflows)[each].units + if each < pit { amounts[each].units } else { 0 }
+    }
+
+    @pour(depressions, Id(pit), water)
+  }
 }
 
 spec fn is_same_outside(parents: [Id?], before: [Layer], after: [Layer], outer: Int) -> Bool {

@@ -29,6 +29,8 @@ pub type Terrain {
   // For each cell, the pit that it drains to, or none if it drains off the map or has no height.
   pub readonly pit_of: List<PitId?>,
   pub readonly catchments: Catchments,
+  // How many cells have a height, and so get rain.
+  internal readonly cell_count: Size,
   internal readonly bed: List<BedCell>,
   // For proofs: the cells that the bed leaves out, a cell of each pit, and each cell's route.
   internal readonly dry: ProofOnly<List<BedCell>>,
@@ -46,6 +48,7 @@ pub type Terrain {
   // Each cell that has a height is counted in its own catchment.
   claim @catchments.of_pits.size == @pits.size
     and @catchments.cell_count() == cells_with_height(@ground)
+    and @cell_count == cells_with_height(@ground)
   claim every pit, size in @catchments.of_pits { size == @pit_of.count(each => each == pit) }
 
   // The depressions nest, and each spills over its lowest outlet.
@@ -86,8 +89,10 @@ pub fn Terrain.new(take ground: Grid) -> Terrain fails TerrainError {
   proof pits_have_catchments(ground, drainage.routes, drainage.pits, drainage.pit_of)
   found = find_hierarchy(ground, drainage) catch _ { fail :too_large }
   prove if drainage.pits.last() is some(cell) { drainage.pit_of[cell] == drainage.pits.size - 1 }
+  catchments = measure_catchments(ground, drainage.pit_of, drainage.pits.size)
   Terrain {
-    catchments: measure_catchments(ground, drainage.pit_of, drainage.pits.size),
+    cell_count: catchments.of_pits.sum() + catchments.off_map,
+    catchments,
     ground,
     depressions: found.depressions,
     pit_of: drainage.pit_of,
