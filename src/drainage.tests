@@ -36,7 +36,7 @@ test "a flat drains to its nearest way down" {
   expect catchments(trench("91555555")) == "-------- -0000--- --------"
 }
 
-test "a level patch with no way down is one pit" {
+test "a level area with no way down is one pit" {
   ground = sketch(["99999", "93939", "99399", "99999"])
   expect find_drainage(ground).pits == [6]
   expect catchments(ground) == "----- -000- -000- -----"

@@ -1,5 +1,5 @@
 // What it means for water to find its way downhill. These are terms for claims, and never run.
-import ./drainage { Flow, PitId }
+import ./drainage { Heading, PitId }
 import ./grid { Grid }
 
 // A cell's height, in millionths.
@@ -51,22 +51,22 @@ pub spec fn has_no_lower_neighbor(ground: Grid, cell: Int) -> Bool {
 }
 
 // The neighbor that a cell's water runs to, or the cell itself if it runs no further.
-pub spec fn step(ground: Grid, cell: Int, flow: Flow) -> Int {
-  claim flow is not :toward(_) or ground.columns < 3 or touches(ground, cell, result)
+pub spec fn step(ground: Grid, cell: Int, heading: Heading) -> Int {
+  claim heading is not :toward(_) or ground.columns < 3 or touches(ground, cell, result)
 
-  :toward(direction) = flow else return cell
+  :toward(direction) = heading else return cell
   if direction < 3 { return cell - ground.columns - 1 + direction }
   if direction > 4 { return cell + ground.columns - 6 + direction }
   if direction == 3 { cell - 1 } else { cell + 1 }
 }
 
-// Each cell's flow, and on a flat, the number of its ring from the way down.
-pub spec data Routes { flows: List<Flow>, rings: List<Int> }
+// Each cell's heading, and on a flat, the number of its ring from the way down.
+pub spec data Routes { headings: List<Heading>, rings: List<Int> }
 
 // Water leaves from the edges and nowhere else, and only stays where no neighbor is lower.
-pub spec fn stops_rightly(ground: Grid, cell: Int, flow: Flow) -> Bool {
-  (flow is not :off_map) == is_inland(ground, cell)
-    and (flow is not :level or has_no_lower_neighbor(ground, cell))
+pub spec fn stops_rightly(ground: Grid, cell: Int, heading: Heading) -> Bool {
+  (heading is not :off_map) == is_inland(ground, cell)
+    and (heading is not :level or has_no_lower_neighbor(ground, cell))
 }
 
 // Whether `lower` is below `upper`, or as high and nearer to the way down.
@@ -78,52 +78,54 @@ pub spec fn is_further(ground: Grid, rings: [Int], lower: Int, upper: Int) -> Bo
 }
 
 // Every step takes water further down, so no route goes uphill or comes back to a cell.
-pub spec fn runs_downhill(ground: Grid, flows: [Flow], rings: [Int]) -> Bool {
-  flows.size == ground.values.size
-    and rings.size == flows.size
-    and (every cell, flow in flows { stops_rightly(ground, cell, flow) and rings[cell] >= 0 })
-    and every cell, flow in flows {
-      if flow is :toward(_) { is_further(ground, rings, step(ground, cell, flow), cell) }
+pub spec fn runs_downhill(ground: Grid, headings: [Heading], rings: [Int]) -> Bool {
+  headings.size == ground.values.size
+    and rings.size == headings.size
+    and (every cell, heading in headings {
+      stops_rightly(ground, cell, heading) and rings[cell] >= 0
+    })
+    and every cell, heading in headings {
+      if heading is :toward(_) { is_further(ground, rings, step(ground, cell, heading), cell) }
     }
 }
 
 // Whether water stays on this cell, although it goes on from a neighbor of the same height.
-pub spec fn is_stranded(ground: Grid, flows: [Flow], cell: Int) -> Bool {
-  0 <= cell < flows.size and flows[cell] is :level and any other, flow in flows {
+pub spec fn is_stranded(ground: Grid, headings: [Heading], cell: Int) -> Bool {
+  0 <= cell < headings.size and headings[cell] is :level and any other, heading in headings {
     touches(ground, cell, other)
-      and flow is not :level
+      and heading is not :level
       and height_of(ground, other) == height_of(ground, cell)
   }
 }
 
 // The cell where the water that lands on `cell` stops. The prover only accepts this definition
 // because the recursion is sure to end.
-pub spec fn end_of(ground: Grid, flows: [Flow], rings: [Int], cell: Int) -> Int {
-  require runs_downhill(ground, flows, rings), 0 <= cell < flows.size
+pub spec fn end_of(ground: Grid, headings: [Heading], rings: [Int], cell: Int) -> Int {
+  require runs_downhill(ground, headings, rings), 0 <= cell < headings.size
   decreases (height_of(ground, cell) - Int.min_value(), rings[cell])
-  claim 0 <= result < flows.size and flows[result] is not :toward(_)
+  claim 0 <= result < headings.size and headings[result] is not :toward(_)
   claim height_of(ground, result) <= height_of(ground, cell)
 
-  if flows[cell] is not :toward(_) { return cell }
-  end_of(ground, flows, rings, step(ground, cell, flows[cell]))
+  if headings[cell] is not :toward(_) { return cell }
+  end_of(ground, headings, rings, step(ground, cell, headings[cell]))
 }
 
-// Whether each level patch is one pit, and no edge is in any. `pits` has a cell of each.
-pub spec fn names_pits(ground: Grid, flows: [Flow], pits: [Size], pit_of: [PitId?]) -> Bool {
-  pit_of.size == flows.size
+// Whether each level area is one pit, and no edge is in any. `pits` has a cell of each.
+pub spec fn names_pits(ground: Grid, headings: [Heading], pits: [Size], pit_of: [PitId?]) -> Bool {
+  pit_of.size == headings.size
     and (every pit, cell in pits {
-      cell < flows.size and flows[cell] is :level and pit_of[cell] == pit
+      cell < headings.size and headings[cell] is :level and pit_of[cell] == pit
     })
-    and (every cell, flow in flows { flow is not :off_map or pit_of[cell] is none })
-    and (every cell, flow in flows {
-      flow is not :level
+    and (every cell, heading in headings { heading is not :off_map or pit_of[cell] is none })
+    and (every cell, heading in headings {
+      heading is not :level
         or (pit_of[cell] is some(pit)
           and pit < pits.size
           and height_of(ground, pits[pit]) == height_of(ground, cell))
     })
-    and every cell, flow in flows {
-      every other, other_flow in flows {
-        if flow is :level and other_flow is :level and touches(ground, cell, other) {
+    and every cell, heading in headings {
+      every other, other_heading in headings {
+        if heading is :level and other_heading is :level and touches(ground, cell, other) {
           pit_of[other] == pit_of[cell]
         }
       }
@@ -135,11 +137,11 @@ pub spec fn names_pits(ground: Grid, flows: [Flow], pits: [Size], pit_of: [PitId
 pub spec fn ends_in_pits(ground: Grid, routes: Routes, pits: [Size], pit_of: [PitId?]) -> Bool {
   opaque
 
-  runs_downhill(ground, routes.flows, routes.rings)
-    and (every cell in 0..routes.flows.size { not is_stranded(ground, routes.flows, cell) })
-    and names_pits(ground, routes.flows, pits, pit_of)
+  runs_downhill(ground, routes.headings, routes.rings)
+    and (every cell in 0..routes.headings.size { not is_stranded(ground, routes.headings, cell) })
+    and names_pits(ground, routes.headings, pits, pit_of)
     and every cell, pit in pit_of {
-      pit == pit_of[end_of(ground, routes.flows, routes.rings, cell)]
+      pit == pit_of[end_of(ground, routes.headings, routes.rings, cell)]
     }
 }
 
@@ -172,23 +174,25 @@ pub proof fn pits_have_catchments(ground: Grid, routes: Routes, pits: [Size], pi
   claim has_catchments(ground, pits, pit_of)
 
   prove every cell in 0..pit_of.size {
-    end = end_of(ground, routes.flows, routes.rings, cell)
-    end == cell or routes.flows[end] is :off_map or height_of(ground, end) < height_of(ground, cell)
+    end = end_of(ground, routes.headings, routes.rings, cell)
+    end == cell
+      or routes.headings[end] is :off_map
+      or height_of(ground, end) < height_of(ground, cell)
   } by {
-    reaches_pits_by_slopes(ground, routes.flows, routes.rings, cell)
+    reaches_pits_by_slopes(ground, routes.headings, routes.rings, cell)
   }
 }
 
 // A flat that leads to a pit has a slope on the way, or it would be part of that pit.
-proof fn reaches_pits_by_slopes(ground: Grid, flows: [Flow], rings: [Int], cell: Int) {
-  require runs_downhill(ground, flows, rings), 0 <= cell < flows.size
-  require every each in 0..flows.size { not is_stranded(ground, flows, each) }
+proof fn reaches_pits_by_slopes(ground: Grid, headings: [Heading], rings: [Int], cell: Int) {
+  require runs_downhill(ground, headings, rings), 0 <= cell < headings.size
+  require every each in 0..headings.size { not is_stranded(ground, headings, each) }
   decreases (height_of(ground, cell) - Int.min_value(), rings[cell])
 
-  spec end = end_of(ground, flows, rings, cell)
-  claim end == cell or flows[end] is :off_map or height_of(ground, end) < height_of(ground, cell)
+  spec end = end_of(ground, headings, rings, cell)
+  claim end == cell or headings[end] is :off_map or height_of(ground, end) < height_of(ground, cell)
 
-  if flows[cell] is :toward(_) {
-    reaches_pits_by_slopes(ground, flows, rings, step(ground, cell, flows[cell]))
+  if headings[cell] is :toward(_) {
+    reaches_pits_by_slopes(ground, headings, rings, step(ground, cell, headings[cell]))
   }
 }
