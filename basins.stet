@@ -27,6 +27,8 @@ pub type Grid = grid.Grid
 
 pub type Terrain = terrain.Terrain
 pub type TerrainError = terrain.TerrainError
+
+// Counts of cells, as in `Terrain.catchments`. `Flood.catchments` gives a Grid instead.
 pub type Catchments = terrain.Catchments
 pub type Depression = hierarchy.Depression
 

@@ -111,8 +111,9 @@ pub fn Flood.survey(self) -> Survey {
   take_survey(@terrain, @storage.layers, find_places(@terrain, @storage.layers))
 }
 
-// For each cell, the place that rain on it reaches first, before any overflow. That's a pool's
-// `depression`, or else a dry pit's id, or -1 if it's off the map. A missing height stays missing.
+// A grid that has, for each cell, the place that rain on it reaches first, before any overflow.
+// That's a pool's `depression`, or else a dry pit's id, or -1 if it's off the map. A missing height
+// stays missing. For each pit's count of cells, see `Terrain.catchments`.
 pub fn Flood.catchments(self) -> Grid {
   claim shows_places(@terrain, find_places(@terrain, @storage.layers), result.values)
   claim result.rows == @terrain.ground.rows and result.columns == @terrain.ground.columns

@@ -1,4 +1,5 @@
-// A rectangle of heights or depths, some of which may be missing.
+// A rectangle of numbers, some of which may be missing. They're heights, depths or, in a grid of
+// catchments, the ids of places.
 import ./units { Length }
 
 // Rows and columns count from 0, and row 0 is at the top.

@@ -1,5 +1,5 @@
-// Keeps count of the water in each depression, and passes on what doesn't fit. This is the only
-// module that changes an amount of water.
+// Keeps count of the water in each depression, and passes on what doesn't fit. It only sees the
+// water that soil.stet has left.
 import ./hierarchy { Depression, Id }
 import ./nesting { has_pits, is_hierarchy, is_inside, is_pit_or_off_map, is_within, parents_of }
 import ./portions {
@@ -13,9 +13,6 @@ import ./spilling {
 import ./units { Volume }
 
 pub type Water = Volume where it >= 0
-
-// The total that has been added would be more than a Volume can count.
-pub data TooMuchWater {}
 
 // The part of a depression that's above its children's shared rim, or all of it if it has none.
 pub data Layer { room: Water, held: Water = 0, is_full: Bool = false }

@@ -28,6 +28,7 @@ pub type Terrain {
   pub readonly depressions: List<Depression>,
   // For each cell, the pit that it drains to, or none if it drains off the map or has no height.
   pub readonly pit_of: List<PitId?>,
+  // Each catchment's count of cells. For a grid of each cell's place, see `Flood.catchments`.
   pub readonly catchments: Catchments,
   // How many cells have a height, and so get rain.
   internal readonly cell_count: Size,
@@ -61,7 +62,7 @@ pub type Terrain {
   }
   claim is_bed(@depressions, catchment_cells(@ground, @pit_of, @pit_of.size), @bed, @dry)
 
-// How many cells drain to each pit, and how many drain straight off the map.
+// The sizes of the catchments: how many cells drain to each pit, and how many straight off the map.
 pub data Catchments { of_pits: List<Size>, off_map: Size }
 
 pub spec fn Catchments.cell_count(self) -> Int { @of_pits.sum() + @off_map }

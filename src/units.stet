@@ -1,7 +1,8 @@
 // The quantities that the library works in. They're exact decimals and not floats, so that sums of
 // water balance exactly and don't depend on their order.
 
-// A height or a depth, in whatever unit the ground was measured in.
+// A height or a depth, in whatever unit the ground was measured in. A Grid holds only Lengths, so a
+// grid of catchments has each place's id as one too, which is then a whole number with no unit.
 pub type Length = Decimal(6)
 
 pub type Depth = Length where it >= 0
