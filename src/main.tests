@@ -3,6 +3,21 @@ import server/scenarios { CommandResult, check_all_or_nothing, read_file, run_co
 
 const valley: [u8] = embed "../examples/valley.asc"
 
+const header = "ncols 8\nnrows 3\nxllcorner 0\nyllcorner 0\ncellsize 10\n"
+const dry_row = "0 0 0 0 0 0 0 0\n"
+
+const strip_header = "ncols 9\nnrows 3\nxllcorner 0\nyllcorner 0\ncellsize 1\nNODATA_value -9999\n"
+const wall = "9 9 9 9 9 9 9 9 9"
+const off_map_row = "-1 -1 -1 -1 -1 -1 -1 -1 -1\n"
+
+const depressions_header = "id,parent,first_child,second_child,lowest_row,lowest_column,"
+  + "lowest_height,outlet_row,outlet_column,rim,spills_into,cells,capacity,cubic_capacity\n"
+
+const pools_header =
+  "depression,lowest_row,lowest_column,level,is_full,cells,volume,cubic_volume,joined_with\n"
+
+const flows_header = "from,to,part,outlet_x,outlet_y,cells,volume,cubic_volume\n"
+
 fn with_tool(scene: fn()) {
   scenarios.run(main, autostart: false, () => {
     write_file("valley.asc", valley)
@@ -10,12 +25,34 @@ fn with_tool(scene: fn()) {
   })
 }
 
+fn output_of(command: Str) -> Text {
+  ended = run_command(command)
+  expect ended.exit_code == 0
+  ended.stdout
+}
+
 fn refused(exit_code: Int, message: Str) -> CommandResult {
   CommandResult { exit_code, stderr: "basins: {message}\n" }
 }
 
-const depressions_header = "id,parent,first_child,second_child,lowest_row,lowest_column,"
-  + "lowest_height,outlet_row,outlet_column,rim,spills_into,cells,capacity,cubic_capacity\n"
+// Writes the grid g.asc.
+fn write_ground(cell_size: Int, rows: [Str]) {
+  size = "ncols {rows[0].words().count()}\nnrows {rows.size}\n"
+  write_file("g.asc", "{size}xllcorner 0\nyllcorner 0\ncellsize {cell_size}\n{rows.join("\n")}\n")
+}
+
+fn write_lake_with_a_gap() {
+  write_ground(10, ["5 5 5 5 5", "5 3 2 3 5", "5 3 -9999 3 5", "5 3 3 3 5", "5 5 5 5 5"])
+}
+
+// A balance with all five rows, for cells of size 10.
+fn soaked_balance(fell: F64, soaked: F64, added: F64, stored: F64, ran_off: F64) -> Text {
+  "water,volume,cubic_volume\nfell,{fell},{fell * 100.0}\nsoaked,{soaked},{soaked * 100.0}\n"
+    + "added,{added},{added * 100.0}\nstored,{stored},{stored * 100.0}\n"
+    + "ran_off,{ran_off},{ran_off * 100.0}\n"
+}
+
+// ---- Listing the depressions ----
 
 test "depressions lists the hierarchy" with scenarios {
   with_tool(() => {
@@ -29,192 +66,26 @@ test "depressions lists the hierarchy" with scenarios {
   })
 }
 
+test "three hollows at one height merge two at a time" with scenarios {
+  with_tool(() => {
+    write_ground(2, ["9 9 9 9 9 9 9", "5 1 5 2 5 3 5", "9 9 9 9 9 9 9"])
+    expect output_of("depressions g.asc")
+      == depressions_header
+        + "0,3,,,1,1,1,1,2,5,1,1,4,16\n"
+        + "1,3,,,1,3,2,1,2,5,0,1,3,12\n"
+        + "2,4,,,1,5,3,1,4,5,1,1,2,8\n"
+        + "3,4,0,1,1,1,1,1,4,5,2,2,7,28\n"
+        + "4,,2,3,1,1,1,1,0,5,,3,9,36\n"
+  })
+}
+
+// ---- Reading grids ----
+
 test "a grid that's missing or damaged is reported" with scenarios {
   with_tool(() => {
     write_file("bad.asc", "ncols 8\nnrows three")
     expect run_command("depressions bad.asc") == refused(1, "bad.asc:2:7: expected a number")
     expect run_command("depressions x") == refused(2, `"x": no such file or folder`)
-  })
-}
-
-const header = "ncols 8\nnrows 3\nxllcorner 0\nyllcorner 0\ncellsize 10\n"
-const dry_row = "0 0 0 0 0 0 0 0\n"
-
-const pools_header =
-  "depression,lowest_row,lowest_column,level,is_full,cells,volume,cubic_volume,joined_with\n"
-
-test "fill prints the balance, and saves the depths and the pools" with scenarios {
-  with_tool(() => {
-    expect run_command("fill valley.asc --rain 0.5 --pour 1,1,4 --depths d --pools p")
-      == CommandResult {
-        stdout: "water,volume,cubic_volume\nadded,16,1600\nstored,7,700\nran_off,9,900\n",
-      }
-
-    expect read_file("d") == "{header}NODATA_value -9999\n{dry_row}0 3 0 2.5 0.5 0 1 0\n{dry_row}"
-    expect read_file("p")
-      == pools_header + "0,1,1,5,true,1,3,300,\n1,1,3,3.5,false,2,3,300,\n2,1,6,3,false,1,1,100,\n"
-  })
-}
-
-test "options may be repeated, and their water adds up" with scenarios {
-  with_tool(() => {
-    write_file("rain.asc", "{header}{dry_row}0 2 -9999 0 0 0 0 0\n{dry_row}")
-    expect run_command("fill valley.asc --rain .2 --rain .3 --rain-grid rain.asc --pour 1,1,2")
-      == run_command("fill valley.asc --rain 0.5 --pour 1,1,4")
-  })
-}
-
-test "water that can't be added is reported, and nothing is saved" with scenarios {
-  with_tool(() => {
-    write_file("dry.asc", "{header}{dry_row}{dry_row}0 0 0 0 0 0 0 -1")
-    write_file("small.asc", "ncols 1 nrows 1 xllcorner 0 yllcorner 0 cellsize 10 1")
-    write_file("moved.asc", valley.replace("xllcorner 0", "xllcorner 10"))
-    for (options, message) in [
-      ("--pour 3,0,1", "--pour: row 3, column 0 is outside the grid"),
-      ("--rain 1e12", "--rain: that's more water than can be counted"),
-      ("--rain-grid dry.asc", "dry.asc: the depth at row 2, column 7 is negative"),
-      ("--rain-grid small.asc", "small.asc: the rain's grid isn't the same size as the ground's"),
-      ("--rain-grid moved.asc", "moved.asc: its corner or its cell size differs from the ground's"),
-    ] {
-      expect run_command("fill valley.asc --depths d {options}") == refused(1, message)
-    }
-
-    for options in ["--rain -1", "--rain 0.0000001", "--pour 1,1", "--pour 1,1,-1"] {
-      expect run_command("fill valley.asc --depths d {options}").exit_code == 2
-    }
-
-    expect read_file("d") is none
-  })
-}
-
-test "an output never replaces an input, or the other output" with scenarios {
-  with_tool(() => {
-    expect run_command("fill valley.asc --depths ./valley.asc")
-      == refused(2, "saving ./valley.asc would overwrite valley.asc")
-    expect read_file("valley.asc") == valley.utf8()
-    expect run_command("fill valley.asc --depths d --pools d")
-      == refused(2, "saving d would overwrite d")
-    expect run_command("fill valley.asc --rain-grid d --pools d")
-      == refused(2, "saving d would overwrite d")
-  })
-}
-
-test "two outputs that are one file are refused, and it's left as it was" with scenarios {
-  with_tool(() => {
-    before: Text? = each(none, "old")
-    if before is some(text) { write_file("x", text) }
-    pools = each("x", "./x")
-    expect run_command("fill valley.asc --rain 1 --depths x --pools {pools}")
-      == refused(2, "saving {pools} would overwrite x")
-    expect read_file("x") == before
-  })
-}
-
-test "two new names that only the disk takes for one are refused too" with scenarios {
-  with_tool(() => {
-    laptop = scenarios.host("laptop")
-    laptop.edit_disk(disk => { disk.ignores_case = true })
-    laptop.write_file("valley.asc", valley)
-    expect laptop.run_command("fill valley.asc --depths x --pools X")
-      == refused(2, "saving X would overwrite x")
-    expect laptop.read_file("x") is none
-  })
-}
-
-test "an output that can't be saved is reported" with scenarios {
-  with_tool(() => {
-    expect run_command("fill valley.asc --pools nowhere/p")
-      == refused(3, `"nowhere/p": no such file or folder`)
-    expect run_command("fill valley.asc --depths d --pools valley.asc/p")
-      == refused(3, `"valley.asc/p": it isn't a folder`)
-  })
-}
-
-test "whatever fails, a saved grid is the old one or the new one" with scenarios {
-  with_tool(() => {
-    write_file("d", "old")
-    check_all_or_nothing("fill valley.asc --rain 1 --depths d")
-  })
-}
-
-test "whatever fails, saved pools are the old ones or the new ones" with scenarios {
-  with_tool(() => {
-    write_file("p", "old")
-    check_all_or_nothing("fill valley.asc --rain 1 --pools p")
-  })
-}
-
-test "the depths stay if the disk fails when the pools' file is looked at" with scenarios {
-  with_tool(() => {
-    write_file("d", "old")
-    write_file("p", "old")
-    ended = simulate(replay: "error(FileInfo.stat, 14, failed(other))", () => {
-      run_command("fill valley.asc --rain 1 --depths d --pools p")
-    })
-
-    expect ended == refused(3, `"p": the system reported an error`)
-    expect read_file("d")?.starts_with(header) == true and read_file("p") == "old"
-  })
-}
-
-test "whatever fails, both outputs are old or new, and the exit code says which" with scenarios {
-  with_tool(() => {
-    _ = run_command("fill valley.asc --rain 1 --depths new_d --pools new_p")
-    (new_depths, new_pools) = (read_file("new_d"), read_file("new_p"))
-    before: Text? = each(none, "old")
-    if before is some(text) {
-      write_file("d", text)
-      write_file("p", text)
-    }
-
-    ended = simulate(() => run_command("fill valley.asc --rain 1 --depths d --pools p"))
-    saved = (read_file("d"), read_file("p"))
-    match ended.exit_code {
-      0 => expect saved == (new_depths, new_pools)
-      1 | 2 => expect saved == (before, before)
-      else => expect [(before, before), (new_depths, before), (new_depths, new_pools)].has(saved)
-    }
-  })
-}
-
-test "an output that's printed doesn't have the balance added to its end" with scenarios {
-  with_tool(() => {
-    expect run_command("fill valley.asc --pour 1,1,1 --pools /dev/stdout") == CommandResult {
-      stdout: pools_header + "0,1,1,3,false,1,1,100,\n",
-      stderr: "water,volume,cubic_volume\nadded,1,100\nstored,1,100\nran_off,0,0\n",
-    }
-  })
-}
-
-// Writes the grid g.asc.
-fn write_ground(cell_size: Int, rows: [Str]) {
-  size = "ncols {rows[0].words().count()}\nnrows {rows.size}\n"
-  write_file("g.asc", "{size}xllcorner 0\nyllcorner 0\ncellsize {cell_size}\n{rows.join("\n")}\n")
-}
-
-fn output_of(command: Str) -> Text {
-  ended = run_command(command)
-  expect ended.exit_code == 0
-  ended.stdout
-}
-
-test "full pools that share a rim are listed as one, under the lowest" with scenarios {
-  with_tool(() => {
-    write_ground(1, ["9 9 9 9 9 9 9", "9 1 5 1 5 1 9", "9 9 9 9 9 9 9"])
-    expect output_of("fill g.asc --pour 1,5,8 --pools /dev/stdout")
-      == "{pools_header}1,1,3,5,true,2,8,8,2\n"
-
-    write_ground(2, ["9 9 9 9 9 9 9 9 9", "9 1 5 3 5 2 5 0 9", "9 9 9 9 9 9 9 9 9"])
-    expect output_of("fill g.asc --pour 1,7,11 --pools /dev/stdout")
-      == "{pools_header}0,1,1,2,false,1,1,4,\n3,1,7,5,true,3,10,40,1 2\n"
-  })
-}
-
-test "full pools stay apart if a ridge is between them, or their levels differ" with scenarios {
-  with_tool(() => {
-    write_ground(1, ["9 9 9 9 9 9 9", "5 1 7 1 5 2 4", "9 9 9 9 9 9 9"])
-    expect output_of("fill g.asc --rain 3 --pools /dev/stdout")
-      == "{pools_header}0,1,1,5,true,1,4,4,\n1,1,3,5,true,1,4,4,\n2,1,5,4,true,1,2,2,\n"
   })
 }
 
@@ -234,9 +105,58 @@ test "a grid that's placed too far away to be written out is refused" with scena
   })
 }
 
-fn write_lake_with_a_gap() {
-  write_ground(10, ["5 5 5 5 5", "5 3 2 3 5", "5 3 -9999 3 5", "5 3 3 3 5", "5 5 5 5 5"])
+test "a grid whose header has its two sizes swapped is refused" with scenarios {
+  with_tool(() => {
+    swapped = "ncols and nrows look swapped: the values are on"
+    write_file("g.asc", valley.replace("ncols 8\nnrows 3", "ncols 3\nnrows 8"))
+    expect run_command(each("fill g.asc --rain 5", "depressions g.asc"))
+      == refused(1, "g.asc:6:1: {swapped} 3 lines of 8, not 8 lines of 3")
+
+    rain = "{header}{"0 1 0\n".repeat(4)}\n{"0 2 0\n".repeat(4)}\n"
+    write_file("r.asc", rain.replace("\n", "\r\n"))
+    expect run_command("fill valley.asc --rain-grid r.asc")
+      == refused(1, "r.asc:6:1: {swapped} 8 lines of 3, not 3 lines of 8")
+  })
 }
+
+test "a cell that holds the marker as a 32-bit float is missing" with scenarios {
+  with_tool(() => {
+    write_ground(3, ["9 9 9 9", "9 1 9 9", "9 9 9 -999.9000244140625"])
+    ground = read_file("g.asc") else panic("it was just written")
+    write_file("g.asc", ground.replace("cellsize 3\n", "cellsize 3\nNODATA_value -999.9\n"))
+    expect output_of("fill g.asc --rain 1")
+      == "water,volume,cubic_volume\nadded,11,99\nstored,1,9\nran_off,10,90\n"
+  })
+}
+
+test "the lowest and highest 64-bit floats mark gaps, even when rounded outward" with scenarios {
+  with_tool(() => {
+    lowest = "-1.79769313486232e+308"
+    bowl = "ncols 4 nrows 3 xllcorner 0 yllcorner 0 cellsize 1\nNODATA_value"
+    heights = "9 9 9 9\n9 1 9 9\n9 9 9 {lowest}\n"
+    write_file("g.asc", "{bowl} {each(lowest, "-1.7976931348623157e+308")}\n{heights}")
+    expect output_of("fill g.asc --rain 1")
+      == "water,volume,cubic_volume\nadded,11,11\nstored,1,1\nran_off,10,10\n"
+
+    write_file("g.asc", "{bowl} -9999\n{heights}")
+    expect run_command("depressions g.asc")
+      == refused(1, "g.asc:5:7: a value must be within 1,000,000,000 of 0")
+
+    strip = "ncols 5 nrows 3 xllcorner 0 yllcorner 0 cellsize 2\nNODATA_value"
+    write_file(
+      "g.asc",
+      "{strip} -1.7976931348623157e+308\n6 6 6 6 6\n6 2 -1.797693134862316e+308 3 6\n6 6 6 6 6\n",
+    )
+    write_file(
+      "r.asc",
+      "{strip} 1.79769313486232e+308\n1 0 0 0 1.7977e+308\n0 1.7977e+308 3 1.5 0\n0 0 0 0 0\n",
+    )
+    expect output_of("fill g.asc --rain-grid r.asc")
+      == "water,volume,cubic_volume\nadded,5.5,22\nstored,4.5,18\nran_off,1,4\n"
+  })
+}
+
+// ---- Gaps ----
 
 test "a lake with a missing height holds water, and can be poured on there" with scenarios {
   with_tool(() => {
@@ -284,222 +204,26 @@ test "a grid of rain isn't patched, and its depth over a patched cell counts" wi
   })
 }
 
-const strip_header = "ncols 9\nnrows 3\nxllcorner 0\nyllcorner 0\ncellsize 1\nNODATA_value -9999\n"
-const wall = "9 9 9 9 9 9 9 9 9"
-const off_map_row = "-1 -1 -1 -1 -1 -1 -1 -1 -1\n"
+// ---- Adding water ----
 
-test "the catchments name each cell's pool, or else its dry pit" with scenarios {
+test "fill prints the balance, and saves the depths and the pools" with scenarios {
   with_tool(() => {
-    write_ground(1, [wall, "9 1 5 1 5 1 7 3 4", wall])
-    expect output_of("fill g.asc --pour 1,5,10 --catchments /dev/stdout")
-      == "{strip_header}{off_map_row}-1 0 0 1 1 1 1 3 -1\n{off_map_row}"
-  })
-}
-
-test "in the catchments, a patched cell is ground and a missing one stays missing" with scenarios {
-  with_tool(() => {
-    write_ground(1, [wall, "9 2 -9999 6 1 7 8 3 -9999", wall])
-    expect output_of("fill g.asc --pour 1,2,14 --catchments /dev/stdout")
-      == "{strip_header}{off_map_row}-1 2 2 2 2 2 -1 -1 -9999\n{off_map_row}"
-  })
-}
-
-const flows_header = "from,to,part,outlet_x,outlet_y,cells,volume,cubic_volume\n"
-
-test "the flows lead from pool to pool and off the map, with each outlet's place" with scenarios {
-  with_tool(() => {
-    write_file(
-      "g.asc",
-      valley.replace("xllcorner 0\nyllcorner 0", "xllcorner 500000\nyllcorner 5200000"),
-    )
-    expect output_of("fill g.asc --rain 1 --pour 1,1,12 --flows /dev/stdout")
-      == "{flows_header}added,2,,,,2,2,200\nadded,3,,,,4,16,1600\nadded,off_map,,,,18,18,1800\n"
-        + "2,off_map,2,500075,5200015,6,3,300\n3,2,3,500055,5200015,4,3,300\n"
-  })
-}
-
-test "water that moved between a joined pool's parts has no row" with scenarios {
-  with_tool(() => {
-    write_ground(1, ["9 9 9 9 9 9 9", "9 1 5 1 5 1 9", "9 9 9 9 9 9 9"])
-    expect output_of("fill g.asc --pour 1,5,10 --flows /dev/stdout")
-      == "{flows_header}added,0,,,,2,0,0\nadded,1,,,,3,10,10\nadded,off_map,,,,16,0,0\n"
-        + "1,0,1,2.5,1.5,3,2,2\n"
-  })
-}
-
-test "a pool that has spilled nothing yet has a row, and row 0 has the largest y" with scenarios {
-  with_tool(() => {
-    write_file(
-      "g.asc",
-      "ncols 7\nnrows 4\nxllcenter 100\nyllcenter -50\ncellsize 0.5\n"
-        + "9 9 9 9 9 9 9\n9 1 6 1 5 2 4\n9 9 9 9 9 9 9\n9 9 9 9 9 9 9\n",
-    )
-    expect output_of("fill g.asc --pour 1,1,2 --pour 1,2,3 --flows /dev/stdout")
-      == "{flows_header}added,0,,,,4,5,1.25\nadded,off_map,,,,18,0,0\n0,1,0,101,-49,4,0,0\n"
-  })
-}
-
-test "a joined pool has a row for each part that spills out of it" with scenarios {
-  with_tool(() => {
-    write_ground(2, [
-      "9 9 9 9 9 9 9", "9 1 1 9 9 2 9", "9 5 9 5 1 5 9", "9 1 5 5 5 1 9", "9 9 9 9 9 9 9",
-    ])
-    rain = "1.5 {"0 ".repeat(17)}12 {"0 ".repeat(16)}"
-    write_file("r.asc", "ncols 7 nrows 5 xllcorner 0 yllcorner 0 cellsize 2 {rain}")
-    expect output_of("fill g.asc --pour 3,1,5 --rain-grid r.asc --flows /dev/stdout")
-      == "{flows_header}added,0,,,,5,0,0\nadded,1,,,,10,17,68\nadded,off_map,,,,20,1.5,6\n"
-        + "1,0,1,7,5,8,1,4\n1,0,2,3,5,2,1,4\n"
-  })
-}
-
-test "an earlier output is left as it was if two later ones are one file" with scenarios {
-  with_tool(() => {
-    write_file("old.asc", "old")
-    expect run_command("fill valley.asc --rain 1 --depths old.asc --flows out --catchments ./out")
-      == refused(2, "saving ./out would overwrite out")
-    expect read_file("old.asc") == "old" and read_file("out") is none
-  })
-}
-
-test "neither the flows nor the catchments replace an input" with scenarios {
-  with_tool(() => {
-    write_file("r.asc", valley)
-    (option, input) = (each("--flows", "--catchments"), each("valley.asc", "r.asc"))
-    expect run_command("fill valley.asc --rain-grid r.asc --depths d {option} ./{input}")
-      == refused(2, "saving ./{input} would overwrite {input}")
-    expect read_file(input) == valley.utf8() and read_file("d") is none
-  })
-}
-
-test "whatever fails, the four outputs are saved whole and in order" with scenarios {
-  with_tool(() => {
-    names = ["d", "p", "f", "c"]
-    fill = "fill valley.asc --rain 4"
-    _ = run_command("{fill} --depths new_d --pools new_p --flows new_f --catchments new_c")
-    before: Text? = each(none, "old")
-    if before is some(text) {
-      for name in names { write_file(name, text) }
-    }
-
-    ended = simulate(() => run_command("{fill} --catchments c --flows f --pools p --depths d"))
-    saved = names.count(name => read_file(name) != before)
-    for at, name in names {
-      expect read_file(name) == if at < saved { read_file("new_{name}") } else { before }
-    }
-
-    if ended.exit_code == 0 { expect saved == 4 }
-    if ended.exit_code is 1 | 2 { expect saved == 0 }
-  })
-}
-
-// A balance with all five rows, for cells of size 10.
-fn soaked_balance(fell: F64, soaked: F64, added: F64, stored: F64, ran_off: F64) -> Text {
-  "water,volume,cubic_volume\nfell,{fell},{fell * 100.0}\nsoaked,{soaked},{soaked * 100.0}\n"
-    + "added,{added},{added * 100.0}\nstored,{stored},{stored * 100.0}\n"
-    + "ran_off,{ran_off},{ran_off * 100.0}\n"
-}
-
-test "with --soak, even of 0, the balance begins with what fell and what soaked in" with scenarios {
-  with_tool(() => {
-    expect output_of("fill valley.asc --rain 3 --soak 0.5") == soaked_balance(72, 12, 60, 12, 48)
-    expect output_of("fill valley.asc --soak 2 --rain 0.5") == soaked_balance(12, 12, 0, 0, 0)
-    expect output_of("fill valley.asc --pour 1,3,2 --soak 0") == soaked_balance(2, 0, 2, 2, 0)
-  })
-}
-
-test "the soil takes the last --soak's depth once, from all the options together" with scenarios {
-  with_tool(() => {
-    write_file("r.asc", "{header}{"0.25 ".repeat(24)}")
-    options = each("--rain 1 --rain 2", "--rain-grid r.asc --rain 2.75", "--soak 2 --rain 3")
-    expect output_of("fill valley.asc {options} --soak 0.5") == soaked_balance(72, 12, 60, 12, 48)
-  })
-}
-
-test "the flows leave out what soaked in, but still count its cells" with scenarios {
-  with_tool(() => {
-    expect run_command("fill valley.asc --pour 1,1,17 --pour 1,6,0.5 --soak 1 --flows /dev/stdout")
+    expect run_command("fill valley.asc --rain 0.5 --pour 1,1,4 --depths d --pools p")
       == CommandResult {
-        stdout: "{flows_header}added,2,,,,2,0,0\nadded,3,,,,4,16,1600\nadded,off_map,,,,18,0,0\n"
-          + "2,off_map,2,75,15,6,1,100\n3,2,3,55,15,4,3,300\n",
-        stderr: soaked_balance(17.5, 1.5, 16, 15, 1),
+        stdout: "water,volume,cubic_volume\nadded,16,1600\nstored,7,700\nran_off,9,900\n",
       }
+
+    expect read_file("d") == "{header}NODATA_value -9999\n{dry_row}0 3 0 2.5 0.5 0 1 0\n{dry_row}"
+    expect read_file("p")
+      == pools_header + "0,1,1,5,true,1,3,300,\n1,1,3,3.5,false,2,3,300,\n2,1,6,3,false,1,1,100,\n"
   })
 }
 
-test "a grid of rain soaks in cell by cell" with scenarios {
+test "options may be repeated, and their water adds up" with scenarios {
   with_tool(() => {
-    write_file("r.asc", "{header}0.5 0 0 0 0 0 0 3\n0 0.4 1 2.5 -9999 4 1.000001 0\n{dry_row}")
-    expect run_command("fill valley.asc --rain-grid r.asc --soak 1 --depths /dev/stdout")
-      == CommandResult {
-        stdout: "{header}NODATA_value -9999\n{dry_row}0 0 0 1.5 0 0 2 0\n{dry_row}",
-        stderr: "water,volume,cubic_volume\nfell,12.400001,1240.0001\nsoaked,5.9,590\n"
-          + "added,6.500001,650.0001\nstored,3.5,350\nran_off,3.000001,300.0001\n",
-      }
-  })
-}
-
-test "a patched cell soaks like any other, and a missing one doesn't" with scenarios {
-  with_tool(() => {
-    write_ground(2, [
-      "5 5 5 5 5 5 -9999", "5 3 2 3 5 5 5", "5 3 -9999 3 5 5 5", "5 3 3 3 5 5 5", "5 5 5 5 5 5 5",
-    ])
-    expect output_of("fill g.asc --rain 1 --soak 0.25")
-      == "water,volume,cubic_volume\nfell,34,136\nsoaked,8.5,34\n"
-        + "added,25.5,102\nstored,10.5,42\nran_off,15,60\n"
-  })
-}
-
-test "a wrong --soak is refused, and so is too much water that would all soak in" with scenarios {
-  with_tool(() => {
-    for depth in ["-0.5", "0.0000001", "wet"] {
-      ended = run_command("fill valley.asc --depths d --rain 1 --soak {depth}")
-      expect ended.exit_code == 2 and ended.stdout == "" and ended.stderr.contains("--soak")
-    }
-
-    expect run_command("fill valley.asc --depths d --rain 1e12 --soak 1e12")
-      == refused(1, "--rain: that's more water than can be counted")
-    expect read_file("d") is none
-  })
-}
-
-test "a grid whose header has its two sizes swapped is refused" with scenarios {
-  with_tool(() => {
-    swapped = "ncols and nrows look swapped: the values are on"
-    write_file("g.asc", valley.replace("ncols 8\nnrows 3", "ncols 3\nnrows 8"))
-    expect run_command(each("fill g.asc --rain 5", "depressions g.asc"))
-      == refused(1, "g.asc:6:1: {swapped} 3 lines of 8, not 8 lines of 3")
-
-    rain = "{header}{"0 1 0\n".repeat(4)}\n{"0 2 0\n".repeat(4)}\n"
-    write_file("r.asc", rain.replace("\n", "\r\n"))
-    expect run_command("fill valley.asc --rain-grid r.asc")
-      == refused(1, "r.asc:6:1: {swapped} 8 lines of 3, not 3 lines of 8")
-  })
-}
-
-test "the lowest and highest 64-bit floats mark gaps, even when rounded outward" with scenarios {
-  with_tool(() => {
-    lowest = "-1.79769313486232e+308"
-    bowl = "ncols 4 nrows 3 xllcorner 0 yllcorner 0 cellsize 1\nNODATA_value"
-    heights = "9 9 9 9\n9 1 9 9\n9 9 9 {lowest}\n"
-    write_file("g.asc", "{bowl} {each(lowest, "-1.7976931348623157e+308")}\n{heights}")
-    expect output_of("fill g.asc --rain 1")
-      == "water,volume,cubic_volume\nadded,11,11\nstored,1,1\nran_off,10,10\n"
-
-    write_file("g.asc", "{bowl} -9999\n{heights}")
-    expect run_command("depressions g.asc")
-      == refused(1, "g.asc:5:7: a value must be within 1,000,000,000 of 0")
-
-    strip = "ncols 5 nrows 3 xllcorner 0 yllcorner 0 cellsize 2\nNODATA_value"
-    write_file(
-      "g.asc",
-      "{strip} -1.7976931348623157e+308\n6 6 6 6 6\n6 2 -1.797693134862316e+308 3 6\n6 6 6 6 6\n",
-    )
-    write_file(
-      "r.asc",
-      "{strip} 1.79769313486232e+308\n1 0 0 0 1.7977e+308\n0 1.7977e+308 3 1.5 0\n0 0 0 0 0\n",
-    )
-    expect output_of("fill g.asc --rain-grid r.asc")
-      == "water,volume,cubic_volume\nadded,5.5,22\nstored,4.5,18\nran_off,1,4\n"
+    write_file("rain.asc", "{header}{dry_row}0 2 -9999 0 0 0 0 0\n{dry_row}")
+    expect run_command("fill valley.asc --rain .2 --rain .3 --rain-grid rain.asc --pour 1,1,2")
+      == run_command("fill valley.asc --rain 0.5 --pour 1,1,4")
   })
 }
 
@@ -549,39 +273,55 @@ test "rains give the balance or the refusal that they would one at a time" (show
   })
 }
 
-test "outputs on both standard streams are refused, as the balance would spoil one" with scenarios {
+test "water that can't be added is reported, and nothing is saved" with scenarios {
   with_tool(() => {
-    nowhere = "/dev/stdout is standard output and /dev/stderr is standard error"
-    expect run_command(
-      "fill valley.asc --rain 5 --depths d --pools /dev/stdout --flows /dev/stderr"
-    ) == refused(2, "the balance has nowhere to go: {nowhere}")
+    write_file("dry.asc", "{header}{dry_row}{dry_row}0 0 0 0 0 0 0 -1")
+    write_file("small.asc", "ncols 1 nrows 1 xllcorner 0 yllcorner 0 cellsize 10 1")
+    write_file("moved.asc", valley.replace("xllcorner 0", "xllcorner 10"))
+    for (options, message) in [
+      ("--pour 3,0,1", "--pour: row 3, column 0 is outside the grid"),
+      ("--rain 1e12", "--rain: that's more water than can be counted"),
+      ("--rain-grid dry.asc", "dry.asc: the depth at row 2, column 7 is negative"),
+      ("--rain-grid small.asc", "small.asc: the rain's grid isn't the same size as the ground's"),
+      ("--rain-grid moved.asc", "moved.asc: its corner or its cell size differs from the ground's"),
+    ] {
+      expect run_command("fill valley.asc --depths d {options}") == refused(1, message)
+    }
+
+    for options in ["--rain -1", "--rain 0.0000001", "--pour 1,1", "--pour 1,1,-1"] {
+      expect run_command("fill valley.asc --depths d {options}").exit_code == 2
+    }
+
     expect read_file("d") is none
   })
 }
 
-test "an outlet's coordinates have no digits that only a float's error gave them" with scenarios {
+test "a grid of rain that's a fifth of a cell away from the ground is refused" with scenarios {
   with_tool(() => {
     write_file(
-      "g.asc",
-      "ncols 5\nnrows 3\nxllcorner -0.15\nyllcorner -0.15\ncellsize 0.1\n"
-        + "9 4 9 9 9\n9 1 9 2 3\n9 9 9 9 9\n",
+      "r.asc",
+      header.replace("xllcorner 0", "xllcorner 2") + "1 1 1 1 1 1 1 1\n".repeat(3),
     )
-    expect output_of("fill g.asc --rain 5 --flows /dev/stdout")
-      == "{flows_header}added,0,,,,2,10,0.1\nadded,1,,,,1,5,0.05\nadded,off_map,,,,12,60,0.6\n"
-        + "0,off_map,0,0,0.1,2,7,0.07\n1,off_map,1,0.3,0,1,4,0.04\n"
+    expect run_command("fill valley.asc --rain-grid r.asc")
+      == refused(1, "r.asc: its corner or its cell size differs from the ground's")
   })
 }
 
-test "three hollows at one height merge two at a time" with scenarios {
+// ---- Soil ----
+
+test "with --soak, even of 0, the balance begins with what fell and what soaked in" with scenarios {
   with_tool(() => {
-    write_ground(2, ["9 9 9 9 9 9 9", "5 1 5 2 5 3 5", "9 9 9 9 9 9 9"])
-    expect output_of("depressions g.asc")
-      == depressions_header
-        + "0,3,,,1,1,1,1,2,5,1,1,4,16\n"
-        + "1,3,,,1,3,2,1,2,5,0,1,3,12\n"
-        + "2,4,,,1,5,3,1,4,5,1,1,2,8\n"
-        + "3,4,0,1,1,1,1,1,4,5,2,2,7,28\n"
-        + "4,,2,3,1,1,1,1,0,5,,3,9,36\n"
+    expect output_of("fill valley.asc --rain 3 --soak 0.5") == soaked_balance(72, 12, 60, 12, 48)
+    expect output_of("fill valley.asc --soak 2 --rain 0.5") == soaked_balance(12, 12, 0, 0, 0)
+    expect output_of("fill valley.asc --pour 1,3,2 --soak 0") == soaked_balance(2, 0, 2, 2, 0)
+  })
+}
+
+test "the soil takes the last --soak's depth once, from all the options together" with scenarios {
+  with_tool(() => {
+    write_file("r.asc", "{header}{"0.25 ".repeat(24)}")
+    options = each("--rain 1 --rain 2", "--rain-grid r.asc --rain 2.75", "--soak 2 --rain 3")
+    expect output_of("fill valley.asc {options} --soak 0.5") == soaked_balance(72, 12, 60, 12, 48)
   })
 }
 
@@ -598,6 +338,85 @@ test "what the soil leaves is spread evenly, with the spare millionth first" wit
   })
 }
 
+test "a grid of rain soaks in cell by cell" with scenarios {
+  with_tool(() => {
+    write_file("r.asc", "{header}0.5 0 0 0 0 0 0 3\n0 0.4 1 2.5 -9999 4 1.000001 0\n{dry_row}")
+    expect run_command("fill valley.asc --rain-grid r.asc --soak 1 --depths /dev/stdout")
+      == CommandResult {
+        stdout: "{header}NODATA_value -9999\n{dry_row}0 0 0 1.5 0 0 2 0\n{dry_row}",
+        stderr: "water,volume,cubic_volume\nfell,12.400001,1240.0001\nsoaked,5.9,590\n"
+          + "added,6.500001,650.0001\nstored,3.5,350\nran_off,3.000001,300.0001\n",
+      }
+  })
+}
+
+test "a patched cell soaks like any other, and a missing one doesn't" with scenarios {
+  with_tool(() => {
+    write_ground(2, [
+      "5 5 5 5 5 5 -9999", "5 3 2 3 5 5 5", "5 3 -9999 3 5 5 5", "5 3 3 3 5 5 5", "5 5 5 5 5 5 5",
+    ])
+    expect output_of("fill g.asc --rain 1 --soak 0.25")
+      == "water,volume,cubic_volume\nfell,34,136\nsoaked,8.5,34\n"
+        + "added,25.5,102\nstored,10.5,42\nran_off,15,60\n"
+  })
+}
+
+test "the flows leave out what soaked in, but still count its cells" with scenarios {
+  with_tool(() => {
+    expect run_command("fill valley.asc --pour 1,1,17 --pour 1,6,0.5 --soak 1 --flows /dev/stdout")
+      == CommandResult {
+        stdout: "{flows_header}added,2,,,,2,0,0\nadded,3,,,,4,16,1600\nadded,off_map,,,,18,0,0\n"
+          + "2,off_map,2,75,15,6,1,100\n3,2,3,55,15,4,3,300\n",
+        stderr: soaked_balance(17.5, 1.5, 16, 15, 1),
+      }
+  })
+}
+
+test "a wrong --soak is refused, and so is too much water that would all soak in" with scenarios {
+  with_tool(() => {
+    for depth in ["-0.5", "0.0000001", "wet"] {
+      ended = run_command("fill valley.asc --depths d --rain 1 --soak {depth}")
+      expect ended.exit_code == 2 and ended.stdout == "" and ended.stderr.contains("--soak")
+    }
+
+    expect run_command("fill valley.asc --depths d --rain 1e12 --soak 1e12")
+      == refused(1, "--rain: that's more water than can be counted")
+    expect read_file("d") is none
+  })
+}
+
+// ---- Pools ----
+
+test "full pools that share a rim are listed as one, under the lowest" with scenarios {
+  with_tool(() => {
+    write_ground(1, ["9 9 9 9 9 9 9", "9 1 5 1 5 1 9", "9 9 9 9 9 9 9"])
+    expect output_of("fill g.asc --pour 1,5,8 --pools /dev/stdout")
+      == "{pools_header}1,1,3,5,true,2,8,8,2\n"
+
+    write_ground(2, ["9 9 9 9 9 9 9 9 9", "9 1 5 3 5 2 5 0 9", "9 9 9 9 9 9 9 9 9"])
+    expect output_of("fill g.asc --pour 1,7,11 --pools /dev/stdout")
+      == "{pools_header}0,1,1,2,false,1,1,4,\n3,1,7,5,true,3,10,40,1 2\n"
+  })
+}
+
+test "full pools stay apart if a ridge is between them, or their levels differ" with scenarios {
+  with_tool(() => {
+    write_ground(1, ["9 9 9 9 9 9 9", "5 1 7 1 5 2 4", "9 9 9 9 9 9 9"])
+    expect output_of("fill g.asc --rain 3 --pools /dev/stdout")
+      == "{pools_header}0,1,1,5,true,1,4,4,\n1,1,3,5,true,1,4,4,\n2,1,5,4,true,1,2,2,\n"
+  })
+}
+
+// ---- Catchments ----
+
+test "the catchments name each cell's pool, or else its dry pit" with scenarios {
+  with_tool(() => {
+    write_ground(1, [wall, "9 1 5 1 5 1 7 3 4", wall])
+    expect output_of("fill g.asc --pour 1,5,10 --catchments /dev/stdout")
+      == "{strip_header}{off_map_row}-1 0 0 1 1 1 1 3 -1\n{off_map_row}"
+  })
+}
+
 test "with no water, the catchments follow each slope and flat to a dry pit" with scenarios {
   with_tool(() => {
     high = "9 9 9 9 9 9 9 9 9 9 9 9"
@@ -611,24 +430,86 @@ test "with no water, the catchments follow each slope and flat to a dry pit" wit
   })
 }
 
-test "a cell that holds the marker as a 32-bit float is missing" with scenarios {
+test "in the catchments, a patched cell is ground and a missing one stays missing" with scenarios {
   with_tool(() => {
-    write_ground(3, ["9 9 9 9", "9 1 9 9", "9 9 9 -999.9000244140625"])
-    ground = read_file("g.asc") else panic("it was just written")
-    write_file("g.asc", ground.replace("cellsize 3\n", "cellsize 3\nNODATA_value -999.9\n"))
-    expect output_of("fill g.asc --rain 1")
-      == "water,volume,cubic_volume\nadded,11,99\nstored,1,9\nran_off,10,90\n"
+    write_ground(1, [wall, "9 2 -9999 6 1 7 8 3 -9999", wall])
+    expect output_of("fill g.asc --pour 1,2,14 --catchments /dev/stdout")
+      == "{strip_header}{off_map_row}-1 2 2 2 2 2 -1 -1 -9999\n{off_map_row}"
   })
 }
 
-test "a grid of rain that's a fifth of a cell away from the ground is refused" with scenarios {
+// ---- Flows ----
+
+test "the flows lead from pool to pool and off the map, with each outlet's place" with scenarios {
   with_tool(() => {
     write_file(
-      "r.asc",
-      header.replace("xllcorner 0", "xllcorner 2") + "1 1 1 1 1 1 1 1\n".repeat(3),
+      "g.asc",
+      valley.replace("xllcorner 0\nyllcorner 0", "xllcorner 500000\nyllcorner 5200000"),
     )
-    expect run_command("fill valley.asc --rain-grid r.asc")
-      == refused(1, "r.asc: its corner or its cell size differs from the ground's")
+    expect output_of("fill g.asc --rain 1 --pour 1,1,12 --flows /dev/stdout")
+      == "{flows_header}added,2,,,,2,2,200\nadded,3,,,,4,16,1600\nadded,off_map,,,,18,18,1800\n"
+        + "2,off_map,2,500075,5200015,6,3,300\n3,2,3,500055,5200015,4,3,300\n"
+  })
+}
+
+test "water that moved between a joined pool's parts has no row" with scenarios {
+  with_tool(() => {
+    write_ground(1, ["9 9 9 9 9 9 9", "9 1 5 1 5 1 9", "9 9 9 9 9 9 9"])
+    expect output_of("fill g.asc --pour 1,5,10 --flows /dev/stdout")
+      == "{flows_header}added,0,,,,2,0,0\nadded,1,,,,3,10,10\nadded,off_map,,,,16,0,0\n"
+        + "1,0,1,2.5,1.5,3,2,2\n"
+  })
+}
+
+test "a pool that has spilled nothing yet has a row, and row 0 has the largest y" with scenarios {
+  with_tool(() => {
+    write_file(
+      "g.asc",
+      "ncols 7\nnrows 4\nxllcenter 100\nyllcenter -50\ncellsize 0.5\n"
+        + "9 9 9 9 9 9 9\n9 1 6 1 5 2 4\n9 9 9 9 9 9 9\n9 9 9 9 9 9 9\n",
+    )
+    expect output_of("fill g.asc --pour 1,1,2 --pour 1,2,3 --flows /dev/stdout")
+      == "{flows_header}added,0,,,,4,5,1.25\nadded,off_map,,,,18,0,0\n0,1,0,101,-49,4,0,0\n"
+  })
+}
+
+test "a joined pool has a row for each part that spills out of it" with scenarios {
+  with_tool(() => {
+    write_ground(2, [
+      "9 9 9 9 9 9 9", "9 1 1 9 9 2 9", "9 5 9 5 1 5 9", "9 1 5 5 5 1 9", "9 9 9 9 9 9 9",
+    ])
+    rain = "1.5 {"0 ".repeat(17)}12 {"0 ".repeat(16)}"
+    write_file("r.asc", "ncols 7 nrows 5 xllcorner 0 yllcorner 0 cellsize 2 {rain}")
+    expect output_of("fill g.asc --pour 3,1,5 --rain-grid r.asc --flows /dev/stdout")
+      == "{flows_header}added,0,,,,5,0,0\nadded,1,,,,10,17,68\nadded,off_map,,,,20,1.5,6\n"
+        + "1,0,1,7,5,8,1,4\n1,0,2,3,5,2,1,4\n"
+  })
+}
+
+test "an outlet's coordinates have no digits that only a float's error gave them" with scenarios {
+  with_tool(() => {
+    write_file(
+      "g.asc",
+      "ncols 5\nnrows 3\nxllcorner -0.15\nyllcorner -0.15\ncellsize 0.1\n"
+        + "9 4 9 9 9\n9 1 9 2 3\n9 9 9 9 9\n",
+    )
+    expect output_of("fill g.asc --rain 5 --flows /dev/stdout")
+      == "{flows_header}added,0,,,,2,10,0.1\nadded,1,,,,1,5,0.05\nadded,off_map,,,,12,60,0.6\n"
+        + "0,off_map,0,0,0.1,2,7,0.07\n1,off_map,1,0.3,0,1,4,0.04\n"
+  })
+}
+
+// ---- Outputs that clash ----
+
+test "an output never replaces an input, or the other output" with scenarios {
+  with_tool(() => {
+    expect run_command("fill valley.asc --depths ./valley.asc")
+      == refused(2, "saving ./valley.asc would overwrite valley.asc")
+    expect read_file("valley.asc") == valley.utf8()
+    expect run_command("fill valley.asc --depths d --pools d")
+      == refused(2, "saving d would overwrite d")
+    expect run_command("fill valley.asc --rain-grid d --pools d")
+      == refused(2, "saving d would overwrite d")
   })
 }
 
@@ -639,11 +520,152 @@ test "the flows don't replace the ground" with scenarios {
   })
 }
 
+test "neither the flows nor the catchments replace an input" with scenarios {
+  with_tool(() => {
+    write_file("r.asc", valley)
+    (option, input) = (each("--flows", "--catchments"), each("valley.asc", "r.asc"))
+    expect run_command("fill valley.asc --rain-grid r.asc --depths d {option} ./{input}")
+      == refused(2, "saving ./{input} would overwrite {input}")
+    expect read_file(input) == valley.utf8() and read_file("d") is none
+  })
+}
+
+test "two outputs that are one file are refused, and it's left as it was" with scenarios {
+  with_tool(() => {
+    before: Text? = each(none, "old")
+    if before is some(text) { write_file("x", text) }
+    pools = each("x", "./x")
+    expect run_command("fill valley.asc --rain 1 --depths x --pools {pools}")
+      == refused(2, "saving {pools} would overwrite x")
+    expect read_file("x") == before
+  })
+}
+
+test "an earlier output is left as it was if two later ones are one file" with scenarios {
+  with_tool(() => {
+    write_file("old.asc", "old")
+    expect run_command("fill valley.asc --rain 1 --depths old.asc --flows out --catchments ./out")
+      == refused(2, "saving ./out would overwrite out")
+    expect read_file("old.asc") == "old" and read_file("out") is none
+  })
+}
+
+test "two new names that only the disk takes for one are refused too" with scenarios {
+  with_tool(() => {
+    laptop = scenarios.host("laptop")
+    laptop.edit_disk(disk => { disk.ignores_case = true })
+    laptop.write_file("valley.asc", valley)
+    expect laptop.run_command("fill valley.asc --depths x --pools X")
+      == refused(2, "saving X would overwrite x")
+    expect laptop.read_file("x") is none
+  })
+}
+
+// ---- Outputs that can't be saved ----
+
+test "an output that can't be saved is reported" with scenarios {
+  with_tool(() => {
+    expect run_command("fill valley.asc --pools nowhere/p")
+      == refused(3, `"nowhere/p": no such file or folder`)
+    expect run_command("fill valley.asc --depths d --pools valley.asc/p")
+      == refused(3, `"valley.asc/p": it isn't a folder`)
+  })
+}
+
 test "the depths stay if the pools can't be saved, and can be read back as rain" with scenarios {
   with_tool(() => {
     expect run_command("fill valley.asc --rain 5 --depths d.asc --pools nowhere/p.csv")
       == refused(3, `"nowhere/p.csv": no such file or folder`)
     expect output_of("fill valley.asc --rain-grid d.asc")
       == "water,volume,cubic_volume\nadded,15,1500\nstored,15,1500\nran_off,0,0\n"
+  })
+}
+
+test "the depths stay if the disk fails when the pools' file is looked at" with scenarios {
+  with_tool(() => {
+    write_file("d", "old")
+    write_file("p", "old")
+    ended = simulate(replay: "error(FileInfo.stat, 14, failed(other))", () => {
+      run_command("fill valley.asc --rain 1 --depths d --pools p")
+    })
+
+    expect ended == refused(3, `"p": the system reported an error`)
+    expect read_file("d")?.starts_with(header) == true and read_file("p") == "old"
+  })
+}
+
+test "whatever fails, a saved grid is the old one or the new one" with scenarios {
+  with_tool(() => {
+    write_file("d", "old")
+    check_all_or_nothing("fill valley.asc --rain 1 --depths d")
+  })
+}
+
+test "whatever fails, saved pools are the old ones or the new ones" with scenarios {
+  with_tool(() => {
+    write_file("p", "old")
+    check_all_or_nothing("fill valley.asc --rain 1 --pools p")
+  })
+}
+
+test "whatever fails, both outputs are old or new, and the exit code says which" with scenarios {
+  with_tool(() => {
+    _ = run_command("fill valley.asc --rain 1 --depths new_d --pools new_p")
+    (new_depths, new_pools) = (read_file("new_d"), read_file("new_p"))
+    before: Text? = each(none, "old")
+    if before is some(text) {
+      write_file("d", text)
+      write_file("p", text)
+    }
+
+    ended = simulate(() => run_command("fill valley.asc --rain 1 --depths d --pools p"))
+    saved = (read_file("d"), read_file("p"))
+    match ended.exit_code {
+      0 => expect saved == (new_depths, new_pools)
+      1 | 2 => expect saved == (before, before)
+      else => expect [(before, before), (new_depths, before), (new_depths, new_pools)].has(saved)
+    }
+  })
+}
+
+test "whatever fails, the four outputs are saved whole and in order" with scenarios {
+  with_tool(() => {
+    names = ["d", "p", "f", "c"]
+    fill = "fill valley.asc --rain 4"
+    _ = run_command("{fill} --depths new_d --pools new_p --flows new_f --catchments new_c")
+    before: Text? = each(none, "old")
+    if before is some(text) {
+      for name in names { write_file(name, text) }
+    }
+
+    ended = simulate(() => run_command("{fill} --catchments c --flows f --pools p --depths d"))
+    saved = names.count(name => read_file(name) != before)
+    for at, name in names {
+      expect read_file(name) == if at < saved { read_file("new_{name}") } else { before }
+    }
+
+    if ended.exit_code == 0 { expect saved == 4 }
+    if ended.exit_code is 1 | 2 { expect saved == 0 }
+  })
+}
+
+// ---- Standard streams ----
+
+test "an output that's printed doesn't have the balance added to its end" with scenarios {
+  with_tool(() => {
+    expect run_command("fill valley.asc --pour 1,1,1 --pools /dev/stdout") == CommandResult {
+      stdout: pools_header + "0,1,1,3,false,1,1,100,\n",
+      stderr: "water,volume,cubic_volume\nadded,1,100\nstored,1,100\nran_off,0,0\n",
+    }
+  })
+}
+
+test "outputs on both standard streams are refused, as the balance would spoil one" with scenarios {
+  with_tool(() => {
+    nowhere = "/dev/stdout is standard output and /dev/stderr is standard error"
+    expect run_command(
+      "fill valley.asc --rain 5 --depths d --pools /dev/stdout --flows /dev/stderr"
+    ) == refused(2, "the balance has nowhere to go: {nowhere}")
+    expect read_file("d") is none
   })
 }
