@@ -1,14 +1,13 @@
 // These tests run the real main on a simulated machine.
 import server/scenarios { CommandResult, check_all_or_nothing, read_file, run_command, write_file }
+import ./units { Volume }
 
 const valley: [u8] = embed "../examples/valley.asc"
 
-const header = "ncols 8\nnrows 3\nxllcorner 0\nyllcorner 0\ncellsize 10\n"
-const dry_row = "0 0 0 0 0 0 0 0\n"
-
-const strip_header = "ncols 9\nnrows 3\nxllcorner 0\nyllcorner 0\ncellsize 1\nNODATA_value -9999\n"
+const origin = "xllcorner 0\nyllcorner 0"
 const wall = "9 9 9 9 9 9 9 9 9"
-const off_map_row = "-1 -1 -1 -1 -1 -1 -1 -1 -1\n"
+const dry_row = "0 0 0 0 0 0 0 0"
+const off_map_row = "-1 -1 -1 -1 -1 -1 -1 -1 -1"
 
 const depressions_header = "id,parent,first_child,second_child,lowest_row,lowest_column,"
   + "lowest_height,outlet_row,outlet_column,rim,spills_into,cells,capacity,cubic_capacity\n"
@@ -35,21 +34,53 @@ fn refused(exit_code: Int, message: Str) -> CommandResult {
   CommandResult { exit_code, stderr: "basins: {message}\n" }
 }
 
-// Writes the grid g.asc.
-fn write_ground(cell_size: Int, rows: [Str]) {
-  size = "ncols {rows[0].words().count()}\nnrows {rows.size}\n"
-  write_file("g.asc", "{size}xllcorner 0\nyllcorner 0\ncellsize {cell_size}\n{rows.join("\n")}\n")
+fn header(
+  columns: Int,
+  rows: Int,
+  cell_size: F64,
+  place: Str = origin,
+  marker: Str? = none,
+) -> Text {
+  marker_line = marker.map(number => "NODATA_value {number}\n") else ""
+  "ncols {columns}\nnrows {rows}\n{place}\ncellsize {cell_size}\n{marker_line}"
+}
+
+// A grid file that has one row on each line.
+fn grid_file(cell_size: F64, rows: [Str], place: Str = origin, marker: Str? = none) -> Text {
+  header(rows[0].words().count(), rows.size, cell_size, place, marker) + "{rows.join("\n")}\n"
+}
+
+// The same, as the command saves it.
+fn saved_grid(cell_size: F64, rows: [Str]) -> Text { grid_file(cell_size, rows, marker: "-9999") }
+
+fn write_ground(cell_size: F64, rows: [Str], place: Str = origin, marker: Str? = none) {
+  write_file("g.asc", grid_file(cell_size, rows, place, marker))
 }
 
 fn write_lake_with_a_gap() {
   write_ground(10, ["5 5 5 5 5", "5 3 2 3 5", "5 3 -9999 3 5", "5 3 3 3 5", "5 5 5 5 5"])
 }
 
-// A balance with all five rows, for cells of size 10.
-fn soaked_balance(fell: F64, soaked: F64, added: F64, stored: F64, ran_off: F64) -> Text {
-  "water,volume,cubic_volume\nfell,{fell},{fell * 100.0}\nsoaked,{soaked},{soaked * 100.0}\n"
-    + "added,{added},{added * 100.0}\nstored,{stored},{stored * 100.0}\n"
-    + "ran_off,{ran_off},{ran_off * 100.0}\n"
+// The table that `fill` prints. `soil` is what fell and what soaked in, if there's a --soak.
+fn balance(
+  cell_size: Int,
+  added: Volume,
+  stored: Volume,
+  ran_off: Volume,
+  soil: (Volume, Volume)? = none,
+) -> Text {
+  var rows = List<(Str, Volume)>()
+  if soil is some((fell, soaked)) { rows.extend([("fell", fell), ("soaked", soaked)]) }
+  rows.extend([("added", added), ("stored", stored), ("ran_off", ran_off)])
+
+  var text = "water,volume,cubic_volume\n"
+  for (name, volume) in rows {
+    fields =
+      [volume, volume * cell_size * cell_size].map(each => each.text().without_trailing_zeros())
+    text.add("{name},{fields.join(",")}\n")
+  }
+
+  text
 }
 
 // ---- Listing the depressions ----
@@ -91,16 +122,14 @@ test "a grid that's missing or damaged is reported" with scenarios {
 
 test "a grid that's placed too far away to be written out is refused" with scenarios {
   with_tool(() => {
-    write_file(
-      "g.asc",
-      "ncols 3\nnrows 3\nxllcorner 0\nyllcenter -1.7e308\ncellsize 1\n5 5 5\n5 1 5\n5 5 5\n",
-    )
+    far = "xllcorner 0\nyllcenter -1.7e308"
+    write_ground(1, ["5 5 5", "5 1 5", "5 5 5"], far)
     expect run_command("fill g.asc --rain 1")
       == refused(1, "g.asc:6:1: yllcenter must be within 1,000,000,000,000 of 0")
 
-    write_file("g.asc", "ncols 1 nrows 1 xllcorner 0 yllcenter -1.7e308 cellsize 1e308 5")
+    write_ground(1e308, ["5"], far)
     expect run_command("fill g.asc --rain 1 --depths d")
-      == refused(1, "g.asc:1:63: cellsize must be within 1,000,000,000,000 of 0")
+      == refused(1, "g.asc:6:1: cellsize must be within 1,000,000,000,000 of 0")
     expect read_file("d") is none
   })
 }
@@ -112,7 +141,7 @@ test "a grid whose header has its two sizes swapped is refused" with scenarios {
     expect run_command(each("fill g.asc --rain 5", "depressions g.asc"))
       == refused(1, "g.asc:6:1: {swapped} 3 lines of 8, not 8 lines of 3")
 
-    rain = "{header}{"0 1 0\n".repeat(4)}\n{"0 2 0\n".repeat(4)}\n"
+    rain = header(8, 3, 10) + "{"0 1 0\n".repeat(4)}\n{"0 2 0\n".repeat(4)}\n"
     write_file("r.asc", rain.replace("\n", "\r\n"))
     expect run_command("fill valley.asc --rain-grid r.asc")
       == refused(1, "r.asc:6:1: {swapped} 8 lines of 3, not 3 lines of 8")
@@ -121,38 +150,27 @@ test "a grid whose header has its two sizes swapped is refused" with scenarios {
 
 test "a cell that holds the marker as a 32-bit float is missing" with scenarios {
   with_tool(() => {
-    write_ground(3, ["9 9 9 9", "9 1 9 9", "9 9 9 -999.9000244140625"])
-    ground = read_file("g.asc") else panic("it was just written")
-    write_file("g.asc", ground.replace("cellsize 3\n", "cellsize 3\nNODATA_value -999.9\n"))
-    expect output_of("fill g.asc --rain 1")
-      == "water,volume,cubic_volume\nadded,11,99\nstored,1,9\nran_off,10,90\n"
+    write_ground(3, ["9 9 9 9", "9 1 9 9", "9 9 9 -999.9000244140625"], marker: "-999.9")
+    expect output_of("fill g.asc --rain 1") == balance(3, 11, 1, 10)
   })
 }
 
 test "the lowest and highest 64-bit floats mark gaps, even when rounded outward" with scenarios {
   with_tool(() => {
     lowest = "-1.79769313486232e+308"
-    bowl = "ncols 4 nrows 3 xllcorner 0 yllcorner 0 cellsize 1\nNODATA_value"
-    heights = "9 9 9 9\n9 1 9 9\n9 9 9 {lowest}\n"
-    write_file("g.asc", "{bowl} {each(lowest, "-1.7976931348623157e+308")}\n{heights}")
-    expect output_of("fill g.asc --rain 1")
-      == "water,volume,cubic_volume\nadded,11,11\nstored,1,1\nran_off,10,10\n"
+    bowl: List<Text> = ["9 9 9 9", "9 1 9 9", "9 9 9 {lowest}"]
+    write_ground(1, bowl, marker: each(lowest, "-1.7976931348623157e+308"))
+    expect output_of("fill g.asc --rain 1") == balance(1, 11, 1, 10)
 
-    write_file("g.asc", "{bowl} -9999\n{heights}")
+    write_ground(1, bowl, marker: "-9999")
     expect run_command("depressions g.asc")
-      == refused(1, "g.asc:5:7: a value must be within 1,000,000,000 of 0")
+      == refused(1, "g.asc:9:7: a value must be within 1,000,000,000 of 0")
 
-    strip = "ncols 5 nrows 3 xllcorner 0 yllcorner 0 cellsize 2\nNODATA_value"
-    write_file(
-      "g.asc",
-      "{strip} -1.7976931348623157e+308\n6 6 6 6 6\n6 2 -1.797693134862316e+308 3 6\n6 6 6 6 6\n",
-    )
-    write_file(
-      "r.asc",
-      "{strip} 1.79769313486232e+308\n1 0 0 0 1.7977e+308\n0 1.7977e+308 3 1.5 0\n0 0 0 0 0\n",
-    )
-    expect output_of("fill g.asc --rain-grid r.asc")
-      == "water,volume,cubic_volume\nadded,5.5,22\nstored,4.5,18\nran_off,1,4\n"
+    heights = ["6 6 6 6 6", "6 2 -1.797693134862316e+308 3 6", "6 6 6 6 6"]
+    write_ground(2, heights, marker: "-1.7976931348623157e+308")
+    depths = ["1 0 0 0 1.7977e+308", "0 1.7977e+308 3 1.5 0", "0 0 0 0 0"]
+    write_file("r.asc", grid_file(2, depths, marker: "1.79769313486232e+308"))
+    expect output_of("fill g.asc --rain-grid r.asc") == balance(2, 5.5, 4.5, 1)
   })
 }
 
@@ -161,16 +179,14 @@ test "the lowest and highest 64-bit floats mark gaps, even when rounded outward"
 test "a lake with a missing height holds water, and can be poured on there" with scenarios {
   with_tool(() => {
     write_lake_with_a_gap()
-    expect output_of("fill g.asc --pour 2,2,30")
-      == "water,volume,cubic_volume\nadded,30,3000\nstored,20,2000\nran_off,10,1000\n"
+    expect output_of("fill g.asc --pour 2,2,30") == balance(10, 30, 20, 10)
   })
 }
 
 test "with --open-gaps, either command lets every gap drain" with scenarios {
   with_tool(() => {
     write_lake_with_a_gap()
-    expect output_of("fill g.asc --open-gaps --rain 2")
-      == "water,volume,cubic_volume\nadded,48,4800\nstored,0,0\nran_off,48,4800\n"
+    expect output_of("fill g.asc --open-gaps --rain 2") == balance(10, 48, 0, 48)
     expect run_command("fill g.asc --open-gaps --pour 2,2,30")
       == refused(1, "--pour: row 2, column 2 has no height")
     expect output_of("depressions g.asc --open-gaps") == depressions_header
@@ -187,9 +203,13 @@ test "both commands patch an enclosed gap, and not one that reaches the border" 
       "8 8 8 8 8 8 8 8",
     ])
 
-    expect output_of("fill g.asc --rain 10 --depths /dev/stdout")
-      == "ncols 8\nnrows 5\nxllcorner 0\nyllcorner 0\ncellsize 1\nNODATA_value -9999\n"
-        + "-9999 0 0 0 0 0 0 0\n0 -9999 0 0 2 3 2 0\n0 0 0 0 4 1 4 0\n0 0 0 0 2 4 2 0\n{dry_row}"
+    expect output_of("fill g.asc --rain 10 --depths /dev/stdout") == saved_grid(1, [
+      "-9999 0 0 0 0 0 0 0",
+      "0 -9999 0 0 2 3 2 0",
+      "0 0 0 0 4 1 4 0",
+      "0 0 0 0 2 4 2 0",
+      dry_row,
+    ])
     expect output_of("depressions g.asc") == "{depressions_header}0,,,,2,4,4,0,2,8,,9,24,24\n"
   })
 }
@@ -199,7 +219,7 @@ test "a grid of rain isn't patched, and its depth over a patched cell counts" wi
     write_lake_with_a_gap()
     (center, added) = each(("-9999", "24,2400"), ("3", "27,2700"))
     ones = "1 ".repeat(12)
-    write_file("r", "ncols 5 nrows 5 xllcorner 0 yllcorner 0 cellsize 10 {ones}{center} {ones}")
+    write_file("r", header(5, 5, 10) + "{ones}{center} {ones}")
     expect output_of("fill g.asc --rain-grid r").lines()[1] == "added,{added}"
   })
 }
@@ -209,11 +229,9 @@ test "a grid of rain isn't patched, and its depth over a patched cell counts" wi
 test "fill prints the balance, and saves the depths and the pools" with scenarios {
   with_tool(() => {
     expect run_command("fill valley.asc --rain 0.5 --pour 1,1,4 --depths d --pools p")
-      == CommandResult {
-        stdout: "water,volume,cubic_volume\nadded,16,1600\nstored,7,700\nran_off,9,900\n",
-      }
+      == CommandResult { stdout: balance(10, 16, 7, 9) }
 
-    expect read_file("d") == "{header}NODATA_value -9999\n{dry_row}0 3 0 2.5 0.5 0 1 0\n{dry_row}"
+    expect read_file("d") == saved_grid(10, [dry_row, "0 3 0 2.5 0.5 0 1 0", dry_row])
     expect read_file("p")
       == pools_header + "0,1,1,5,true,1,3,300,\n1,1,3,3.5,false,2,3,300,\n2,1,6,3,false,1,1,100,\n"
   })
@@ -221,7 +239,7 @@ test "fill prints the balance, and saves the depths and the pools" with scenario
 
 test "options may be repeated, and their water adds up" with scenarios {
   with_tool(() => {
-    write_file("rain.asc", "{header}{dry_row}0 2 -9999 0 0 0 0 0\n{dry_row}")
+    write_file("rain.asc", grid_file(10, [dry_row, "0 2 -9999 0 0 0 0 0", dry_row]))
     expect run_command("fill valley.asc --rain .2 --rain .3 --rain-grid rain.asc --pour 1,1,2")
       == run_command("fill valley.asc --rain 0.5 --pour 1,1,4")
   })
@@ -229,9 +247,12 @@ test "options may be repeated, and their water adds up" with scenarios {
 
 test "rains add up, whatever comes between them and however the rows are wrapped" with scenarios {
   with_tool(() => {
-    write_file("g.asc", "{header}9 9 9\n9 9 9\n9 9\n8 2 5\n1 3 6\n2 4\n9 9 9\n9 9 9\n9 9\n")
+    write_file(
+      "g.asc",
+      header(8, 3, 10) + "9 9 9\n9 9 9\n9 9\n8 2 5\n1 3 6\n2 4\n9 9 9\n9 9 9\n9 9\n",
+    )
     water = "--rain 0 --rain 0.2 --rain 0 --pour 1,1,4 --rain 0.4 --rain 0.4"
-    expect output_of("fill g.asc {water} --soak 0.5") == soaked_balance(28, 12, 16, 7, 9)
+    expect output_of("fill g.asc {water} --soak 0.5") == balance(10, 16, 7, 9, soil: (28, 12))
   })
 }
 
@@ -255,7 +276,7 @@ test "rains give the balance or the refusal that they would one at a time" (show
       "nan nan nan nan nan nan nan nan 1",
       "5 5 5 5 1 5 5 5 5",
     )
-    ground = "ncols 3 nrows 3 xllcorner 0 yllcorner 0 cellsize 1 {heights}"
+    ground = header(3, 3, 1) + heights
     write_file("g.asc", ground)
     soak: Depth = each(0, 4)
     rains = showers.map(shower => "--rain {shower.depth}").join(" ")
@@ -275,8 +296,8 @@ test "rains give the balance or the refusal that they would one at a time" (show
 
 test "water that can't be added is reported, and nothing is saved" with scenarios {
   with_tool(() => {
-    write_file("dry.asc", "{header}{dry_row}{dry_row}0 0 0 0 0 0 0 -1")
-    write_file("small.asc", "ncols 1 nrows 1 xllcorner 0 yllcorner 0 cellsize 10 1")
+    write_file("dry.asc", grid_file(10, [dry_row, dry_row, "0 0 0 0 0 0 0 -1"]))
+    write_file("small.asc", grid_file(10, ["1"]))
     write_file("moved.asc", valley.replace("xllcorner 0", "xllcorner 10"))
     for (options, message) in [
       ("--pour 3,0,1", "--pour: row 3, column 0 is outside the grid"),
@@ -300,7 +321,7 @@ test "a grid of rain that's a fifth of a cell away from the ground is refused" w
   with_tool(() => {
     write_file(
       "r.asc",
-      header.replace("xllcorner 0", "xllcorner 2") + "1 1 1 1 1 1 1 1\n".repeat(3),
+      header(8, 3, 10, "xllcorner 2\nyllcorner 0") + "1 1 1 1 1 1 1 1\n".repeat(3),
     )
     expect run_command("fill valley.asc --rain-grid r.asc")
       == refused(1, "r.asc: its corner or its cell size differs from the ground's")
@@ -311,17 +332,19 @@ test "a grid of rain that's a fifth of a cell away from the ground is refused" w
 
 test "with --soak, even of 0, the balance begins with what fell and what soaked in" with scenarios {
   with_tool(() => {
-    expect output_of("fill valley.asc --rain 3 --soak 0.5") == soaked_balance(72, 12, 60, 12, 48)
-    expect output_of("fill valley.asc --soak 2 --rain 0.5") == soaked_balance(12, 12, 0, 0, 0)
-    expect output_of("fill valley.asc --pour 1,3,2 --soak 0") == soaked_balance(2, 0, 2, 2, 0)
+    expect output_of("fill valley.asc --rain 3 --soak 0.5")
+      == balance(10, 60, 12, 48, soil: (72, 12))
+    expect output_of("fill valley.asc --soak 2 --rain 0.5") == balance(10, 0, 0, 0, soil: (12, 12))
+    expect output_of("fill valley.asc --pour 1,3,2 --soak 0") == balance(10, 2, 2, 0, soil: (2, 0))
   })
 }
 
 test "the soil takes the last --soak's depth once, from all the options together" with scenarios {
   with_tool(() => {
-    write_file("r.asc", "{header}{"0.25 ".repeat(24)}")
+    write_file("r.asc", header(8, 3, 10) + "0.25 ".repeat(24))
     options = each("--rain 1 --rain 2", "--rain-grid r.asc --rain 2.75", "--soak 2 --rain 3")
-    expect output_of("fill valley.asc {options} --soak 0.5") == soaked_balance(72, 12, 60, 12, 48)
+    expect output_of("fill valley.asc {options} --soak 0.5")
+      == balance(10, 60, 12, 48, soil: (72, 12))
   })
 }
 
@@ -330,22 +353,20 @@ test "what the soil leaves is spread evenly, with the spare millionth first" wit
     write_ground(1, ["9 9 9 9 9", "9 1 1 1 9", "9 9 9 9 9"])
     expect run_command("fill g.asc --pour 1,3,1.5 --soak 3 --soak 0.5 --depths /dev/stdout")
       == CommandResult {
-        stdout: "ncols 5\nnrows 3\nxllcorner 0\nyllcorner 0\ncellsize 1\nNODATA_value -9999\n"
-          + "0 0 0 0 0\n0 0.333334 0.333333 0.333333 0\n0 0 0 0 0\n",
-        stderr: "water,volume,cubic_volume\nfell,1.5,1.5\nsoaked,0.5,0.5\n"
-          + "added,1,1\nstored,1,1\nran_off,0,0\n",
+        stdout: saved_grid(1, ["0 0 0 0 0", "0 0.333334 0.333333 0.333333 0", "0 0 0 0 0"]),
+        stderr: balance(1, 1, 1, 0, soil: (1.5, 0.5)),
       }
   })
 }
 
 test "a grid of rain soaks in cell by cell" with scenarios {
   with_tool(() => {
-    write_file("r.asc", "{header}0.5 0 0 0 0 0 0 3\n0 0.4 1 2.5 -9999 4 1.000001 0\n{dry_row}")
+    rain = ["0.5 0 0 0 0 0 0 3", "0 0.4 1 2.5 -9999 4 1.000001 0", dry_row]
+    write_file("r.asc", grid_file(10, rain))
     expect run_command("fill valley.asc --rain-grid r.asc --soak 1 --depths /dev/stdout")
       == CommandResult {
-        stdout: "{header}NODATA_value -9999\n{dry_row}0 0 0 1.5 0 0 2 0\n{dry_row}",
-        stderr: "water,volume,cubic_volume\nfell,12.400001,1240.0001\nsoaked,5.9,590\n"
-          + "added,6.500001,650.0001\nstored,3.5,350\nran_off,3.000001,300.0001\n",
+        stdout: saved_grid(10, [dry_row, "0 0 0 1.5 0 0 2 0", dry_row]),
+        stderr: balance(10, 6.500001, 3.5, 3.000001, soil: (12.400001, 5.9)),
       }
   })
 }
@@ -356,8 +377,7 @@ test "a patched cell soaks like any other, and a missing one doesn't" with scena
       "5 5 5 5 5 5 -9999", "5 3 2 3 5 5 5", "5 3 -9999 3 5 5 5", "5 3 3 3 5 5 5", "5 5 5 5 5 5 5",
     ])
     expect output_of("fill g.asc --rain 1 --soak 0.25")
-      == "water,volume,cubic_volume\nfell,34,136\nsoaked,8.5,34\n"
-        + "added,25.5,102\nstored,10.5,42\nran_off,15,60\n"
+      == balance(2, 25.5, 10.5, 15, soil: (34, 8.5))
   })
 }
 
@@ -367,7 +387,7 @@ test "the flows leave out what soaked in, but still count its cells" with scenar
       == CommandResult {
         stdout: "{flows_header}added,2,,,,2,0,0\nadded,3,,,,4,16,1600\nadded,off_map,,,,18,0,0\n"
           + "2,off_map,2,75,15,6,1,100\n3,2,3,55,15,4,3,300\n",
-        stderr: soaked_balance(17.5, 1.5, 16, 15, 1),
+        stderr: balance(10, 16, 15, 1, soil: (17.5, 1.5)),
       }
   })
 }
@@ -413,7 +433,7 @@ test "the catchments name each cell's pool, or else its dry pit" with scenarios 
   with_tool(() => {
     write_ground(1, [wall, "9 1 5 1 5 1 7 3 4", wall])
     expect output_of("fill g.asc --pour 1,5,10 --catchments /dev/stdout")
-      == "{strip_header}{off_map_row}-1 0 0 1 1 1 1 3 -1\n{off_map_row}"
+      == saved_grid(1, [off_map_row, "-1 0 0 1 1 1 1 3 -1", off_map_row])
   })
 }
 
@@ -421,11 +441,10 @@ test "with no water, the catchments follow each slope and flat to a dry pit" wit
   with_tool(() => {
     high = "9 9 9 9 9 9 9 9 9 9 9 9"
     write_ground(1, [high, "9 2 9 9 9 9 9 9 9 9 9 9", "9 9 6 3 5 5 5 5 5 1 9 9", high])
-    edge = "-1 -1 -1 -1 -1 -1 -1 -1 -1 -1 -1 -1\n"
+    edge = "-1 -1 -1 -1 -1 -1 -1 -1 -1 -1 -1 -1"
     expect run_command("fill g.asc --catchments /dev/stdout") == CommandResult {
-      stdout: "ncols 12\nnrows 4\nxllcorner 0\nyllcorner 0\ncellsize 1\nNODATA_value -9999\n"
-        + "{edge}-1 0 0 1 1 1 1 2 2 2 2 -1\n-1 0 1 1 1 1 1 2 2 2 2 -1\n{edge}",
-      stderr: "water,volume,cubic_volume\nadded,0,0\nstored,0,0\nran_off,0,0\n",
+      stdout: saved_grid(1, [edge, "-1 0 0 1 1 1 1 2 2 2 2 -1", "-1 0 1 1 1 1 1 2 2 2 2 -1", edge]),
+      stderr: balance(1, 0, 0, 0),
     }
   })
 }
@@ -434,7 +453,7 @@ test "in the catchments, a patched cell is ground and a missing one stays missin
   with_tool(() => {
     write_ground(1, [wall, "9 2 -9999 6 1 7 8 3 -9999", wall])
     expect output_of("fill g.asc --pour 1,2,14 --catchments /dev/stdout")
-      == "{strip_header}{off_map_row}-1 2 2 2 2 2 -1 -1 -9999\n{off_map_row}"
+      == saved_grid(1, [off_map_row, "-1 2 2 2 2 2 -1 -1 -9999", off_map_row])
   })
 }
 
@@ -442,10 +461,7 @@ test "in the catchments, a patched cell is ground and a missing one stays missin
 
 test "the flows lead from pool to pool and off the map, with each outlet's place" with scenarios {
   with_tool(() => {
-    write_file(
-      "g.asc",
-      valley.replace("xllcorner 0\nyllcorner 0", "xllcorner 500000\nyllcorner 5200000"),
-    )
+    write_file("g.asc", valley.replace(origin, "xllcorner 500000\nyllcorner 5200000"))
     expect output_of("fill g.asc --rain 1 --pour 1,1,12 --flows /dev/stdout")
       == "{flows_header}added,2,,,,2,2,200\nadded,3,,,,4,16,1600\nadded,off_map,,,,18,18,1800\n"
         + "2,off_map,2,500075,5200015,6,3,300\n3,2,3,500055,5200015,4,3,300\n"
@@ -463,11 +479,8 @@ test "water that moved between a joined pool's parts has no row" with scenarios 
 
 test "a pool that has spilled nothing yet has a row, and row 0 has the largest y" with scenarios {
   with_tool(() => {
-    write_file(
-      "g.asc",
-      "ncols 7\nnrows 4\nxllcenter 100\nyllcenter -50\ncellsize 0.5\n"
-        + "9 9 9 9 9 9 9\n9 1 6 1 5 2 4\n9 9 9 9 9 9 9\n9 9 9 9 9 9 9\n",
-    )
+    heights = ["9 9 9 9 9 9 9", "9 1 6 1 5 2 4", "9 9 9 9 9 9 9", "9 9 9 9 9 9 9"]
+    write_ground(0.5, heights, "xllcenter 100\nyllcenter -50")
     expect output_of("fill g.asc --pour 1,1,2 --pour 1,2,3 --flows /dev/stdout")
       == "{flows_header}added,0,,,,4,5,1.25\nadded,off_map,,,,18,0,0\n0,1,0,101,-49,4,0,0\n"
   })
@@ -479,7 +492,7 @@ test "a joined pool has a row for each part that spills out of it" with scenario
       "9 9 9 9 9 9 9", "9 1 1 9 9 2 9", "9 5 9 5 1 5 9", "9 1 5 5 5 1 9", "9 9 9 9 9 9 9",
     ])
     rain = "1.5 {"0 ".repeat(17)}12 {"0 ".repeat(16)}"
-    write_file("r.asc", "ncols 7 nrows 5 xllcorner 0 yllcorner 0 cellsize 2 {rain}")
+    write_file("r.asc", header(7, 5, 2) + rain)
     expect output_of("fill g.asc --pour 3,1,5 --rain-grid r.asc --flows /dev/stdout")
       == "{flows_header}added,0,,,,5,0,0\nadded,1,,,,10,17,68\nadded,off_map,,,,20,1.5,6\n"
         + "1,0,1,7,5,8,1,4\n1,0,2,3,5,2,1,4\n"
@@ -488,11 +501,7 @@ test "a joined pool has a row for each part that spills out of it" with scenario
 
 test "an outlet's coordinates have no digits that only a float's error gave them" with scenarios {
   with_tool(() => {
-    write_file(
-      "g.asc",
-      "ncols 5\nnrows 3\nxllcorner -0.15\nyllcorner -0.15\ncellsize 0.1\n"
-        + "9 4 9 9 9\n9 1 9 2 3\n9 9 9 9 9\n",
-    )
+    write_ground(0.1, ["9 4 9 9 9", "9 1 9 2 3", "9 9 9 9 9"], "xllcorner -0.15\nyllcorner -0.15")
     expect output_of("fill g.asc --rain 5 --flows /dev/stdout")
       == "{flows_header}added,0,,,,2,10,0.1\nadded,1,,,,1,5,0.05\nadded,off_map,,,,12,60,0.6\n"
         + "0,off_map,0,0,0.1,2,7,0.07\n1,off_map,1,0.3,0,1,4,0.04\n"
@@ -576,8 +585,7 @@ test "the depths stay if the pools can't be saved, and can be read back as rain"
   with_tool(() => {
     expect run_command("fill valley.asc --rain 5 --depths d.asc --pools nowhere/p.csv")
       == refused(3, `"nowhere/p.csv": no such file or folder`)
-    expect output_of("fill valley.asc --rain-grid d.asc")
-      == "water,volume,cubic_volume\nadded,15,1500\nstored,15,1500\nran_off,0,0\n"
+    expect output_of("fill valley.asc --rain-grid d.asc") == balance(10, 15, 15, 0)
   })
 }
 
@@ -590,7 +598,7 @@ test "the depths stay if the disk fails when the pools' file is looked at" with 
     })
 
     expect ended == refused(3, `"p": the system reported an error`)
-    expect read_file("d")?.starts_with(header) == true and read_file("p") == "old"
+    expect read_file("d")?.starts_with(header(8, 3, 10)) == true and read_file("p") == "old"
   })
 }
 
@@ -655,7 +663,7 @@ test "an output that's printed doesn't have the balance added to its end" with s
   with_tool(() => {
     expect run_command("fill valley.asc --pour 1,1,1 --pools /dev/stdout") == CommandResult {
       stdout: pools_header + "0,1,1,3,false,1,1,100,\n",
-      stderr: "water,volume,cubic_volume\nadded,1,100\nstored,1,100\nran_off,0,0\n",
+      stderr: balance(10, 1, 1, 0),
     }
   })
 }
