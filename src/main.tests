@@ -602,57 +602,33 @@ test "the depths stay if the disk fails when the pools' file is looked at" with 
   })
 }
 
-test "whatever fails, a saved grid is the old one or the new one" with scenarios {
+test "whatever fails, one output is old or new, and a second run saves it" with scenarios {
   with_tool(() => {
-    write_file("d", "old")
-    check_all_or_nothing("fill valley.asc --rain 1 --depths d")
+    write_file("out", "old")
+    check_all_or_nothing("fill valley.asc --rain 1 {each("--depths", "--pools")} out")
   })
 }
 
-test "whatever fails, saved pools are the old ones or the new ones" with scenarios {
+test "whatever fails, outputs are saved whole and in order, as the exit code says" with scenarios {
   with_tool(() => {
-    write_file("p", "old")
-    check_all_or_nothing("fill valley.asc --rain 1 --pools p")
-  })
-}
-
-test "whatever fails, both outputs are old or new, and the exit code says which" with scenarios {
-  with_tool(() => {
-    _ = run_command("fill valley.asc --rain 1 --depths new_d --pools new_p")
-    (new_depths, new_pools) = (read_file("new_d"), read_file("new_p"))
-    before: Text? = each(none, "old")
-    if before is some(text) {
-      write_file("d", text)
-      write_file("p", text)
-    }
-
-    ended = simulate(() => run_command("fill valley.asc --rain 1 --depths d --pools p"))
-    saved = (read_file("d"), read_file("p"))
-    match ended.exit_code {
-      0 => expect saved == (new_depths, new_pools)
-      1 | 2 => expect saved == (before, before)
-      else => expect [(before, before), (new_depths, before), (new_depths, new_pools)].has(saved)
-    }
-  })
-}
-
-test "whatever fails, the four outputs are saved whole and in order" with scenarios {
-  with_tool(() => {
-    names = ["d", "p", "f", "c"]
-    fill = "fill valley.asc --rain 4"
-    _ = run_command("{fill} --depths new_d --pools new_p --flows new_f --catchments new_c")
+    // The two outputs that share a survey are tried alone, and then all four.
+    (count, rain) = each((2, 1), (4, 4))
+    names = ["depths", "pools", "flows", "catchments"][..count]
+    fill = "fill valley.asc --rain {rain}"
+    _ = run_command("{fill} {names.map(name => "--{name} new_{name}").join(" ")}")
     before: Text? = each(none, "old")
     if before is some(text) {
       for name in names { write_file(name, text) }
     }
 
-    ended = simulate(() => run_command("{fill} --catchments c --flows f --pools p --depths d"))
+    backward = names.reversed().map(name => "--{name} {name}").join(" ")
+    ended = simulate(() => run_command("{fill} {backward}"))
     saved = names.count(name => read_file(name) != before)
     for at, name in names {
       expect read_file(name) == if at < saved { read_file("new_{name}") } else { before }
     }
 
-    if ended.exit_code == 0 { expect saved == 4 }
+    if ended.exit_code == 0 { expect saved == count }
     if ended.exit_code is 1 | 2 { expect saved == 0 }
   })
 }
