@@ -1,10 +1,8 @@
-import ./sketch { sketch, trench }
+import ./sketch { dry_trench, sketch, trench }
 import ./units { Length }
 
-fn dry(heights: Str) -> Flood { Flood.new(Terrain.new(trench(heights))) }
-
 test "rain falls on every cell that has a height" {
-  var flood = dry("825136.")
+  var flood = dry_trench("825136.")
   flood.rain(0.5)
   expect flood.balance() == Balance { added: 10, stored: 2, ran_off: 8 }
   flood.rain(10)
@@ -12,20 +10,20 @@ test "rain falls on every cell that has a height" {
 }
 
 test "water is poured on one cell, and runs off if that's on the border" {
-  var flood = dry("825136")
+  var flood = dry_trench("825136")
   flood.pour(Cell { row: 1, column: 4 }, 2.5)
   flood.pour(Cell { row: 0, column: 1 }, 1)
   expect flood.balance() == Balance { added: 3.5, stored: 2.5, ran_off: 1 }
 }
 
 test "a grid of rain adds nothing where a depth or a height is missing" {
-  var flood = dry("825136.")
+  var flood = dry_trench("825136.")
   flood.rain_by_cell(sketch(["1000000", "02.3009", "......."]))
   expect flood.balance() == Balance { added: 6, stored: 5, ran_off: 1 }
 }
 
 test "water that can't be added is refused, and none of it is kept" {
-  var flood = dry("825136.")
+  var flood = dry_trench("825136.")
   inside = Cell { row: 1, column: 1 }
   flood.pour(inside, 1)
 
@@ -46,10 +44,8 @@ test "water that can't be added is refused, and none of it is kept" {
   expect flood.balance() == Balance { added: 1, stored: 1, ran_off: 0 }
 }
 
-fn with_soil(heights: Str, soak: Depth) -> Flood { Flood.new(Terrain.new(trench(heights)), soak) }
-
 test "every cell that has a height soaks up the depth once, however the water comes" {
-  var flood = with_soil("825136.", 2)
+  var flood = dry_trench("825136.", soak: 2)
   flood.rain(0.5)
   expect flood.balance() == Balance { soaked: 10, added: 0, stored: 0, ran_off: 0 }
   flood.pour(Cell { row: 1, column: 1 }, 2)
@@ -64,7 +60,7 @@ test "every cell that has a height soaks up the depth once, however the water co
 }
 
 test "water that runs onto a cell doesn't soak in, but what falls on it under a pool does" {
-  var flood = with_soil("825136", 1)
+  var flood = dry_trench("825136", soak: 1)
   flood.pour(Cell { row: 1, column: 4 }, 5)
   expect flood.balance() == Balance { soaked: 1, added: 4, stored: 4, ran_off: 0 }
   flood.pour(Cell { row: 1, column: 3 }, 1)
@@ -73,7 +69,7 @@ test "water that runs onto a cell doesn't soak in, but what falls on it under a 
 
 test "the limit on water counts what soaked in, and refused water doesn't wet the soil" {
   most = Length.units(Int.max_value())
-  var flood = with_soil("825136", each(Length(5), most))
+  var flood = dry_trench("825136", soak: each(Length(5), most))
   flood.pour(Cell { row: 1, column: 1 }, most - 1)
   (before, other) = (flood.balance(), Cell { row: 1, column: 3 })
 

@@ -1,6 +1,8 @@
-// Small grids for tests, drawn as text.
-import ./grid { Grid }
-import ./units { Length }
+// Small grids for tests, drawn as text, and floods on them.
+import ./flood { Flood }
+import ./grid { Cell, Grid }
+import ./terrain { Terrain }
+import ./units { Depth, Length }
 
 // Each character is a cell: a digit for its height, or a dot if that's missing.
 pub fn sketch(rows: [Str]) -> Grid {
@@ -17,3 +19,17 @@ pub fn trench(heights: Str) -> Grid {
   wall = "9".repeat(heights.size)
   sketch([wall, heights, wall])
 }
+
+pub fn dry_trench(heights: Str, soak: Depth = 0) -> Flood {
+  Flood.new(Terrain.new(trench(heights)), soak)
+}
+
+// A trench that has had one pour, on the cell in `column`.
+pub fn after_pouring(heights: Str, column: Int, depth: Depth) -> Flood {
+  var flood = dry_trench(heights)
+  flood.pour(Cell { row: 1, column }, depth)
+  flood
+}
+
+// The values along a trench, in a grid of its depths or catchments.
+pub fn middle_row(grid: Grid) -> List<Length?> { copy grid.values[grid.columns..2 * grid.columns] }

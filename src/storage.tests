@@ -3,7 +3,7 @@ import ./hierarchy { find_hierarchy }
 import ./sketch { trench }
 
 // Pours water into one pit, and returns what each layer holds and what ran off.
-fn after_pouring(heights: Str, pit: Id?, water: Water) -> (List<Volume>, Volume) {
+fn held_after(heights: Str, pit: Id?, water: Water) -> (List<Volume>, Volume) {
   ground = trench(heights)
   depressions = find_hierarchy(ground, find_drainage(ground)).depressions
   var storage = Storage.new(depressions, depressions.count(each => each.children is none))
@@ -12,20 +12,20 @@ fn after_pouring(heights: Str, pit: Id?, water: Water) -> (List<Volume>, Volume)
 }
 
 test "water fills its pit, then the neighbor, then both together, and then runs off" {
-  expect after_pouring("825136", 0, 2.5) == ([2.5, 0, 0], 0)
-  expect after_pouring("825136", 0, 4) == ([3, 1, 0], 0)
-  expect after_pouring("825136", 1, 7) == ([1, 6, 0], 0)
-  expect after_pouring("825136", 0, 10) == ([3, 6, 1], 0)
-  expect after_pouring("825136", 1, 20) == ([3, 6, 4], 7)
-  expect after_pouring("825136", none, 20) == ([0, 0, 0], 20)
+  expect held_after("825136", 0, 2.5) == ([2.5, 0, 0], 0)
+  expect held_after("825136", 0, 4) == ([3, 1, 0], 0)
+  expect held_after("825136", 1, 7) == ([1, 6, 0], 0)
+  expect held_after("825136", 0, 10) == ([3, 6, 1], 0)
+  expect held_after("825136", 1, 20) == ([3, 6, 4], 7)
+  expect held_after("825136", none, 20) == ([0, 0, 0], 20)
 }
 
 test "overflow runs down terraces, and never up them" {
-  expect after_pouring("967134", 0, 2) == ([1, 1], 0)
-  expect after_pouring("967134", 1, 9) == ([0, 4], 5)
+  expect held_after("967134", 0, 2) == ([1, 1], 0)
+  expect held_after("967134", 1, 9) == ([0, 4], 5)
 }
 
 test "where every rim is the same height, water goes from pit to pit and then leaves" {
-  expect after_pouring("5151515", 2, 6) == ([0, 2, 4, 0, 0], 0)
-  expect after_pouring("5151515", each(0, 1, 2), 13) == ([4, 4, 4, 0, 0], 1)
+  expect held_after("5151515", 2, 6) == ([0, 2, 4, 0, 0], 0)
+  expect held_after("5151515", each(0, 1, 2), 13) == ([4, 4, 4, 0, 0], 1)
 }
