@@ -3,7 +3,8 @@
 import random
 import ./flood { Flood }
 import ./grid { Grid }
-import ./model { Model }
+import ./model { Model, ModelOverflow, ModelPool }
+import ./survey { Pool }
 import ./terrain { Terrain }
 import ./units { Depth, Length }
 
@@ -59,51 +60,85 @@ fn random_rain(edit rng: random.Rng, relief: Relief, ground: Grid) -> Grid {
 
 fn drops(depths: Grid) -> List<Int> { depths.values.map(depth => depth?.units else 0) }
 
+// Gives the model the drops that fell on each cell, one at a time if there are few enough.
+fn feed(edit model: Model, relief: Relief, counts: [Int]) {
+  for cell, count in counts {
+    if relief is :tiny {
+      for _ in 0..count { model.add_drop(cell) }
+    } else {
+      model.add_drops(cell, count)
+    }
+  }
+}
+
 fn expect_same(flood: Flood, model: Model) {
   survey = flood.survey()
   expect drops(survey.depths) == model.depths
   expect flood.balance().ran_off.units == model.ran_off
+  expect_same_pools(flood, survey.pools, model)
 
-  pools = survey.pools.map(pool => {
-    lowest = bottom_of(flood, pool.depression)
-    (lowest, pool.level.units, pool.volume.units, Int(pool.cell_count), pool.is_full)
+  names = names_by_bottom(flood, survey.pools)
+  expect_same_catchments(flood, names, model)
+  expect_same_additions(flood, survey.pools, model)
+  expect_same_overflows(flood, names, model)
+}
+
+fn expect_same_pools(flood: Flood, pools: [Pool], model: Model) {
+  found = pools.map(pool => ModelPool {
+    bottom: bottom_of(flood, pool.depression),
+    level: pool.level.units,
+    volume: pool.volume.units,
+    wet_count: pool.cell_count,
+    is_full: pool.is_full,
   })
 
-  expect pools.sorted() == model.pools()
+  expect found.sorted_by(pool => pool.bottom) == model.pools()
+}
 
-  // The model knows a place by its lowest cell. Of the depressions that share that cell, a pool
-  // goes by the one in the survey, and a dry pit by the first.
-  var names = Map<Int, Length>()
-  for id, _ in reverse flood.terrain.depressions { names[bottom_of(flood, id)] = Length(id) }
-  for pool in survey.pools {
-    names[bottom_of(flood, pool.depression)] = Length(pool.depression)
+fn expect_same_catchments(flood: Flood, names: Map<Int, Int>, model: Model) {
+  catchments = flood.catchments()
+  for cell, place in model.places() {
+    name = if place is some(bottom) { names[bottom] } else { -1 }
+    expect catchments.values[cell] == flood.terrain.ground.values[cell].map(_ => Length(name))
   }
+}
 
-  (catchments, places) = (flood.catchments(), model.places())
-  for cell, place in places {
-    name = if place is some(bottom) { names[bottom] } else { Length(-1) }
-    expect catchments.values[cell] == flood.terrain.ground.values[cell].map(_ => name)
-  }
-
-  flows = flood.flows()
-  expect flows.additions.map(each => each.to)
-    == survey.pools.map(pool => some(pool.depression)) + [none]
-  for addition in flows.additions {
+fn expect_same_additions(flood: Flood, pools: [Pool], model: Model) {
+  (additions, places) = (flood.flows().additions, model.places())
+  expect additions.map(each => each.to) == pools.map(pool => some(pool.depression)) + [none]
+  for addition in additions {
     expect (Int(addition.cell_count), addition.volume.units)
       == model.addition(places, addition.to.map(id => bottom_of(flood, id)))
   }
+}
 
-  expect flows.overflows.map(each => (each.from, each.part)).is_sorted()
-  overflows = flows.overflows.map(each => {
-    (from, part) = (bottom_of(flood, each.from), bottom_of(flood, each.part))
-    to = each.to.map(id => bottom_of(flood, id))
-    expect Length(each.from) == names[from]
-      and each.to.map(id => Length(id)) == to.map(cell => names[cell])
-    outlet = each.outlet.row * flood.terrain.ground.columns + each.outlet.column
-    (some(from), to, part, outlet, Int(each.cell_count), each.volume.units)
+fn expect_same_overflows(flood: Flood, names: Map<Int, Int>, model: Model) {
+  overflows = flood.flows().overflows
+  expect overflows.map(each => (each.from, each.part)).is_sorted()
+  for overflow in overflows {
+    expect names[bottom_of(flood, overflow.from)] == overflow.from
+    if overflow.to is some(id) { expect names[bottom_of(flood, id)] == id }
+  }
+
+  found = overflows.map(each => ModelOverflow {
+    from: bottom_of(flood, each.from),
+    to: each.to.map(id => bottom_of(flood, id)),
+    lake: bottom_of(flood, each.part),
+    outlet: each.outlet.row * flood.terrain.ground.columns + each.outlet.column,
+    cell_count: each.cell_count,
+    volume: each.volume.units,
   })
 
-  expect overflows.sorted_by(each => each.2) == model.overflows()
+  expect found.sorted_by(each => each.lake) == model.overflows()
+}
+
+// The model knows a place by its lowest cell. Of the depressions that share that cell, a pool goes
+// by the one in the survey, and a dry pit by the first.
+fn names_by_bottom(flood: Flood, pools: [Pool]) -> Map<Int, Int> {
+  var names = Map<Int, Int>()
+  for id, _ in reverse flood.terrain.depressions { names[bottom_of(flood, id)] = id }
+  for pool in pools { names[bottom_of(flood, pool.depression)] = pool.depression }
+  names
 }
 
 fn bottom_of(flood: Flood, id: Int) -> Int {
@@ -119,14 +154,7 @@ test "depths, pools, catchments and flows match a model that moves one drop at a
   for _ in 0..3 {
     rain = random_rain(edit rng, relief, ground)
     flood.rain_by_cell(rain)
-    for cell, count in drops(rain) {
-      if relief is :tiny {
-        for _ in 0..count { model.add_drop(cell) }
-      } else {
-        model.add_drops(cell, count)
-      }
-    }
-
+    feed(edit model, relief, drops(rain))
     expect_same(flood, model)
   }
 }
@@ -139,14 +167,9 @@ test "they match the model when some of each rain, pour and grid soaks in" (seed
   var flood = Flood.new(Terrain.new(ground), Length.units(soak)), model = model_of(ground, soak)
   var fell = 0
   for _ in 0..5 {
-    for cell, count in add_random_water(edit rng, relief, edit flood) {
-      fell += count
-      if relief is :tiny {
-        for _ in 0..count { model.add_drop(cell) }
-      } else {
-        model.add_drops(cell, count)
-      }
-    }
+    counts = add_random_water(edit rng, relief, edit flood)
+    feed(edit model, relief, counts)
+    fell += counts.sum()
 
     expect flood.balance().fell().units == fell
     expect flood.balance().soaked.units == model.soaked.sum()

@@ -27,6 +27,22 @@ pub type Model {
 // Some drops that left the lake around one cell for the cell beyond its outlet.
 data Spill { from: Int, beyond: Int, count: Int }
 
+// A lake that has water, along with any that it shares a rim with. `bottom` is its lowest cell.
+pub data ModelPool { bottom: Int, level: Int, volume: Int, wet_count: Int, is_full: Bool }
+
+// A full lake that spills out of its pool. The pool, the place that it spills into and the lake
+// itself each go by their lowest cell.
+pub data ModelOverflow {
+  from: Int?,
+  to: Int?,
+  lake: Int,
+  outlet: Int,
+  // The number of cells from which one more drop would spill from it.
+  cell_count: Int,
+  // All that it has spilled.
+  volume: Int,
+}
+
 pub fn Model.new(columns: Size, heights: [Int?], soak: Int) -> Model {
   nothing = List<Int>.filled(heights.size, 0)
   var model = Model { columns, heights, depths: nothing, soak, soaked: nothing, added: nothing }
@@ -273,23 +289,23 @@ pub fn Model.places(self) -> List<Int?> {
   List.filled_by(@heights.size, cell => joined.bottom(cell))
 }
 
-// The lowest cell, level, volume, wet cells and fullness of each pool, sorted. A pool is a lake
-// that has water, along with any that it shares a rim with.
-pub fn Model.pools(self) -> List<(Int, Int, Int, Int, Bool)> {
+// In order of their lowest cells.
+pub fn Model.pools(self) -> List<ModelPool> {
   joined = @joined_at_rims()
-  var pools = List<(Int, Int, Int, Int, Bool)>()
+  var pools = List<ModelPool>()
   for lake in Set.of(joined.lake_of.filter_map(each => each)) {
     cells = joined.cells_of(lake)
-    lowest = cells.min_by(cell => (@height(cell), cell)) else panic("a lake has a cell")
+    bottom = cells.min_by(cell => (@height(cell), cell)) else panic("a lake has a cell")
     level = cells.map(cell => @surface(cell)).min() else panic("a lake has a cell")
     volume = cells.sum(cell => @depths[cell])
     wet_count = cells.count(cell => @depths[cell] > 0)
     if volume > 0 {
-      pools.push((lowest, level, volume, wet_count, @full_level(lowest) is not none))
+      is_full = @full_level(bottom) is not none
+      pools.push(ModelPool { bottom, level, volume, wet_count, is_full })
     }
   }
 
-  pools.sorted()
+  pools.sorted_by(pool => pool.bottom)
 }
 
 // How many cells drain straight to a place, and the drops that were added on them.
@@ -307,10 +323,8 @@ fn Model.spilled_from(self, lake: Int) -> Int {
     .sum(spill => spill.count)
 }
 
-// For each full lake that spills out of its pool: the lowest cells of that pool, of the place that
-// it spills into and of the lake, then its outlet, the number of cells from which one more drop
-// would spill from it, and all that it has spilled. They're in order of the lakes' lowest cells.
-pub fn Model.overflows(self) -> List<(Int?, Int?, Int, Int, Int, Int)> {
+// In order of the lakes' lowest cells.
+pub fn Model.overflows(self) -> List<ModelOverflow> {
   var fed_by = Map<Int?, Int>()
   for cell in 0..@heights.size {
     var trial = Model { ..self, spills: [] }
@@ -319,17 +333,22 @@ pub fn Model.overflows(self) -> List<(Int?, Int?, Int, Int, Int, Int)> {
   }
 
   places = @places()
-  var overflows = List<(Int?, Int?, Int, Int, Int, Int)>()
+  var overflows = List<ModelOverflow>()
   for lake in Set.of(@lake_of.filter_map(each => each)) {
     (outlet, beyond) = @outlet(lake)
     if @is_full(lake) and places[beyond] != places[lake] {
-      bottom = @bottom(lake) else panic("a lake has a cell")
-      (cells, volume) = (fed_by[lake], @spilled_from(lake))
-      overflows.push((places[lake], places[beyond], bottom, outlet.over, cells, volume))
+      overflows.push(ModelOverflow {
+        from: places[lake],
+        to: places[beyond],
+        lake: @bottom(lake) else panic("a lake has a cell"),
+        outlet: outlet.over,
+        cell_count: fed_by[lake],
+        volume: @spilled_from(lake),
+      })
     }
   }
 
-  overflows.sorted_by(each => each.2)
+  overflows.sorted_by(each => each.lake)
 }
 
 // Works out each missing cell's gap afresh, and patches that cell if the gap is enclosed.
