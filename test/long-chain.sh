@@ -2,29 +2,18 @@
 # Has the built program, $PROGRAM, trace a million pools that spill in one chain. Following each
 # one's water to the end would take hours, and recursion would run out of stack.
 set -eu
+. "$(dirname "$0")/helpers.sh"
 
 # A channel winds down a grid of four million cells, between high walls. Its pits each hold 1.
-awk 'BEGIN {
-  n = 2001
-  printf "ncols %d\nnrows %d\nxllcorner 0\nyllcorner 0\ncellsize 1\nNODATA_value 9999\n", n, n
-  for (y = 0; y < n; y++) {
-    reach = int((y - 1) / 2)
-    for (x = 0; x < n; x++) {
-      along = reach % 2 ? n - 2 - x : x - 1
-      step = reach * (n - 1) + along + (y % 2 == 0)
-      is_channel = y % 2 ? x % (n - 1) : y > 0 && along == n - 3
-      printf "%d ", !is_channel ? 1 : step % 2 ? -step : -step - 2
-    }
-    print ""
-  }
-}' > channel.asc
+grid 2001 '
+  reach = int((y - 1) / 2)
+  along = reach % 2 ? n - 2 - x : x - 1
+  step = reach * (n - 1) + along + (y % 2 == 0)
+  is_channel = y % 2 ? x % (n - 1) : y > 0 && along == n - 3
+  z = !is_channel ? 1 : step % 2 ? -step : -step - 2' 9999 > channel.asc
 
-expect_same() {
-  [ "$1" = "$2" ] || { echo "expected '$2', but got '$1'"; exit 1; }
-}
-
-timeout 120 "$PROGRAM" fill channel.asc --rain 1 --flows flows --catchments catchments > balance
-expect_same "$(tail -n +2 balance | cut -d, -f2 | paste -s -d ' ' -)" "4004001 1000000 3004001"
+volumes=$(fill channel.asc --rain 1 --flows flows --catchments catchments)
+expect_same "$volumes" "4004001 1000000 3004001"
 expect_same "$(grep -c '^added' flows) $(grep -c '^[0-9]' flows)" "1000001 1000000"
 
 # The last pool is fed by every cell but the border's, and spills all that the pools don't hold.

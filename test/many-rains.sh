@@ -2,15 +2,9 @@
 # Gives the built program, $PROGRAM, two years of hourly rains on a million cells whose soil has room.
 # Going over the grid for each rain would take minutes.
 set -eu
+. "$(dirname "$0")/helpers.sh"
 
-awk 'BEGIN {
-  n = 1001
-  printf "ncols %d\nnrows %d\nxllcorner 0\nyllcorner 0\ncellsize 1\n", n, n
-  for (y = 0; y < n; y++) {
-    for (x = 0; x < n; x++) printf "%s ", int(rand() * 100) / 1000
-    print ""
-  }
-}' > grid.asc
+grid 1001 'z = int(rand() * 100) / 1000' > grid.asc
 
 # Prints some options once for each hour.
 hourly() { yes -- "$1" | head -n 17520; }
