@@ -28,7 +28,6 @@ pub proof fn more_on_one_cell(
   claim after == before.plus(cell, left)
   claim has_run_into(pit_of, after.each, more.each)
 
-  prove after == before.plus(cell, left)
   runs_into_its_pit(pit_of, before, inflows, cell, left)
 }
 
@@ -65,20 +64,5 @@ pub proof fn more_on_every_cell(
   claim every pit: Int {
     share_of(pit_of, after, pit, pit_of.size)
       == share_of(pit_of, before, pit, pit_of.size) + share_of(pit_of, lefts, pit, pit_of.size)
-  }
-
-  prove every count in 0..=pit_of.size {
-    more[..count].sum() == fallen.each[..count].sum() + amounts[..count].sum()
-  }
-
-  prove every count in 0..=pit_of.size {
-    after[..count].sum() == before[..count].sum() + lefts[..count].sum()
-  }
-
-  prove every pit: Int {
-    every count in 0..=pit_of.size {
-      share_of(pit_of, after, pit, count)
-        == share_of(pit_of, before, pit, count) + share_of(pit_of, lefts, pit, count)
-    }
   }
 }

@@ -80,29 +80,17 @@ proof fn next_cell_fits(soil: Soil, amounts: [Int], runoff: Runoff, cell: Int) {
   claim 0 <= lefts[..cell].sum() <= amounts[..cell].sum()
   claim 0 <= runoff.off_map.units <= runoff.total()
   claim every water in runoff.of_pits { water.units <= runoff.total() }
-
-  prove every count in 0..=amounts.size {
-    0 <= lefts[..count].sum() <= amounts[..count].sum() <= amounts.sum()
-  }
 }
 
 pub proof fn even_rain_adds_up(heights: [Length?], depth: Depth) {
   spec amounts = Rain.even(depth).amounts(heights)
   claim amounts.sum() == depth.units * heights.count(height => height is not none)
-
-  prove every count in 0..=heights.size {
-    amounts[..count].sum() == depth.units * heights[..count].count(height => height is not none)
-  }
 }
 
 pub proof fn rain_by_cell_adds_up(heights: [Length?], grid: Grid) {
   spec depths = grid.values
   spec amounts = Rain.by_cell(depths).amounts(heights)
   claim heights.size != depths.size or amounts.sum() == total_rain(heights, depths, depths.size)
-
-  prove every count in 0..=min(heights.size, depths.size) {
-    amounts[..count].sum() == total_rain(heights, depths, count)
-  }
 }
 
 proof fn even_rain_is_shared_by_size(terrain: Terrain, depth: Depth) {
@@ -116,7 +104,6 @@ proof fn even_rain_is_shared_by_size(terrain: Terrain, depth: Depth) {
   }
 
   even_rain_adds_up(terrain.ground.values, depth)
-  prove every size in sizes { size <= sizes.sum() }
   prove every pit: Int {
     every count in 0..=pit_of.size {
       share_of(pit_of, amounts, pit, count)
