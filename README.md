@@ -1,33 +1,92 @@
 # Basin fill and spill
 
-A library that finds the nested depressions in a grid of ground heights, and works out how water
-fills them, spills over and merges into larger pools. A small command runs it on grid files.
+This library shows where rain will pond on a landscape. From a grid of ground heights it finds the
+*depressions*, which are hollows that water can't drain from, and works out how water fills them, spills
+over and merges into larger pools. A small command runs it on grid files.
 
-## The command
+## Rain on a grid
 
-Build it with `stet build -o tmp/basins`. It reads [ESRI ASCII grids](examples/valley.asc), which
-most GIS programs can export.
+Build the command in this folder.
 
-    $ tmp/basins depressions examples/valley.asc
-    id,parent,first_child,second_child,lowest_row,lowest_column,lowest_height,outlet_row,outlet_column,rim,spills_into,cells,capacity,cubic_capacity
-    0,3,,,1,1,2,1,2,5,1,1,3,300
-    1,3,,,1,3,1,1,2,5,0,2,6,600
-    2,,,,1,6,2,1,7,4,,1,2,200
-    3,,0,1,1,3,1,1,5,6,2,4,13,1300
+    stet build -o tmp/basins
 
-Depressions 0 and 1 spill into each other, and merge into 3. That spills into 2, which spills off the
-map. A depression's cells and capacity include its children's.
+It reads ESRI ASCII grids, which most GIS programs can export. This one is a valley with three hollows,
+between two high walls. Each cell is 10 units wide.
 
-    $ tmp/basins fill examples/valley.asc --rain 0.5 --pour 1,1,4 --depths tmp/depths.asc --pools tmp/pools.csv
+    $ cat examples/valley.asc
+    ncols 8
+    nrows 3
+    xllcorner 0
+    yllcorner 0
+    cellsize 10
+    9 9 9 9 9 9 9 9
+    8 2 5 1 3 6 2 4
+    9 9 9 9 9 9 9 9
+
+Let 2 units of rain fall on every cell, and save the pools and the depths that it leaves.
+
+    $ tmp/basins fill examples/valley.asc --rain 2 --pools tmp/pools.csv --depths tmp/depths.asc
     water,volume,cubic_volume
-    added,16,1600
-    stored,7,700
-    ran_off,9,900
+    added,48,4800
+    stored,10,1000
+    ran_off,38,3800
 
-`--rain DEPTH` adds water to every cell, `--pour ROW,COLUMN,DEPTH` to one, and `--rain-grid FILE` to
-each by a grid of depths. All three can be repeated. If any output is sent to standard output, as by
-`--pools /dev/stdout`, the balance goes to standard error. If another is sent to standard error, the
-balance has nowhere to go, and the command is refused.
+The command prints the **balance**: the water that was added, how much of it is stored in pools, and how
+much ran off the map. A `volume` is a depth on one cell, so 2 units on 24 cells are 48. A `cubic_volume`
+is that times a cell's area.
+
+The **pools** are a table with one row for each pool.
+
+    $ cat tmp/pools.csv
+    depression,lowest_row,lowest_column,level,is_full,cells,volume,cubic_volume,joined_with
+    0,1,1,4,false,1,2,200,
+    1,1,3,5,true,2,6,600,
+    2,1,6,4,true,1,2,200,
+
+| Column | What it means |
+|-|-|
+| `depression` | The id of the depression that holds the pool. The other outputs call the pool by this id. |
+| `lowest_row`, `lowest_column` | The pool's lowest cell. Cells count from row 0, column 0 at the top left. |
+| `level` | The height of the water's surface. |
+| `is_full` | Whether the pool has reached its rim, so that any more water would spill. |
+| `cells` | How many cells have water on them. |
+| `volume`, `cubic_volume` | How much water the pool holds. |
+| `joined_with` | Full pools that share a rim are listed as one, and each is then a *part* of it. This has the ids of the other parts, with spaces between them. |
+
+The **depths** are a grid like the ground's, with the depth of the water on each cell.
+
+    $ tail -n 3 tmp/depths.asc
+    0 0 0 0 0 0 0 0
+    0 2 0 4 2 0 2 0
+    0 0 0 0 0 0 0 0
+
+## Before you use your own grid
+
+- **Use one unit for the heights, the rain and the cell size.** Cells that are measured in degrees give
+  meaningless cubic volumes, with no warning.
+- **A value is missing** if it's `nan` or the header's `NODATA_value`, which is -9999 if the header gives
+  none. Any other marker, such as a -32768 that the header doesn't give, is read as ground.
+- **Enclosed gaps in the ground are patched,** so that one missing height doesn't drain a lake. A patch is
+  a guess: where a gap lies across a ridge, it can cut a notch that lets a lake out. With `--open-gaps`
+  nothing is patched, and every gap drains.
+- **Numbers are exact decimals with six places,** and a file's values are rounded to that. Cubic volumes
+  are given to 12 digits.
+- **The exit code** is 1 for a grid or water that can't be used, 2 for a wrong argument or a file that
+  can't be read, and 3 if an output or the balance couldn't be written. Each output is saved whole or
+  not at all.
+- **A grid of 4,000 by 4,000 cells** takes 2 to 15 seconds, and 0.4 to 2 GB. With four million pools and
+  all four outputs, it can take 20 to 30 seconds.
+
+[Rarer limits and warnings](#rarer-limits-and-warnings) are at the end of this page.
+
+## More of the command
+
+### Other ways to add water
+
+`--rain DEPTH` adds water to every cell, `--pour ROW,COLUMN,DEPTH` adds it to one, and `--rain-grid FILE`
+gives each cell its own depth, from a grid of the same size. All three can be repeated, and any number of
+`--rain` options take about as long as one. A grid of rain is never patched. A missing depth in it counts
+as dry, so a radar outage looks like dry weather.
 
 With `--soak DEPTH`, the soil takes the first of the water that falls on each cell, up to that depth.
 The balance then begins with all that `fell` and what `soaked` in. `added` is the rest, and the other
@@ -41,10 +100,20 @@ outputs are those of that water alone.
     stored,12,1200
     ran_off,48,4800
 
-Two more outputs show where each pool's water came from, and where it went.
+### Where the water came from, and where it went
+
+Two more outputs trace the water. Here a pour has filled the first two hollows, which have merged into
+pool 3. That spills into pool 2, which spills off the map.
 
     $ tmp/basins fill examples/valley.asc --rain 1 --pour 1,1,12 --flows tmp/flows.csv --catchments tmp/catchments.asc
-    ...
+    water,volume,cubic_volume
+    added,36,3600
+    stored,15,1500
+    ran_off,21,2100
+    $ tail -n 3 tmp/catchments.asc
+    -1 -1 -1 -1 -1 -1 -1 -1
+    -1 3 3 3 3 2 2 -1
+    -1 -1 -1 -1 -1 -1 -1 -1
     $ cat tmp/flows.csv
     from,to,part,outlet_x,outlet_y,cells,volume,cubic_volume
     added,2,,,,2,2,200
@@ -54,30 +123,49 @@ Two more outputs show where each pool's water came from, and where it went.
     3,2,3,55,15,4,3,300
 
 The **catchments** are a grid with the same header as the depths. Each cell holds the *place* that rain
-on it reaches first, before any overflow: a pool's `depression`, or else a dry pit's id, or -1 if it
-drains straight off the map. A missing height stays missing.
+on it reaches first, before any overflow. That's a pool's `depression`, or else a dry pit's id, or -1 if
+the cell drains straight off the map. A *pit* is a cell or a level area with no way down. A missing
+height stays missing.
 
 The **flows** name the same places, with `off_map` for -1. First comes a row from `added` to each pool
-and one to `off_map`, with the cells that have that place and all the water that was added on them.
+and one to `off_map`, with the cells that have that place and all the water that was added on them. A dry
+pit has no such row, so its cells aren't counted in any of them.
+
 Then come the overflows, in order of `from` and then of `part`. A full pool has one for each of its
 parts that spills out of the pool, even if it has spilled nothing yet.
 
-- `part` is the pool's `depression` or one in its `joined_with`, and `to` is the place that it spills
-  into, which can be a dry pit.
-- `outlet_x` and `outlet_y` are the map coordinates of the center of its outlet cell. Each is rounded at
-  the twelfth digit of itself or of the grid's corner on that axis, whichever is further from 0.
-- `cells` is the area that now feeds it: the cells from which one more millionth would spill from this
-  part, through however many full pools on its way. A cell counts even if its soil could take more.
-- `volume` is all that it has spilled, including water that came from further up.
+| Column | What it means for an overflow |
+|-|-|
+| `from` | The pool that spills. |
+| `to` | The place that it spills into, which can be a dry pit. |
+| `part` | The pool's `depression`, or one in its `joined_with`. |
+| `outlet_x`, `outlet_y` | The map coordinates of the center of the cell that it spills across. |
+| `cells` | The area that now feeds it: the cells from which one more millionth would spill from this part, through however many full pools on its way. A cell counts even if its soil could take more. |
+| `volume`, `cubic_volume` | All that it has spilled, including water that came from further up. |
 
-Both commands first patch the ground's enclosed gaps, as the rules below say, so that one missing
-height doesn't drain a lake. With `--open-gaps` they patch nothing, and every gap drains. A grid of
-rain is never patched.
+### The depressions themselves
 
-The exit code is 1 for a grid or water that can't be used, 2 for a wrong argument or a file that
-can't be read, and 3 if an output or the balance couldn't be written. A grid of 4,000 by 4,000 cells
-takes 2 to 15 seconds, and 0.4 to 2 GB. With four million pools and all four outputs, it takes 20 to
-30 seconds. Any number of `--rain` options take about as long as one.
+`depressions` lists the ground's hollows, and how they nest, before any rain falls. It patches gaps as
+`fill` does, and takes `--open-gaps` too.
+
+    $ tmp/basins depressions examples/valley.asc
+    id,parent,first_child,second_child,lowest_row,lowest_column,lowest_height,outlet_row,outlet_column,rim,spills_into,cells,capacity,cubic_capacity
+    0,3,,,1,1,2,1,2,5,1,1,3,300
+    1,3,,,1,3,1,1,2,5,0,2,6,600
+    2,,,,1,6,2,1,7,4,,1,2,200
+    3,,0,1,1,3,1,1,5,6,2,4,13,1300
+
+Depressions 0 and 1 spill into each other, and merge into 3. That spills into 2, which spills off the map.
+
+| Column | What it means |
+|-|-|
+| `id` | The number that the depression goes by. |
+| `parent` | The depression that it merges into, if any. |
+| `first_child`, `second_child` | The two that merge to make it. A pit's own depression has none. |
+| `lowest_row`, `lowest_column`, `lowest_height` | Its lowest cell, and that cell's height. |
+| `outlet_row`, `outlet_column`, `rim` | The cell that it spills across, and that cell's height. |
+| `spills_into` | The pit that its overflow runs to. It's empty if that runs off the map. |
+| `cells`, `capacity`, `cubic_capacity` | How many cells it covers and how much it holds when it's full, including its children. |
 
 ## The library
 
@@ -105,8 +193,9 @@ test "a bowl keeps the water that reaches it" {
 }
 ```
 
-`flood.flows()` and `flood.catchments()` give the other two outputs, at any point in a flood. In the
-flows, a place that's `none` is off the map. `basins.write_grid` writes the catchments as a file.
+`flood.flows()` and `flood.catchments()` give the flows and the catchments, at any point in a flood. In
+the flows, a place that's `none` is off the map. `basins.write_grid` writes the catchments as a file.
+`terrain.catchments` is not that grid: it counts the cells that drain to each pit.
 
 `Flood.new(terrain, soak: 0.02)` gives the ground a soil that takes that depth. The balance's `soaked`
 is what it has taken, and its `fell()` is that plus `added`. Until every cell's soil is full, each
@@ -115,22 +204,9 @@ is what it has taken, and its `fell()` is that plus `added`. Until every cell's 
 A terrain takes its grid as it is, so every gap in it drains. To patch the enclosed ones first, write
 `Terrain.new(basins.patch_gaps(ground))`.
 
-## The rules
+## How the water moves
 
-- **Numbers** are exact decimals with six places, and a file's values are rounded to that. A *volume*
-  is a depth on one cell. The command also multiplies it by a cell's area, to 12 digits, which gives
-  cubic units if the cell size is in the same unit as the heights. Cells that are measured in degrees
-  give meaningless cubic volumes, with no warning.
-- **A file's rows may be wrapped** over lines in any way but one. If `ncols` and `nrows` differ, and the
-  values stand on exactly `ncols` lines with `nrows` on each, the two are taken to be swapped and the
-  grid is refused. Blank lines don't count. So rows that are wrapped to just that shape are refused too.
-  A file that's cut inside its last number isn't noticed.
-- **A value is missing** if it's `nan` or the header's `NODATA_value`. A marker that the cells round
-  more coarsely than a 32-bit float does, such as -9999999 written as -1e+07, is still read as ground.
-  So is a marker that the header doesn't give, such as -32768, unless it's -9999 and the header gives
-  none. In a grid of rain, a missing depth counts as dry, so a radar outage looks like dry weather.
-- **Cells** count from row 0, column 0 at the top left, and have eight neighbors. *Reading order* is
-  the top row first, and each row from left to right.
+- **Cells** have eight neighbors. *Reading order* is the top row first, and each row from left to right.
 - **Water soaks in** only where it falls, and alike on every cell that has a height, even one that's on
   the border, patched or under a pool. A cell takes the depth once, from all rains, pours and grids
   together, so `--rain 1 --rain 2` is still the same as `--rain 3`. Pools lose nothing.
@@ -139,8 +215,7 @@ A terrain takes its grid as it is, so every gap in it drains. To patch the enclo
   on a cell whose height is missing.
 - **A gap** is a group of missing heights that are joined as neighbors. It's off the map if it has a
   cell on the border, and otherwise it's *enclosed*. *Patching* gives all the cells of an enclosed gap
-  the lowest height that's next to that gap, and they're then ground like any other. A patch is a
-  guess: where a gap lies across a ridge, it can cut a notch that lets a lake out.
+  the lowest height that's next to that gap, and they're then ground like any other.
 - **Ties** go to the first cell in reading order. Among equally low outlets, though, one into a
   depression that can fill to the same height comes before one that leads down and away.
 - **Pools are level** to a millionth. The millionths that don't divide evenly go one each to a pool's
@@ -152,8 +227,8 @@ A terrain takes its grid as it is, so every gap in it drains. To patch the enclo
 
 ## What's proved and what's tested
 
-These are proved of the library, for every grid and every series of calls. A *pit* is a cell or a level
-area with no way down, and a *survey* is the pools and the depths.
+The compiler proves the following of the library, for every grid and every series of calls. A *survey*
+is the pools and the depths.
 
 - **No water is lost or invented.** What fell equals what soaked in plus what was added, and what was
   added equals what's stored plus what ran off. A survey's depths add up to what's stored, and so do
@@ -182,7 +257,7 @@ area with no way down, and a *survey* is the pools and the depths.
   none leaves a pool that isn't full. Each overflow leads off the map, to a place that isn't full or to
   a lower pool, so they never lead in a circle ([flows.stet](src/flows.stet)).
 - **The catchments name the pool that each cell drains into,** as the survey does, or else its dry pit,
-  or -1 if it drains off the map ([places.stet](src/places.stet)).
+  or -1 if it drains off the map ([catchments.stet](src/catchments.stet)).
 - **Portions give the same result as one dose.** Two floods with the same terrain and soak that have
   had the same total on each cell have the same balance, pools, depths, flows and catchments, in
   whatever order and by whichever calls it was added ([portions.stet](src/portions.stet)).
@@ -198,7 +273,7 @@ area with no way down, and a *survey* is the pools and the depths.
 - **A grid that's read has a finite place on the map.** Its cell size is at most a trillion, and its
   corner is within two trillion of 0. Which headers are refused is only tested.
 
-Of the command, only these are proved:
+**Of the command, only these are proved:**
 - No file is written if it refuses a grid or some water as unusable, which is exit code 1.
 - `fill` succeeds only if a standard stream has taken the whole table that it made of the balance.
 - It rains at most once, however many `--rain` options it has. Adding up the rains loses no water, and
@@ -212,7 +287,7 @@ Of the command, only these are proved:
   the wrong number of values, panics in your own code, where `catch` doesn't see it. So check those first.
 - The proofs assume the claims of Stet's own libraries, and that memory doesn't run out.
 
-**Only tested:**
+**These are only tested:**
 - which way water takes when it has a choice, and so which pit it reaches: the steepest slope, the
   nearest way off a flat, and the tie rule, including which cells get a pool's spare millionths
 - that two level areas at one height which don't touch are separate pits
@@ -229,6 +304,23 @@ Of the command, only these are proved:
 
 Random landscapes are compared with a separate model that has no hierarchy. They range from a few
 millionths high, full of ties and flats, to the whole range of heights. The model notes every spill, and
-finds what feeds an overflow by trying one more drop on each cell. Scripts run the command on four
-million cells, on a million pools in one chain, on years of hourly rains, and on outputs that are links
-to each other or to the standard streams. Patching is compared with a model of its own.
+finds what feeds an overflow by trying one more drop on each cell. Patching is compared with a model of
+its own. Scripts run the command on this page's examples, on four million cells, on a million pools in one
+chain, on years of hourly rains, and on outputs that are links to each other or to the standard streams.
+
+## Rarer limits and warnings
+
+- **A file's rows may be wrapped** over lines in any way but one. If `ncols` and `nrows` differ, and the
+  values stand on exactly `ncols` lines with `nrows` on each, the two are taken to be swapped and the
+  grid is refused. Blank lines don't count. So rows that are wrapped to just that shape are refused too.
+- **A file that's cut inside its last number** isn't noticed.
+- **A marker that the cells round** more coarsely than a 32-bit float does, such as -9999999 written as
+  -1e+07, is read as ground.
+- **If an output is sent to standard output,** as by `--pools /dev/stdout`, the balance goes to standard
+  error. If another is sent to standard error, the balance has nowhere to go, and the command is refused.
+- **An outlet's coordinates are rounded.** Each is rounded at the twelfth digit of itself or of the grid's
+  corner on that axis, whichever is further from 0.
+- **`basins.write_grid` is meant for depths and catchments.** It writes a real height of -9999 just as it
+  does a missing one.
+
+[NOTES.md](NOTES.md) has the finer rules for grid files, ties and saving.
